@@ -1,5 +1,6 @@
 // What the server saves, and the rules that it follows. Rows are held in memory, and each change is
 // synced to a log on disk before the reply is sent.
+import time { Date }
 import server/members
 import server/saved_state
 import server/store
@@ -11,6 +12,8 @@ pub type UserName = Text
   where not it.is_blank() and it.char_count() <= 100, "Enter a name of up to 100 characters."
 
 pub data Listing { seller_id: Text, advert: Advert }
+
+pub fn Listing.is_on_board(self, today: Date) -> Bool { today <= @advert.departure.last_safe_day }
 
 pub data ListingIndexes { seller: store.Index<Text> }
 

@@ -1,0 +1,90 @@
+import test_tabs { css }
+import server/scenarios { TestClient, anonymous, wait }
+import ../share/calendar { march }
+import ../share/cars { Car }
+import ../share/pricing { Departure }
+import ./account { joined }
+import ./listings { prado }
+import ./main { play }
+
+// No two orders put these three cars in the same sequence.
+fn list_three_cars(seller: TestClient) {
+  golf = Advert {
+    car: Car { make: "VW", model: "Golf", year: 2017, kilometers: 120_000, body: :hatchback },
+    area: "Mirdif",
+    description: "",
+    asking_price: 50_000,
+    departure: Departure { flight: march(2), last_safe_day: march(1), daily_rental: 90 },
+  }
+
+  sunny = Advert {
+    ..golf,
+    car: Car { make: "Nissan", model: "Sunny", year: 2020, kilometers: 99_000, specs: :imported },
+    asking_price: 24_000,
+    departure: Departure { flight: march(30), last_safe_day: march(20), daily_rental: 70 },
+  }
+
+  for advert in [golf, prado(), sunny] { _ = seller.send(Server.listings.add(advert)) }
+}
+
+test "the board shows each car's figures, in the chosen order" with scenarios, test_tabs {
+  play(() => {
+    list_three_cars(joined("ann"))
+    tab = joined("bo").open_tab("/")
+    expect tab.is_visible("3 cars for sale") and tab.is_visible("99,000 km · Imported · Mirdif")
+    expect tab.texts(css(".flies")) == ["Flies tomorrow", "Flies in 27 days", "Flies in 29 days"]
+    expect tab.texts(css(".price")) == ["AED 50,000", "AED 95,000", "AED 24,000"]
+    expect tab.texts(css(".stub dd"))
+      == ["Mon 1 Mar", "AED 90", "Thu 25 Mar", "AED 150", "Sat 20 Mar", "AED 70"]
+
+    tab.type("Order", "Lowest price")
+    expect tab.texts(css(".board h2")) == ["2020 Nissan Sunny", "2017 VW Golf", "2019 Toyota Prado"]
+    tab.type("Order", "Fewest kilometers")
+    expect tab.texts(css(".board h2")) == ["2019 Toyota Prado", "2020 Nissan Sunny", "2017 VW Golf"]
+    tab.type("Order", "Just listed")
+    expect tab.texts(css(".board h2")) == ["2020 Nissan Sunny", "2019 Toyota Prado", "2017 VW Golf"]
+  })
+}
+
+test "a buyer narrows the board by budget, body and words" with scenarios, test_tabs {
+  play(() => {
+    list_three_cars(joined("ann"))
+    tab = joined("bo").open_tab("/")
+    tab.type("Budget", "Up to AED 50,000")
+    expect tab.texts(css(".board h2")) == ["2017 VW Golf", "2020 Nissan Sunny"]
+    tab.type("Body", "Sedan")
+    expect tab.texts(css(".board h2")) == ["2020 Nissan Sunny"]
+    tab.type("Search", "marina TOYOTA")
+    expect tab.has_text(css(".empty"), "No cars match.")
+    tab.type("Budget", "Any price")
+    tab.type("Body", "Any body")
+    expect tab.texts(css(".board h2")) == ["2019 Toyota Prado"]
+  })
+}
+
+test "a car leaves the board when its last safe day ends in Dubai" with scenarios {
+  play(() => {
+    ann = joined("ann")
+    list_three_cars(ann)
+    wait(10h + 50m)
+    expect ann.send(Server.board.find(Search {})).total == 3
+    wait(10m)
+    expect ann.send(Server.board.find(Search {})).total == 2
+    expect anonymous().send(Server.board.find(Search {})) fails e and e.kind is :signed_out
+  })
+}
+
+test "an empty board says so, and a full one has pages" with scenarios, test_tabs {
+  play(() => {
+    ann = joined("ann")
+    expect ann.open_tab("/").has_text(css(".empty"), "No cars are for sale yet.")
+    for asking_price in 1..=25 {
+      _ = ann.send(Server.listings.add(Advert { ..prado(), asking_price }))
+    }
+
+    tab = ann.open_tab("/?order=cheapest&page=9")
+    expect tab.texts(css(".price")) == ["AED 25"]
+    tab.type("Search", "prado")
+    expect tab.count(css(".price")) == 24
+  })
+}
