@@ -13,6 +13,12 @@ h1 { font-size: clamp(1.5rem, 4vw, 2rem); letter-spacing: -.02em; overflow-wrap:
 .account-menu { margin-inline-start: auto }
 .price { font-size: 1.375rem; font-weight: 700; letter-spacing: -.01em; white-space: nowrap }
 
+.hint { display: block; margin-top: .25rem; color: var(--muted-foreground) }
+.fields { display: grid; grid-template-columns: repeat(auto-fit, minmax(max(8.5rem, 30%), 1fr)); gap: 1rem; align-items: start }
+.with-aside { display: grid; grid-template-columns: minmax(0, 1fr) minmax(0, 26rem); gap: 1.5rem; align-items: start }
+form:has(> .with-aside) { max-width: none }
+@media (width < 52rem) { .with-aside { grid-template-columns: minmax(0, 1fr) } }
+
 /* A link that makes the whole of its card clickable. */
 .covers { color: inherit; text-decoration: none }
 .covers::after { content: ""; position: absolute; inset: 0 }

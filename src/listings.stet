@@ -1,10 +1,30 @@
 // Listing a car, and looking after the listing.
-import calls
+import calls { Edit }
 import time { Date }
-import server/backend { Tx }
+import server/backend { Now, Tx, User }
 import ../share/calendar { dubai_date }
 import ../share/cars { Advert }
+import ./access
+import ./account
 import ./state { Listing, State }
+
+pub data ShownListing { id: Text, advert: Advert, seller_name: Text, is_mine: Bool, today: Date }
+
+export query one(user: User, db: State, now: Now, id: Text) -> ShownListing {
+  today = dubai_date(now)
+  listing = access.listing(db, user.id, id, today)
+  ShownListing {
+    id,
+    advert: listing.advert,
+    seller_name: account.name_of(db, listing.seller_id),
+    is_mine: access.is_seller(user.id, listing),
+    today,
+  }
+}
+
+export query advert_to_edit(user: User, db: State, id: Text) -> Advert {
+  access.own_listing(db, user.id, id).advert
+}
 
 // Returns the new listing's id.
 export mutation add(edit db: State, edit tx: Tx, advert: Advert) -> Text {
@@ -12,6 +32,14 @@ export mutation add(edit db: State, edit tx: Tx, advert: Advert) -> Text {
   id = tx.new_id()
   db.listings.insert(id, Listing { seller_id: tx.user_id, advert })
   id
+}
+
+export mutation update(edit db: State, edit tx: Tx, id: Text, change: Edit<Advert>) -> Advert {
+  listing = access.own_listing(db, tx.user_id, id)
+  advert = change.over(listing.advert)
+  check_dates(advert, dubai_date(tx.now))
+  db.listings.put(id, Listing { ..listing, advert })
+  advert
 }
 
 // Dates are shown without their year, so a mistyped one would otherwise go unnoticed.

@@ -1,3 +1,4 @@
+import test_tabs { css }
 import server/scenarios { anonymous, kill, start, stored_rows, wait }
 import ../share/calendar { march }
 import ../share/cars { Car }
@@ -39,5 +40,60 @@ test "a listing's dates have to make sense" with scenarios {
     expect ann.post(call.path, call.body.replace("2019", "2029")).contains("hasn't come yet")
     wait(24h * 25)
     expect joined("bo").send(call) fails e and e.message == "That day has already passed."
+  })
+}
+
+test "a seller lists a car, is told of their mistakes, and edits it" with scenarios, test_tabs {
+  play(() => {
+    tab = joined("ann").open_tab("/")
+    tab.click("Sell a car")
+    tab.type("Make", "Toyota")
+    tab.type("Model", "Prado")
+    tab.type("Year", "2019")
+    tab.type("Kilometers", "86000")
+    tab.type("Asking price (AED)", "95000")
+    tab.type("Area", "Mirdif")
+    tab.type("Body", "SUV")
+    tab.type("Daily rental (AED)", "150")
+    tab.type("Flight date", "2027-03-28")
+    tab.type("Last safe day", "2027-03-29")
+    tab.click("Put it on the board")
+    expect tab.is_visible("The last safe day can't be after the flight.")
+    tab.type("Last safe day", "2027-02-28")
+    tab.click("Put it on the board")
+    expect tab.texts(css(".field-error")) == ["That day has already passed."]
+    tab.type("Last safe day", "2027-03-25")
+    tab.click("Put it on the board")
+    expect tab.texts(css(".departure dd"))
+      == ["AED 95,000", "AED 150", "Thu 25 Mar in 24 days", "Sun 28 Mar in 27 days"]
+    expect tab.texts(css(".details dd")) == ["86,000 km", "SUV", "White", "GCC specs"]
+
+    tab.click("Edit")
+    tab.type("Asking price (AED)", "93000")
+    tab.click("Save")
+    expect tab.is_visible("AED 93,000") and tab.is_visible("Mirdif · listed by you")
+  })
+}
+
+test "a buyer can look at a listing, but can't edit it" with scenarios, test_tabs {
+  play(() => {
+    (id, bo) = (joined("ann").send(Server.listings.add(prado())), joined("bo"))
+    tab = bo.open_tab("/")
+    tab.click("2019 Toyota Prado")
+    expect tab.is_visible("Dubai Marina · listed by ann") and not tab.is_visible("Edit")
+    tab.visit("/cars/{id}/edit")
+    expect tab.is_visible("That isn't one of your cars.")
+    change = Edit.of(prado(), Advert { ..prado(), asking_price: 1 })
+    expect bo.send(Server.listings.update(id, change)) fails e and e.kind is :not_found
+  })
+}
+
+test "an edit from an old screen doesn't undo a newer one" with scenarios {
+  play(() => {
+    ann = joined("ann")
+    id = ann.send(Server.listings.add(prado()))
+    _ = ann.send(Server.listings.update(id, Edit.of(prado(), Advert { ..prado(), area: "JLT" })))
+    late = Edit.of(prado(), Advert { ..prado(), asking_price: 90_000 })
+    expect ann.send(Server.listings.update(id, late)) fails e and e.code == "changed_elsewhere"
   })
 }

@@ -4,7 +4,9 @@ import calls { CallError }
 import site
 import ./layout { Layout }
 import ./account_screen
+import ./advert_screens
 import ./board_screen
+import ./car_screen
 import ./people_screen
 import ./reset_screens
 import ./sign_in { SignInForm }

@@ -1,6 +1,7 @@
 // What the screens share.
 import avatar { Avatar }
 import icons { Icon }
+import router
 import widgets/menus
 import ../../src/account
 import ./sign_in { SignInAgain }
@@ -31,6 +32,10 @@ pub view Shell(children: view()) in Layout {
   <div class="shell">
     <header>
       <a class="brand" href="/"><Icon name={icons.plane_takeoff}/>"Sell It, Drive It Longer"</a>
+      <nav>
+        <NavLink href="/"><Icon name={icons.layout_grid}/>"Board"</NavLink>
+        <NavLink href="/sell"><Icon name={icons.circle_plus}/>"Sell a car"</NavLink>
+      </nav>
       <menus.Menu aria-label="Account menu" class="ghost account-menu">
         view label() {
           <Avatar name={@name}/> <span class="wide-only">{@name}</span>
@@ -43,6 +48,17 @@ pub view Shell(children: view()) in Layout {
   </div>
 }
 
+view NavLink(href: Href, children: view()) {
+  <a href={href} aria-current={if "/{router.segments().join("/")}" == "{href}" { "page" }}>
+    children()
+  </a>
+}
+
 // An input and its label. If what's typed is refused, Stet puts the reason after the label, inside
 // the div.
-pub view Field(label: Str, ...input) {<div><label>{label} <input .../></label></div>}
+pub view Field(label: Str, hint: Str = "", ...input) {
+  <div>
+    <label>{label} <input .../></label>
+    if not hint.is_empty() { <small class="hint">{hint}</small> }
+  </div>
+}

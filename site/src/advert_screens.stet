@@ -1,0 +1,119 @@
+// The forms that list a car and edit its listing.
+import editing { Draft }
+import router
+import ../../share/cars { Advert, Body, Color, Specs }
+import ../../share/pricing { Departure }
+import ../../src/listings
+import ./layout { Field, Shell }
+
+view SellScreen() at "/sell" in Shell {
+  var draft = Draft<Advert>.blank()
+
+  <title>"Sell your car"</title>
+  <hgroup>
+    <h1>"Sell your car"</h1>
+    <p>"Say when you fly, and each offer is ranked by what you'd keep after renting until then."</p>
+  </hgroup>
+  <form
+    edits={edit @draft}
+    key={1}
+    on.submit={
+      id = await Server.listings.add(form)
+      router.push("/cars/{id}")
+    }
+  >
+    <AdvertFields advert={edit @draft}/>
+    <footer><button class="primary">"Put it on the board"</button></footer>
+  </form>
+}
+
+view EditScreen(id: Text) at "/cars/{id}/edit" in Shell {
+  live advert = await Server.listings.advert_to_edit(id)
+  var draft = Draft.of(@advert)
+
+  <title>"Edit your listing"</title>
+  <h1>"Edit your listing"</h1>
+  <form
+    edits={edit @draft}
+    key={id}
+    on.submit={
+      await Server.listings.update(id, form)
+      router.push("/cars/{id}")
+    }
+  >
+    <AdvertFields advert={edit @draft}/>
+    <footer>
+      <button type="button" on.click={router.push("/cars/{id}")}>"Cancel"</button>
+      <button class="primary">"Save"</button>
+    </footer>
+  </form>
+}
+
+view AdvertFields(edit advert: Draft<Advert>) {
+  <div class="with-aside">
+    <div class="card stack">
+      <h2>"Your car"</h2>
+      <div class="fields">
+        <Field label="Make" value={edit @advert.car.make} placeholder="Toyota" required/>
+        <Field label="Model" value={edit @advert.car.model} placeholder="Prado" required/>
+        <Field label="Year" value={edit @advert.car.year} inputmode="numeric" required/>
+        <Field label="Kilometers" value={edit @advert.car.kilometers} inputmode="numeric" required/>
+        <Field
+          label="Asking price (AED)"
+          value={edit @advert.asking_price}
+          inputmode="numeric"
+          required
+        />
+        <Field label="Area" value={edit @advert.area} placeholder="Dubai Marina" required/>
+        <label>
+          "Body"
+          <select value={edit @advert.car.body}>
+            for body in Body.all { <option value={body.name}>{body.label}</option> }
+          </select>
+        </label>
+        <label>
+          "Color"
+          <select value={edit @advert.car.color}>
+            for color in Color.all { <option value={color.name}>{color.label}</option> }
+          </select>
+        </label>
+        <label>
+          "Specs"
+          <select value={edit @advert.car.specs}>
+            for specs in Specs.all { <option value={specs.name}>{specs.label}</option> }
+          </select>
+        </label>
+      </div>
+      <label>
+        "Description"
+        <textarea
+          value={edit @advert.description}
+          placeholder="Service history, accidents, tires, any loan to clear…"
+        ></textarea>
+      </label>
+    </div>
+    <DepartureFields departure={edit @advert.departure}/>
+  </div>
+}
+
+view DepartureFields(edit departure: Draft<Departure>) {
+  <div class="card stack">
+    <h2>"Your departure"</h2>
+    <Field label="Flight date" type="date" value={edit @departure.flight} required/>
+    <Field
+      label="Last safe day"
+      hint="The last day that leaves you time to finish the transfer and cancel your insurance and Salik. Later handovers are refused."
+      type="date"
+      value={edit @departure.last_safe_day}
+      required
+    />
+    <Field
+      label="Daily rental (AED)"
+      hint="What you'd pay for a day's rental once this car has gone."
+      value={edit @departure.daily_rental}
+      inputmode="numeric"
+      required
+    />
+    <p class="muted">"Anyone who is signed in can see these three."</p>
+  </div>
+}
