@@ -11,9 +11,15 @@ import ./roles { Role }
 pub type UserName = Text
   where not it.is_blank() and it.char_count() <= 100, "Enter a name of up to 100 characters."
 
-pub data Listing { seller_id: Text, advert: Advert }
+pub type Status = for_sale | promised(buyer_id: Text)
 
-pub fn Listing.is_on_board(self, today: Date) -> Bool { today <= @advert.departure.last_safe_day }
+// An offer only stands for the `edition` that it was made on. A new one begins whenever the car is
+// changed or leaves the board.
+pub data Listing { seller_id: Text, advert: Advert, status: Status = :for_sale, edition: Int = 1 }
+
+pub fn Listing.is_on_board(self, today: Date) -> Bool {
+  @status is :for_sale and today <= @advert.departure.last_safe_day
+}
 
 pub data ListingIndexes { seller: store.Index<Text> }
 

@@ -1,0 +1,34 @@
+// A negotiation is a series of moves between one buyer and a car's seller.
+import time { Date }
+import ./pricing { Departure, Terms }
+
+pub type Side = buyer | seller
+
+// A buyer's proposal is an offer, and a seller's is a counteroffer. A deal begins with `accept`,
+// and ends with `call_off`, or with `complete` once the car has been handed over.
+pub type MoveKind = propose | accept | decline | withdraw | call_off | complete
+
+// `terms` are those that the move proposes or answers, and `edition` is the listing's at the time.
+pub data Move { kind: MoveKind, by: Side, terms: Terms, at: Moment, edition: Int }
+
+// Where a negotiation stands. This is never saved, since the date alone can change it.
+pub type Stage =
+  | offered    // The buyer's offer can be accepted.
+  | countered  // The seller's counteroffer can be accepted.
+  | expired    // Its handover day has passed.
+  | too_late   // The seller has moved the last safe day to before its handover.
+  | outdated   // The car has been changed, or has been off the board, since it was made.
+  | ended      // It was declined or withdrawn, or the deal was called off.
+  | agreed
+  | completed
+  | sold  // The car is promised to another buyer.
+  | off_board
+
+pub fn Stage.is_open(self) -> Bool { self is :offered | :countered }
+
+pub fn Stage.is_deal(self) -> Bool { self is :agreed | :completed }
+
+// A counteroffer keeps the offer's day or moves it later, as far as the calendar still allows.
+pub fn first_day_to_counter(offer: Terms, departure: Departure, today: Date) -> Date {
+  max(today, min(offer.handover, departure.last_safe_day))
+}

@@ -1,0 +1,69 @@
+// Which moves each side may make. These are pure functions, and the page is sent their answers, so
+// it only offers what the server would allow.
+import time { Date }
+import ../share/calendar { day_text }
+import ../share/moves { Move, MoveKind, Side, Stage }
+import ./state { Listing }
+
+pub fn stage(listing: Listing, latest: Move, today: Date) -> Stage {
+  if latest.kind is :accept { return :agreed }
+  if latest.kind is :complete { return :completed }
+  if listing.status is :promised(_) { return :sold }
+  if not listing.is_on_board(today) { return :off_board }
+  if latest.kind is not :propose { return :ended }
+  if latest.edition != listing.edition { return :outdated }
+  if latest.terms.handover < today { return :expired }
+  if latest.terms.handover > listing.advert.departure.last_safe_day { return :too_late }
+  if latest.by is :buyer { :offered } else { :countered }
+}
+
+// Returns why `side` may not follow the latest move with one of this kind, or none if they may.
+pub fn refusal(listing: Listing, latest: Move, side: Side, kind: MoveKind, today: Date) -> Str? {
+  // The store's rules would all hold if nothing could be accepted, so this says exactly what can.
+  claim if kind is :accept {
+    (result is none)
+      == (latest.kind is :propose
+        and latest.by != side
+        and listing.status is :for_sale
+        and latest.edition == listing.edition
+        and today <= latest.terms.handover <= listing.advert.departure.last_safe_day)
+  }
+
+  if kind is :complete and latest.kind is :accept and today < latest.terms.handover {
+    return "The day of the handover hasn't come yet."
+  }
+
+  turn_refusal(kind, stage(listing, latest, today), side, moved_last: latest.by == side)
+}
+
+// The first row that matches wins.
+table turn_refusal(kind: MoveKind, current: Stage, side: Side, moved_last: Bool) -> Str? {
+  _                      | :sold      | _       | _     => "The car has been promised to another buyer."
+  _                      | :off_board | _       | _     => "The car is no longer on the board."
+  _                      | :completed | _       | _     => "The car has already been handed over."
+  :complete              | :agreed    | :buyer  | _     => "Only the seller can confirm the handover."
+  :call_off or :complete | :agreed    | _       | _     => none
+  _                      | :agreed    | _       | _     => "You've already agreed on a deal."
+  :call_off or :complete | _          | _       | _     => "You don't have a deal."
+  :propose               | :ended     | :seller | false => "The buyer ended this, so only they can restart it."
+  :propose               | _          | _       | _     => none
+  _                      | :ended     | _       | _     => "That offer is no longer open."
+  _                      | :expired   | _       | _     => "That offer's handover day has passed."
+  _                      | :too_late  | _       | _     => "That handover is now after the last safe day."
+  _                      | :outdated  | _       | _     => "The listing has changed since that offer."
+  :accept or :decline    | _          | _       | true  => "You can't answer your own offer."
+  :withdraw              | _          | _       | false => "You can only withdraw your own offer."
+  _                      | _          | _       | _     => none
+}
+
+// Returns why that day can't be proposed for the handover, or none if it can.
+pub fn handover_refusal(handover: Date, today: Date, last_safe_day: Date) -> Text? {
+  claim (result is none) == (today <= handover <= last_safe_day)
+
+  if handover < today { return "That day has already passed." }
+  if handover > last_safe_day {
+    return "That's too late for the paperwork. The last safe day is {day_text(last_safe_day)}."
+  }
+
+  none
+}
