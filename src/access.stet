@@ -2,7 +2,12 @@
 // test the user themselves.
 import calls
 import time { Date }
-import ./state { Listing, State }
+import server/backend { Tx, User }
+import server/private_rows
+import ../share/moves { Side }
+import ./state { Listing, Negotiation, State }
+
+// ## Listings
 
 // Every member may see these. They're by id, oldest first.
 pub fn listings_on_board(db: State, today: Date) -> List<(Text, Listing)> {
@@ -13,7 +18,8 @@ const not_on_board = "That car isn't on the board."
 
 pub fn listing(db: State, user_id: Str, id: Str, today: Date) -> Listing {
   found = db.listings.get(id) else fail calls.not_found(not_on_board)
-  if found.is_on_board(today) or is_seller(user_id, found) { return found }
+  has_offered = db.negotiations.has((id, user_id))
+  if found.is_on_board(today) or is_seller(user_id, found) or has_offered { return found }
   fail calls.not_found(not_on_board)
 }
 
@@ -22,4 +28,62 @@ pub fn is_seller(user_id: Str, found: Listing) -> Bool { found.seller_id == user
 pub fn own_listing(db: State, user_id: Str, id: Str) -> Listing {
   if db.listings.get(id) is some(found) and is_seller(user_id, found) { return found }
   fail calls.not_found("That isn't one of your cars.")
+}
+
+// A car on which the user may make a first offer.
+pub fn listing_to_buy(db: State, tx: Tx, id: Str, today: Date) -> Listing {
+  found = listing(db, tx.user_id, id, today)
+  if is_seller(tx.user_id, found) {
+    fail calls.forbidden("You can't make an offer on your own car.")
+  }
+
+  if db.negotiations.has((id, tx.user_id)) {
+    fail calls.invalid("You've already made an offer on this car.")
+  }
+
+  found
+}
+
+// ## Negotiations
+
+// Someone's place in a negotiation. Only this module can make one.
+pub check Seat {
+  pub readonly car_id: Text,
+  pub readonly buyer_id: Text,
+  pub readonly side: Side,
+  pub readonly listing: Listing,
+  pub readonly negotiation: Negotiation,
+}
+
+pub fn Seat.other_id(self) -> Text {
+  if @side is :buyer { @listing.seller_id } else { @buyer_id }
+}
+
+// Someone else's negotiation gets the same answer as one that doesn't exist.
+const no_negotiation = "You aren't part of any such negotiation."
+
+pub fn seat(db: State, user: User, car_id: Str, buyer_id: Str) -> Seat {
+  find_seat(db, user.id, car_id, buyer_id) else fail calls.not_found(no_negotiation)
+}
+
+pub fn seat_to_write(db: State, tx: Tx, car_id: Str, buyer_id: Str) -> Seat {
+  find_seat(db, tx.user_id, car_id, buyer_id) else fail calls.not_found(no_negotiation)
+}
+
+// The user's place as a buyer of this car.
+pub fn own_seat(db: State, user: User, car_id: Str) -> Seat? {
+  find_seat(db, user.id, car_id, user.id)
+}
+
+fn find_seat(db: State, user_id: Str, car_id: Str, buyer_id: Str) -> Seat? {
+  claim if result is not none {
+    user_id == buyer_id or db.listings.row(car_id)?.seller_id == user_id
+  }
+
+  found = try db.listings.get(car_id)
+  if user_id != buyer_id and not is_seller(user_id, found) { return none }
+  stored = try db.negotiations.get((car_id, buyer_id))
+  negotiation = try stored.read(private_rows.read_as(buyer_id))
+  side: Side = if user_id == buyer_id { :buyer } else { :seller }
+  Seat { car_id, buyer_id, side, listing: found, negotiation }
 }

@@ -8,7 +8,15 @@ import ./access
 import ./account
 import ./state { Listing, State }
 
-pub data ShownListing { id: Text, advert: Advert, seller_name: Text, is_mine: Bool, today: Date }
+// `my_buyer_id` is the user's own id, if they have a negotiation about this car.
+pub data ShownListing {
+  id: Text,
+  advert: Advert,
+  seller_name: Text,
+  is_mine: Bool,
+  my_buyer_id: Text?,
+  today: Date,
+}
 
 export query one(user: User, db: State, now: Now, id: Text) -> ShownListing {
   today = dubai_date(now)
@@ -18,6 +26,7 @@ export query one(user: User, db: State, now: Now, id: Text) -> ShownListing {
     advert: listing.advert,
     seller_name: account.name_of(db, listing.seller_id),
     is_mine: access.is_seller(user.id, listing),
+    my_buyer_id: access.own_seat(db, user, id)?.buyer_id,
     today,
   }
 }

@@ -1,0 +1,132 @@
+// Making offers and counteroffers, and answering them.
+import calls { Seen }
+import time { Date }
+import server/backend { Now, Tx, User }
+import ../share/calendar { day_text, dubai_date }
+import ../share/cars { Advert, Car }
+import ../share/moves { first_day_to_counter, Move, MoveKind, Side, Stage }
+import ../share/pricing { Terms }
+import ./access { Seat }
+import ./account
+import ./bargaining
+import ./state { Listing, Negotiation, State }
+
+// What someone was looking at when they made a move. Their screen may be out of date, so the move
+// is refused if any of it has changed.
+pub data Position { car_id: Text, buyer_id: Text, car: Car, move_count: Int, terms: Terms }
+
+fn position_of(seat: Seat) -> Position {
+  Position {
+    car_id: seat.car_id,
+    buyer_id: seat.buyer_id,
+    car: seat.listing.advert.car,
+    move_count: seat.negotiation.earlier.size + 1,
+    terms: seat.negotiation.latest.terms,
+  }
+}
+
+// A negotiation as one `side` sees it. `offer` is the buyer's latest, and `choices` are the moves
+// that this side may make.
+pub data Summary {
+  position: Position,
+  advert: Advert,
+  side: Side,
+  other_name: Text,
+  stage: Stage,
+  latest: Move,
+  offer: Terms,
+  choices: List<MoveKind>,
+  today: Date,
+}
+
+pub fn summarize(db: State, seat: Seat, today: Date) -> Summary {
+  Seat { listing, negotiation, side, .. } = seat
+  latest = negotiation.latest
+  Summary {
+    position: position_of(seat),
+    advert: listing.advert,
+    side,
+    other_name: account.name_of(db, seat.other_id()),
+    stage: bargaining.stage(listing, latest, today),
+    latest,
+    offer: negotiation.buyers_offer(),
+    choices: MoveKind.all.filter(
+      kind => bargaining.refusal(listing, latest, side, kind, today) is none
+    ),
+    today,
+  }
+}
+
+pub data Thread { summary: Summary, moves: List<Move> }
+
+export query thread(user: User, db: State, now: Now, car_id: Text, buyer_id: Text) -> Thread {
+  seat = access.seat(db, user, car_id, buyer_id)
+  Thread { summary: summarize(db, seat, dubai_date(now)), moves: seat.negotiation.moves() }
+}
+
+// Makes a buyer's first offer on a car.
+export mutation open(edit db: State, edit tx: Tx, car_id: Text, seen: Seen<Car>, terms: Terms) {
+  today = dubai_date(tx.now)
+  listing = access.listing_to_buy(db, tx, car_id, today)
+  seen.check_unchanged(listing.advert.car)
+  check_handover(listing, terms.handover, today)
+  latest = Move { kind: :propose, by: :buyer, terms, at: tx.now, edition: listing.edition }
+  db.put_negotiation(car_id, tx.user_id, Negotiation { earlier: [], latest })
+}
+
+// Replaces whatever was proposed before.
+export mutation propose(edit db: State, edit tx: Tx, seen: Seen<Position>, terms: Terms) {
+  today = dubai_date(tx.now)
+  seat = seat_to_move(db, tx, seen, :propose)
+  check_handover(seat.listing, terms.handover, today)
+  if seat.side is :seller { check_counter(seat, terms.handover, today) }
+  add_move(edit db, tx, seat, :propose, terms)
+}
+
+// Makes any other move, which is about the terms that were proposed last.
+export mutation decide(edit db: State, edit tx: Tx, seen: Seen<Position>, kind: MoveKind) {
+  if kind is :propose { fail calls.invalid("An offer needs a price and a day.") }
+  seat = seat_to_move(db, tx, seen, kind)
+  add_move(edit db, tx, seat, kind, seat.negotiation.latest.terms)
+  match kind {
+    :accept => db.listings.put(seat.car_id, seat.listing.with_status(:promised(seat.buyer_id)))
+    :call_off => db.listings.put(seat.car_id, seat.listing.with_status(:for_sale))
+    else => {}
+  }
+}
+
+const moved_on =
+  "This negotiation has moved on since you saw it. Look at the newest offer, and try again."
+
+fn seat_to_move(db: State, tx: Tx, seen: Seen<Position>, kind: MoveKind) -> Seat {
+  seat = access.seat_to_write(db, tx, seen.value.car_id, seen.value.buyer_id)
+  seen.check_unchanged(position_of(seat), message: moved_on)
+  refusal =
+    bargaining.refusal(seat.listing, seat.negotiation.latest, seat.side, kind, dubai_date(tx.now))
+  if refusal is some(reason) { fail calls.invalid(reason) }
+  seat
+}
+
+fn check_handover(listing: Listing, handover: Date, today: Date) {
+  refusal = bargaining.handover_refusal(handover, today, listing.advert.departure.last_safe_day)
+  if refusal is some(reason) { fail calls.invalid(reason, field: "handover") }
+}
+
+fn check_counter(seat: Seat, handover: Date, today: Date) {
+  first =
+    first_day_to_counter(seat.negotiation.buyers_offer(), seat.listing.advert.departure, today)
+  if handover < first {
+    fail calls.invalid(
+      "A counteroffer can't be for a day before {day_text(first)}.",
+      field: "handover",
+    )
+  }
+}
+
+fn add_move(edit db: State, tx: Tx, seat: Seat, kind: MoveKind, terms: Terms) {
+  latest = Move { kind, by: seat.side, terms, at: tx.now, edition: seat.listing.edition }
+  db.put_negotiation(seat.car_id, seat.buyer_id, Negotiation {
+    earlier: seat.negotiation.moves(),
+    latest,
+  })
+}

@@ -1,0 +1,104 @@
+// These scenes call the server directly, as anyone could.
+import calls { ExportCall }
+import server/scenarios { TestClient, anonymous, wait }
+import ../share/pricing { Price, terms }
+import ./account { joined, signed_in }
+import ./board { Search }
+import ./listings { prado }
+import ./main { play }
+
+// One side of a negotiation.
+pub data Party { client: TestClient, car_id: Text, buyer_id: Text }
+
+// Returns Ann, and the id of the Prado that she has listed.
+pub fn anns_prado() -> (TestClient, Text) {
+  ann = joined("ann")
+  (ann, ann.send(Server.listings.add(prado())))
+}
+
+// Has someone join, and make an offer for a day in March.
+pub fn bidder(name: Str, car_id: Str, price: Price, day: Int) -> Party {
+  client = joined(name)
+  client.send(Server.negotiations.open(car_id, Seen.of(prado().car), terms(price, day)))
+  buyer_id = client.send(Server.listings.one(car_id)).my_buyer_id else panic("they've just offered")
+  Party { client, car_id, buyer_id }
+}
+
+pub fn Party.seen_by(self, client: TestClient) -> Party { Party { ..self, client } }
+
+pub fn Party.thread(self) -> Thread { @client.send(Server.negotiations.thread(@car_id, @buyer_id)) }
+
+pub fn Party.stage(self) -> Stage { @thread().summary.stage }
+
+pub fn Party.seen(self) -> Seen<Position> { Seen.of(@thread().summary.position) }
+
+pub fn Party.propose(self, price: Price, day: Int) {
+  @client.send(Server.negotiations.propose(@seen(), terms(price, day)))
+}
+
+// The call that their screen would make now, which a test can send later.
+pub fn Party.deciding(self, kind: MoveKind) -> ExportCall<()> {
+  Server.negotiations.decide(@seen(), kind)
+}
+
+pub fn Party.decide(self, kind: MoveKind) { @client.send(@deciding(kind)) }
+
+test "only the newest counteroffer can be accepted, even if it repeats an older one"
+    with scenarios {
+  play(() => {
+    (ann, car) = anns_prado()
+    bo = bidder("bo", car, 92_000, 5)
+    bo.seen_by(ann).propose(89_750, 20)
+    accept_first = bo.deciding(:accept)
+    bo.seen_by(ann).propose(each(91_000, 89_750), 20)
+    expect bo.client.send(accept_first) fails e and e.message == moved_on
+    expect bo.seen_by(ann).decide(:accept) fails e
+      and e.message == "You can't answer your own offer."
+    bo.decide(:accept)
+    expect bo.stage() is :agreed and ann.send(Server.board.find(Search {})).total == 0
+  })
+}
+
+test "a handover has to be between today and the last safe day" with scenarios {
+  play(() => {
+    (ann, car) = anns_prado()
+    too_late = "That's too late for the paperwork. The last safe day is Thu 25 Mar."
+    expect bidder("cy", car, 99_000, 26) fails e and e.message == too_late
+    bo = bidder("bo", car, 92_000, 25)
+    expect bo.propose(92_000, 26) fails e and e.message == too_late
+    expect bo.seen_by(ann).propose(92_000, 26) fails e and e.message == too_late
+    expect bo.seen_by(ann).propose(92_000, 24) fails e and e.message.contains("before Thu 25 Mar")
+
+    bo.propose(92_000, 1)
+    wait(12h)
+    expect bo.propose(93_000, 1) fails e and e.message == "That day has already passed."
+    expect bo.seen_by(ann).decide(:accept) fails e
+      and e.message == "That offer's handover day has passed."
+    expect bo.decide(:propose) fails e and e.message == "An offer needs a price and a day."
+  })
+}
+
+test "nobody else can read a negotiation or move in it, not even an admin" with scenarios {
+  play(() => {
+    (_, car) = anns_prado()
+    (bo, rival) = (bidder("bo", car, 92_000, 5), bidder("cy", car, 90_000, 9))
+    for stranger in [rival.client, signed_in("admin")] {
+      expect bo.seen_by(stranger).thread() fails e and e.kind is :not_found
+      expect stranger.send(bo.deciding(:accept)) fails e and e.kind is :not_found
+      expect stranger.send(Server.negotiations.propose(bo.seen(), terms(1, 5))) fails e
+        and e.kind is :not_found
+    }
+
+    expect bo.seen_by(anonymous()).thread() fails e and e.kind is :signed_out
+  })
+}
+
+test "a buyer opens one negotiation on a car, and its seller none" with scenarios {
+  play(() => {
+    (ann, car) = anns_prado()
+    opening = Server.negotiations.open(car, Seen.of(prado().car), terms(90_000, 9))
+    expect ann.send(opening) fails e and e.message == "You can't make an offer on your own car."
+    expect bidder("bo", car, 92_000, 5).client.send(opening) fails e
+      and e.message == "You've already made an offer on this car."
+  })
+}
