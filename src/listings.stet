@@ -45,10 +45,18 @@ export mutation add(edit db: State, edit tx: Tx, advert: Advert) -> Text {
 
 export mutation update(edit db: State, edit tx: Tx, id: Text, change: Edit<Advert>) -> Advert {
   listing = access.own_listing(db, tx.user_id, id)
+  check_not_promised(listing)
   advert = change.over(listing.advert)
   check_dates(advert, dubai_date(tx.now))
-  db.listings.put(id, Listing { ..listing, advert })
+  edition = if advert.car == listing.advert.car { listing.edition } else { listing.edition + 1 }
+  db.listings.put(id, Listing { ..listing, advert, edition })
   advert
+}
+
+fn check_not_promised(listing: Listing) {
+  if listing.status is :promised(_) {
+    fail calls.invalid("The car is promised to a buyer, so its listing can't change.")
+  }
 }
 
 // Dates are shown without their year, so a mistyped one would otherwise go unnoticed.

@@ -1,6 +1,8 @@
 // These scenes call the server directly, as anyone could.
-import calls { ExportCall }
-import server/scenarios { TestClient, anonymous, wait }
+import calls { Edit, ExportCall }
+import tasks
+import server/scenarios { TestClient, anonymous, kill, start, wait }
+import ../share/calendar { march }
 import ../share/pricing { Price, terms }
 import ./account { joined, signed_in }
 import ./board { Search }
@@ -100,5 +102,75 @@ test "a buyer opens one negotiation on a car, and its seller none" with scenario
     expect ann.send(opening) fails e and e.message == "You can't make an offer on your own car."
     expect bidder("bo", car, 92_000, 5).client.send(opening) fails e
       and e.message == "You've already made an offer on this car."
+  })
+}
+
+test "of three buyers who accept at once, exactly one gets the car" with scenarios {
+  play(() => {
+    (ann, car) = anns_prado()
+    buyers = ["bo", "cy", "di"].map(name => bidder(name, car, 90_000, 5))
+    for buyer in buyers { buyer.seen_by(ann).propose(89_000, 20) }
+    accepts = buyers.map(buyer => buyer.client.new_call(buyer.deciding(:accept)))
+    replies = simulate(only: [], () => tasks.map_index(3, i => accepts[i].send()))
+    expect replies.count(reply => reply.contains("promised to another buyer")) == 2
+    expect buyers.count(buyer => buyer.stage() is :agreed) == 1
+  })
+}
+
+test "an acceptance is saved once, even if the server crashes or its disk fails" with scenarios {
+  play(() => {
+    (ann, car) = anns_prado()
+    bo = bidder("bo", car, 92_000, 5)
+    (same_call, accept) = (ann.with_header("idempotency-key", "k1"), bo.deciding(:accept))
+    _ = simulate(() => same_call.post_call(accept))
+    same_call.send(accept)
+    kill()
+    start([])
+    expect bo.thread().moves.map(move => move.kind) == [:propose, :accept]
+    expect ann.send(Server.board.find(Search {})).total == 0
+  })
+}
+
+test "after a deal is called off, other buyers aren't held to their old offers" with scenarios {
+  play(() => {
+    (ann, car) = anns_prado()
+    (bo, cy) = (bidder("bo", car, 92_000, 5), bidder("cy", car, 90_000, 9))
+    bo.seen_by(ann).decide(:accept)
+    cheaper = Edit.of(prado(), Advert { ..prado(), asking_price: 1 })
+    expect ann.send(Server.listings.update(car, cheaper)) fails e
+      and e.message.contains("promised to a buyer")
+
+    bo.decide(:call_off)
+    expect ann.send(Server.board.find(Search {})).total == 1
+    expect cy.seen_by(ann).decide(:accept) fails e
+      and e.message == "The listing has changed since that offer."
+    cy.seen_by(ann).propose(90_000, 9)
+    cy.decide(:accept)
+  })
+}
+
+test "a seller can't swap the car under an offer, or under a screen that's open" with scenarios {
+  play(() => {
+    (ann, car) = anns_prado()
+    bo = bidder("bo", car, 92_000, 5)
+    var worn = prado()
+    worn.car.kilometers = 286_000
+    _ = ann.send(Server.listings.update(car, Edit.of(prado(), worn)))
+    expect bo.seen_by(ann).decide(:accept) fails e
+      and e.message == "The listing has changed since that offer."
+    expect bidder("cy", car, 92_000, 5) fails e and e.code == "changed_elsewhere"
+  })
+}
+
+test "an earlier last safe day rules out just the offers that come after it" with scenarios {
+  play(() => {
+    (ann, car) = anns_prado()
+    (bo, cy) = (bidder("bo", car, 92_000, 11), bidder("cy", car, 90_000, 10))
+    var sooner = prado()
+    sooner.departure.last_safe_day = march(10)
+    _ = ann.send(Server.listings.update(car, Edit.of(prado(), sooner)))
+    expect bo.seen_by(ann).decide(:accept) fails e
+      and e.message == "That handover is now after the last safe day."
+    cy.seen_by(ann).decide(:accept)
   })
 }

@@ -1,10 +1,13 @@
 // What the server saves, and the rules that it follows. Rows are held in memory, and each change is
 // synced to a log on disk before the reply is sent.
+part rules
+
 import time { Date }
 import server/members
 import server/private_rows { Private }
 import server/saved_state
 import server/store
+import ../share/calendar { dubai_date }
 import ../share/cars { Advert }
 import ../share/moves { Move }
 import ../share/pricing { Terms }
@@ -88,7 +91,7 @@ pub State is saved_state.Stored {
   // This runs after every change, whichever mutation, job or sign-up made it. If a rule is broken,
   // nothing is saved. `stet prove` shows that no change breaks a rule that's `proved`.
   fn rules(before: State, after: State, edit tx: saved_state.Tx) {
-    State { names, listings, negotiations: _ } = after
+    State { names, listings, negotiations } = after
 
     only_own_name = names.all_changes(before.names, (member_id, _, _) => member_id == tx.user_id)
     tx.guard_rule(
@@ -96,20 +99,82 @@ pub State is saved_state.Stored {
       only_own_name or tx.role >= Role.staff.rank(),
     )
 
-    only_own_listings = listings.all_changes(before.listings, (_, was, now) => {
-      may_change_listing(tx.user_id, was, now)
-    })
-
+    only_own_listings = listings.all_changes(
+      before.listings,
+      (_, was, now) => may_change_listing(tx.user_id, was, now),
+    )
     kept_own_listings = tx.keeps_rule("only its seller can change a listing", only_own_listings)
     proved require kept_own_listings
+
+    deals_hold =
+      listings.all_changes(before.listings, (_, was, now) => keeps_promised_advert(was, now))
+    kept_deals = tx.keeps_rule("a promised car's listing doesn't change", deals_hold)
+    proved require kept_deals
+
+    offers_lapse =
+      listings.all_changes(before.listings, (_, was, now) => outdates_old_offers(was, now))
+    kept_lapses = tx.keeps_rule("offers lapse if the car changes or leaves the board", offers_lapse)
+    proved require kept_lapses
+
+    only_own_moves = negotiations.all_changes(before.negotiations, (key, _, now) => {
+      is_own_move(tx.user_id, key.1, before.listings.get(key.0), inside(now))
+    })
+
+    kept_own_moves =
+      tx.keeps_rule("only its buyer and seller move in a negotiation", only_own_moves)
+    proved require kept_own_moves
+
+    only_grows = negotiations.all_changes(before.negotiations, (_, was, now) => {
+      adds_one_move(inside(was), inside(now))
+    })
+
+    kept_history = tx.keeps_rule("what has been offered is never rewritten", only_grows)
+    proved require kept_history
+
+    in_time = negotiations.all_changes(before.negotiations, (key, _, now) => {
+      hands_over_in_time(dubai_date(tx.now), before.listings.get(key.0), inside(now))
+    })
+
+    kept_in_time = tx.keeps_rule("a handover is between today and the last safe day", in_time)
+    proved require kept_in_time
+
+    only_newest = negotiations.all_changes(before.negotiations, (key, was, now) => {
+      accepts_only_newest(before.listings.get(key.0), inside(was), inside(now))
+    })
+
+    kept_newest = tx.keeps_rule("only the newest proposal can be accepted", only_newest)
+    proved require kept_newest
+  }
+
+  // A listing names one buyer, and these two rules make that the only one who has a deal on it.
+  fn invariants(before: State, after: State, edit checks: saved_state.Checks) {
+    State { listings, negotiations, .. } = after
+
+    deals_are_promised = negotiations.all_changes(before.negotiations, (key, _, now) => {
+      is_deal(inside(now)) == (listings.get(key.0)?.status == :promised(key.1))
+    })
+
+    kept_promised = checks.keeps_rule("a deal's car is promised to its buyer", deals_are_promised)
+    proved require kept_promised
+
+    promises_have_deals = listings.all_changes(before.listings, (id, was, now) => {
+      if was?.status == now?.status { return true }
+      if was?.status is some(:promised(buyer_id))
+          and is_deal(inside(negotiations.get((id, buyer_id)))) {
+        return false
+      }
+
+      some(:promised(new_buyer_id)) = now?.status else return true
+      is_deal(inside(negotiations.get((id, new_buyer_id))))
+    })
+
+    kept_deals = checks.keeps_rule("a promise begins and ends with its deal", promises_have_deals)
+    proved require kept_deals
   }
 }
 
-// All that a buyer can do to a listing is begin or end their own deal.
-fn may_change_listing(user_id: Str, before: Listing?, after: Listing?) -> Bool {
-  now = after else return false
-  was = before else return now.seller_id == user_id
-  if now.seller_id != was.seller_id { return false }
-  is_own_deal = was.status == :promised(user_id) or now.status == :promised(user_id)
-  was.seller_id == user_id or (is_own_deal and now.advert == was.advert)
+// The rules have to read everyone's rows. A claim in main.stet stops other code from calling this.
+fn inside(row: Private<Negotiation>?) -> Negotiation? {
+  stored = try row
+  stored.read(private_rows.read_as(stored.owner))
 }

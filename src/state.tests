@@ -1,34 +1,119 @@
-// These tests break each rule in `State.rules` on purpose. The mutations never do, so nothing else
+// These tests break each of the store's rules on purpose. The mutations never do, so nothing else
 // would notice if a rule were weakened or removed.
+import ../share/calendar { march }
+import ./bargaining { move_of }
 import ./listings { prado }
 
-fn anns_car() -> Listing { Listing { seller_id: "ann", advert: prado() } }
+// Ann is selling a car. Bo and Cy have made offers, and she has countered Bo's twice.
+fn haggling() -> State {
+  var db = State {}
+  db.listings.insert("car", Listing { seller_id: "ann", advert: prado() })
+  for buyer in ["bo", "cy"] { force_move(edit db, buyer, move_of(:buyer, :propose)) }
+  for day in [15, 20] { force_move(edit db, "bo", move_of(:seller, :propose, day)) }
+  db
+}
 
-// Returns whether the rules let `user_id` make this edit, starting from a State in which Ann has
-// one car.
-fn is_allowed(user_id: Str, role: Int = 0, make_edit: fn(edit State)) -> Bool {
-  var before = State {}
-  before.listings.insert("car", anns_car())
-  var after = copy before, tx = saved_state.fake_tx(user_id, Moment.epoch(), role)
+fn promised_to_bo() -> State {
+  var db = haggling()
+  force_deal(edit db, "bo", move_of(:buyer, :accept, 20))
+  db
+}
+
+fn force_move(edit db: State, buyer_id: Str, latest: Move) {
+  earlier = inside(db.negotiations.get(("car", buyer_id)))?.moves() else []
+  db.put_negotiation("car", buyer_id, Negotiation { earlier, latest })
+}
+
+fn force_deal(edit db: State, buyer_id: Str, acceptance: Move) {
+  force_move(edit db, buyer_id, acceptance)
+  set_status(edit db, :promised(buyer_id))
+}
+
+fn set_status(edit db: State, status: Status) {
+  edit_car(edit db, listing => { listing = listing.with_status(status) })
+}
+
+fn edit_car(edit db: State, change: fn(edit Listing)) { _ = db.listings.update("car", change) }
+
+// Returns the name of the rule that `user_id` would break by this edit on 2 March, if any.
+fn broken_by(
+  user_id: Str,
+  before: State = haggling(),
+  role: Role = :member,
+  make_edit: fn(edit State),
+) -> Text? {
+  var after = copy before, tx = saved_state.fake_tx(user_id, march(2).start_of_day(), role.rank())
   make_edit(edit after)
   saved_state.run_rules(before, after, edit tx)
-  tx.broken_rule is none  // It's an Error, whose text() is the rule's message, or else its name.
+  tx.broken_rule.map(rule => "{rule.text()}")
 }
 
 test "only staff can set someone else's name" {
-  expect is_allowed("ann", current => current.names.put("ann", "Ann"))
-  expect not is_allowed("bo", current => current.names.put("ann", "Ann"))
-  expect is_allowed("bo", Role.staff.rank(), current => current.names.put("ann", "Ann"))
+  expect broken_by("ann", db => db.names.put("ann", "Ann")) is none
+  expect broken_by("bo", db => db.names.put("ann", "Ann")) is not none
+  expect broken_by("bo", role: :staff, db => db.names.put("ann", "Ann")) is none
 }
 
 test "only its seller can change a listing" {
-  cheaper = Listing { ..anns_car(), advert: Advert { ..prado(), asking_price: 1 } }
-  expect is_allowed("ann", current => current.listings.put(each("car", "new"), cheaper))
-  expect not is_allowed("bo", current => current.listings.put(each("car", "new"), cheaper))
-  expect not is_allowed("bo", current => current.listings.put("car", Listing {
-    ..cheaper,
-    seller_id: "bo",
-  }))
+  rule = "only its seller can change a listing"
+  cheaper = Listing { seller_id: "ann", advert: Advert { ..prado(), asking_price: 1 } }
+  expect broken_by("ann", db => db.listings.put(each("car", "new"), cheaper)) is none
+  expect broken_by("bo", db => db.listings.put(each("car", "new"), cheaper)) == rule
+  expect broken_by("bo", db => edit_car(edit db, car => { car.seller_id = "bo" })) == rule
+  expect broken_by("bo", db => db.listings.remove("car")) == rule
+}
 
-  expect not is_allowed("bo", current => current.listings.remove("car"))
+test "a promised car's listing doesn't change" {
+  expect broken_by("ann", promised_to_bo(), db => edit_car(edit db, car => {
+    car.advert.area = "JLT"
+  })) == "a promised car's listing doesn't change"
+}
+
+test "offers lapse if the car changes" {
+  expect broken_by("ann", db => edit_car(edit db, car => { car.advert.car.year = 2009 }))
+    == "offers lapse if the car changes or leaves the board"
+}
+
+test "only its buyer and seller move in a negotiation, each in their own name" {
+  rule = "only its buyer and seller move in a negotiation"
+  (offer, counter) = (move_of(:buyer, :propose), move_of(:seller, :propose))
+  expect broken_by("bo", db => force_move(edit db, "bo", offer)) is none
+  expect broken_by(each("ann", "cy"), db => force_move(edit db, "bo", offer)) == rule
+  expect broken_by(each("bo", "cy"), db => force_move(edit db, "bo", counter)) == rule
+  expect broken_by("ann", db => force_move(edit db, "ann", offer)) == rule
+}
+
+test "what has been offered is never rewritten" {
+  afresh = Negotiation { earlier: [], latest: move_of(:buyer, :propose) }
+  expect broken_by("bo", db => db.put_negotiation("car", "bo", afresh))
+    == "what has been offered is never rewritten"
+}
+
+test "a handover is between today and the last safe day" {
+  expect broken_by("bo", db => force_move(edit db, "bo", move_of(:buyer, :propose, each(2, 25))))
+    is none
+  expect broken_by("bo", db => force_move(edit db, "bo", move_of(:buyer, :propose, each(1, 26))))
+    == "a handover is between today and the last safe day"
+}
+
+test "only the newest proposal can be accepted, and only by the other side" {
+  rule = "only the newest proposal can be accepted"
+  expect broken_by("bo", db => force_deal(edit db, "bo", move_of(:buyer, :accept, 20))) is none
+  expect broken_by("bo", db => force_deal(edit db, "bo", move_of(:buyer, :accept, 15))) == rule
+  expect broken_by("ann", db => force_deal(edit db, "bo", move_of(:seller, :accept, 20))) == rule
+}
+
+test "a car is promised to one buyer at a time" {
+  acceptance = move_of(:seller, :accept)
+  expect broken_by("ann", db => force_deal(edit db, "cy", acceptance)) is none
+
+  // Cy's offer is renewed, since another rule would stop Ann from accepting one that has lapsed.
+  var promised = promised_to_bo()
+  force_move(edit promised, "cy", Move { ..move_of(:buyer, :propose), edition: 2 })
+  expect broken_by("ann", promised, db => force_move(edit db, "cy", acceptance))
+    == "a deal's car is promised to its buyer"
+  expect broken_by("ann", promised, db => force_deal(edit db, "cy", acceptance))
+    == "a promise begins and ends with its deal"
+  expect broken_by("di", db => set_status(edit db, :promised("di")))
+    == "a promise begins and ends with its deal"
 }

@@ -32,7 +32,12 @@ view EditScreen(id: Text) at "/cars/{id}/edit" in Shell {
   var draft = Draft.of(@advert)
 
   <title>"Edit your listing"</title>
-  <h1>"Edit your listing"</h1>
+  <hgroup>
+    <h1>"Edit your listing"</h1>
+    <p>
+      "You can change the price, area, description and departure freely. If you change anything else, open offers lapse until they're made again."
+    </p>
+  </hgroup>
   <form
     edits={edit @draft}
     key={id}
