@@ -1,6 +1,7 @@
 // What an offer is worth to someone who has to rent a car until their flight. Money is in whole
 // dirhams.
 import time { Date }
+import ./calendar { day_text }
 
 pub type Price = Int where 1 <= it <= 10_000_000, "Enter a price from AED 1 to 10,000,000."
 pub type DailyRental = Int where 0 <= it <= 10_000, "Enter a daily rental from AED 0 to 10,000."
@@ -49,3 +50,5 @@ pub proof fn more_and_later_is_never_worse(departure: Departure, better: Terms, 
 pub fn aed(amount: Int) -> Text {
   "{if amount < 0 { "−" } else { "" }}AED {amount.abs().with_commas()}"
 }
+
+pub fn Terms.text(self) -> Text { "{aed(@price)} on {day_text(@handover)}" }

@@ -19,6 +19,12 @@ h1 { font-size: clamp(1.5rem, 4vw, 2rem); letter-spacing: -.02em; overflow-wrap:
 form:has(> .with-aside) { max-width: none }
 @media (width < 52rem) { .with-aside { grid-template-columns: minmax(0, 1fr) } }
 
+.tight { --gap: .5rem }
+.terms { font-size: 1.375rem; font-weight: 700; letter-spacing: -.01em }
+.proposal { max-width: none }
+.day-slider { display: flex; flex-wrap: wrap; justify-content: space-between; color: var(--muted-foreground) }
+.day-slider input { flex: 0 0 100%; max-width: none }
+
 /* A link that makes the whole of its card clickable. */
 .covers { color: inherit; text-decoration: none }
 .covers::after { content: ""; position: absolute; inset: 0 }

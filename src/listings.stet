@@ -6,15 +6,15 @@ import ../share/calendar { dubai_date }
 import ../share/cars { Advert }
 import ./access
 import ./account
+import ./negotiations { Summary, summarize }
 import ./state { Listing, State }
 
-// `my_buyer_id` is the user's own id, if they have a negotiation about this car.
 pub data ShownListing {
   id: Text,
   advert: Advert,
   seller_name: Text,
   is_mine: Bool,
-  my_buyer_id: Text?,
+  my_negotiation: Summary?,
   today: Date,
 }
 
@@ -26,7 +26,7 @@ export query one(user: User, db: State, now: Now, id: Text) -> ShownListing {
     advert: listing.advert,
     seller_name: account.name_of(db, listing.seller_id),
     is_mine: access.is_seller(user.id, listing),
-    my_buyer_id: access.own_seat(db, user, id)?.buyer_id,
+    my_negotiation: access.own_seat(db, user, id).map(seat => summarize(db, seat, today)),
     today,
   }
 }

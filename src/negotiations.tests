@@ -22,8 +22,8 @@ pub fn anns_prado() -> (TestClient, Text) {
 pub fn bidder(name: Str, car_id: Str, price: Price, day: Int) -> Party {
   client = joined(name)
   client.send(Server.negotiations.open(car_id, Seen.of(prado().car), terms(price, day)))
-  buyer_id = client.send(Server.listings.one(car_id)).my_buyer_id else panic("they've just offered")
-  Party { client, car_id, buyer_id }
+  summary = client.send(Server.listings.one(car_id)).my_negotiation else panic("they've offered")
+  Party { client, car_id, buyer_id: summary.position.buyer_id }
 }
 
 pub fn Party.seen_by(self, client: TestClient) -> Party { Party { ..self, client } }

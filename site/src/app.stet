@@ -7,6 +7,7 @@ import ./account_screen
 import ./advert_screens
 import ./board_screen
 import ./car_screen
+import ./negotiation_screen
 import ./people_screen
 import ./reset_screens
 import ./sign_in { SignInForm }

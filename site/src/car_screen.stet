@@ -1,12 +1,16 @@
 // One car, as its seller or a buyer sees it.
+import calls
 import icons { Icon }
 import time { Date }
 import ../../share/calendar { day_text }
 import ../../share/cars { Advert }
-import ../../share/pricing { aed }
+import ../../share/pricing { Terms, aed }
 import ../../src/listings { ShownListing }
+import ../../src/negotiations { Summary }
 import ./car_picture { CarDrawing }
 import ./layout { Shell }
+import ./offer_form { OfferForm }
+import ./stages { StageBadge, address_of, explain }
 import ./wording { from_today }
 
 view CarScreen(id: Text) at "/cars/{id}" in Shell {
@@ -26,7 +30,45 @@ view CarScreen(id: Text) at "/cars/{id}" in Shell {
     }
   </header>
   <DepartureStrip advert={@listing.advert} today={@listing.today}/>
-  <CarDetails listing={@listing}/>
+  <div class="with-aside">
+    <CarDetails listing={@listing}/>
+    if @listing.my_negotiation is some(summary) {
+      <MyNegotiation summary={summary}/>
+    } else if not @listing.is_mine {
+      <FirstOffer listing={@listing}/>
+    }
+  </div>
+}
+
+view FirstOffer(listing: ShownListing) {
+  live advert = listing.advert
+  live decision = calls.deciding_on(@advert.car)
+
+  <div class="card stack">
+    <hgroup>
+      <h2>"Make an offer"</h2>
+      <p>
+        "Each day that you wait saves {listing.seller_name} {aed(@advert.departure.daily_rental)}. Other buyers can't see your offer."
+      </p>
+    </hgroup>
+    <OfferForm
+      departure={@advert.departure}
+      today={listing.today}
+      start={Terms { price: @advert.asking_price, handover: @advert.departure.last_safe_day }}
+      on.send={await Server.negotiations.open(listing.id, @decision.seen, value)}
+    />
+  </div>
+}
+
+view MyNegotiation(summary: Summary) {
+  <div class="card stack">
+    <div class="row">
+      <h2>"Your negotiation"</h2><span class="end"><StageBadge summary={summary}/></span>
+    </div>
+    <p class="terms">{summary.latest.terms.text()}</p>
+    <p role="status">{explain(summary)}</p>
+    <a class="button primary" href={address_of(summary)}>"Open the negotiation"</a>
+  </div>
 }
 
 pub view DepartureStrip(advert: Advert, today: Date) {

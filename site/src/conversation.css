@@ -1,0 +1,6 @@
+.conversation { display: flex; flex-direction: column; gap: .75rem; max-height: 28rem; margin: 0; padding: 0; overflow-y: auto; list-style: none }
+.conversation li { display: grid; justify-items: start; gap: .125rem; max-width: 90%; margin: 0 }
+.conversation li.mine { align-self: end; justify-items: end }
+.conversation p { padding: .5rem .75rem; border-radius: .875rem; background: var(--muted); white-space: pre-line; overflow-wrap: anywhere }
+.conversation .mine p { background: var(--primary); color: var(--primary-foreground) }
+.conversation small { color: var(--muted-foreground) }

@@ -1,0 +1,55 @@
+// One negotiation, which only its buyer and the seller can open.
+import calls
+import ../../share/pricing { aed }
+import ../../src/negotiations { Summary }
+import ./car_screen { DepartureStrip }
+import ./conversation { Conversation }
+import ./layout { Shell }
+import ./stages { StageBadge, explain }
+import ./worth { Breakdown, DriveBar, DriveLegend }
+
+view NegotiationScreen(
+  car_id: Text,
+  buyer_id: Text,
+) at "/cars/{car_id}/offers/{buyer_id}" in Shell {
+  live thread = await Server.negotiations.thread(car_id, buyer_id)
+  live summary = @thread.summary
+  live title =
+    "{if @summary.side is :buyer { "Buying from" } else { "Selling to" }} {@summary.other_name}"
+
+  <title>{@title}</title>
+  <hgroup>
+    <h1>{@title}</h1>
+    <p>
+      <a href="/cars/{car_id}">{@summary.advert.car.title()}</a>
+      " · Only the two of you can see this."
+    </p>
+  </hgroup>
+  <DepartureStrip advert={@summary.advert} today={@summary.today}/>
+  <div class="with-aside">
+    <Standing summary={@summary}/>
+    <Conversation thread={@thread}/>
+  </div>
+}
+
+view Standing(summary: Summary) {
+  live terms = summary.latest.terms
+  live departure = summary.advert.departure
+
+  <div class="card stack standing">
+    <div class="row">
+      <h2 class="terms">{@terms.text()}</h2>
+      <span class="end"><StageBadge summary={summary}/></span>
+    </div>
+    <p role="status">{explain(summary)}</p>
+    if summary.stage.is_open() or summary.stage is :agreed {
+      <div class="stack tight">
+        <DriveBar departure={@departure} handover={@terms.handover} today={summary.today}/>
+        <DriveLegend/>
+      </div>
+    }
+    if summary.stage.is_open() or summary.stage.is_deal() {
+      <Breakdown departure={@departure} terms={@terms} reader={summary.side}/>
+    }
+  </div>
+}

@@ -1,0 +1,44 @@
+// The form in which a buyer names a price and a day.
+import time { Date }
+import ../../share/calendar { day_text }
+import ../../share/pricing { Departure, Price, Terms }
+import ./layout { Field }
+import ./worth { Breakdown }
+
+pub view OfferForm(departure: Departure, today: Date, start: Terms, on.send: Terms) {
+  var price: Price? = start.price
+  var handover: Date? = max(today, min(start.handover, departure.last_safe_day))
+
+  <form class="proposal" on.submit={await on.send(form)}>
+    <HandoverField handover={edit @handover} first={today} last={departure.last_safe_day}/>
+    <Field label="Your price (AED)" name="price" inputmode="numeric" value={edit @price} required/>
+    if @price is some(price)
+        and @handover is some(handover)
+        and today <= handover <= departure.last_safe_day {
+      <Breakdown departure={departure} terms={Terms { price, handover }} reader={:buyer}/>
+    }
+    <button class="primary">"Send offer"</button>
+  </form>
+}
+
+// A date field, and a slider over the days that are allowed.
+pub view HandoverField(edit handover: Date?, first: Date, last: Date) {
+  live offset = time.days_between(first, @handover else first)
+
+  <Field label="Handover day" name="handover" type="date" value={edit @handover} required/>
+  if first < last {
+    <div class="day-slider">
+      <input
+        type="range"
+        aria-label="Move the handover"
+        aria-valuetext={day_text(@handover else first)}
+        min="0"
+        max={time.days_between(first, last)}
+        value={@offset}
+        on.input={@handover = first.plus_days(value)}
+      />
+      <small>{day_text(first)}</small>
+      <small>"{day_text(last)}, the last safe day"</small>
+    </div>
+  }
+}

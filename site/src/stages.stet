@@ -1,0 +1,46 @@
+// Where a negotiation stands, in words for the person who's looking at it.
+import ../../share/moves { Stage }
+import ../../src/negotiations { Summary }
+
+table badge(stage: Stage, moved_last: Bool) -> (Literal, Literal) {
+  :offered or :countered | false => ("Your turn", "warning")
+  :offered               | true  => ("Offer sent", "primary")
+  :countered             | true  => ("You countered", "primary")
+  :expired               | _     => ("Day passed", "")
+  :too_late              | _     => ("Too late", "")
+  :outdated              | _     => ("Lapsed", "")
+  :ended                 | _     => ("Ended", "")
+  :agreed                | _     => ("Agreed", "success")
+  :completed             | _     => ("Handed over", "success")
+  :sold                  | _     => ("Sold to another", "")
+  :off_board             | _     => ("Off the board", "")
+}
+
+pub view StageBadge(summary: Summary) {
+  (text, tone) = badge(summary.stage, moved_last: summary.latest.by == summary.side)
+
+  <span class="badge stage {tone}">{text}</span>
+}
+
+pub fn explain(summary: Summary) -> Text {
+  other = summary.other_name
+  moved_last = summary.latest.by == summary.side
+  match summary.stage {
+    :offered | :countered if moved_last => "Waiting for {other} to answer."
+    :offered => "{other} has made you this offer."
+    :countered => "{other} has made you this counteroffer."
+    :expired => "That day has passed, so this can't be accepted."
+    :too_late => "The last safe day has moved to before this handover, so it can't be accepted."
+    :outdated =>
+      "The car's details changed or it left the board after this was sent, so it has lapsed."
+    :ended => "{if moved_last { "You" } else { other }} ended this negotiation."
+    :agreed => "It's a deal. Arrange the inspection, the payment and the transfer with {other}."
+    :completed => "The car has been handed over."
+    :sold => "The car has been promised to another buyer."
+    :off_board => "The car is no longer on the board."
+  }
+}
+
+pub fn address_of(summary: Summary) -> Href {
+  "/cars/{summary.position.car_id}/offers/{summary.position.buyer_id}"
+}
