@@ -7,6 +7,7 @@
   --font-size: 15px;
   --radius: 10px;
   --night: #12303f;
+  --tint: #1595a61c;
 }
 
 h1 { font-size: clamp(1.5rem, 4vw, 2rem); letter-spacing: -.02em; overflow-wrap: anywhere }

@@ -1,9 +1,9 @@
 // Scenes run the real main on a simulated network, disk and clock. Those in this file negotiate
 // through the page.
 import test_tabs { css }
-import server/scenarios
-import ./account { joined }  // so that stet eval has it
-import ./negotiations { anns_prado }
+import server/scenarios { becomes_true, wait }
+import ./account { joined }
+import ./negotiations { anns_prado, bidder }
 
 // Starts the server and runs a scene. Put any settings that the server needs here, as in "LIMIT=5".
 pub fn play(scene: fn()) {
@@ -43,5 +43,99 @@ test "a buyer sees what an offer is worth as they write it, and can't go past th
     expect tab.name_of(css(".drive-bar")) == "Own car for 4 days, then a rental for 23 days"
     expect tab.attribute(css(".drive-bar .own"), "style") == "flex-grow: 4;"
     expect tab.attribute(css(".drive-bar .rented"), "style") == "flex-grow: 23;"
+  })
+}
+
+test "a seller is shown the equally good price for each day, and the buyer accepts it"
+    with scenarios, test_tabs {
+  play(() => {
+    (ann, car) = anns_prado()
+    bo = bidder("bo", car, 92_000, 5)
+    (seller, buyer) = (bo.seen_by(ann).open_tab(), bo.open_tab())
+    expect seller.texts(css(".decisions button")) == ["Accept", "Decline"]
+    expect buyer.texts(css(".decisions button")) == ["Withdraw"]
+    expect seller.texts(css(".equal-price p"))
+      == ["AED 89,000 on Thu 25 Mar is as good as bo's offer."]
+    seller.type("Move the handover", "15")
+    expect seller.texts(css(".equal-price p"))
+      == ["AED 89,750 on Sat 20 Mar is as good as bo's offer."]
+    expect seller.has_text(css(".verdict"), "You'd keep AED 88,550, which is the same as")
+    seller.click("Send counteroffer")
+
+    expect becomes_true(15s, () => buyer.is_visible("ann has made you this counteroffer."))
+    expect buyer.texts(css(".standing .breakdown dd")) == ["AED 89,750", "−AED 1,200", "AED 88,550"]
+    buyer.click("Accept")
+    buyer.click("Yes, accept")
+    expect becomes_true(15s, () => seller.is_visible("Agreed"))
+    expect seller.texts(css(".conversation p")) == [
+      "Offered AED 92,000 on Fri 5 Mar",
+      "Countered with AED 89,750 on Sat 20 Mar",
+      "Accepted AED 89,750 on Sat 20 Mar",
+    ]
+  })
+}
+
+test "a price that the seller typed stays, and is always compared with the buyer's own offer"
+    with scenarios, test_tabs {
+  play(() => {
+    (ann, car) = anns_prado()
+    bo = bidder("bo", car, 80_000, 2)
+    bo.propose(92_000, 5)
+    tab = bo.seen_by(ann).open_tab()
+    tab.type("Your price (AED)", "90000")
+    expect tab.has_text(css(".verdict"), "AED 89,550, which is AED 1,000 more than")
+    tab.type("Handover day", "2027-03-10")
+    expect tab.has_text(css(".verdict"), "AED 87,300, which is AED 1,250 less than")
+    tab.click("Send counteroffer")
+    expect tab.is_visible("Countered with AED 90,000 on Wed 10 Mar")
+    expect tab.texts(css(".equal-price p"))
+      == ["AED 89,000 on Thu 25 Mar is as good as bo's offer."]
+  })
+}
+
+test "a buyer doesn't accept a counteroffer that came while they were confirming"
+    with scenarios, test_tabs {
+  play(() => {
+    (ann, car) = anns_prado()
+    bo = bidder("bo", car, 92_000, 5)
+    bo.seen_by(ann).propose(89_750, 20)
+    tab = bo.open_tab()
+    tab.click("Accept")
+    bo.seen_by(ann).propose(99_000, 20)
+    wait(each(0s, 20s))
+    tab.click("Yes, accept")
+    expect bo.stage() is :countered and tab.is_visible("AED 99,000 on Sat 20 Mar")
+    expect tab.has_text(css("body"), "has changed since")
+  })
+}
+
+test "an offer is made once, whatever the network does" with scenarios, test_tabs {
+  play(() => {
+    (_, car) = anns_prado()
+    tab = bidder("bo", car, 92_000, 5).open_tab()
+    tab.type("Your price (AED)", "93000")
+    tab.set_network(each(:lost_request(1), :lost_reply(1), :repeat(5s)))
+    tab.click("Send offer")
+    wait(45s)
+    expect tab.texts(css(".conversation p"))
+      == ["Offered AED 92,000 on Fri 5 Mar", "Offered AED 93,000 on Fri 5 Mar"]
+  })
+}
+
+test "the seller confirms the handover on its day, and the deal is then final"
+    with scenarios, test_tabs {
+  play(() => {
+    (ann, car) = anns_prado()
+    bo = bidder("bo", car, 92_000, 2)
+    bo.seen_by(ann).decide(:accept)
+    expect bo.seen_by(ann).decide(:complete) fails e and e.message.contains("hasn't come yet")
+    wait(12h)
+    expect bo.open_tab().texts(css(".decisions button")) == ["Call off the deal"]
+    expect bo.decide(:complete) fails e and e.message.contains("Only the seller")
+    tab = bo.seen_by(ann).open_tab()
+    tab.click("Confirm the handover")
+    tab.click("Yes, confirm the handover")
+    expect tab.is_visible("Handed over") and not tab.is_visible("Send counteroffer")
+    expect bo.decide(:call_off) fails e and e.message == "The car has already been handed over."
   })
 }

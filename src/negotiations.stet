@@ -96,7 +96,7 @@ export mutation decide(edit db: State, edit tx: Tx, seen: Seen<Position>, kind: 
 }
 
 const moved_on =
-  "This negotiation has moved on since you saw it. Look at the newest offer, and try again."
+  "This negotiation has changed since you saw it. Look at the newest offer, and try again."
 
 fn seat_to_move(db: State, tx: Tx, seen: Seen<Position>, kind: MoveKind) -> Seat {
   seat = access.seat_to_write(db, tx, seen.value.car_id, seen.value.buyer_id)

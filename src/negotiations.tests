@@ -1,6 +1,7 @@
 // These scenes call the server directly, as anyone could.
 import calls { Edit, ExportCall }
 import tasks
+import test_tabs { BrowserTab }
 import server/scenarios { TestClient, anonymous, kill, start, wait }
 import ../share/calendar { march }
 import ../share/pricing { Price, terms }
@@ -27,6 +28,8 @@ pub fn bidder(name: Str, car_id: Str, price: Price, day: Int) -> Party {
 }
 
 pub fn Party.seen_by(self, client: TestClient) -> Party { Party { ..self, client } }
+
+pub fn Party.open_tab(self) -> BrowserTab { @client.open_tab("/cars/{@car_id}/offers/{@buyer_id}") }
 
 pub fn Party.thread(self) -> Thread { @client.send(Server.negotiations.thread(@car_id, @buyer_id)) }
 

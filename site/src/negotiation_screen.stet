@@ -4,7 +4,10 @@ import ../../share/pricing { aed }
 import ../../src/negotiations { Summary }
 import ./car_screen { DepartureStrip }
 import ./conversation { Conversation }
+import ./counter_form { CounterForm }
+import ./decisions { DecisionButtons }
 import ./layout { Shell }
+import ./offer_form { OfferForm }
 import ./stages { StageBadge, explain }
 import ./worth { Breakdown, DriveBar, DriveLegend }
 
@@ -27,7 +30,10 @@ view NegotiationScreen(
   </hgroup>
   <DepartureStrip advert={@summary.advert} today={@summary.today}/>
   <div class="with-aside">
-    <Standing summary={@summary}/>
+    <div class="stack">
+      <Standing summary={@summary}/>
+      if @summary.choices.has(:propose) { <Proposal summary={@summary}/> }
+    </div>
     <Conversation thread={@thread}/>
   </div>
 }
@@ -50,6 +56,38 @@ view Standing(summary: Summary) {
     }
     if summary.stage.is_open() or summary.stage.is_deal() {
       <Breakdown departure={@departure} terms={@terms} reader={summary.side}/>
+    }
+    <DecisionButtons summary={summary}/>
+  </div>
+}
+
+// Each form starts afresh after a move, from the terms that are then on the table.
+view Proposal(summary: Summary) {
+  live deciding = calls.deciding_on(summary.position)
+
+  <div class="card stack">
+    if summary.side is :seller {
+      <hgroup>
+        <h2>"Drive it longer"</h2>
+        <p>"Counter with a later day. The rental that you save can come off the price."</p>
+      </hgroup>
+      <CounterForm
+        key={summary.position.move_count}
+        summary={summary}
+        on.send={await Server.negotiations.propose(@deciding.seen, value)}
+      />
+    } else {
+      <hgroup>
+        <h2>"Make a new offer"</h2>
+        <p>"It replaces the one above."</p>
+      </hgroup>
+      <OfferForm
+        key={summary.position.move_count}
+        departure={summary.advert.departure}
+        today={summary.today}
+        start={summary.latest.terms}
+        on.send={await Server.negotiations.propose(@deciding.seen, value)}
+      />
     }
   </div>
 }

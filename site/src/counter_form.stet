@@ -1,0 +1,77 @@
+// The form in which a seller asks to keep the car longer, and learns what that's worth.
+import time { Date }
+import ../../share/calendar { day_text }
+import ../../share/moves { first_day_to_counter }
+import ../../share/pricing { aed, Price, Terms }
+import ../../src/negotiations { Summary }
+import ./layout { Field }
+import ./offer_form { HandoverField }
+
+pub view CounterForm(summary: Summary, on.send: Terms) {
+  live departure = summary.advert.departure
+  live first = first_day_to_counter(summary.offer, @departure, summary.today)
+  var handover: Date? = summary.advert.departure.last_safe_day
+  var price: Price? = none
+  var is_price_chosen = false
+
+  // The price follows the day until the seller picks one.
+  task follow_day {
+    restart on @handover, @departure
+
+    if not @is_price_chosen and @handover is some(day) {
+      @price = @departure.equal_price(summary.offer, day)
+    }
+  }
+
+  <form class="proposal" on.submit={await on.send(form)}>
+    <HandoverField handover={edit @handover} first={@first} last={@departure.last_safe_day}/>
+    if @handover is some(day) and @first <= day <= @departure.last_safe_day {
+      <div class="equal-prices">
+        <EqualPrice
+          rival="{summary.other_name}'s offer"
+          day={day}
+          price={@departure.equal_price(summary.offer, day)}
+          on.use={(@price, @is_price_chosen) = (value, false)}
+        />
+      </div>
+    }
+    <Field
+      label="Your price (AED)"
+      name="price"
+      inputmode="numeric"
+      value={edit @price}
+      on.input={@is_price_chosen = true}
+      required
+    />
+    if @price is some(price)
+        and @handover is some(day)
+        and @first <= day <= @departure.last_safe_day {
+      kept = @departure.value_of(Terms { price, handover: day })
+      <p class="verdict">
+        "You'd keep "<strong>{aed(kept)}</strong>
+        ", which is {compare(kept, @departure.value_of(summary.offer))} with their offer of {summary.offer.text()}."
+      </p>
+    }
+    <footer><button class="primary">"Send counteroffer"</button></footer>
+  </form>
+}
+
+view EqualPrice(rival: Str, day: Date, price: Price?, on.use: Price) {
+  <div class="equal-price">
+    if price is some(amount) {
+      <p>
+        <strong class="price">{aed(amount)}</strong>" on {day_text(day)} is as good as {rival}."
+      </p>
+      <button type="button" class="small" aria-label="Match {rival}" on.click={on.use(amount)}>
+        "Match"
+      </button>
+    } else {
+      <p>"No price on {day_text(day)} comes to the same as {rival}."</p>
+    }
+  </div>
+}
+
+fn compare(amount: Int, other: Int) -> Text {
+  if amount == other { return "the same as" }
+  "{aed((amount - other).abs())} {if amount > other { "more" } else { "less" }} than"
+}
