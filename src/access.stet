@@ -75,6 +75,12 @@ pub fn own_seat(db: State, user: User, car_id: Str) -> Seat? {
   find_seat(db, user.id, car_id, user.id)
 }
 
+// Every negotiation about a car, if the user is its seller.
+pub fn seats_as_seller(db: State, user: User, car_id: Str) -> List<Seat> {
+  if db.listings.get(car_id)?.seller_id != user.id { return [] }
+  db.negotiations.all().under(car_id).keys().filter_map(key => find_seat(db, user.id, key.0, key.1))
+}
+
 fn find_seat(db: State, user_id: Str, car_id: Str, buyer_id: Str) -> Seat? {
   claim if result is not none {
     user_id == buyer_id or db.listings.row(car_id)?.seller_id == user_id

@@ -7,6 +7,7 @@ import ./board
 import ./listings
 import ./negotiations
 import ./people
+import ./ranking
 import ./reset
 import ./state { database }
 
@@ -24,6 +25,7 @@ pub fn add(edit router: backend.Router) {
   listings.add_routes(edit router)
   negotiations.add_routes(edit router)
   people.add_routes(edit router)
+  ranking.add_routes(edit router)
   reset.add_routes(edit router)
   backend.add_sign_out(edit router, database)
   router.background(() => account_mail.send_codes(database))

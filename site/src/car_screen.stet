@@ -7,14 +7,17 @@ import ../../share/cars { Advert }
 import ../../share/pricing { Terms, aed }
 import ../../src/listings { ShownListing }
 import ../../src/negotiations { Summary }
+import ../../src/ranking
 import ./car_picture { CarDrawing }
 import ./layout { Shell }
 import ./offer_form { OfferForm }
+import ./offers_table { SellersOffers }
 import ./stages { StageBadge, address_of, explain }
 import ./wording { from_today }
 
 view CarScreen(id: Text) at "/cars/{id}" in Shell {
   live listing = await Server.listings.one(id)
+  live offers = await Server.ranking.for_car(id)
   live title = @listing.advert.car.title()
 
   <title>{@title}</title>
@@ -30,6 +33,7 @@ view CarScreen(id: Text) at "/cars/{id}" in Shell {
     }
   </header>
   <DepartureStrip advert={@listing.advert} today={@listing.today}/>
+  if @listing.is_mine { <SellersOffers offers={@offers}/> }
   <div class="with-aside">
     <CarDetails listing={@listing}/>
     if @listing.my_negotiation is some(summary) {

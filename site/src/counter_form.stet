@@ -7,19 +7,21 @@ import ../../src/negotiations { Summary }
 import ./layout { Field }
 import ./offer_form { HandoverField }
 
-pub view CounterForm(summary: Summary, on.send: Terms) {
+// `best` is the negotiation at the top of the seller's ranking.
+pub view CounterForm(summary: Summary, best: Summary?, on.send: Terms) {
   live departure = summary.advert.departure
   live first = first_day_to_counter(summary.offer, @departure, summary.today)
   var handover: Date? = summary.advert.departure.last_safe_day
   var price: Price? = none
-  var is_price_chosen = false
 
-  // The price follows the day until the seller picks one.
+  // The price follows the day, so as to match this offer, until the seller types their own.
+  var matching: Terms? = summary.offer
+
   task follow_day {
-    restart on @handover, @departure
+    restart on @handover, @departure, @matching
 
-    if not @is_price_chosen and @handover is some(day) {
-      @price = @departure.equal_price(summary.offer, day)
+    if @matching is some(offer) and @handover is some(day) {
+      @price = @departure.equal_price(offer, day)
     }
   }
 
@@ -31,8 +33,17 @@ pub view CounterForm(summary: Summary, on.send: Terms) {
           rival="{summary.other_name}'s offer"
           day={day}
           price={@departure.equal_price(summary.offer, day)}
-          on.use={(@price, @is_price_chosen) = (value, false)}
+          on.use={@matching = summary.offer}
         />
+        if best is some(rival)
+            and @departure.value_of(rival.offer) > @departure.value_of(summary.offer) {
+          <EqualPrice
+            rival="{rival.other_name}'s better offer"
+            day={day}
+            price={@departure.equal_price(rival.offer, day)}
+            on.use={@matching = rival.offer}
+          />
+        }
       </div>
     }
     <Field
@@ -40,7 +51,7 @@ pub view CounterForm(summary: Summary, on.send: Terms) {
       name="price"
       inputmode="numeric"
       value={edit @price}
-      on.input={@is_price_chosen = true}
+      on.input={@matching = none}
       required
     />
     if @price is some(price)
@@ -56,13 +67,13 @@ pub view CounterForm(summary: Summary, on.send: Terms) {
   </form>
 }
 
-view EqualPrice(rival: Str, day: Date, price: Price?, on.use: Price) {
+view EqualPrice(rival: Str, day: Date, price: Price?, on.use) {
   <div class="equal-price">
     if price is some(amount) {
       <p>
         <strong class="price">{aed(amount)}</strong>" on {day_text(day)} is as good as {rival}."
       </p>
-      <button type="button" class="small" aria-label="Match {rival}" on.click={on.use(amount)}>
+      <button type="button" class="small" aria-label="Match {rival}" on.click={on.use()}>
         "Match"
       </button>
     } else {

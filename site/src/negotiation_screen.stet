@@ -2,6 +2,7 @@
 import calls
 import ../../share/pricing { aed }
 import ../../src/negotiations { Summary }
+import ../../src/ranking
 import ./car_screen { DepartureStrip }
 import ./conversation { Conversation }
 import ./counter_form { CounterForm }
@@ -16,6 +17,7 @@ view NegotiationScreen(
   buyer_id: Text,
 ) at "/cars/{car_id}/offers/{buyer_id}" in Shell {
   live thread = await Server.negotiations.thread(car_id, buyer_id)
+  live offers = await Server.ranking.for_car(car_id)
   live summary = @thread.summary
   live title =
     "{if @summary.side is :buyer { "Buying from" } else { "Selling to" }} {@summary.other_name}"
@@ -32,7 +34,9 @@ view NegotiationScreen(
   <div class="with-aside">
     <div class="stack">
       <Standing summary={@summary}/>
-      if @summary.choices.has(:propose) { <Proposal summary={@summary}/> }
+      if @summary.choices.has(:propose) {
+        <Proposal summary={@summary} best={@offers.ranked.first()}/>
+      }
     </div>
     <Conversation thread={@thread}/>
   </div>
@@ -62,7 +66,7 @@ view Standing(summary: Summary) {
 }
 
 // Each form starts afresh after a move, from the terms that are then on the table.
-view Proposal(summary: Summary) {
+view Proposal(summary: Summary, best: Summary?) {
   live deciding = calls.deciding_on(summary.position)
 
   <div class="card stack">
@@ -74,6 +78,7 @@ view Proposal(summary: Summary) {
       <CounterForm
         key={summary.position.move_count}
         summary={summary}
+        best={best}
         on.send={await Server.negotiations.propose(@deciding.seen, value)}
       />
     } else {

@@ -1,0 +1,106 @@
+// What a seller has been offered for one car, best first.
+import fields
+import time { Date }
+import extra/data_table { column }
+import ../../share/calendar { day_text }
+import ../../share/pricing { aed }
+import ../../src/negotiations { Summary }
+import ../../src/ranking { Offers }
+import ./stages { StageBadge, address_of }
+import ./wording { days_text }
+import ./worth { DriveBar, DriveLegend }
+
+data Row { rank: Int, buyer: Text, handover: Date, price: Int, rental: Int, kept: Int }
+Row is fields.Fields
+
+fn row_of(rank: Int, summary: Summary) -> Row {
+  (departure, offer) = (summary.advert.departure, summary.offer)
+  Row {
+    rank,
+    buyer: summary.other_name,
+    handover: offer.handover,
+    price: offer.price,
+    rental: departure.rental_cost(offer.handover),
+    kept: departure.value_of(offer),
+  }
+}
+
+pub view SellersOffers(offers: Offers) {
+  if not offers.ranked.is_empty() {
+    <Ranking ranked={offers.ranked}/>
+  } else if offers.others.is_empty() {
+    <p class="empty">"No offers yet. They'll be ranked here by what you keep after renting."</p>
+  }
+  if not offers.others.is_empty() {
+    <ul class="list card negotiations" aria-label="Other negotiations">
+      for summary in offers.others key summary.position.buyer_id {
+        <li>
+          <div>
+            <a class="covers" href={address_of(summary)}>{summary.other_name}</a>
+            <small>{summary.latest.terms.text()}</small>
+          </div>
+          <StageBadge summary={summary}/>
+        </li>
+      }
+    </ul>
+  }
+}
+
+view Ranking(ranked: List<Summary>) {
+  live rows = List.filled_by(ranked.size, i => row_of(i + 1, ranked[i]))
+  live columns = [
+    column("rank", "Rank", cell_class: "wide-only"),
+    column("buyer", "Buyer", cell_class: "card-top"),
+    column("handover", "Handover"),
+    column("price", "Price"),
+    column("rental", "Rental"),
+    column("kept", "You keep"),
+    column("stage", "Status", cell_class: "card-top", has_data: false),
+  ]
+  live table =
+    data_table.table(@rows, row => "{row.rank}", @columns, default_sort: "rank", is_paged: false)
+
+  <div class="stack">
+    <div class="row"><h2>"Offers, by what you keep"</h2><div class="end"><DriveLegend/></div></div>
+    <Upset rows={@rows}/>
+    <data_table.Table table={@table} label="Offers" class="ranking">
+      view cell(row, field) {
+        if ranked.get(row.rank - 1) is some(summary) {
+          <Cell row={row} field={field} summary={summary}/>
+        }
+      }
+    </data_table.Table>
+  </div>
+}
+
+view Cell(row: Row, field: Str, summary: Summary) {
+  departure = summary.advert.departure
+
+  match field {
+    "rank" => <span class="rank" class.best={row.rank == 1}>"{row.rank}"</span>
+    "buyer" => <a class="row-link" href={address_of(summary)}>{row.buyer}</a>
+    "handover" => <div class="handover">
+      {day_text(row.handover)}
+      <DriveBar departure={departure} handover={row.handover} today={summary.today}/>
+    </div>
+    "price" => <span class="offered">{aed(row.price)}</span>
+    "rental" => <span class="rental">
+      "{aed(-row.rental)} "<small>"for {days_text(departure.rental_days(row.handover))}"</small>
+    </span>
+    "kept" => <strong class="kept">{aed(row.kept)}</strong>
+    else => <StageBadge summary={summary}/>
+  }
+}
+
+// Says so when the highest price isn't the best offer, which is the mistake that this app prevents.
+view Upset(rows: List<Row>) {
+  best = rows.first() else return
+  highest = rows.min_by(row => (-row.price, row.rank)) else return
+
+  if highest.kept < best.kept {
+    <p class="upset">
+      "{highest.buyer} offers {aed(highest.price - best.price)} more, but "
+      <strong>"{best.buyer}'s offer leaves you {aed(best.kept - highest.kept)} better off."</strong>
+    </p>
+  }
+}
