@@ -11,6 +11,9 @@
 }
 
 h1 { font-size: clamp(1.5rem, 4vw, 2rem); letter-spacing: -.02em; overflow-wrap: anywhere }
+p, dl { margin-block: 0 }
+hgroup p { margin-top: .25rem; max-width: none }
+main.flow > * { margin-block: 0 1.5rem }
 .account-menu { margin-inline-start: auto }
 .price { font-size: 1.375rem; font-weight: 700; letter-spacing: -.01em; white-space: nowrap }
 
@@ -20,6 +23,7 @@ h1 { font-size: clamp(1.5rem, 4vw, 2rem); letter-spacing: -.02em; overflow-wrap:
 form:has(> .with-aside) { max-width: none }
 @media (width < 52rem) { .with-aside { grid-template-columns: minmax(0, 1fr) } }
 
+.list.card { padding-block: .25rem }
 .tight { --gap: .5rem }
 .terms { font-size: 1.375rem; font-weight: 700; letter-spacing: -.01em }
 .proposal { max-width: none }
@@ -27,6 +31,7 @@ form:has(> .with-aside) { max-width: none }
 .day-slider input { flex: 0 0 100%; max-width: none }
 
 /* A link that makes the whole of its card clickable. */
+li:has(.covers) { position: relative }
 .covers { color: inherit; text-decoration: none }
 .covers::after { content: ""; position: absolute; inset: 0 }
 

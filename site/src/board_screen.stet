@@ -27,7 +27,7 @@ view BoardScreen(
     page: @page,
   })
 
-  <hgroup class="board-heading">
+  <hgroup>
     <h1>"Cars whose owners are flying out"</h1>
     <p>
       "Every day that you can wait is a day that they don't have to rent. So offer a later handover, and pay less."

@@ -27,7 +27,7 @@ pub view CarDrawing(car: Car) {
     role="img"
     aria-label="Drawing: {car.color.label} {car.body.label}"
   >
-    <circle class="sun" cx="104" cy="52" r="24"/>
+    <circle class="sun" cx="218" cy="46" r="20"/>
     <path class="skyline" d={skyline}/>
     <rect class="road" y="184" width="360" height="32"/>
     <ellipse cx="180" cy="189" rx="140" ry="5" fill="#0003"/>

@@ -17,7 +17,7 @@ pub view OfferForm(departure: Departure, today: Date, start: Terms, on.send: Ter
         and today <= handover <= departure.last_safe_day {
       <Breakdown departure={departure} terms={Terms { price, handover }} reader={:buyer}/>
     }
-    <button class="primary">"Send offer"</button>
+    <footer><button class="primary">"Send offer"</button></footer>
   </form>
 }
 

@@ -1,4 +1,4 @@
-.upset { padding: .75rem 1rem; border-radius: var(--radius); background: var(--tint) }
+.upset { max-width: none; padding: .75rem 1rem; border-radius: var(--radius); background: var(--tint) }
 .rank { display: inline-grid; place-items: center; width: 1.75rem; height: 1.75rem; border-radius: 50%; background: var(--muted); font-weight: 600 }
 .rank.best { background: var(--primary); color: var(--primary-foreground) }
 .handover { display: grid; gap: .25rem; width: clamp(8rem, 18vw, 16rem); padding-block: .5rem }

@@ -32,7 +32,7 @@ pub view SellersOffers(offers: Offers) {
     <p class="empty">"No offers yet. They'll be ranked here by what you keep after renting."</p>
   }
   if not offers.others.is_empty() {
-    <ul class="list card negotiations" aria-label="Other negotiations">
+    <ul class="list card" aria-label="Other negotiations">
       for summary in offers.others key summary.position.buyer_id {
         <li>
           <div>
@@ -57,8 +57,7 @@ view Ranking(ranked: List<Summary>) {
     column("kept", "You keep"),
     column("stage", "Status", cell_class: "card-top", has_data: false),
   ]
-  live table =
-    data_table.table(@rows, row => "{row.rank}", @columns, default_sort: "rank", is_paged: false)
+  live table = data_table.table(@rows, row => "{row.rank}", @columns, default_sort: "rank")
 
   <div class="stack">
     <div class="row"><h2>"Offers, by what you keep"</h2><div class="end"><DriveLegend/></div></div>
@@ -70,6 +69,7 @@ view Ranking(ranked: List<Summary>) {
         }
       }
     </data_table.Table>
+    if @table.page_count > 1 { <data_table.Footer table={@table}/> }
   </div>
 }
 
