@@ -5,7 +5,10 @@ import time { Date }
 import server/backend { Tx, User }
 import server/private_rows
 import ../share/moves { Side }
+import ./roles { Role }
 import ./state { Listing, Negotiation, State }
+
+pub fn is_staff(user: User) -> Bool { user.role >= Role.staff.rank() }
 
 // ## Listings
 

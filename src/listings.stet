@@ -1,19 +1,34 @@
 // Listing a car, and looking after the listing.
 import calls { Edit }
 import time { Date }
-import server/backend { Now, Tx, User }
+import server/backend { Now, Staff, Tx, User }
 import ../share/calendar { dubai_date }
 import ../share/cars { Advert }
 import ./access
 import ./account
 import ./negotiations { Summary, summarize }
-import ./state { Listing, State }
+import ./state { Listing, State, Status }
+
+// Unlike a saved Status, this doesn't say who the buyer is.
+pub type Availability = on_board | paused | overdue | promised | taken_down
+
+pub fn availability_of(listing: Listing, today: Date) -> Availability {
+  match listing.status {
+    :for_sale => if listing.is_on_board(today) { :on_board } else { :overdue }
+    :paused => :paused
+    :promised(_) => :promised
+    :taken_down => :taken_down
+  }
+}
 
 pub data ShownListing {
   id: Text,
   advert: Advert,
   seller_name: Text,
+  availability: Availability,
   is_mine: Bool,
+  may_edit: Bool,
+  may_take_down: Bool,
   my_negotiation: Summary?,
   today: Date,
 }
@@ -21,18 +36,24 @@ pub data ShownListing {
 export query one(user: User, db: State, now: Now, id: Text) -> ShownListing {
   today = dubai_date(now)
   listing = access.listing(db, user.id, id, today)
+  is_mine = access.is_seller(user.id, listing)
   ShownListing {
     id,
     advert: listing.advert,
     seller_name: account.name_of(db, listing.seller_id),
-    is_mine: access.is_seller(user.id, listing),
+    availability: availability_of(listing, today),
+    is_mine,
+    may_edit: is_mine and why_locked(listing.status) is none,
+    may_take_down: access.is_staff(user) and why_locked(listing.status) is none,
     my_negotiation: access.own_seat(db, user, id).map(seat => summarize(db, seat, today)),
     today,
   }
 }
 
 export query advert_to_edit(user: User, db: State, id: Text) -> Advert {
-  access.own_listing(db, user.id, id).advert
+  listing = access.own_listing(db, user.id, id)
+  check_unlocked(listing)
+  listing.advert
 }
 
 // Returns the new listing's id.
@@ -45,7 +66,7 @@ export mutation add(edit db: State, edit tx: Tx, advert: Advert) -> Text {
 
 export mutation update(edit db: State, edit tx: Tx, id: Text, change: Edit<Advert>) -> Advert {
   listing = access.own_listing(db, tx.user_id, id)
-  check_not_promised(listing)
+  check_unlocked(listing)
   advert = change.over(listing.advert)
   check_dates(advert, dubai_date(tx.now))
   edition = if advert.car == listing.advert.car { listing.edition } else { listing.edition + 1 }
@@ -53,10 +74,29 @@ export mutation update(edit db: State, edit tx: Tx, id: Text, change: Edit<Adver
   advert
 }
 
-fn check_not_promised(listing: Listing) {
-  if listing.status is :promised(_) {
-    fail calls.invalid("The car is promised to a buyer, so its listing can't change.")
+export mutation set_paused(edit db: State, edit tx: Tx, id: Text, is_paused: Bool) {
+  listing = access.own_listing(db, tx.user_id, id)
+  check_unlocked(listing)
+  status: Status = if is_paused { :paused } else { :for_sale }
+  if status != listing.status { db.listings.put(id, listing.with_status(status)) }
+}
+
+export mutation take_down(_staff: Staff, edit db: State, id: Text) {
+  listing = db.listings.get(id) else fail calls.not_found()
+  check_unlocked(listing)
+  db.listings.put(id, listing.with_status(:taken_down))
+}
+
+fn why_locked(status: Status) -> Str? {
+  match status {
+    :for_sale | :paused => none
+    :promised(_) => "The car is promised to a buyer, so its listing can't change."
+    :taken_down => "Staff have taken this listing down."
   }
+}
+
+pub fn check_unlocked(listing: Listing) {
+  if why_locked(listing.status) is some(reason) { fail calls.forbidden(reason) }
 }
 
 // Dates are shown without their year, so a mistyped one would otherwise go unnoticed.

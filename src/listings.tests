@@ -3,8 +3,9 @@ import server/scenarios { anonymous, kill, start, stored_rows, wait }
 import ../share/calendar { march }
 import ../share/cars { Car }
 import ../share/pricing { Departure }
-import ./account { joined }
+import ./account { joined, signed_in }
 import ./main { play }
+import ./negotiations { anns_prado, bidder }
 
 // Most tests sell this car. Its seller flies on 28 March, and would rent for AED 150 a day.
 pub fn prado() -> Advert {
@@ -95,5 +96,38 @@ test "an edit from an old screen doesn't undo a newer one" with scenarios {
     _ = ann.send(Server.listings.update(id, Edit.of(prado(), Advert { ..prado(), area: "JLT" })))
     late = Edit.of(prado(), Advert { ..prado(), asking_price: 90_000 })
     expect ann.send(Server.listings.update(id, late)) fails e and e.code == "changed_elsewhere"
+  })
+}
+
+test "a car that's off the board takes no offers, and its old ones lapse"
+    with scenarios, test_tabs {
+  play(() => {
+    (ann, car) = anns_prado()
+    (bo, tab) = (bidder("bo", car, 92_000, 5), ann.open_tab("/cars/{car}"))
+    expect bo.client.send(Server.listings.set_paused(car, true)) fails e and e.kind is :not_found
+    tab.click("Take off the board")
+    tab.click("Yes, take it off")
+    expect tab.is_visible("Off the board.")
+    expect bidder("cy", car, 92_000, 5) fails e and e.message == "That car isn't on the board."
+    expect bo.propose(93_000, 5) fails e and e.message == "The car is no longer on the board."
+    tab.click("Put back on the board")
+    expect bo.stage() is :outdated
+  })
+}
+
+test "only staff can take a listing down, and it stays down" with scenarios, test_tabs {
+  play(() => {
+    ((ann, car), bo) = (anns_prado(), joined("bo"))
+    expect not bo.open_tab("/cars/{car}").is_visible("Take down")
+    expect bo.send(Server.listings.take_down(car)) fails e and e.kind is :forbidden
+
+    tab = signed_in("admin").open_tab("/cars/{car}")
+    tab.click("Take down")
+    tab.click("Yes, take it down")
+    expect tab.has_text(css(".empty"), "No cars are for sale yet.")
+    seller = ann.open_tab("/cars/{car}")
+    expect seller.is_visible("Taken down by staff.") and not seller.is_visible("Edit")
+    expect ann.send(Server.listings.set_paused(car, false)) fails e
+      and e.message == "Staff have taken this listing down."
   })
 }

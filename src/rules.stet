@@ -4,13 +4,15 @@ part of state
 
 // ## Listings
 
-// All that a buyer can do to a listing is begin or end their own deal.
-fn may_change_listing(user_id: Str, before: Listing?, after: Listing?) -> Bool {
+// All that a buyer can do to a listing is begin or end their own deal, and all that staff can do is
+// take it down, which is final.
+fn may_change_listing(user_id: Str, rank: Int, before: Listing?, after: Listing?) -> Bool {
   now = after else return false
   was = before else return now.seller_id == user_id
-  if now.seller_id != was.seller_id { return false }
+  if now.seller_id != was.seller_id or was.status is :taken_down { return false }
   is_own_deal = was.status == :promised(user_id) or now.status == :promised(user_id)
-  was.seller_id == user_id or (is_own_deal and now.advert == was.advert)
+  is_takedown = rank >= Role.staff.rank() and now.status is :taken_down
+  was.seller_id == user_id or ((is_own_deal or is_takedown) and now.advert == was.advert)
 }
 
 fn keeps_promised_advert(before: Listing?, after: Listing?) -> Bool {

@@ -17,7 +17,8 @@ import ./roles { Role }
 pub type UserName = Text
   where not it.is_blank() and it.char_count() <= 100, "Enter a name of up to 100 characters."
 
-pub type Status = for_sale | promised(buyer_id: Text)
+// A seller pauses a listing, and staff take one down.
+pub type Status = for_sale | paused | promised(buyer_id: Text) | taken_down
 
 // An offer only stands for the `edition` that it was made on. A new one begins whenever the car is
 // changed or leaves the board.
@@ -101,7 +102,7 @@ pub State is saved_state.Stored {
 
     only_own_listings = listings.all_changes(
       before.listings,
-      (_, was, now) => may_change_listing(tx.user_id, was, now),
+      (_, was, now) => may_change_listing(tx.user_id, tx.role, was, now),
     )
     kept_own_listings = tx.keeps_rule("only its seller can change a listing", only_own_listings)
     proved require kept_own_listings

@@ -63,6 +63,16 @@ test "only its seller can change a listing" {
   expect broken_by("bo", db => db.listings.remove("car")) == rule
 }
 
+test "staff can only take a listing down, and its seller can't undo that" {
+  expect broken_by("sam", role: :staff, db => set_status(edit db, :taken_down)) is none
+  expect broken_by("sam", role: :staff, db => set_status(edit db, :paused)) is not none
+  expect broken_by("bo", db => set_status(edit db, :taken_down)) is not none
+
+  var down = haggling()
+  set_status(edit down, :taken_down)
+  expect broken_by("ann", down, db => set_status(edit db, :for_sale)) is not none
+}
+
 test "a promised car's listing doesn't change" {
   expect broken_by("ann", promised_to_bo(), db => edit_car(edit db, car => {
     car.advert.area = "JLT"

@@ -1,6 +1,5 @@
 // One car, as its seller or a buyer sees it.
 import calls
-import icons { Icon }
 import time { Date }
 import ../../share/calendar { day_text }
 import ../../share/cars { Advert }
@@ -10,6 +9,7 @@ import ../../src/negotiations { Summary }
 import ../../src/ranking
 import ./car_picture { CarDrawing }
 import ./layout { Shell }
+import ./listing_controls { ListingControls, availability_text }
 import ./offer_form { OfferForm }
 import ./offers_table { SellersOffers }
 import ./stages { StageBadge, address_of, explain }
@@ -28,10 +28,11 @@ view CarScreen(id: Text) at "/cars/{id}" in Shell {
         "{@listing.advert.area} · listed by {if @listing.is_mine { "you" } else { @listing.seller_name }}"
       </p>
     </hgroup>
-    if @listing.is_mine {
-      <a class="button" href="/cars/{id}/edit"><Icon name={icons.pencil}/>"Edit"</a>
-    }
+    <ListingControls listing={@listing}/>
   </header>
+  if @listing.availability is not :on_board {
+    <p class="alert">"{availability_text(@listing.availability)}."</p>
+  }
   <DepartureStrip advert={@listing.advert} today={@listing.today}/>
   if @listing.is_mine { <SellersOffers offers={@offers}/> }
   <div class="with-aside">

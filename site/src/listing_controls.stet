@@ -1,0 +1,50 @@
+// Whether a car is on the board, and the buttons that change that.
+import icons { Icon }
+import router
+import widgets/dialog
+import ../../src/listings { Availability, ShownListing }
+
+pub table availability_text(availability: Availability) -> Str {
+  :on_board   => "On the board"
+  :paused     => "Off the board"
+  :overdue    => "Off the board, since its last safe day has passed"
+  :promised   => "Promised to a buyer"
+  :taken_down => "Taken down by staff"
+}
+
+pub view ListingControls(listing: ShownListing) {
+  if listing.may_edit {
+    <div class="row">
+      <a class="button" href="/cars/{listing.id}/edit"><Icon name={icons.pencil}/>"Edit"</a>
+      if listing.availability is :paused {
+        <button class="primary" on.click={await Server.listings.set_paused(listing.id, false)}>
+          "Put back on the board"
+        </button>
+      } else if listing.availability is :on_board {
+        <button class="ghost" on.click={await pause(listing.id)}>"Take off the board"</button>
+      }
+    </div>
+  } else if listing.may_take_down {
+    <button class="ghost danger" on.click={await take_down(listing.id)}>"Take down"</button>
+  }
+}
+
+fn pause(id: Text) {
+  detail = "Open offers will lapse. You can put the car back later."
+  if await dialog.confirm("Take it off the board?", detail, accept: "Yes, take it off") {
+    await Server.listings.set_paused(id, true)
+  }
+}
+
+fn take_down(id: Text) {
+  detail = "Its seller won't be able to put it back."
+  if await dialog.confirm(
+    "Take this listing down?",
+    detail,
+    accept: "Yes, take it down",
+    is_destructive: true,
+  ) {
+    await Server.listings.take_down(id)
+    router.push("/")
+  }
+}
