@@ -15,6 +15,7 @@ p, dl { margin-block: 0 }
 hgroup p { margin-top: .25rem; max-width: none }
 main.flow > * { margin-block: 0 1.5rem }
 .account-menu { margin-inline-start: auto }
+.count { min-width: 1.25rem; padding-inline: .3125rem; border-radius: 1rem; background: #f3b64c; color: #2b1d00; font-size: .75rem; font-weight: 700; line-height: 1.25rem; text-align: center }
 .price { font-size: 1.375rem; font-weight: 700; letter-spacing: -.01em; white-space: nowrap }
 
 .hint { display: block; margin-top: .25rem; color: var(--muted-foreground) }

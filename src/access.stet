@@ -33,6 +33,10 @@ pub fn own_listing(db: State, user_id: Str, id: Str) -> Listing {
   fail calls.not_found("That isn't one of your cars.")
 }
 
+pub fn own_listings(db: State, user: User) -> List<(Text, Listing)> {
+  db.listings.all_with_key(it => it.seller, user.id).to_list()
+}
+
 // A car on which the user may make a first offer.
 pub fn listing_to_buy(db: State, tx: Tx, id: Str, today: Date) -> Listing {
   found = listing(db, tx.user_id, id, today)
@@ -76,6 +80,13 @@ pub fn seat_to_write(db: State, tx: Tx, car_id: Str, buyer_id: Str) -> Seat {
 // The user's place as a buyer of this car.
 pub fn own_seat(db: State, user: User, car_id: Str) -> Seat? {
   find_seat(db, user.id, car_id, user.id)
+}
+
+pub fn seats_as_buyer(db: State, user: User) -> List<Seat> {
+  db.negotiations
+    .all_with_key(it => it.buyer, user.id)
+    .keys()
+    .filter_map(key => own_seat(db, user, key.0))
 }
 
 // Every negotiation about a car, if the user is its seller.

@@ -4,6 +4,7 @@ import calls { CallError }
 import site
 import ./layout { Layout }
 import ./account_screen
+import ./activity_screens
 import ./advert_screens
 import ./board_screen
 import ./car_screen

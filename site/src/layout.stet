@@ -5,6 +5,7 @@ import router
 import widgets/dialog
 import widgets/menus
 import ../../src/account
+import ../../src/activity
 import ./sign_in { SignInAgain }
 
 // Goes around every screen.
@@ -27,6 +28,7 @@ pub view Plain(children: view()) in Layout {
 // Goes around the screens that need an account.
 pub view Shell(children: view()) in Layout {
   live name = await Server.account.my_name()
+  live waiting = await Server.activity.waiting()
 
   task live { await Server.follow_changes() }
 
@@ -35,6 +37,12 @@ pub view Shell(children: view()) in Layout {
       <a class="brand" href="/"><Icon name={icons.plane_takeoff}/>"Sell It, Drive It Longer"</a>
       <nav>
         <NavLink href="/"><Icon name={icons.layout_grid}/>"Board"</NavLink>
+        <NavLink href="/buying" to_answer={@waiting.buying}>
+          <Icon name={icons.hand_coins}/>"Buying"
+        </NavLink>
+        <NavLink href="/selling" to_answer={@waiting.selling}>
+          <Icon name={icons.car}/>"Selling"
+        </NavLink>
         <NavLink href="/sell"><Icon name={icons.circle_plus}/>"Sell a car"</NavLink>
       </nav>
       <menus.Menu aria-label="Account menu" class="ghost account-menu">
@@ -50,9 +58,12 @@ pub view Shell(children: view()) in Layout {
   <dialog.ConfirmDialog/>
 }
 
-view NavLink(href: Href, children: view()) {
+view NavLink(href: Href, to_answer: Int = 0, children: view()) {
   <a href={href} aria-current={if "/{router.segments().join("/")}" == "{href}" { "page" }}>
     children()
+    if to_answer > 0 {
+      <span class="count" title="Waiting for your answer">"{to_answer}"</span>
+    }
   </a>
 }
 

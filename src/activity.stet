@@ -1,0 +1,61 @@
+// What a member is selling and buying, and what's waiting for their answer.
+import server/backend { Now, User }
+import ../share/calendar { dubai_date }
+import ../share/cars { Advert }
+import ./access
+import ./listings { Availability, availability_of }
+import ./negotiations { summarize, Summary }
+import ./ranking { offers_on }
+import ./state { State }
+
+// `kept` is the value of the deal, or else of the best open offer.
+pub data Sale {
+  key id: Text,
+  advert: Advert,
+  availability: Availability,
+  open_offers: Int,
+  to_answer: Int,
+  kept: Int?,
+}
+
+// The newest listing comes first.
+export query selling(user: User, db: State, now: Now) -> List<Sale> {
+  today = dubai_date(now)
+  access.own_listings(db, user).reversed().map(((id, listing)) => {
+    offers = offers_on(db, user, id, today)
+    deal = offers.others.first_where(it => it.stage.is_deal())
+    terms = if deal is some(agreed) {
+      some(agreed.latest.terms)
+    } else {
+      offers.ranked.first()?.offer
+    }
+
+    Sale {
+      id,
+      advert: listing.advert,
+      availability: availability_of(listing, today),
+      open_offers: offers.ranked.size,
+      to_answer: offers.ranked.count(needs_answer),
+      kept: terms.map(it => listing.advert.departure.value_of(it)),
+    }
+  })
+}
+
+// Those that need an answer come first, and then the most recent.
+export query buying(user: User, db: State, now: Now) -> List<Summary> {
+  access.seats_as_buyer(db, user)
+    .map(seat => summarize(db, seat, dubai_date(now)))
+    .sorted_by(it => (needs_answer(it), it.latest.at))
+    .reversed()
+}
+
+pub data Waiting { selling: Int, buying: Int }
+
+export query waiting(user: User, db: State, now: Now) -> Waiting {
+  Waiting {
+    selling: selling(user, db, now).sum(sale => sale.to_answer),
+    buying: buying(user, db, now).count(needs_answer),
+  }
+}
+
+fn needs_answer(summary: Summary) -> Bool { summary.choices.has(:accept) }
