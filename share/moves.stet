@@ -11,6 +11,11 @@ pub type MoveKind = propose | accept | decline | withdraw | call_off | complete
 // `terms` are those that the move proposes or answers, and `edition` is the listing's at the time.
 pub data Move { kind: MoveKind, by: Side, terms: Terms, at: Moment, edition: Int }
 
+pub type MessageText = Text
+  where not it.is_blank() and it.char_count() <= 1_000, "Write a message of up to 1,000 characters."
+
+pub data Message { by: Side, text: MessageText, at: Moment }
+
 // Where a negotiation stands. This is never saved, since the date alone can change it.
 pub type Stage =
   | offered    // The buyer's offer can be accepted.

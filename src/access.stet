@@ -3,8 +3,8 @@
 import calls
 import time { Date }
 import server/backend { Tx, User }
-import server/private_rows
-import ../share/moves { Side }
+import server/private_rows { Reader }
+import ../share/moves { Message, Side }
 import ./roles { Role }
 import ./state { Listing, Negotiation, State }
 
@@ -60,6 +60,7 @@ pub check Seat {
   pub readonly side: Side,
   pub readonly listing: Listing,
   pub readonly negotiation: Negotiation,
+  reader: Reader,
 }
 
 pub fn Seat.other_id(self) -> Text {
@@ -103,7 +104,15 @@ fn find_seat(db: State, user_id: Str, car_id: Str, buyer_id: Str) -> Seat? {
   found = try db.listings.get(car_id)
   if user_id != buyer_id and not is_seller(user_id, found) { return none }
   stored = try db.negotiations.get((car_id, buyer_id))
-  negotiation = try stored.read(private_rows.read_as(buyer_id))
+  reader = private_rows.read_as(buyer_id)
+  negotiation = try stored.read(reader)
   side: Side = if user_id == buyer_id { :buyer } else { :seller }
-  Seat { car_id, buyer_id, side, listing: found, negotiation }
+  Seat { car_id, buyer_id, side, listing: found, negotiation, reader }
+}
+
+pub fn messages(db: State, own: Seat) -> List<Message> {
+  db.messages.all()
+    .under((own.car_id, own.buyer_id))
+    .values()
+    .filter_map(row => copy row.read(own.reader))
 }

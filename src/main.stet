@@ -17,7 +17,7 @@ import ./people
 import ./routes
 import ./state { database }
 
-// Nothing else can look inside a saved negotiation.
+// Nothing else can look inside a saved negotiation or message.
 claim never uses private_rows.read_as except [
   access.find_seat,
   state.State.rules,

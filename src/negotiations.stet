@@ -4,11 +4,12 @@ import time { Date }
 import server/backend { Now, Tx, User }
 import ../share/calendar { day_text, dubai_date }
 import ../share/cars { Advert, Car }
-import ../share/moves { first_day_to_counter, Move, MoveKind, Side, Stage }
+import ../share/moves { Move, MoveKind, Side, Stage, first_day_to_counter }
 import ../share/pricing { Terms }
 import ./access { Seat }
 import ./account
 import ./bargaining
+import ./chat { Entry }
 import ./state { Listing, Negotiation, State }
 
 // What someone was looking at when they made a move. Their screen may be out of date, so the move
@@ -57,11 +58,11 @@ pub fn summarize(db: State, seat: Seat, today: Date) -> Summary {
   }
 }
 
-pub data Thread { summary: Summary, moves: List<Move> }
+pub data Thread { summary: Summary, entries: List<Entry> }
 
 export query thread(user: User, db: State, now: Now, car_id: Text, buyer_id: Text) -> Thread {
   seat = access.seat(db, user, car_id, buyer_id)
-  Thread { summary: summarize(db, seat, dubai_date(now)), moves: seat.negotiation.moves() }
+  Thread { summary: summarize(db, seat, dubai_date(now)), entries: chat.entries(db, seat) }
 }
 
 // Makes a buyer's first offer on a car.
@@ -80,6 +81,7 @@ export mutation propose(edit db: State, edit tx: Tx, seen: Seen<Position>, terms
   seat = seat_to_move(db, tx, seen, :propose)
   check_handover(seat.listing, terms.handover, today)
   if seat.side is :seller { check_counter(seat, terms.handover, today) }
+  check_not_flooding(seat, tx.now)
   add_move(edit db, tx, seat, :propose, terms)
 }
 
@@ -130,6 +132,18 @@ fn check_counter(seat: Seat, handover: Date, today: Date) {
     fail calls.invalid(
       "A counteroffer can't be for a day before {day_text(first)}.",
       field: "handover",
+    )
+  }
+}
+
+const most_proposals_a_day = 20
+
+fn check_not_flooding(seat: Seat, now: Moment) {
+  recent = seat.negotiation.moves()
+    .count(it => it.kind is :propose and it.by == seat.side and now - it.at < 24h)
+  if recent >= most_proposals_a_day {
+    fail calls.invalid(
+      "You've made {most_proposals_a_day} offers here in a day. Try again tomorrow."
     )
   }
 }

@@ -129,7 +129,8 @@ test "an acceptance is saved once, even if the server crashes or its disk fails"
     same_call.send(accept)
     kill()
     start([])
-    expect bo.thread().moves.map(move => move.kind) == [:propose, :accept]
+    expect bo.thread().entries.map(entry => entry.text)
+      == ["Offered AED 92,000 on Fri 5 Mar", "Accepted AED 92,000 on Fri 5 Mar"]
     expect ann.send(Server.board.find(Search {})).total == 0
   })
 }

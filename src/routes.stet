@@ -5,6 +5,7 @@ import ./account
 import ./account_mail
 import ./activity
 import ./board
+import ./chat
 import ./listings
 import ./negotiations
 import ./people
@@ -24,6 +25,7 @@ pub fn add(edit router: backend.Router) {
   account.add_routes(edit router)
   activity.add_routes(edit router)
   board.add_routes(edit router)
+  chat.add_routes(edit router)
   listings.add_routes(edit router)
   negotiations.add_routes(edit router)
   people.add_routes(edit router)

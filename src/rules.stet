@@ -28,11 +28,10 @@ fn outdates_old_offers(before: Listing?, after: Listing?) -> Bool {
 // ## Negotiations
 // `listing` is the car's, as it was before the change.
 
-fn is_own_move(user_id: Str, buyer_id: Str, listing: Listing?, after: Negotiation?) -> Bool {
+fn is_own_side(user_id: Str, buyer_id: Str, listing: Listing?, side: Side?) -> Bool {
   seller_id = listing?.seller_id else return false
-  move = after?.latest else return false
-  buyer_id != seller_id
-    and if move.by is :buyer { user_id == buyer_id } else { user_id == seller_id }
+  if buyer_id == seller_id { return false }
+  (side == :buyer and user_id == buyer_id) or (side == :seller and user_id == seller_id)
 }
 
 fn adds_one_move(before: Negotiation?, after: Negotiation?) -> Bool {

@@ -9,7 +9,7 @@ import server/saved_state
 import server/store
 import ../share/calendar { dubai_date }
 import ../share/cars { Advert }
-import ../share/moves { Move }
+import ../share/moves { Message, Move, Side }
 import ../share/pricing { Terms }
 import ./roles { Role }
 
@@ -63,6 +63,9 @@ pub type State {
     Text,
     Text,
   ), Private<Negotiation>, store.InMemory, NegotiationIndexes> = store.Table(),
+
+  // By the negotiation's key, and then in the order that they were sent.
+  pub messages: store.Table<(Text, Text, Int), Private<Message>> = store.Table(),
 }
 
 pub State is store.Tables
@@ -92,7 +95,7 @@ pub State is saved_state.Stored {
   // This runs after every change, whichever mutation, job or sign-up made it. If a rule is broken,
   // nothing is saved. `stet prove` shows that no change breaks a rule that's `proved`.
   fn rules(before: State, after: State, edit tx: saved_state.Tx) {
-    State { names, listings, negotiations } = after
+    State { names, listings, negotiations, messages } = after
 
     only_own_name = names.all_changes(before.names, (member_id, _, _) => member_id == tx.user_id)
     tx.guard_rule(
@@ -118,7 +121,7 @@ pub State is saved_state.Stored {
     proved require kept_lapses
 
     only_own_moves = negotiations.all_changes(before.negotiations, (key, _, now) => {
-      is_own_move(tx.user_id, key.1, before.listings.get(key.0), inside(now))
+      is_own_side(tx.user_id, key.1, before.listings.get(key.0), inside(now)?.latest.by)
     })
 
     kept_own_moves =
@@ -145,6 +148,14 @@ pub State is saved_state.Stored {
 
     kept_newest = tx.keeps_rule("only the newest proposal can be accepted", only_newest)
     proved require kept_newest
+
+    only_own_messages = messages.all_changes(before.messages, (key, was, now) => {
+      was is none and is_own_side(tx.user_id, key.1, before.listings.get(key.0), inside(now)?.by)
+    })
+
+    kept_messages =
+      tx.keeps_rule("a message is in its sender's name, and is never changed", only_own_messages)
+    proved require kept_messages
   }
 
   // A listing names one buyer, and these two rules make that the only one who has a deal on it.
@@ -175,7 +186,7 @@ pub State is saved_state.Stored {
 }
 
 // The rules have to read everyone's rows. A claim in main.stet stops other code from calling this.
-fn inside(row: Private<Negotiation>?) -> Negotiation? {
+fn inside<T: Copy + Owned>(row: Private<T>?) -> T? {
   stored = try row
   stored.read(private_rows.read_as(stored.owner))
 }

@@ -127,3 +127,16 @@ test "a car is promised to one buyer at a time" {
   expect broken_by("di", db => set_status(edit db, :promised("di")))
     == "a promise begins and ends with its deal"
 }
+
+fn force_message(edit db: State, by: Side) {
+  db.messages.put(("car", "bo", 0), Private("bo", Message { by, text: "Hi", at: Moment.epoch() }))
+}
+
+test "a message is in its sender's name, and is never changed" {
+  expect broken_by("bo", db => force_message(edit db, :buyer)) is none
+  expect broken_by(each("ann", "cy"), db => force_message(edit db, :buyer)) is not none
+
+  var said = haggling()
+  force_message(edit said, :buyer)
+  expect broken_by("ann", said, db => force_message(edit db, :seller)) is not none
+}

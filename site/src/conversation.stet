@@ -1,40 +1,50 @@
 // All that a buyer and a seller have said to each other, oldest first.
 import widgets/relative_time { RelativeTime }
-import ../../share/moves { Move, MoveKind, Side }
 import ../../share/pricing { aed }
+import ../../src/chat { Entry }
 import ../../src/negotiations { Summary, Thread }
 
-table verb(kind: MoveKind, by: Side) -> Str {
-  :propose  | :buyer  => "Offered"
-  :propose  | :seller => "Countered with"
-  :accept   | _       => "Accepted"
-  :decline  | _       => "Declined"
-  :withdraw | _       => "Withdrew"
-  :call_off | _       => "Called off"
-  :complete | _       => "Confirmed the handover for"
-}
-
-fn describe(move: Move) -> Text { "{verb(move.kind, move.by)} {move.terms.text()}" }
-
 pub view Conversation(thread: Thread) {
+  live position = thread.summary.position
+
   <div class="card stack">
     <h2>"Conversation"</h2>
-    <ol class="conversation">
-      for i, move in thread.moves key i {
-        <Bubble summary={thread.summary} by={move.by} at={move.at}>
-          <strong>{describe(move)}</strong>
-        </Bubble>
-      }
+    <ol
+      class="conversation"
+      tabindex="0"
+      aria-label="Offers and messages"
+      follow={thread.entries.size}
+    >
+      for i, entry in thread.entries key i { <Bubble entry={entry} summary={thread.summary}/> }
     </ol>
+    <form
+      class="composer"
+      on.submit={
+        await Server.chat.send(@position.car_id, @position.buyer_id, form)
+        form.reset()
+      }
+    >
+      <div>
+        <textarea
+          name="text"
+          aria-label="Message"
+          placeholder="Write a message"
+          required
+        ></textarea>
+      </div>
+      <button>"Send"</button>
+    </form>
   </div>
 }
 
-view Bubble(summary: Summary, by: Side, at: Moment, children: view()) {
-  <li class.mine={by == summary.side}>
-    <p>children()</p>
+view Bubble(entry: Entry, summary: Summary) {
+  is_mine = entry.by == summary.side
+
+  <li class.mine={is_mine}>
+    <p class.move={entry.is_move}>{entry.text}</p>
     <small>
-      "{if by == summary.side { "You" } else { summary.other_name }} · "
-      <RelativeTime at={at} is_past={true}/>
+      "{if is_mine { "You" } else { summary.other_name }} · "
+      <RelativeTime at={entry.at} is_past={true}/>
     </small>
   </li>
 }
