@@ -4,6 +4,7 @@ import server/backend { Tx }
 import server/private_rows { Private }
 import ../share/moves { Message, MessageText, Move, MoveKind, Side }
 import ./access { Seat }
+import ./alerts
 import ./state { State }
 
 const most_messages_a_day = 50
@@ -17,6 +18,7 @@ export mutation send(edit db: State, edit tx: Tx, car_id: Text, buyer_id: Text, 
     )
   }
 
+  alerts.of_message(db, edit tx, seat)
   message = Message { by: seat.side, text, at: tx.now }
   db.messages.insert((car_id, buyer_id, earlier.size), Private(buyer_id, message))
 }

@@ -8,6 +8,7 @@ import ../share/moves { Move, MoveKind, Side, Stage, first_day_to_counter }
 import ../share/pricing { Terms }
 import ./access { Seat }
 import ./account
+import ./alerts
 import ./bargaining
 import ./chat { Entry }
 import ./state { Listing, Negotiation, State }
@@ -73,6 +74,7 @@ export mutation open(edit db: State, edit tx: Tx, car_id: Text, seen: Seen<Car>,
   check_handover(listing, terms.handover, today)
   latest = Move { kind: :propose, by: :buyer, terms, at: tx.now, edition: listing.edition }
   db.put_negotiation(car_id, tx.user_id, Negotiation { earlier: [], latest })
+  alerts.of_first_offer(edit tx, access.seat_to_write(db, tx, car_id, tx.user_id))
 }
 
 // Replaces whatever was proposed before.
@@ -82,14 +84,14 @@ export mutation propose(edit db: State, edit tx: Tx, seen: Seen<Position>, terms
   check_handover(seat.listing, terms.handover, today)
   if seat.side is :seller { check_counter(seat, terms.handover, today) }
   check_not_flooding(seat, tx.now)
-  add_move(edit db, tx, seat, :propose, terms)
+  add_move(edit db, edit tx, seat, :propose, terms)
 }
 
 // Makes any other move, which is about the terms that were proposed last.
 export mutation decide(edit db: State, edit tx: Tx, seen: Seen<Position>, kind: MoveKind) {
   if kind is :propose { fail calls.invalid("An offer needs a price and a day.") }
   seat = seat_to_move(db, tx, seen, kind)
-  add_move(edit db, tx, seat, kind, seat.negotiation.latest.terms)
+  add_move(edit db, edit tx, seat, kind, seat.negotiation.latest.terms)
   match kind {
     :accept => db.listings.put(seat.car_id, seat.listing.with_status(:promised(seat.buyer_id)))
     :call_off => db.listings.put(seat.car_id, seat.listing.with_status(:for_sale))
@@ -148,7 +150,8 @@ fn check_not_flooding(seat: Seat, now: Moment) {
   }
 }
 
-fn add_move(edit db: State, tx: Tx, seat: Seat, kind: MoveKind, terms: Terms) {
+fn add_move(edit db: State, edit tx: Tx, seat: Seat, kind: MoveKind, terms: Terms) {
+  alerts.of_move(db, edit tx, seat, kind)
   latest = Move { kind, by: seat.side, terms, at: tx.now, edition: seat.listing.edition }
   db.put_negotiation(seat.car_id, seat.buyer_id, Negotiation {
     earlier: seat.negotiation.moves(),

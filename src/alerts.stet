@@ -1,0 +1,87 @@
+// Mail that tells someone that the other side has acted. It only has a link, so that prices and
+// messages stay in the app.
+import error
+import json { Json }
+import smtp
+import server/backend { Tx }
+import server/jobs
+import server/mail
+import ../share/moves { MoveKind, Side }
+import ./access { Seat }
+import ./chat
+import ./mail_settings { Mailer }
+import ./state { database, State }
+
+data Alert { to_id: Text, subject: Text, car_id: Text, buyer_id: Text }
+Alert is Json { is_saved = true }
+
+data Alerts {}
+
+Alerts is jobs.Queue {
+  name = "alerts"
+  Value = Alert
+}
+
+table subject_of(kind: MoveKind, by: Side) -> Str {
+  :propose  | :buyer  => "You have an offer for your car"
+  :propose  | :seller => "You have a counteroffer"
+  :accept   | _       => "Your offer was accepted"
+  :decline  | _       => "Your offer was declined"
+  :withdraw | _       => "An offer was withdrawn"
+  :call_off | _       => "Your deal was called off"
+  :complete | _       => "Your handover was confirmed"
+}
+
+pub fn of_first_offer(edit tx: Tx, sender: Seat) {
+  add(edit tx, sender, subject_of(:propose, :buyer))
+}
+
+// Call this, or `of_message`, before saving what it's about.
+pub fn of_move(db: State, edit tx: Tx, sender: Seat, kind: MoveKind) {
+  if kind is :accept | :call_off or not has_just_written(db, sender, tx.now) {
+    add(edit tx, sender, subject_of(kind, sender.side))
+  }
+}
+
+pub fn of_message(db: State, edit tx: Tx, sender: Seat) {
+  if not has_just_written(db, sender, tx.now) { add(edit tx, sender, "You have a message") }
+}
+
+// A run of offers and messages from one person makes only one mail.
+fn has_just_written(db: State, sender: Seat, now: Moment) -> Bool {
+  chat.entries(db, sender).last() is some(last) and last.by == sender.side and now - last.at < 1h
+}
+
+fn add(edit tx: Tx, sender: Seat, subject: Str) {
+  to_id = sender.other_id()
+  Alerts {}.add(edit tx, to_id, Alert {
+    to_id,
+    subject,
+    car_id: sender.car_id,
+    buyer_id: sender.buyer_id,
+  })
+}
+
+// Sends alerts until the server stops. account_mail.stet logs what's wrong with the settings.
+pub fn send_queued() {
+  (mailer, site_url) = (mail_settings.mailer(), mail_settings.site_url()) catch _ { return }
+  Alerts {}.run_calls(database, :one_peer, job => send(mailer, site_url, job))
+}
+
+// If this fails, it's called again later.
+fn send(mailer: Mailer, site_url: Href, job: jobs.Job<Alert>) {
+  alert = job.value
+  member = database.members().get(alert.to_id) else return
+  if member.disabled { return }
+  address =
+    smtp.Address.parse_international(member.name) else fail jobs.give_up(error.other("bad address"))
+  link: Href = "{site_url}/cars/{alert.car_id}/offers/{alert.buyer_id}"
+  message = smtp.Mail {
+    sender: smtp.Mailbox { name: "Sell It, Drive It Longer", address: mailer.sender },
+    to: [smtp.Mailbox { name: "", address }],
+    subject: alert.subject,
+    text: "{alert.subject}.\n\n{link}\n",
+  }
+
+  jobs.require_sent(mail.try_send_smtp(mailer.relay, job.idempotency_key, message))
+}
