@@ -53,3 +53,5 @@ pub data Advert {
   asking_price: Price,
   departure: Departure,
 }
+
+pub const most_photos = 6

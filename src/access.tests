@@ -6,6 +6,7 @@ import ./listings { prado }
 import ./main { play }
 import ./negotiations { bidder }
 import ./people { invited }
+import ./photos { adding_photo }
 
 // This fails if a user can see or change what's another's, or use what's only for staff. It finds
 // each export by itself, even one that's added later. If the app is meant to share
@@ -18,6 +19,7 @@ test "each route keeps users apart" with scenarios {
     :shared("/_calls/board/find"),
     :shared("/_calls/listings/one"),
     :shared("/_calls/negotiations/open"),
+    :shared("GET /photos/:car_id/:id"),
   ])
 }
 
@@ -50,7 +52,9 @@ fn set_up_users(name: Str) -> Customer {
   expect signed_out.post("/_calls/sign_out", "").status() == 204
   ((clerk, _), (leaver, leaver_id)) =
     (invited("clerk-{name}", :staff), invited("left-{name}", :staff))
-  buyer = bidder("buyer-{name}", user.send(Server.listings.add(prado())), 92_000, 5)
+  car = user.send(Server.listings.add(prado()))
+  user.send(adding_photo(car))
+  buyer = bidder("buyer-{name}", car, 92_000, 5)
   buyer.seen_by(user).propose(90_000, 20)
   Customer {
     people: [user, buyer.client],

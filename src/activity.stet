@@ -5,6 +5,7 @@ import ../share/cars { Advert }
 import ./access
 import ./listings { Availability, availability_of }
 import ./negotiations { summarize, Summary }
+import ./photos { Photo }
 import ./ranking { offers_on }
 import ./state { State }
 
@@ -12,6 +13,7 @@ import ./state { State }
 pub data Sale {
   key id: Text,
   advert: Advert,
+  cover: Photo?,
   availability: Availability,
   open_offers: Int,
   to_answer: Int,
@@ -33,6 +35,7 @@ export query selling(user: User, db: State, now: Now) -> List<Sale> {
     Sale {
       id,
       advert: listing.advert,
+      cover: photos.cover(db, id),
       availability: availability_of(listing, today),
       open_offers: offers.ranked.size,
       to_answer: offers.ranked.count(needs_answer),

@@ -5,6 +5,7 @@ import server/backend { Now, User }
 import ../share/calendar { dubai_date }
 import ../share/cars { Advert, Body }
 import ./access
+import ./photos { Photo }
 import ./state { State }
 
 pub table Order   | label: Str {
@@ -22,7 +23,7 @@ pub data Search {
   page: Int = 1,
 }
 
-pub data Card { key id: Text, advert: Advert }
+pub data Card { key id: Text, advert: Advert, cover: Photo? }
 
 // `total` counts the cars that match, on every page.
 pub data Board { today: Date, cards: List<Card>, total: Size, page: Size, page_count: Size }
@@ -33,7 +34,7 @@ export query find(_user: User, db: State, now: Now, search: Search) -> Board {
   today = dubai_date(now)
   var cards = access.listings_on_board(db, today)
     .filter(((_, listing)) => matches(listing.advert, search))
-    .map(((id, listing)) => Card { id, advert: listing.advert })
+    .map(((id, listing)) => Card { id, advert: listing.advert, cover: photos.cover(db, id) })
   sort(edit cards, search.order)
 
   total = cards.size

@@ -7,6 +7,7 @@ import ../share/cars { Advert }
 import ./access
 import ./account
 import ./negotiations { Summary, summarize }
+import ./photos { Photo }
 import ./state { Listing, State, Status }
 
 // Unlike a saved Status, this doesn't say who the buyer is.
@@ -24,6 +25,7 @@ pub fn availability_of(listing: Listing, today: Date) -> Availability {
 pub data ShownListing {
   id: Text,
   advert: Advert,
+  photos: List<Photo>,
   seller_name: Text,
   availability: Availability,
   is_mine: Bool,
@@ -40,6 +42,7 @@ export query one(user: User, db: State, now: Now, id: Text) -> ShownListing {
   ShownListing {
     id,
     advert: listing.advert,
+    photos: photos.of_car(db, id),
     seller_name: account.name_of(db, listing.seller_id),
     availability: availability_of(listing, today),
     is_mine,

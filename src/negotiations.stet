@@ -11,6 +11,7 @@ import ./account
 import ./alerts
 import ./bargaining
 import ./chat { Entry }
+import ./photos { Photo }
 import ./state { Listing, Negotiation, State }
 
 // What someone was looking at when they made a move. Their screen may be out of date, so the move
@@ -32,6 +33,7 @@ fn position_of(seat: Seat) -> Position {
 pub data Summary {
   position: Position,
   advert: Advert,
+  cover: Photo?,
   side: Side,
   other_name: Text,
   stage: Stage,
@@ -47,6 +49,7 @@ pub fn summarize(db: State, seat: Seat, today: Date) -> Summary {
   Summary {
     position: position_of(seat),
     advert: listing.advert,
+    cover: photos.cover(db, seat.car_id),
     side,
     other_name: account.name_of(db, seat.other_id()),
     stage: bargaining.stage(listing, latest, today),

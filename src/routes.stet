@@ -1,6 +1,7 @@
 // The server's routes.
 import server/backend
 import server/http
+import server/verbs { Verbs }
 import ./account
 import ./account_mail
 import ./activity
@@ -10,6 +11,7 @@ import ./chat
 import ./listings
 import ./negotiations
 import ./people
+import ./photos
 import ./ranking
 import ./reset
 import ./state { database }
@@ -30,8 +32,10 @@ pub fn add(edit router: backend.Router) {
   listings.add_routes(edit router)
   negotiations.add_routes(edit router)
   people.add_routes(edit router)
+  photos.add_routes(edit router)
   ranking.add_routes(edit router)
   reset.add_routes(edit router)
+  router.stream("GET /photos/:car_id/:id", photos.send)
   backend.add_sign_out(edit router, database)
   router.background(() => account_mail.send_codes(database))
   router.background(() => account_mail.send_links(database))

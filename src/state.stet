@@ -3,6 +3,8 @@
 part rules
 
 import time { Date }
+import server/attachments
+import server/backend_uploads { SavedFile }
 import server/members
 import server/private_rows { Private }
 import server/saved_state
@@ -57,6 +59,8 @@ pub type State {
   // By user id. Show these to others, and not email addresses.
   pub names: store.Table<Text, UserName> = store.Table(),
   pub listings: store.Table<Text, Listing, store.InMemory, ListingIndexes> = store.Table(),
+  // by the car's id and their own
+  pub photos: store.Table<(Text, Text), SavedFile> = store.Table(),
 
   // By the ids of the car and the buyer. Only access.stet and the rules can look inside one.
   pub negotiations: store.Table<(
@@ -85,17 +89,20 @@ pub const store_options: saved_state.Options = saved_state.Options {
     // the rest, so say that in your README.
     top_role: Role.admin.rank(),
   },
+  // Anyone can join, so nobody may fill the disk with photos.
+  files: attachments.Options { max_bytes_per_owner: 60_000_000, max_files_per_owner: 120 },
 }
 
 pub State is saved_state.Stored {
   keeps_members = true
   keeps_jobs = true
+  keeps_files = true
   staff_role = Role.staff.rank()  // The lowest rank for an export that takes `Staff`.
 
   // This runs after every change, whichever mutation, job or sign-up made it. If a rule is broken,
   // nothing is saved. `stet prove` shows that no change breaks a rule that's `proved`.
   fn rules(before: State, after: State, edit tx: saved_state.Tx) {
-    State { names, listings, negotiations, messages } = after
+    State { names, listings, photos, negotiations, messages } = after
 
     only_own_name = names.all_changes(before.names, (member_id, _, _) => member_id == tx.user_id)
     tx.guard_rule(
@@ -119,6 +126,11 @@ pub State is saved_state.Stored {
       listings.all_changes(before.listings, (_, was, now) => outdates_old_offers(was, now))
     kept_lapses = tx.keeps_rule("offers lapse if the car changes or leaves the board", offers_lapse)
     proved require kept_lapses
+
+    only_own_photos =
+      photos.all_changes(before.photos, (key, _, _) => listings.get(key.0)?.seller_id == tx.user_id)
+    kept_photos = tx.keeps_rule("only its seller changes a car's photos", only_own_photos)
+    proved require kept_photos
 
     only_own_moves = negotiations.all_changes(before.negotiations, (key, _, now) => {
       is_own_side(tx.user_id, key.1, before.listings.get(key.0), inside(now)?.latest.by)

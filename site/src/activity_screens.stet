@@ -3,7 +3,7 @@ import icons { Icon }
 import ../../share/calendar { day_text }
 import ../../share/pricing { aed }
 import ../../src/activity { Sale }
-import ./car_picture { CarDrawing }
+import ./car_picture { CarPicture }
 import ./layout { Shell }
 import ./listing_controls { availability_text }
 import ./stages { StageBadge, address_of }
@@ -26,7 +26,7 @@ view SellingScreen() at "/selling" in Shell {
 
 view SaleRow(sale: Sale) {
   <li class="card">
-    <CarDrawing car={sale.advert.car}/>
+    <CarPicture car={sale.advert.car} cover={sale.cover}/>
     <div>
       <h2><a class="covers" href="/cars/{sale.id}">{sale.advert.car.title()}</a></h2>
       <p class="muted">
@@ -67,7 +67,7 @@ view BuyingScreen() at "/buying" in Shell {
   <ul class="activity">
     for summary in @summaries key summary.position.car_id {
       <li class="card">
-        <CarDrawing car={summary.advert.car}/>
+        <CarPicture car={summary.advert.car} cover={summary.cover}/>
         <div>
           <h2><a class="covers" href={address_of(summary)}>{summary.advert.car.title()}</a></h2>
           <p class="muted">"From {summary.other_name} · {summary.advert.area}"</p>

@@ -6,7 +6,7 @@ import ../../share/calendar { day_text }
 import ../../share/cars { Body }
 import ../../share/pricing { aed }
 import ../../src/board { Card, Order, Search }
-import ./car_picture { CarDrawing }
+import ./car_picture { CarPicture }
 import ./layout { Shell }
 import ./wording { from_today }
 
@@ -72,7 +72,7 @@ view CarCard(card: Card, today: Date) {
   live departure = card.advert.departure
 
   <li class="card car-card">
-    <CarDrawing car={@car}/>
+    <CarPicture car={@car} cover={card.cover}/>
     <span class="flies">
       <Icon name={icons.plane_takeoff}/>"Flies {from_today(@departure.flight, today)}"
     </span>

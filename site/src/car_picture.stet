@@ -1,5 +1,16 @@
-// A drawing of a car in its own shape and color, in front of Dubai's skyline.
+// A car's first photo, or else a drawing in its shape and color, in front of Dubai's skyline.
 import ../../share/cars { Body, Car }
+import ../../src/photos { Photo }
+
+pub view CarPicture(car: Car, cover: Photo?) {
+  if cover is some(photo) {
+    <img class="car-picture" src={source_of(photo)} alt="" loading="lazy"/>
+  } else {
+    <CarDrawing car={car}/>
+  }
+}
+
+pub fn source_of(photo: Photo) -> Url { "/photos/{photo.car_id}/{photo.id}" }
 
 table outline(body: Body) -> Literal {
   :sedan     => "M48 164l1-26q1-9 12-10l36-4q26-27 58-28h38q22 1 52 28l48 7q18 4 19 17v16q0 6-6 6H54q-6 0-6-6z"

@@ -7,11 +7,11 @@ import ../../share/pricing { Terms, aed }
 import ../../src/listings { ShownListing }
 import ../../src/negotiations { Summary }
 import ../../src/ranking
-import ./car_picture { CarDrawing }
 import ./layout { Shell }
 import ./listing_controls { ListingControls, availability_text }
 import ./offer_form { OfferForm }
 import ./offers_table { SellersOffers }
+import ./photo_views { Gallery, PhotoEditor }
 import ./stages { StageBadge, address_of, explain }
 import ./wording { from_today }
 
@@ -41,6 +41,8 @@ view CarScreen(id: Text) at "/cars/{id}" in Shell {
       <MyNegotiation summary={summary}/>
     } else if not @listing.is_mine {
       <FirstOffer listing={@listing}/>
+    } else if @listing.may_edit {
+      <PhotoEditor listing={@listing}/>
     }
   </div>
 }
@@ -95,7 +97,7 @@ view CarDetails(listing: ShownListing) {
   live car = listing.advert.car
 
   <div class="card details">
-    <CarDrawing car={@car}/>
+    <Gallery listing={listing}/>
     if not listing.advert.description.is_blank() {
       <p class="description">{listing.advert.description}</p>
     }

@@ -1,0 +1,97 @@
+// Looking through a car's photos, and adding or removing them.
+import browser
+import calls
+import icons { Icon }
+import uploads
+import extra/zoomable { Zoomable }
+import ../../share/cars { most_photos }
+import ../../src/listings { ShownListing }
+import ../../src/photos
+import ./car_picture { CarDrawing, source_of }
+
+pub view Gallery(listing: ShownListing) {
+  var chosen: Size = 0
+  live count = listing.photos.size
+  live shown: Size = max(0, min(@chosen, @count - 1))
+
+  if listing.photos.get(@shown) is some(photo) {
+    <Zoomable label="Photos" index={@shown} count={@count} on.swipe={@chosen = value}>
+      <img class="large" src={source_of(photo)} alt="Photo {@shown + 1} of {@count}"/>
+    </Zoomable>
+  } else {
+    <CarDrawing car={listing.advert.car}/>
+  }
+  if @count > 1 {
+    <div class="thumbnails">
+      for i, photo in listing.photos {
+        <button class="plain" aria-pressed={i == @shown} on.click={@chosen = i}>
+          <img src={source_of(photo)} alt="Show photo {i + 1}"/>
+        </button>
+      }
+    </div>
+  }
+}
+
+pub view PhotoEditor(listing: ShownListing) {
+  <div class="card stack">
+    <hgroup>
+      <h2>"Photos"</h2><p>"Add up to {most_photos}. The first one is shown on the board."</p>
+    </hgroup>
+    <ul class="saved" hidden={listing.photos.is_empty()}>
+      for i, photo in listing.photos {
+        <li>
+          <img src={source_of(photo)} alt=""/>
+          <button
+            class="icon small"
+            aria-label="Remove photo {i + 1}"
+            on.click={await Server.photos.remove(listing.id, photo.id)}
+          >
+            <Icon name={icons.x}/>
+          </button>
+        </li>
+      }
+    </ul>
+    if listing.photos.size < most_photos {
+      <uploads.DropZone class="empty" on.files={for file in value { attach(listing.id, file) }}>
+        <uploads.FileButton
+          accept="image/*"
+          on.files={for file in value { attach(listing.id, file) }}
+        >
+          <Icon name={icons.camera}/>"Add photos"
+        </uploads.FileButton>
+        <p class="wide-only">"or drop them here"</p>
+      </uploads.DropZone>
+    }
+    <uploads.UploadList/>
+  </div>
+}
+
+action attach(car_id: Text, file: File) {
+  overlap if running
+
+  _ = await uploads.send(file, () => {
+    smaller = await shrink(file) catch _ {
+      fail calls.invalid("That file isn't a picture that this browser can read.")
+    }
+
+    await Server.photos.add(car_id, smaller)
+  })
+}
+
+const longest_side = 1440
+
+// Drawing a photo afresh makes it small. It also drops its metadata, which may give the address of
+// a home that's about to be empty.
+fn shrink(file: File) -> File {
+  bitmap = await window.create_image_bitmap(file)
+  longest = max(longest_side, max(bitmap.width, bitmap.height))
+  (width, height) = (
+    (bitmap.width * longest_side).ceil_div(longest),
+    (bitmap.height * longest_side).ceil_div(longest),
+  )
+  canvas = OffscreenCanvas(width, height)
+  pen = canvas.get_context("2d") else panic("a new canvas has a 2D context")
+  pen.draw_image(bitmap, 0, 0, width, height)
+  blob = await canvas.convert_to_blob(quality: 0.85, type: "image/jpeg")
+  File([blob], "car.jpg", type: "image/jpeg")
+}

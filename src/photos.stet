@@ -1,0 +1,60 @@
+// A listing's photos, which anyone who may see the listing may see.
+import calls
+import server/backend { After, Request, Tx, User }
+import server/backend_uploads { SavedFile }
+import server/http
+import ../share/calendar { dubai_date }
+import ../share/cars { most_photos }
+import ./access
+import ./listings { check_unlocked }
+import ./state { database, State }
+
+export mutation add(
+  _user: User,
+  car_id: Text,
+  photo: calls.Upload<3_000_000>,
+) -> After<NewPhoto, ()> {
+  After(NewPhoto { car_id, photo })
+}
+
+data NewPhoto { car_id: Text, photo: calls.Upload<3_000_000> }
+
+NewPhoto is backend_uploads.Change {
+  fn save(self, _user: User, edit db: State, edit tx: Tx, file: SavedFile) {
+    check_unlocked(access.own_listing(db, tx.user_id, @car_id))
+    if not file.is_picture() { fail calls.invalid("That file isn't a picture.") }
+    if db.photos.count_under(@car_id) >= most_photos {
+      fail calls.invalid("A car can have up to {most_photos} photos.")
+    }
+
+    db.photos.insert((@car_id, tx.new_id()), file)
+  }
+}
+
+export mutation remove(edit db: State, edit tx: Tx, car_id: Text, id: Text) {
+  check_unlocked(access.own_listing(db, tx.user_id, car_id))
+  db.photos.remove((car_id, id))
+}
+
+pub fn send(
+  caller: http.SignedIn<Text>,
+  edit out: http.Stream,
+  request: Request,
+  car_id: Str,
+  id: Str,
+) {
+  (today, folder) = (dubai_date(Clock.now()), database.upload_folder())
+  backend_uploads.send(request, caller, database.state(), folder, edit out, (db, user) => {
+    _ = access.listing(db, user.id, car_id, today)
+    db.photos.get((car_id, id)) else fail calls.not_found()
+  })
+}
+
+pub data Photo { car_id: Text, key id: Text }
+
+// They're in the order that they were added.
+pub fn of_car(db: State, car_id: Str) -> List<Photo> {
+  db.photos.all().under(car_id).keys().map(key => Photo { car_id, id: key.1 })
+}
+
+pub fn cover(db: State, car_id: Str) -> Photo? { of_car(db, car_id).first() }
