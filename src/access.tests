@@ -1,12 +1,16 @@
+import calls { Edit, Seen }
 import server/access_test { Customer }
-import server/scenarios { anonymous }
+import server/scenarios { TestClient, anonymous }
 import server/two_worlds
+import ../share/cars { Advert }
+import ../share/pricing { terms }
 import ./account { joined, signed_in }
 import ./listings { prado }
 import ./main { play }
-import ./negotiations { bidder }
+import ./negotiations { anns_prado, bidder }
 import ./people { invited }
 import ./photos { adding_photo }
+import ./chat
 
 // This fails if a user can see or change what's another's, or use what's only for staff. It finds
 // each export by itself, even one that's added later. If the app is meant to share
@@ -24,8 +28,7 @@ test "each route keeps users apart" with scenarios {
 }
 
 // The test above lets a `:shared` route send anything. This one plays a scene twice, changing only
-// a secret, and fails if any route then sends an outsider something different. Copy it for each
-// thing that your app hides, such as a private title or a bid.
+// a secret, and fails if any route then sends an outsider something different.
 test "only staff can tell what a member's email address is" with scenarios {
   set_time_limit(5m)
   two_worlds.run(play, worlds => {
@@ -37,6 +40,53 @@ test "only staff can tell what a member's email address is" with scenarios {
       () => admin.post_call(Server.people.invite("Ann", "amy@example.com", :member)),
     )
   })
+}
+
+test "a rival, an onlooker and an admin can't tell that Bo is negotiating" with scenarios {
+  set_time_limit(10m)
+  two_worlds.run(play, worlds => {
+    ((ann, car), bo) = (anns_prado(), joined("bo"))
+    (rival, onlooker) = (bidder("cy", car, 90_000, 9), joined("di"))
+    opening = Server.negotiations.open(car, Seen.of(prado().car), terms(92_000, 5))
+    _ = worlds.secretly(
+      owner: ann,
+      outsiders: [rival.client, onlooker, signed_in("admin")],
+      () => bo.post_call(opening),
+    )
+
+    onlooker.send(opening)
+    rival.propose(91_000, 12)
+    rival.decide(:withdraw)
+    _ = list_with_photo(onlooker, "di")
+  })
+}
+
+test "a rival can't tell what Bo and the seller have said" with scenarios {
+  set_time_limit(10m)
+  two_worlds.run(play, worlds => {
+    (ann, car) = anns_prado()
+    (bo, rival) = (bidder("bo", car, 92_000, 5), bidder("cy", car, 90_000, 9))
+    (seen, accept) = (bo.seen(), bo.deciding(:accept))
+    _ = worlds.secretly_either(
+      owner: bo.client,
+      outsiders: [rival.client],
+      () => ann.post_call(Server.negotiations.propose(seen, terms(89_750, 20))),
+      () => ann.post_call(Server.chat.send(car, bo.buyer_id, "Come on Saturday.")),
+    )
+
+    // Only in one world is this a right guess at where the negotiation stands.
+    expect rival.client.send(accept) fails e and e.kind is :not_found
+    rival.propose(91_000, 12)
+    rival.decide(:withdraw)
+  })
+}
+
+// Returns the id of a car that has `name` in its advert.
+fn list_with_photo(seller: TestClient, name: Str) -> Text {
+  car = seller.send(Server.listings.add(prado()))
+  _ = seller.send(Server.listings.update(car, Edit.of(prado(), Advert { ..prado(), area: name })))
+  seller.send(adding_photo(car))
+  car
 }
 
 // List what a lower role may use after `except`, so that a route that's added later is refused too.
@@ -52,10 +102,12 @@ fn set_up_users(name: Str) -> Customer {
   expect signed_out.post("/_calls/sign_out", "").status() == 204
   ((clerk, _), (leaver, leaver_id)) =
     (invited("clerk-{name}", :staff), invited("left-{name}", :staff))
-  car = user.send(Server.listings.add(prado()))
-  user.send(adding_photo(car))
+  car = list_with_photo(user, name)
   buyer = bidder("buyer-{name}", car, 92_000, 5)
+  buyer.decide(:withdraw)
+  buyer.propose(92_000, 5)
   buyer.seen_by(user).propose(90_000, 20)
+  buyer.client.send(Server.chat.send(car, buyer.buyer_id, "Hello, {name}."))
   Customer {
     people: [user, buyer.client],
     staff: [copy admin, copy clerk],  // They may see every user's data.

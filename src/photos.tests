@@ -52,6 +52,6 @@ test "only its seller changes a car's photos, and they're hidden whenever the ca
     expect anonymous().get("/photos/{car}/{id}").status() == 401
     ann.send(Server.listings.set_paused(car, true))
     expect bo.get("/photos/{car}/{id}").status() == 404
-      and ann.get("/photos/{car}/{id}").status() == 200
+      and ann.get("/photos/{car}/{id}").bytes() == picture()
   })
 }
