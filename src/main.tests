@@ -1,6 +1,6 @@
 // Scenes run the real main on a simulated network, disk and clock. Those in this file negotiate
 // through the page.
-import test_tabs { css }
+import test_tabs { css, open_tab }
 import server/scenarios { becomes_true, wait }
 import ./account { joined }
 import ./negotiations { anns_prado, bidder }
@@ -137,5 +137,13 @@ test "the seller confirms the handover on its day, and the deal is then final"
     tab.click("Yes, confirm the handover")
     expect tab.is_visible("Handed over") and not tab.is_visible("Send counteroffer")
     expect bo.decide(:call_off) fails e and e.message == "The car has already been handed over."
+  })
+}
+
+test "a visitor is shown the idea, and no real car" with scenarios, test_tabs {
+  play(() => {
+    tab = open_tab("/cars/{anns_prado().1}")
+    expect tab.texts(css(".example strong")) == ["You keep AED 57,950", "You keep AED 59,550"]
+    expect tab.is_visible("Sign in") and not tab.screen().contains("Prado")
   })
 }
