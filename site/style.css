@@ -16,6 +16,11 @@ hgroup p { margin-top: .25rem; max-width: none }
 main.flow > * { margin-block: 0 1.5rem }
 .account-menu { margin-inline-start: auto }
 .count { min-width: 1.25rem; padding-inline: .3125rem; border-radius: 1rem; background: #f3b64c; color: #2b1d00; font-size: .75rem; font-weight: 700; line-height: 1.25rem; text-align: center }
+@media (width < 48rem) {
+  nav a { position: relative }
+  .count { position: absolute; inset: .125rem auto auto calc(50% + .5rem) }
+}
+.alert { max-width: none }
 .price { font-size: 1.375rem; font-weight: 700; letter-spacing: -.01em; white-space: nowrap }
 
 .hint { display: block; margin-top: .25rem; color: var(--muted-foreground) }
@@ -24,7 +29,9 @@ main.flow > * { margin-block: 0 1.5rem }
 form:has(> .with-aside) { max-width: none }
 @media (width < 52rem) { .with-aside { grid-template-columns: minmax(0, 1fr) } }
 
+.list.card li { align-items: center }
 .list.card { padding-block: .25rem }
+.spread { justify-content: space-between }
 .tight { --gap: .5rem }
 .terms { font-size: 1.375rem; font-weight: 700; letter-spacing: -.01em }
 .proposal { max-width: none }

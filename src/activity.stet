@@ -25,9 +25,8 @@ export query selling(user: User, db: State, now: Now) -> List<Sale> {
   today = dubai_date(now)
   access.own_listings(db, user).reversed().map(((id, listing)) => {
     offers = offers_on(db, user, id, today)
-    deal = offers.others.first_where(it => it.stage.is_deal())
-    terms = if deal is some(agreed) {
-      some(agreed.latest.terms)
+    terms = if offers.deal is some(deal) {
+      some(deal.latest.terms)
     } else {
       offers.ranked.first()?.offer
     }

@@ -21,6 +21,9 @@ test "a seller sees each car's best offer, and then its deal" with scenarios, te
     bo.decide(:accept)
     expect becomes_true(15s, () => tab.count(css(".count")) == 0)
     expect tab.texts(css(".figure")) == ["No open offers", "AED 91,800 after rental"]
+    tab.visit("/cars/{car}")
+    expect tab.texts(css(".deal dd")) == ["AED 93,000", "−AED 1,200", "AED 91,800"]
+    expect tab.texts(css(".stage")) == ["Agreed", "Sold to another", "Sold to another"]
   })
 }
 

@@ -7,8 +7,8 @@ import ./access
 import ./negotiations { summarize, Summary }
 import ./state { State }
 
-// `others` have no open offer. Of those, a deal comes first, and then the most recent.
-pub data Offers { ranked: List<Summary>, others: List<Summary> }
+// `others` have neither a deal nor an open offer. The most recent comes first.
+pub data Offers { deal: Summary? = none, ranked: List<Summary> = [], others: List<Summary> = [] }
 
 export query for_car(user: User, db: State, now: Now, car_id: Text) -> Offers {
   offers_on(db, user, car_id, dubai_date(now))
@@ -17,10 +17,13 @@ export query for_car(user: User, db: State, now: Now, car_id: Text) -> Offers {
 // Anyone but the car's seller gets no offers.
 pub fn offers_on(db: State, user: User, car_id: Str, today: Date) -> Offers {
   all = access.seats_as_seller(db, user, car_id).map(seat => summarize(db, seat, today))
-  departure = all.first()?.advert.departure else return Offers { ranked: [], others: [] }
-  others =
-    all.filter(it => not it.stage.is_open()).sorted_by(it => (it.stage.is_deal(), it.latest.at))
-  Offers { ranked: rank(departure, all), others: others.reversed() }
+  departure = all.first()?.advert.departure else return Offers {}
+  others = all.filter(it => not it.stage.is_open() and not it.stage.is_deal())
+  Offers {
+    deal: all.first_where(it => it.stage.is_deal()),
+    ranked: rank(departure, all),
+    others: others.sorted_by(it => it.latest.at).reversed(),
+  }
 }
 
 // This goes by what each buyer has offered, and not by the seller's counteroffer, which is only a

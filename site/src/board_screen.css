@@ -29,7 +29,6 @@
 }
 
 @media (width < 52rem) {
-  .filters { grid-template-columns: 3fr 3fr 4fr }
-  .filters input { grid-column: 1 / -1 }
-  .filters select { min-width: 0 }
+  .filters { grid-template-columns: 1fr 1fr }
+  .filters > * { min-width: 0 }
 }

@@ -34,12 +34,7 @@ view BoardScreen(
     </p>
   </hgroup>
   <div class="filters" role="search" on.input={@page = 1}>
-    <input
-      type="search"
-      aria-label="Search"
-      placeholder="Search by make, model or area"
-      value={edit @words}
-    />
+    <input type="search" aria-label="Search" placeholder="Make, model, area" value={edit @words}/>
     <select aria-label="Body" value={edit @body}>
       <option value="">"Any body"</option>
       for choice in Body.all { <option value={choice.name}>{choice.label}</option> }

@@ -69,8 +69,8 @@ view FirstOffer(listing: ShownListing) {
 
 view MyNegotiation(summary: Summary) {
   <div class="card stack">
-    <div class="row">
-      <h2>"Your negotiation"</h2><span class="end"><StageBadge summary={summary}/></span>
+    <div class="row spread">
+      <h2>"Your negotiation"</h2><StageBadge summary={summary}/>
     </div>
     <p class="terms">{summary.latest.terms.text()}</p>
     <p role="status">{explain(summary)}</p>

@@ -8,4 +8,5 @@
 .conversation small { color: var(--muted-foreground) }
 
 .composer { display: grid; grid-template-columns: minmax(0, 1fr) auto; align-items: end; gap: .5rem }
+.composer button { min-height: 2.375rem; align-self: end }
 .composer textarea { display: block; width: 100%; min-height: 2.25rem }

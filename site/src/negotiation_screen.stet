@@ -47,9 +47,9 @@ view Standing(summary: Summary) {
   live departure = summary.advert.departure
 
   <div class="card stack standing">
-    <div class="row">
+    <div class="row spread">
       <h2 class="terms">{@terms.text()}</h2>
-      <span class="end"><StageBadge summary={summary}/></span>
+      <StageBadge summary={summary}/>
     </div>
     <p role="status">{explain(summary)}</p>
     if summary.stage.is_open() or summary.stage is :agreed {
@@ -72,8 +72,13 @@ view Proposal(summary: Summary, best: Summary?) {
   <div class="card stack">
     if summary.side is :seller {
       <hgroup>
-        <h2>"Drive it longer"</h2>
-        <p>"Counter with a later day. The rental that you save can come off the price."</p>
+        if summary.offer.handover < summary.advert.departure.last_safe_day {
+          <h2>"Drive it longer"</h2>
+          <p>"Counter with a later day. The rental that you save can come off the price."</p>
+        } else {
+          <h2>"Make a counteroffer"</h2>
+          <p>"The handover can't be any later, but you can ask for another price."</p>
+        }
       </hgroup>
       <CounterForm
         key={summary.position.move_count}

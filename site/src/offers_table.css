@@ -4,3 +4,8 @@
 .handover { display: grid; gap: .25rem; width: clamp(8rem, 18vw, 16rem); padding-block: .5rem }
 .rental small { display: block; color: var(--muted-foreground) }
 .kept { font-size: 1.125rem }
+.offered, .rental, .kept { white-space: nowrap }
+.row-link { font-weight: 600 }
+
+/* On a phone each row is a card, where the bar gets a line to itself. */
+@media (width < 40rem) { .handover { width: calc(100vw - 2.5rem); padding-top: 0 } }

@@ -8,7 +8,7 @@ import ../../src/negotiations { Summary }
 import ../../src/ranking { Offers }
 import ./stages { StageBadge, address_of }
 import ./wording { days_text }
-import ./worth { DriveBar, DriveLegend }
+import ./worth { Breakdown, DriveBar, DriveLegend }
 
 data Row { rank: Int, buyer: Text, handover: Date, price: Int, rental: Int, kept: Int }
 Row is fields.Fields
@@ -26,7 +26,9 @@ fn row_of(rank: Int, summary: Summary) -> Row {
 }
 
 pub view SellersOffers(offers: Offers) {
-  if not offers.ranked.is_empty() {
+  if offers.deal is some(deal) {
+    <Deal summary={deal}/>
+  } else if not offers.ranked.is_empty() {
     <Ranking ranked={offers.ranked}/>
   } else if offers.others.is_empty() {
     <p class="empty">"No offers yet. They'll be ranked here by what you keep after renting."</p>
@@ -46,6 +48,17 @@ pub view SellersOffers(offers: Offers) {
   }
 }
 
+view Deal(summary: Summary) {
+  <div class="card stack deal">
+    <div class="row spread">
+      <h2 class="terms">"{summary.other_name}: {summary.latest.terms.text()}"</h2>
+      <StageBadge summary={summary}/>
+    </div>
+    <Breakdown departure={summary.advert.departure} terms={summary.latest.terms} reader={:seller}/>
+    <a class="button primary" href={address_of(summary)}>"Open the deal"</a>
+  </div>
+}
+
 view Ranking(ranked: List<Summary>) {
   live rows = List.filled_by(ranked.size, i => row_of(i + 1, ranked[i]))
   live columns = [
@@ -60,7 +73,7 @@ view Ranking(ranked: List<Summary>) {
   live table = data_table.table(@rows, row => "{row.rank}", @columns, default_sort: "rank")
 
   <div class="stack">
-    <div class="row"><h2>"Offers, by what you keep"</h2><div class="end"><DriveLegend/></div></div>
+    <div class="row spread"><h2>"Offers, by what you keep"</h2><DriveLegend/></div>
     <Upset rows={@rows}/>
     <data_table.Table table={@table} label="Offers" class="ranking">
       view cell(row, field) {

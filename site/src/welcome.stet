@@ -13,7 +13,9 @@ pub view Welcome() {
     <div class="pitch dark">
       <p class="name"><Icon name={icons.plane_takeoff}/>"For people leaving Dubai"</p>
       <h1>"Sell it, drive it longer."</h1>
-      <p>"Hand your car over early, and you'll be renting one until you fly. So here, offers are ranked by what you have left after the rental."</p>
+      <p>
+        "Hand your car over early, and you'll be renting one until you fly. So here, offers are ranked by what you have left after the rental."
+      </p>
       <div class="example">
         <p>"Say you fly in 28 days, and a rental costs AED 150 a day."</p>
         <ExampleOffer terms={Terms { price: 62_000, handover: june(2) }} is_best={false}/>
@@ -26,6 +28,7 @@ pub view Welcome() {
 
 view ExampleOffer(terms: Terms, is_best: Bool) {
   departure = Departure { flight: june(29), last_safe_day: june(26), daily_rental: 150 }
+
   <div class="offer" class.best={is_best}>
     <p>
       <span>"{aed(terms.price)}, {from_today(terms.handover, june(1))}"</span>
