@@ -1,8 +1,10 @@
 // Scenes run the real main on a simulated network, disk and clock. Those in this file negotiate
 // through the page.
+import calls { Edit }
 import test_tabs { css, open_tab }
 import server/scenarios { becomes_true, wait }
 import ./account { joined }
+import ./listings { prado }
 import ./negotiations { anns_prado, bidder }
 
 // Starts the server and runs a scene. Put any settings that the server needs here, as in "LIMIT=5".
@@ -145,5 +147,18 @@ test "a visitor is shown the idea, and no real car" with scenarios, test_tabs {
     tab = open_tab("/cars/{anns_prado().1}")
     expect tab.texts(css(".example strong")) == ["You keep AED 57,950", "You keep AED 59,550"]
     expect tab.is_visible("Sign in") and not tab.screen().contains("Prado")
+  })
+}
+
+test "a buyer is warned if the car changed between their offer and the counteroffer"
+    with scenarios, test_tabs {
+  play(() => {
+    (ann, car) = anns_prado()
+    bo = bidder("bo", car, 92_000, 5)
+    var worn = prado()
+    worn.car.kilometers = 286_000
+    _ = ann.send(Server.listings.update(car, Edit.of(prado(), worn)))
+    bo.seen_by(ann).propose(92_000, 5)
+    expect bo.open_tab().has_text(css(".standing"), "The listing has changed since your offer")
   })
 }

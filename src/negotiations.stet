@@ -39,13 +39,14 @@ pub data Summary {
   stage: Stage,
   latest: Move,
   offer: Terms,
+  has_listing_changed: Bool,  // since that offer
   choices: List<MoveKind>,
   today: Date,
 }
 
 pub fn summarize(db: State, seat: Seat, today: Date) -> Summary {
   Seat { listing, negotiation, side, .. } = seat
-  latest = negotiation.latest
+  (latest, offer) = (negotiation.latest, negotiation.buyers_offer())
   Summary {
     position: position_of(seat),
     advert: listing.advert,
@@ -54,7 +55,8 @@ pub fn summarize(db: State, seat: Seat, today: Date) -> Summary {
     other_name: account.name_of(db, seat.other_id()),
     stage: bargaining.stage(listing, latest, today),
     latest,
-    offer: negotiation.buyers_offer(),
+    offer: offer.terms,
+    has_listing_changed: offer.edition != listing.edition,
     choices: MoveKind.all.filter(
       kind => bargaining.refusal(listing, latest, side, kind, today) is none
     ),
@@ -131,8 +133,11 @@ fn check_handover(listing: Listing, handover: Date, today: Date) {
 }
 
 fn check_counter(seat: Seat, handover: Date, today: Date) {
-  first =
-    first_day_to_counter(seat.negotiation.buyers_offer(), seat.listing.advert.departure, today)
+  first = first_day_to_counter(
+    seat.negotiation.buyers_offer().terms,
+    seat.listing.advert.departure,
+    today,
+  )
   if handover < first {
     fail calls.invalid(
       "A counteroffer can't be for a day before {day_text(first)}.",

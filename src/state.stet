@@ -44,8 +44,8 @@ pub data Negotiation { earlier: List<Move>, latest: Move }
 
 pub fn Negotiation.moves(self) -> List<Move> { @earlier + [@latest] }
 
-pub fn Negotiation.buyers_offer(self) -> Terms {
-  @moves().last_where(move => move.kind is :propose and move.by is :buyer)?.terms
+pub fn Negotiation.buyers_offer(self) -> Move {
+  @moves().last_where(move => move.kind is :propose and move.by is :buyer)
     else panic("a negotiation begins with an offer")
 }
 

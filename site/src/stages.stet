@@ -28,6 +28,8 @@ pub fn explain(summary: Summary) -> Text {
   match summary.stage {
     :offered | :countered if moved_last => "Waiting for {other} to answer."
     :offered => "{other} has made you this offer."
+    :countered if summary.has_listing_changed =>
+      "{other} has countered. The listing has changed since your offer, so read it again first."
     :countered => "{other} has made you this counteroffer."
     :expired => "That day has passed, so this can't be accepted."
     :too_late => "The last safe day has moved to before this handover, so it can't be accepted."
