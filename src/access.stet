@@ -75,7 +75,18 @@ pub fn seat(db: State, user: User, car_id: Str, buyer_id: Str) -> Seat {
 }
 
 pub fn seat_to_write(db: State, tx: Tx, car_id: Str, buyer_id: Str) -> Seat {
-  find_seat(db, tx.user_id, car_id, buyer_id) else fail calls.not_found(no_negotiation)
+  found = find_seat(db, tx.user_id, car_id, buyer_id) else fail calls.not_found(no_negotiation)
+  if not found.is_consistent() {
+    panic("the store's rules don't let such a negotiation be saved")
+  }
+
+  found
+}
+
+// The proofs of the store's rules start from any rows at all, so they need this to be tested.
+fn Seat.is_consistent(self) -> Bool {
+  has_deal = @negotiation.latest.kind is :accept | :complete
+  @buyer_id != @listing.seller_id and has_deal == (@listing.status == :promised(@buyer_id))
 }
 
 // The user's place as a buyer of this car.

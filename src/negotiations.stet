@@ -109,22 +109,11 @@ const moved_on =
 
 fn seat_to_move(db: State, tx: Tx, seen: Seen<Position>, kind: MoveKind) -> Seat {
   seat = access.seat_to_write(db, tx, seen.value.car_id, seen.value.buyer_id)
-  if not is_consistent(seat) {
-    panic("the store's rules don't let such a negotiation be saved")
-  }
-
   seen.check_unchanged(position_of(seat), message: moved_on)
   refusal =
     bargaining.refusal(seat.listing, seat.negotiation.latest, seat.side, kind, dubai_date(tx.now))
   if refusal is some(reason) { fail calls.invalid(reason) }
   seat
-}
-
-// The proofs of the store's rules start from any rows at all, so they need this to be tested.
-fn is_consistent(seat: Seat) -> Bool {
-  has_deal = seat.negotiation.latest.kind is :accept | :complete
-  seat.buyer_id != seat.listing.seller_id
-    and has_deal == (seat.listing.status == :promised(seat.buyer_id))
 }
 
 fn check_handover(listing: Listing, handover: Date, today: Date) {

@@ -25,6 +25,7 @@ pub view CounterForm(summary: Summary, best: Summary?, on.send: Terms) {
     }
   }
 
+  // allow(unchecked-edit): it adds a proposal, and its caller sends a Seen along with that.
   <form class="proposal" on.submit={await on.send(form)}>
     <HandoverField handover={edit @handover} first={@first} last={@departure.last_safe_day}/>
     if @handover is some(day) and @first <= day <= @departure.last_safe_day {

@@ -9,6 +9,7 @@ pub view OfferForm(departure: Departure, today: Date, start: Terms, on.send: Ter
   var price: Price? = start.price
   var handover: Date? = max(today, min(start.handover, departure.last_safe_day))
 
+  // allow(unchecked-edit): it adds a proposal, and its caller sends a Seen along with that.
   <form class="proposal" on.submit={await on.send(form)}>
     <HandoverField handover={edit @handover} first={today} last={departure.last_safe_day}/>
     <Field label="Your price (AED)" name="price" inputmode="numeric" value={edit @price} required/>
