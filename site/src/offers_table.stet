@@ -31,7 +31,7 @@ pub view SellersOffers(offers: Offers) {
   } else if not offers.ranked.is_empty() {
     <Ranking ranked={offers.ranked}/>
   } else if offers.others.is_empty() {
-    <p class="empty">"No offers yet. They'll be ranked here by what you keep after renting."</p>
+    <p class="empty card">"No offers yet. They'll be ranked here by what you keep after renting."</p>
   }
   if not offers.others.is_empty() {
     <ul class="list card" aria-label="Other negotiations">
@@ -55,7 +55,7 @@ view Deal(summary: Summary) {
       <StageBadge summary={summary}/>
     </div>
     <Breakdown departure={summary.advert.departure} terms={summary.latest.terms} reader={:seller}/>
-    <a class="button primary" href={address_of(summary)}>"Open the deal"</a>
+    <div><a class="button primary" href={address_of(summary)}>"Open the deal"</a></div>
   </div>
 }
 

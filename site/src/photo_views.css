@@ -1,7 +1,9 @@
-img { display: block; width: 100%; aspect-ratio: 5 / 3; border-radius: .375rem; object-fit: cover }
-img.large { border-radius: 0; background: var(--night); object-fit: contain }
+.frame { position: relative; aspect-ratio: 3 / 2; background: var(--night) }
+.frame > :global(*) { position: absolute; inset: 0 }
 
-.thumbnails { display: grid; grid-template-columns: repeat(6, 1fr); gap: .5rem; padding: .75rem 1rem 0 }
+.thumbnails img, .saved img { display: block; width: 100%; aspect-ratio: 5 / 3; border-radius: .375rem; object-fit: cover }
+
+.thumbnails { display: grid; grid-template-columns: repeat(6, 1fr); gap: .5rem; padding: .75rem 1rem }
 .thumbnails button { height: auto; padding: 0 }
 .thumbnails [aria-pressed=true] img { outline: 2px solid var(--primary); outline-offset: 1px }
 

@@ -15,9 +15,11 @@ pub view Gallery(listing: ShownListing) {
   live shown: Size = max(0, min(@chosen, @count - 1))
 
   if listing.photos.get(@shown) is some(photo) {
-    <Zoomable label="Photos" index={@shown} count={@count} on.swipe={@chosen = value}>
-      <img class="large" src={source_of(photo)} alt="Photo {@shown + 1} of {@count}"/>
-    </Zoomable>
+    <div class="frame">
+      <Zoomable label="Photos" fills={true} index={@shown} count={@count} on.swipe={@chosen = value}>
+        <img src={source_of(photo)} alt="Photo {@shown + 1} of {@count}"/>
+      </Zoomable>
+    </div>
   } else {
     <CarDrawing car={listing.advert.car}/>
   }
