@@ -59,9 +59,16 @@ export query advert_to_edit(user: User, db: State, id: Text) -> Advert {
   listing.advert
 }
 
+// Anyone can join, so this keeps one member from flooding the board.
+const most_listings = 25
+
 // Returns the new listing's id.
 export mutation add(edit db: State, edit tx: Tx, advert: Advert) -> Text {
   check_dates(advert, dubai_date(tx.now))
+  if db.listings.count_by(it => it.seller, tx.user_id) >= most_listings {
+    fail calls.invalid("One account can list up to {most_listings} cars.")
+  }
+
   id = tx.new_id()
   db.listings.insert(id, Listing { seller_id: tx.user_id, advert })
   id

@@ -131,3 +131,12 @@ test "only staff can take a listing down, and it stays down" with scenarios, tes
       and e.message == "Staff have taken this listing down."
   })
 }
+
+test "one member can't flood the board" with scenarios {
+  play(() => {
+    (ann, adding) = (joined("ann"), Server.listings.add(prado()))
+    for _ in 0..25 { _ = ann.send(adding) }
+    expect ann.send(adding) fails e and e.message == "One account can list up to 25 cars."
+    _ = joined("bo").send(adding)
+  })
+}
