@@ -45,7 +45,7 @@ test "only staff can tell what a member's email address is" with scenarios {
 test "a rival, an onlooker and an admin can't tell that Bo is negotiating" with scenarios {
   set_time_limit(10m)
   two_worlds.run(play, worlds => {
-    ((ann, car), bo) = (anns_prado(), joined("bo"))
+    ((ann, car), (bo, bos_id)) = (anns_prado(), invited("bo"))
     (rival, onlooker) = (bidder("cy", car, 90_000, 9), joined("di"))
     opening = Server.negotiations.open(car, Seen.of(prado().car), terms(92_000, 5))
     _ = worlds.secretly(
@@ -54,6 +54,8 @@ test "a rival, an onlooker and an admin can't tell that Bo is negotiating" with 
       () => bo.post_call(opening),
     )
 
+    expect rival.client.send(Server.negotiations.thread(car, bos_id)) fails e
+      and e.kind is :not_found
     onlooker.send(opening)
     rival.propose(91_000, 12)
     rival.decide(:withdraw)
