@@ -7,13 +7,14 @@ The brief leaves these open. Each says what the app does today.
 - **Which days are rented?** The day of the handover is, and the day of the flight isn't. A handover on the 10th with a flight on the 25th costs 15 days.
 - **Must a counteroffer move the date?** No. It may keep the buyer's date and change only the price, or an offer for the last safe day could never be countered. It can't ask for an earlier date.
 - **A counteroffer is "equally good" as what?** As that buyer's latest offer. If another buyer's offer is better, the seller is also shown the price that matches it.
+- **Is an accepted offer final?** No. Either side can call it off, as after a failed inspection, until the seller confirms the handover on or after its day. The car then goes back on sale.
 
 ## Rules that always hold
 ### Who may see and do what
 - A visitor sees no cars. Anyone may join, and every member can both sell and buy.
 - A member sees the cars on the board, their own cars, and the cars that they've made an offer on.
-- A negotiation is seen only by its buyer and the car's seller. Nobody else can tell that it exists, not even staff.
-- Only its seller can change a listing. Staff can take one down, and can do nothing else to it.
+- A negotiation is seen only by its buyer and the car's seller. Nobody else can tell that it exists, not even staff. Once there's a deal, the car leaves the board, and its other bidders are told only that it's promised.
+- Only its seller can edit a listing. Staff can take one down for good, unless it's promised, and can do nothing else to it.
 - Nobody acts or writes in someone else's name, and nobody bids on their own car.
 
 ### Money
@@ -30,3 +31,15 @@ The brief leaves these open. Each says what the app does today.
 - A car is promised to one buyer at a time, and its listing can't change while it is.
 - Nobody is held to an offer that they made before the car was changed, taken off the board or promised to someone else.
 - What has been offered or said is never rewritten.
+
+## Other rules
+- Dates are Dubai's, and money is in whole dirhams. A flight has to be less than a year away.
+- A car leaves the board when its last safe day ends, and comes back if its seller moves that day.
+- An offer's value may be negative. Values follow the listing's present flight and rental.
+- The ranking goes by each buyer's latest offer, even after the seller has countered it. A tie goes to the earlier handover.
+- Either side can replace or withdraw their own proposal. That never brings an older one back.
+- If the buyer ends a negotiation, only they can restart it. Both can still send messages.
+- The car "is changed" if its make, model, year, kilometers, body, color or specs are. A lapsed offer can be countered or made again.
+- Each side is mailed a link when the other acts. Someone who acts again within an hour, unanswered, causes no more mail, unless they accept or call off a deal.
+- An account can list 25 cars, with 6 photos each and 60 MB or 120 photos in all. In one negotiation, each side can send 20 offers and 50 messages a day.
+- Disabling an account leaves its listings and offers, so staff take its cars down separately.
