@@ -12,10 +12,12 @@ It needs no settings to start. Create an account with the code that it prints, a
 Of every mutation, by the rules in src/state.stet and src/rules.stet:
 - No handover is offered, countered or accepted for a day after the last safe day, or before today. Working out today's date in Dubai is only tested.
 - Only the newest offer or counteroffer is accepted, by the other side and on its own terms. That it's the one on the person's screen is only tested.
-- An offer isn't accepted if the car's facts have changed since, or if the car has been paused, taken down or promised since.
+- An offer isn't accepted if the car's facts have changed since, or if the car has been paused, taken down or promised since. That an offer notes the right edition of the listing is only tested.
 - A car has a deal with at most one buyer, and its advert doesn't change meanwhile.
 - Only its buyer and the seller move or write in a negotiation, each as themselves, and nothing there is rewritten.
 - Only its seller changes a car's advert or photos.
+
+Those proofs start from any saved rows, so two facts are also checked on every write to a negotiation: that its buyer isn't the seller, and that it and the listing agree about the deal.
 
 Of the functions that work things out:
 - An offer's value is its price less the daily rental for each day from the handover to the flight. It's never more than the price, and paying more for a later day is never worth less.
