@@ -40,6 +40,8 @@ test "a tie goes to the earlier day, and neither a counteroffer nor a dead offer
     tab = ann.open_tab("/cars/{car}")
     expect tab.texts(css(".row-link")) == ["cy", "bo"]
     expect tab.texts(css(".kept")) == ["AED 87,300", "AED 87,300"]
+    expect tab.count(css("[aria-label='Own car for 8 days, then a rental for 18 days']")) == 1
+    expect tab.count(css("[aria-label='Own car for 9 days, then a rental for 17 days']")) == 1
     expect tab.texts(css(".stage")) == ["Your turn", "You countered", "Ended", "Day passed"]
   })
 }
