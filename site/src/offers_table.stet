@@ -31,7 +31,9 @@ pub view SellersOffers(offers: Offers) {
   } else if not offers.ranked.is_empty() {
     <Ranking ranked={offers.ranked}/>
   } else if offers.others.is_empty() {
-    <p class="empty card">"No offers yet. They'll be ranked here by what you keep after renting."</p>
+    <p class="empty card">
+      "No offers yet. They'll be ranked here by what you keep after renting."
+    </p>
   }
   if not offers.others.is_empty() {
     <ul class="list card" aria-label="Other negotiations">

@@ -16,7 +16,13 @@ pub view Gallery(listing: ShownListing) {
 
   if listing.photos.get(@shown) is some(photo) {
     <div class="frame">
-      <Zoomable label="Photos" fills={true} index={@shown} count={@count} on.swipe={@chosen = value}>
+      <Zoomable
+        label="Photos"
+        fills={true}
+        index={@shown}
+        count={@count}
+        on.swipe={@chosen = value}
+      >
         <img src={source_of(photo)} alt="Photo {@shown + 1} of {@count}"/>
       </Zoomable>
     </div>
