@@ -78,8 +78,12 @@ export mutation update(edit db: State, edit tx: Tx, id: Text, change: Edit<Adver
   listing = access.own_listing(db, tx.user_id, id)
   check_unlocked(listing)
   advert = change.over(listing.advert)
-  check_dates(advert, dubai_date(tx.now))
-  edition = if advert.car == listing.advert.car { listing.edition } else { listing.edition + 1 }
+  today = dubai_date(tx.now)
+  check_dates(advert, today)
+
+  // Nothing is saved when a last safe day ends, so its offers lapse here, before the car is back.
+  is_same_sale = advert.car == listing.advert.car and listing.is_on_board(today)
+  edition = if is_same_sale { listing.edition } else { listing.edition + 1 }
   db.listings.put(id, Listing { ..listing, advert, edition })
   advert
 }

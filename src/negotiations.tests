@@ -9,6 +9,7 @@ import ./account { joined, signed_in }
 import ./board { Search }
 import ./listings { prado }
 import ./main { play }
+import ./ranking
 
 // One side of a negotiation.
 pub data Party { client: TestClient, car_id: Text, buyer_id: Text }
@@ -170,11 +171,50 @@ test "an earlier last safe day rules out just the offers that come after it" wit
   play(() => {
     (ann, car) = anns_prado()
     (bo, cy) = (bidder("bo", car, 92_000, 11), bidder("cy", car, 90_000, 10))
-    var sooner = prado()
-    sooner.departure.last_safe_day = march(10)
-    _ = ann.send(Server.listings.update(car, Edit.of(prado(), sooner)))
+    move_last_safe_day(ann, car, from: 25, to: 10)
     expect bo.seen_by(ann).decide(:accept) fails e
       and e.message == "That handover is now after the last safe day."
     cy.seen_by(ann).decide(:accept)
+  })
+}
+
+// Moves the Prado's last safe day, from one day in March to another.
+pub fn move_last_safe_day(seller: TestClient, car_id: Str, from: Int, to: Int) {
+  var was = prado(), now = prado()
+  was.departure.last_safe_day = march(from)
+  now.departure.last_safe_day = march(to)
+  _ = seller.send(Server.listings.update(car_id, Edit.of(was, now)))
+}
+
+test "a proposal lapses when its car leaves the board by date, even if the car comes back"
+    with scenarios {
+  play(() => {
+    (ann, car) = anns_prado()
+    (bo, cy) = (bidder("bo", car, 92_000, 25), bidder("cy", car, 90_000, 9))
+    cy.seen_by(ann).propose(89_000, 20)
+    move_last_safe_day(ann, car, from: 25, to: 3)
+    wait(24h * each(3, 6))
+    expect bo.stage() is :off_board
+    move_last_safe_day(ann, car, from: 3, to: 25)
+    for answerer in [bo.seen_by(ann), cy] {
+      expect answerer.decide(:accept) fails e
+        and e.message == "The listing has changed since that offer."
+    }
+
+    expect ann.send(Server.ranking.for_car(car)).ranked.is_empty()
+    bo.propose(92_000, 25)
+    bo.seen_by(ann).decide(:accept)
+  })
+}
+
+test "an offer stands if the last safe day is moved back before the car leaves the board"
+    with scenarios {
+  play(() => {
+    (ann, car) = anns_prado()
+    bo = bidder("bo", car, 92_000, 25)
+    move_last_safe_day(ann, car, from: 25, to: 3)
+    wait(48h + 10h + 50m)  // It's ten to midnight on 3 March in Dubai.
+    move_last_safe_day(ann, car, from: 3, to: 25)
+    bo.seen_by(ann).decide(:accept)
   })
 }

@@ -19,9 +19,11 @@ fn keeps_promised_advert(before: Listing?, after: Listing?) -> Bool {
   before?.status is not some(:promised(_)) or before?.advert == after?.advert
 }
 
-fn outdates_old_offers(before: Listing?, after: Listing?) -> Bool {
+fn outdates_old_offers(today: Date, before: Listing?, after: Listing?) -> Bool {
   (some(was), some(now)) = (before, after) else return true
-  is_same_sale = now.advert.car == was.advert.car and now.status == was.status
+  is_same_sale = now.advert.car == was.advert.car
+    and now.status == was.status
+    and today <= was.advert.departure.last_safe_day
   now.edition > was.edition or (is_same_sale and now.edition == was.edition)
 }
 

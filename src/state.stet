@@ -23,7 +23,7 @@ pub type UserName = Text
 pub type Status = for_sale | paused | promised(buyer_id: Text) | taken_down
 
 // An offer only stands for the `edition` that it was made on. A new one begins whenever the car is
-// changed or leaves the board.
+// changed or leaves the board. If it leaves by date, that's at the next change to its listing.
 pub data Listing { seller_id: Text, advert: Advert, status: Status = :for_sale, edition: Int = 1 }
 
 pub fn Listing.is_on_board(self, today: Date) -> Bool {
@@ -122,8 +122,10 @@ pub State is saved_state.Stored {
     kept_deals = tx.keeps_rule("a promised car's listing doesn't change", deals_hold)
     proved require kept_deals
 
-    offers_lapse =
-      listings.all_changes(before.listings, (_, was, now) => outdates_old_offers(was, now))
+    offers_lapse = listings.all_changes(before.listings, (_, was, now) => {
+      outdates_old_offers(dubai_date(tx.now), was, now)
+    })
+
     kept_lapses = tx.keeps_rule("offers lapse if the car changes or leaves the board", offers_lapse)
     proved require kept_lapses
 

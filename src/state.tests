@@ -84,6 +84,27 @@ test "offers lapse if the car changes" {
     == "offers lapse if the car changes or leaves the board"
 }
 
+test "offers lapse if the car is paused" {
+  expect broken_by("ann", db => set_status(edit db, :paused)) is none
+  expect broken_by("ann", db => edit_car(edit db, car => { car.status = :paused }))
+    == "offers lapse if the car changes or leaves the board"
+}
+
+fn due_on(day: Int) -> State {
+  var db = haggling()
+  edit_car(edit db, car => { car.advert.departure.last_safe_day = march(day) })
+  db
+}
+
+test "offers lapse if the car comes back after its last safe day" {
+  extended = Listing { seller_id: "ann", advert: prado() }
+  relisted = Listing { ..extended, edition: 2 }
+  expect broken_by("ann", due_on(2), db => db.listings.put("car", extended)) is none
+  expect broken_by("ann", due_on(1), db => db.listings.put("car", relisted)) is none
+  expect broken_by("ann", due_on(1), db => db.listings.put("car", extended))
+    == "offers lapse if the car changes or leaves the board"
+}
+
 test "only its buyer and seller move in a negotiation, each in their own name" {
   rule = "only its buyer and seller move in a negotiation"
   (offer, counter) = (move_of(:buyer, :propose), move_of(:seller, :propose))
