@@ -50,6 +50,13 @@ fn hands_over_in_time(today: Date, listing: Listing?, after: Negotiation?) -> Bo
   listing is some(car) and today <= move.terms.handover <= car.advert.departure.last_safe_day
 }
 
+// A proposal that noted a later edition would come to life once the listing had changed.
+fn proposes_on_present_edition(listing: Listing?, after: Negotiation?) -> Bool {
+  move = after?.latest else return true
+  if move.kind is not :propose { return true }
+  listing is some(car) and car.status is :for_sale and move.edition == car.edition
+}
+
 fn accepts_only_newest(listing: Listing?, before: Negotiation?, after: Negotiation?) -> Bool {
   move = after?.latest else return true
   if move.kind is not :accept { return true }
@@ -62,4 +69,50 @@ fn accepts_only_newest(listing: Listing?, before: Negotiation?, after: Negotiati
 
 fn is_deal(negotiation: Negotiation?) -> Bool {
   negotiation is some(found) and found.latest.kind is :accept | :complete
+}
+
+// ## What the rules about editions add up to
+
+// A listing as a change left it, and the day of that change.
+pub spec data Version { listing: Listing, saved_on: Date }
+
+spec fn lapses_offers(history: [Version]) -> Bool {
+  every i in 1..history.size {
+    outdates_old_offers(history[i].saved_on, history[i - 1].listing, history[i].listing)
+  }
+}
+
+// Each version is for sale, has the first one's car, and was replaced by its last safe day.
+spec fn stayed_on_board(history: [Version]) -> Bool {
+  every i, version in history {
+    version.listing.status is :for_sale
+      and version.listing.advert.car == history[0].listing.advert.car
+      and (i == 0 or version.saved_on <= history[i - 1].listing.advert.departure.last_safe_day)
+  }
+}
+
+// `history` runs from the listing that a proposal was made on to the one that it's accepted on. The
+// `require` lines after the first are the store's rules.
+pub proof fn no_stale_offer_is_accepted(
+  history: [Version],
+  made: Negotiation,
+  accepted: Negotiation,
+) {
+  require history.size > 0, made.latest.kind is :propose, accepted.latest.kind is :accept
+  require proposes_on_present_edition(history[0].listing, made)
+  require lapses_offers(history)
+  require accepts_only_newest(history[history.size - 1].listing, made, accepted)
+
+  claim stayed_on_board(history)
+
+  editions_never_return(history)
+}
+
+proof fn editions_never_return(history: [Version]) {
+  require history.size > 0, history[0].listing.status is :for_sale, lapses_offers(history)
+
+  spec (first, last) = (history[0].listing, history[history.size - 1].listing)
+  claim last.edition > first.edition or (last.edition == first.edition and stayed_on_board(history))
+
+  if history.size > 1 { editions_never_return(history[..history.size - 1]) }
 }

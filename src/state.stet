@@ -156,6 +156,13 @@ pub State is saved_state.Stored {
     kept_in_time = tx.keeps_rule("a handover is between today and the last safe day", in_time)
     proved require kept_in_time
 
+    on_present_edition = negotiations.all_changes(before.negotiations, (key, _, now) => {
+      proposes_on_present_edition(before.listings.get(key.0), inside(now))
+    })
+
+    kept_edition = tx.keeps_rule("a proposal notes the edition that's for sale", on_present_edition)
+    proved require kept_edition
+
     only_newest = negotiations.all_changes(before.negotiations, (key, was, now) => {
       accepts_only_newest(before.listings.get(key.0), inside(was), inside(now))
     })

@@ -127,6 +127,20 @@ test "a handover is between today and the last safe day" {
     == "a handover is between today and the last safe day"
 }
 
+test "a proposal notes the edition that's for sale" {
+  rule = "a proposal notes the edition that's for sale"
+  (user_id, side) = each(("bo", Side.buyer), ("ann", Side.seller))
+  second = Move { ..move_of(side, :propose), edition: 2 }
+  third = Move { ..second, edition: 3 }
+  var listed = haggling()
+  expect broken_by(user_id, listed, db => force_move(edit db, "bo", second)) == rule
+  set_status(edit listed, :paused)
+  expect broken_by(user_id, listed, db => force_move(edit db, "bo", second)) == rule
+  set_status(edit listed, :for_sale)
+  expect broken_by(user_id, listed, db => force_move(edit db, "bo", second)) == rule
+  expect broken_by(user_id, listed, db => force_move(edit db, "bo", third)) is none
+}
+
 test "only the newest proposal can be accepted, and only by the other side" {
   rule = "only the newest proposal can be accepted"
   expect broken_by("bo", db => force_deal(edit db, "bo", move_of(:buyer, :accept, 20))) is none
