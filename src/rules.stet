@@ -67,6 +67,18 @@ fn accepts_only_newest(listing: Listing?, before: Negotiation?, after: Negotiati
     and newest.edition == listing?.edition
 }
 
+// A confirmed handover counts as a deal, so without this, it would be a way round the rule above.
+fn sees_deal_through(today: Date, before: Negotiation?, after: Negotiation?) -> Bool {
+  (some(last), some(move)) = (before?.latest, after?.latest) else return true
+  match (last.kind, move.kind) {
+    (:accept, :call_off) => true
+    (:accept, :complete) =>
+      move.by is :seller and move.terms == last.terms and move.terms.handover <= today
+    (:accept | :complete, _) | (_, :call_off | :complete) => false
+    else => true
+  }
+}
+
 fn is_deal(negotiation: Negotiation?) -> Bool {
   negotiation is some(found) and found.latest.kind is :accept | :complete
 }

@@ -170,6 +170,14 @@ pub State is saved_state.Stored {
     kept_newest = tx.keeps_rule("only the newest proposal can be accepted", only_newest)
     proved require kept_newest
 
+    deals_end_properly = negotiations.all_changes(before.negotiations, (_, was, now) => {
+      sees_deal_through(dubai_date(tx.now), inside(was), inside(now))
+    })
+
+    kept_endings =
+      tx.keeps_rule("a deal is called off, or its seller confirms it", deals_end_properly)
+    proved require kept_endings
+
     only_own_messages = messages.all_changes(before.messages, (key, was, now) => {
       was is none and is_own_side(tx.user_id, key.1, before.listings.get(key.0), inside(now)?.by)
     })

@@ -163,6 +163,47 @@ test "a car is promised to one buyer at a time" {
     == "a promise begins and ends with its deal"
 }
 
+const ending_rule = "a deal is called off, or its seller confirms it"
+
+// Ann has accepted Cy's offer for that day.
+fn promised_to_cy(day: Int) -> State {
+  var db = haggling()
+  force_move(edit db, "cy", move_of(:buyer, :propose, day))
+  force_deal(edit db, "cy", move_of(:seller, :accept, day))
+  db
+}
+
+fn force_end(edit db: State, latest: Move) {
+  force_move(edit db, "cy", latest)
+  set_status(edit db, :for_sale)
+}
+
+test "only the seller confirms a handover, on the agreed terms and from its day" {
+  (due, early) = (move_of(:seller, :complete, 2), move_of(:seller, :complete, 3))
+  expect broken_by("ann", promised_to_cy(2), db => force_move(edit db, "cy", due)) is none
+  expect broken_by("ann", promised_to_cy(3), db => force_move(edit db, "cy", each(due, early)))
+    == ending_rule
+  expect broken_by("cy", promised_to_cy(2), db => force_move(edit db, "cy", Move {
+    ..due,
+    by: :buyer,
+  })) == ending_rule
+}
+
+test "a confirmation can't stand in for an acceptance" {
+  expect broken_by("ann", db => force_deal(edit db, "cy", move_of(:seller, :complete, 2)))
+    == ending_rule
+}
+
+test "a deal ends only by being called off, and not once it's confirmed" {
+  call_off = move_of(:buyer, :call_off, 2)
+  var deal = promised_to_cy(2)
+  expect broken_by("cy", deal, db => force_end(edit db, call_off)) is none
+  expect broken_by("cy", deal, db => force_end(edit db, move_of(:buyer, :withdraw, 2)))
+    == ending_rule
+  force_move(edit deal, "cy", move_of(:seller, :complete, 2))
+  expect broken_by("cy", deal, db => force_end(edit db, call_off)) == ending_rule
+}
+
 fn force_message(edit db: State, by: Side) {
   db.messages.put(("car", "bo", 0), Private("bo", Message { by, text: "Hi", at: Moment.epoch() }))
 }
