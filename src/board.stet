@@ -3,7 +3,7 @@ import text_search
 import time { Date }
 import server/backend { Now, User }
 import ../share/calendar { dubai_date }
-import ../share/cars { Advert, Body }
+import ../share/cars { Advert, Body, SearchWords }
 import ./access
 import ./photos { Photo }
 import ./state { State }
@@ -16,7 +16,7 @@ pub table Order   | label: Str {
 }
 
 pub data Search {
-  words: Text = "",
+  words: SearchWords = "",
   body: Body? = none,
   budget: Int? = none,
   order: Order = :leaving_soonest,
@@ -32,8 +32,9 @@ const page_size = 24
 
 export query find(_user: User, db: State, now: Now, search: Search) -> Board {
   today = dubai_date(now)
+  words = text_search.fold(search.words).split(' ').list().map(word => Text(word))
   var cards = access.listings_on_board(db, today)
-    .filter(((_, listing)) => matches(listing.advert, search))
+    .filter(((_, listing)) => fits(listing.advert, search) and mentions(listing.advert, words))
     .map(((id, listing)) => Card { id, advert: listing.advert, cover: photos.cover(db, id) })
   sort(edit cards, search.order)
 
@@ -44,12 +45,17 @@ export query find(_user: User, db: State, now: Now, search: Search) -> Board {
   Board { today, cards: cards[start..min(start + page_size, total)], total, page, page_count }
 }
 
-fn matches(advert: Advert, search: Search) -> Bool {
-  car = advert.car
-  text = "{car.title()} {car.color.label} {car.body.label} {car.specs.label} {advert.area}"
-  (search.body is none or search.body == car.body)
+fn fits(advert: Advert, search: Search) -> Bool {
+  (search.body is none or search.body == advert.car.body)
     and advert.asking_price <= (search.budget else advert.asking_price)
-    and search.words.split(' ').list().all(word => text_search.contains(text, word))
+}
+
+fn mentions(advert: Advert, folded_words: [Text]) -> Bool {
+  car = advert.car
+  text = text_search.fold(
+    "{car.title()} {car.color.label} {car.body.label} {car.specs.label} {advert.area}"
+  )
+  folded_words.all(word => text.contains(word))
 }
 
 fn sort(edit oldest_first: List<Card>, order: Order) {

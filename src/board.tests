@@ -88,3 +88,21 @@ test "an empty board says so, and a full one has pages" with scenarios, test_tab
     expect tab.count(css(".price")) == 24
   })
 }
+
+test "a search has up to 100 characters, and the page cuts a longer one short"
+    with scenarios, test_tabs {
+  play(() => {
+    ann = joined("ann")
+    list_three_cars(ann)
+    longest = "{"é ".repeat(48)}golf"
+    call = Server.board.find(Search { words: "WORDS" })
+    expect ann.post(call.path, call.body.replace("WORDS", longest)).int_at("total") == 1
+    for words in ["{longest} ", "a ".repeat(100_000)] {
+      expect ann.post(call.path, call.body.replace("WORDS", words))
+        .contains("Search for up to 100 characters.")
+    }
+
+    tab = ann.open_tab("/?words={"a+".repeat(48)}golfing")
+    expect tab.texts(css(".board h2")) == ["2017 VW Golf"]
+  })
+}

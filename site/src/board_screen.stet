@@ -3,7 +3,7 @@ import icons { Icon }
 import time { Date }
 import extra/data_table/pagination { Pagination }
 import ../../share/calendar { day_text }
-import ../../share/cars { Body }
+import ../../share/cars { Body, longest_search }
 import ../../share/pricing { aed }
 import ../../src/board { Card, Order, Search }
 import ./car_picture { CarPicture }
@@ -20,7 +20,7 @@ view BoardScreen(
   edit page: Int = 1,
 ) at "/" in Shell {
   live found = await Server.board.find(Search {
-    words: @words,
+    words: @words.first_chars(longest_search),  // An address can hold more than the field does.
     body: @body,
     budget: @budget,
     order: @order,
@@ -34,7 +34,7 @@ view BoardScreen(
     </p>
   </hgroup>
   <div class="filters" role="search" on.input={@page = 1}>
-    <input type="search" aria-label="Search" placeholder="Make, model, area" value={edit @words}/>
+    <input type="search" aria-label="Search" placeholder="Make, model, area" maxlength={longest_search} value={edit @words}/>
     <select aria-label="Body" value={edit @body}>
       <option value="">"Any body"</option>
       for choice in Body.all { <option value={choice.name}>{choice.label}</option> }

@@ -1,0 +1,98 @@
+#!/usr/bin/env python3
+"""Lists 2,003 cars on the built server, and sends it the costliest searches."""
+import datetime
+import json
+import os
+import re
+import subprocess
+import time
+import urllib.error
+import urllib.request
+import uuid
+
+CARS = 2003
+CARS_PER_ACCOUNT = 25
+MOST_SECONDS = 2  # A search takes about a hundredth of this. Without its limit, one took 16.
+
+
+def wait_for(find):
+    deadline = time.monotonic() + 20
+    while not (found := find()):
+        assert time.monotonic() < deadline, "gave up waiting for the server"
+        time.sleep(0.01)
+    return found
+
+
+def is_up():
+    try:
+        return urllib.request.urlopen(os.environ["URL"] + "/healthz", timeout=5).status == 200
+    except OSError:
+        return False
+
+
+def call(headers, export, **arguments):
+    request = urllib.request.Request(
+        f"{os.environ['URL']}/_calls/{export}",
+        json.dumps(arguments).encode(),
+        {"Content-Type": "application/json", "Idempotency-Key": str(uuid.uuid4()), **headers},
+    )
+    try:
+        return urllib.request.urlopen(request, timeout=30)
+    except urllib.error.HTTPError as refusal:
+        return refusal
+
+
+def mailed_code(email):
+    with open("server.log") as log:
+        found = re.search(re.escape(email) + r".*?mail: +(\w{4}-\w{4}-\w{4})\n", log.read(), re.S)
+    return found and found[1]
+
+
+def joined(number):
+    """Returns the headers of a new member."""
+    form = {"name": "Seller", "email": f"seller-{number}@example.com", "password": "a-password"}
+    call({}, "account/join", **form)
+    reply = call({}, "account/join", **form, code=wait_for(lambda: mailed_code(form["email"])))
+    assert reply.status == 200, reply.read()
+    return {"Cookie": reply.headers["Set-Cookie"].split(";")[0]}
+
+
+def fill_board():
+    flight = str(datetime.date.today() + datetime.timedelta(days=30))
+    name = "é" * 39 + "a"  # as long as a name may be, with the match at its end
+    advert = {
+        "car": {"make": name, "model": name, "year": 2019, "kilometers": 1},
+        "area": name,
+        "description": "",
+        "asking_price": 1,
+        "departure": {"flight": flight, "last_safe_day": flight, "daily_rental": 1},
+    }
+    for listed in range(CARS):
+        if listed % CARS_PER_ACCOUNT == 0:
+            seller = joined(1 + listed // CARS_PER_ACCOUNT)
+        reply = call(seller, "listings/add", advert=advert)
+        assert reply.status == 200, reply.read()
+    return seller
+
+
+def search(member, words):
+    start = time.monotonic()
+    answer = json.load(call(member, "board/find", search={"words": words}))
+    seconds = time.monotonic() - start
+    print(f"a search of {len(words):,} characters took {seconds:.3f} s")
+    assert seconds < MOST_SECONDS
+    return answer
+
+
+settings = {**os.environ, "SMTP": "log"}
+with open("server.log", "w") as log:
+    server = subprocess.Popen([os.environ["PROGRAM"]], env=settings, stdout=log, stderr=log)
+try:
+    wait_for(is_up)
+    member = fill_board()
+    assert search(member, "a " * 50)["total"] == CARS
+    assert search(member, " " * 100)["total"] == CARS
+    assert "Search for up to 100 characters." in search(member, "a " * 100_000)["message"]
+finally:
+    server.terminate()
+    server.wait()
