@@ -7,6 +7,7 @@ The brief leaves these open. Each says what the app does today.
 - **Which days are rented?** The day of the handover is, and the day of the flight isn't. A handover on the 10th with a flight on the 25th costs 15 days.
 - **Must a counteroffer move the date?** No. It may keep the buyer's date and change only the price, or an offer for the last safe day could never be countered. It can't ask for an earlier date.
 - **A counteroffer is "equally good" as what?** As that buyer's latest offer. If another buyer's offer is better, the seller is also shown the price that matches it.
+- **Does a counteroffer put a dead offer back in the ranking?** Yes. A negotiation is ranked while its newest proposal can be accepted, at the value of the buyer's latest offer. That's so even if the offer had lapsed, been declined or become too late before the seller countered it, so the top figure may be one that the buyer wouldn't offer again.
 - **Is an accepted offer final?** No. Either side can call it off, as after a failed inspection, until the seller confirms the handover on or after its day. The car then goes back on sale.
 
 ## Rules that always hold

@@ -63,6 +63,11 @@ pub check Seat {
   reader: Reader,
 }
 
+pub spec fn Seat.is_saved_in(self, db: State) -> Bool {
+  identical(db.listings.row(@car_id), some(@listing))
+    and identical(db.negotiation(@car_id, @buyer_id), some(@negotiation))
+}
+
 pub fn Seat.other_id(self) -> Text {
   if @side is :buyer { @listing.seller_id } else { @buyer_id }
 }
@@ -103,6 +108,14 @@ pub fn seats_as_buyer(db: State, user: User) -> List<Seat> {
 
 // Every negotiation about a car, if the user is its seller.
 pub fn seats_as_seller(db: State, user: User, car_id: Str) -> List<Seat> {
+  claim every found in result { found.car_id == car_id and found.is_saved_in(db) and found.listing.seller_id == user.id }
+  claim every buyer_id: Text {
+    if db.listings.row(car_id)?.seller_id == user.id and db.negotiation(car_id, buyer_id) is not none {
+      any found in result { found.buyer_id == buyer_id }
+    }
+  }
+  claim result.all_distinct(found => found.buyer_id)
+
   if db.listings.get(car_id)?.seller_id != user.id { return [] }
   db.negotiations.all().under(car_id).keys().filter_map(key => find_seat(db, user.id, key.0, key.1))
 }

@@ -5,6 +5,14 @@ import ../share/calendar { day_text }
 import ../share/moves { Move, MoveKind, Side, Stage }
 import ./state { Listing }
 
+// Whether the latest move is a proposal that can still be accepted.
+pub spec fn stands(listing: Listing, latest: Move, today: Date) -> Bool {
+  latest.kind is :propose
+    and listing.status is :for_sale
+    and latest.edition == listing.edition
+    and today <= latest.terms.handover <= listing.advert.departure.last_safe_day
+}
+
 pub fn stage(listing: Listing, latest: Move, today: Date) -> Stage {
   if latest.kind is :accept { return :agreed }
   if latest.kind is :complete { return :completed }
@@ -21,12 +29,7 @@ pub fn stage(listing: Listing, latest: Move, today: Date) -> Stage {
 pub fn refusal(listing: Listing, latest: Move, side: Side, kind: MoveKind, today: Date) -> Str? {
   // The store's rules would all hold if nothing could be accepted, so this says exactly what can.
   claim if kind is :accept {
-    (result is none)
-      == (latest.kind is :propose
-        and latest.by != side
-        and listing.status is :for_sale
-        and latest.edition == listing.edition
-        and today <= latest.terms.handover <= listing.advert.departure.last_safe_day)
+    (result is none) == (stands(listing, latest, today) and latest.by != side)
   }
 
   if kind is :complete and latest.kind is :accept and today < latest.terms.handover {

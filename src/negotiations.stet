@@ -45,6 +45,10 @@ pub data Summary {
 }
 
 pub fn summarize(db: State, seat: Seat, today: Date) -> Summary {
+  claim result.position.buyer_id == seat.buyer_id and identical(result.advert, seat.listing.advert)
+  claim seat.negotiation.is_buyers_latest(result.offer)
+  claim result.stage.is_open() == bargaining.stands(seat.listing, seat.negotiation.latest, today)
+
   Seat { listing, negotiation, side, .. } = seat
   (latest, offer) = (negotiation.latest, negotiation.buyers_offer())
   Summary {

@@ -4,6 +4,7 @@ import server/backend { Now, User }
 import ../share/calendar { dubai_date }
 import ../share/pricing { Departure }
 import ./access
+import ./bargaining { stands }
 import ./negotiations { summarize, Summary }
 import ./state { State }
 
@@ -11,12 +12,18 @@ import ./state { State }
 pub data Offers { deal: Summary? = none, ranked: List<Summary> = [], others: List<Summary> = [] }
 
 export query for_car(user: User, db: State, now: Now, car_id: Text) -> Offers {
+  claim succeeds and is_ranking(result.ranked, db, user.id, car_id, dubai_date(now))
+
   offers_on(db, user, car_id, dubai_date(now))
 }
 
 // Anyone but the car's seller gets no offers.
 pub fn offers_on(db: State, user: User, car_id: Str, today: Date) -> Offers {
+  claim is_ranking(result.ranked, db, user.id, car_id, today)
+
   all = access.seats_as_seller(db, user, car_id).map(seat => summarize(db, seat, today))
+  prove every it in all { is_faithful(it, db, car_id, today) }
+  prove all.all_distinct(it => it.position.buyer_id)
   departure = all.first()?.advert.departure else return Offers {}
   others = all.filter(it => not it.stage.is_open() and not it.stage.is_deal())
   Offers {
@@ -30,11 +37,49 @@ pub fn offers_on(db: State, user: User, car_id: Str, today: Date) -> Offers {
 // hope. Of two that are worth the same, the earlier handover leaves more time for the paperwork.
 fn rank(departure: Departure, all: [Summary]) -> List<Summary> {
   claim is_permutation(result, all.filter(it => it.stage.is_open()))
-  claim every i in 1..result.size {
-    departure.value_of(result[i - 1].offer) >= departure.value_of(result[i].offer)
+  claim is_best_first(result, departure)
+  claim if all.all_distinct(it => it.position.buyer_id) {
+    result.all_distinct(it => it.position.buyer_id)
   }
 
   all
     .filter(it => it.stage.is_open())
     .sorted_by(it => (-departure.value_of(it.offer), it.offer.handover.day_number()))
+}
+
+// ## What the ranking has to be, in terms of the saved rows
+
+// The seller gets each negotiation whose proposal still stands, once, and no other.
+spec fn is_ranking(ranked: [Summary], db: State, user_id: Str, car_id: Str, today: Date) -> Bool {
+  listing = db.listings.row(car_id) else return ranked.size == 0
+  if listing.seller_id != user_id { return ranked.size == 0 }
+
+  has_every_live_offer = every buyer_id: Text {
+    if db.negotiation(car_id, buyer_id) is some(saved) and stands(listing, saved.latest, today) {
+      any it in ranked { it.position.buyer_id == buyer_id }
+    }
+  }
+
+  has_every_live_offer
+    and (every it in ranked { it.stage.is_open() and is_faithful(it, db, car_id, today) })
+    and ranked.all_distinct(it => it.position.buyer_id)
+    and is_best_first(ranked, listing.advert.departure)
+}
+
+// It has the listing's present figures and the buyer's latest offer, and is open if it stands.
+spec fn is_faithful(summary: Summary, db: State, car_id: Str, today: Date) -> Bool {
+  db.listings.row(car_id) is some(listing)
+    and db.negotiation(car_id, summary.position.buyer_id) is some(saved)
+    and identical(summary.advert, listing.advert)
+    and summary.stage.is_open() == stands(listing, saved.latest, today)
+    and saved.is_buyers_latest(summary.offer)
+}
+
+spec fn is_best_first(ranked: [Summary], departure: Departure) -> Bool {
+  every i in 1..ranked.size {
+    (above, below) = (ranked[i - 1].offer, ranked[i].offer)
+    departure.value_of(above) > departure.value_of(below)
+      or (departure.value_of(above) == departure.value_of(below)
+        and above.handover <= below.handover)
+  }
 }

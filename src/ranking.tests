@@ -61,3 +61,18 @@ test "a seller who counters is also shown what would match a better offer"
     expect bo.client.send(Server.ranking.for_car(car)) == Offers { ranked: [], others: [] }
   })
 }
+
+test "a buyer's latest offer is valued, even if it's lower, or has lapsed and been countered"
+    with scenarios {
+  play(() => {
+    (ann, car) = anns_prado()
+    (bo, cy) = (bidder("bo", car, 99_000, 25), bidder("cy", car, 90_000, 25))
+    bo.propose(85_000, 25)
+    expect ann.send(Server.ranking.for_car(car)).ranked.map(it => it.offer.price)
+      == [90_000, 85_000]
+
+    for is_paused in [true, false] { ann.send(Server.listings.set_paused(car, is_paused)) }
+    cy.seen_by(ann).propose(95_000, 25)
+    expect ann.send(Server.ranking.for_car(car)).ranked.map(it => it.offer.price) == [90_000]
+  })
+}

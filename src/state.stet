@@ -44,6 +44,15 @@ pub data Negotiation { earlier: List<Move>, latest: Move }
 
 pub fn Negotiation.moves(self) -> List<Move> { @earlier + [@latest] }
 
+// Whether the buyer proposed these terms, and has proposed nothing since.
+pub spec fn Negotiation.is_buyers_latest(self, terms: Terms) -> Bool {
+  spec made = @earlier + [@latest]
+  any i in 0..made.size {
+    made[i].kind is :propose and made[i].by is :buyer and made[i].terms == terms
+      and every later in i + 1..made.size { made[later].kind is not :propose or made[later].by is :seller }
+  }
+}
+
 pub fn Negotiation.buyers_offer(self) -> Move {
   @moves().last_where(move => move.kind is :propose and move.by is :buyer)
     else panic("a negotiation begins with an offer")
@@ -73,6 +82,12 @@ pub type State {
 }
 
 pub State is store.Tables
+
+// What's saved about one buyer and one car. Only claims can call this.
+pub spec fn State.negotiation(self, car_id: Str, buyer_id: Str) -> Negotiation? {
+  stored = try @negotiations.row((car_id, buyer_id))
+  stored.read(private_rows.read_as(buyer_id))
+}
 
 pub fn State.put_negotiation(edit self, car_id: Str, buyer_id: Str, negotiation: Negotiation) {
   @negotiations.put((car_id, buyer_id), Private(buyer_id, negotiation))
