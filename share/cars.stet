@@ -58,4 +58,6 @@ pub const most_photos = 6
 
 // Each word of a search is looked for in every car on the board, so a long one is costly.
 pub const longest_search = 100
-pub type SearchWords = Text where it.char_count() <= longest_search, "Search for up to 100 characters."
+
+pub type SearchWords = Text
+  where it.char_count() <= longest_search, "Search for up to 100 characters."

@@ -1,10 +1,13 @@
 // Who may see and do what. Queries and mutations get their rows from these functions, and don't
 // test the user themselves.
+part access_lemmas
+
 import calls
 import time { Date }
 import server/backend { Tx, User }
-import server/private_rows { Reader }
+import server/private_rows { Private, Reader }
 import ../share/moves { Message, Side }
+import ./privacy { is_stranger, look_alike }
 import ./roles { Role }
 import ./state { Listing, Negotiation, State }
 
@@ -100,24 +103,26 @@ pub fn own_seat(db: State, user: User, car_id: Str) -> Seat? {
 }
 
 pub fn seats_as_buyer(db: State, user: User) -> List<Seat> {
-  db.negotiations
-    .all_with_key(it => it.buyer, user.id)
-    .keys()
-    .filter_map(key => own_seat(db, user, key.0))
+  keys_of_buyer(db, user.id).filter_map(key => own_seat(db, user, key.0))
 }
 
 // Every negotiation about a car, if the user is its seller.
 pub fn seats_as_seller(db: State, user: User, car_id: Str) -> List<Seat> {
-  claim every found in result { found.car_id == car_id and found.is_saved_in(db) and found.listing.seller_id == user.id }
+  claim every found in result {
+    found.car_id == car_id and found.is_saved_in(db) and found.listing.seller_id == user.id
+  }
+
   claim every buyer_id: Text {
-    if db.listings.row(car_id)?.seller_id == user.id and db.negotiation(car_id, buyer_id) is not none {
+    if db.listings.row(car_id)?.seller_id == user.id
+        and db.negotiation(car_id, buyer_id) is not none {
       any found in result { found.buyer_id == buyer_id }
     }
   }
+
   claim result.all_distinct(found => found.buyer_id)
 
   if db.listings.get(car_id)?.seller_id != user.id { return [] }
-  db.negotiations.all().under(car_id).keys().filter_map(key => find_seat(db, user.id, key.0, key.1))
+  keys_of_car(db, car_id).filter_map(key => find_seat(db, user.id, key.0, key.1))
 }
 
 fn find_seat(db: State, user_id: Str, car_id: Str, buyer_id: Str) -> Seat? {
@@ -135,8 +140,24 @@ fn find_seat(db: State, user_id: Str, car_id: Str, buyer_id: Str) -> Seat? {
 }
 
 pub fn messages(db: State, own: Seat) -> List<Message> {
-  db.messages.all()
-    .under((own.car_id, own.buyer_id))
-    .values()
-    .filter_map(row => copy row.read(own.reader))
+  message_rows(db, own.car_id, own.buyer_id).filter_map(row => copy row.1.read(own.reader))
+}
+
+// ## Walks
+// Each has a name so that access_lemmas.stet can say what it finds.
+
+fn keys_of_buyer(db: State, buyer_id: Str) -> List<(Text, Text)> {
+  db.negotiations.all_with_key(it => it.buyer, buyer_id).keys()
+}
+
+fn keys_of_car(db: State, car_id: Str) -> List<(Text, Text)> {
+  db.negotiations.all().under(car_id).keys()
+}
+
+fn message_rows(
+  db: State,
+  car_id: Str,
+  buyer_id: Str,
+) -> List<((Text, Text, Int), Private<Message>)> {
+  db.messages.all().under((car_id, buyer_id)).to_list()
 }

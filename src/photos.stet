@@ -1,5 +1,6 @@
 // A listing's photos, which anyone who may see the listing may see.
 import calls
+import time { Date }
 import server/backend { After, Request, Tx, User }
 import server/backend_uploads { SavedFile }
 import server/http
@@ -45,9 +46,13 @@ pub fn send(
 ) {
   (today, folder) = (dubai_date(Clock.now()), database.upload_folder())
   backend_uploads.send(request, caller, database.state(), folder, edit out, (db, user) => {
-    _ = access.listing(db, user.id, car_id, today)
-    db.photos.get((car_id, id)) else fail calls.not_found()
+    file_for(user, db, today, car_id, id)
   })
+}
+
+pub fn file_for(user: User, db: State, today: Date, car_id: Str, id: Str) -> SavedFile {
+  _ = access.listing(db, user.id, car_id, today)
+  db.photos.get((car_id, id)) else fail calls.not_found()
 }
 
 pub data Photo { car_id: Text, key id: Text }

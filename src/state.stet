@@ -48,8 +48,12 @@ pub fn Negotiation.moves(self) -> List<Move> { @earlier + [@latest] }
 pub spec fn Negotiation.is_buyers_latest(self, terms: Terms) -> Bool {
   spec made = @earlier + [@latest]
   any i in 0..made.size {
-    made[i].kind is :propose and made[i].by is :buyer and made[i].terms == terms
-      and every later in i + 1..made.size { made[later].kind is not :propose or made[later].by is :seller }
+    made[i].kind is :propose
+      and made[i].by is :buyer
+      and made[i].terms == terms
+      and every later in i + 1..made.size {
+        made[later].kind is not :propose or made[later].by is :seller
+      }
   }
 }
 

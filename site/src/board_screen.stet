@@ -34,7 +34,13 @@ view BoardScreen(
     </p>
   </hgroup>
   <div class="filters" role="search" on.input={@page = 1}>
-    <input type="search" aria-label="Search" placeholder="Make, model, area" maxlength={longest_search} value={edit @words}/>
+    <input
+      type="search"
+      aria-label="Search"
+      placeholder="Make, model, area"
+      maxlength={longest_search}
+      value={edit @words}
+    />
     <select aria-label="Body" value={edit @body}>
       <option value="">"Any body"</option>
       for choice in Body.all { <option value={choice.name}>{choice.label}</option> }
