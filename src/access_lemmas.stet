@@ -84,6 +84,20 @@ proof fn is_own(db: State, user: User, id: Text) {
   }
 }
 
+pub proof fn same_listing_count(a: State, b: State, user_id: Str, seller_id: Text) {
+  require look_alike(a, b, user_id)
+  claim a.listings.rows_with(it => it.seller, seller_id).size()
+    == b.listings.rows_with(it => it.seller, seller_id).size()
+
+  spec (x, y) = (
+    a.listings.rows_with(it => it.seller, seller_id),
+    b.listings.rows_with(it => it.seller, seller_id),
+  )
+  prove every id: Text { x.has(id) == y.has(id) }
+  pigeonhole(x.keys(), id => id, y.keys())
+  pigeonhole(y.keys(), id => id, x.keys())
+}
+
 // ## Negotiations
 
 pub proof fn same_seats_as_seller(a: State, b: State, user: User, car_id: Str) {

@@ -22,14 +22,18 @@ data NewPhoto { car_id: Text, photo: calls.Upload<3_000_000> }
 
 NewPhoto is backend_uploads.Change {
   fn save(self, _user: User, edit db: State, edit tx: Tx, file: SavedFile) {
-    check_unlocked(access.own_listing(db, tx.user_id, @car_id))
-    if not file.is_picture() { fail calls.invalid("That file isn't a picture.") }
-    if db.photos.count_under(@car_id) >= most_photos {
-      fail calls.invalid("A car can have up to {most_photos} photos.")
-    }
-
-    db.photos.insert((@car_id, tx.new_id()), file)
+    attach(edit db, edit tx, @car_id, file)
   }
+}
+
+pub fn attach(edit db: State, edit tx: Tx, car_id: Str, file: SavedFile) {
+  check_unlocked(access.own_listing(db, tx.user_id, car_id))
+  if not file.is_picture() { fail calls.invalid("That file isn't a picture.") }
+  if db.photos.count_under(car_id) >= most_photos {
+    fail calls.invalid("A car can have up to {most_photos} photos.")
+  }
+
+  db.photos.insert((car_id, tx.new_id()), file)
 }
 
 export mutation remove(edit db: State, edit tx: Tx, car_id: Text, id: Text) {

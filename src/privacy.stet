@@ -1,15 +1,21 @@
 // Proves that no reply gives away someone else's negotiation. Each proof runs the real exports on
 // two States, which differ in any way that the user mustn't learn, and compares the replies and the
 // refusals. Nothing calls this code.
+import calls { Edit, Seen }
 import time { Date }
-import server/backend { Now, User }
+import server/backend { Now, Staff, Tx, User }
+import server/backend_uploads { SavedFile }
 import ../share/calendar { dubai_date }
+import ../share/cars { Advert, Car }
+import ../share/moves { MessageText, MoveKind }
+import ../share/pricing { Terms }
 import ./access
 import ./account
 import ./activity
 import ./board { Search }
+import ./chat
 import ./listings
-import ./negotiations { summarize }
+import ./negotiations { Position, summarize }
 import ./photos
 import ./ranking { offers_on }
 import ./state { Listing, State }
@@ -108,6 +114,141 @@ pub fn no_query_tells(a: State, b: State, user: User, now: Now, query: Query) ->
 fn agree<T, E>(a: State, b: State, ask: fn(State) -> T fails E) -> ProofOnly<Bool> {
   (first, second) = (outcome(() => ask(a)), outcome(() => ask(b)))
   proof_only(identical(first, second))
+}
+
+// ## Writes
+
+// Every write to a listing, a photo, a negotiation or a message. Add a case for each new one.
+pub type Write =
+  | add(advert: Advert)
+  | update(car_id: Text, change: Edit<Advert>)
+  | set_paused(car_id: Text, is_paused: Bool)
+  | take_down(car_id: Text)
+  | add_photo(car_id: Text, file: SavedFile)
+  | remove_photo(car_id: Text, id: Text)
+  | open(car_id: Text, seen: Seen<Car>, terms: Terms)
+  | propose(seen: Seen<Position>, terms: Terms)
+  | decide(seen: Seen<Position>, kind: MoveKind)
+  | send(car_id: Text, buyer_id: Text, text: MessageText)
+
+// The car and the buyer of the negotiation that it's addressed to, if any.
+spec fn Write.target(self, writer_id: Text) -> (Text, Text)? {
+  match self {
+    :open(car_id, _, _) => (car_id, writer_id)
+    :propose(seen, _) | :decide(seen, _) => (seen.value.car_id, seen.value.buyer_id)
+    :send(car_id, buyer_id, _) => (car_id, buyer_id)
+    else => none
+  }
+}
+
+// Whether someone else is writing in a negotiation that the user has no part in.
+spec fn Write.is_hidden(self, db: State, writer_id: Text, user_id: Str) -> Bool {
+  writer_id != user_id
+    and @target(writer_id) is some((car_id, buyer_id))
+    and is_stranger(db, user_id, car_id, buyer_id)
+}
+
+// Any other write gets the same reply or refusal in both States, which then still look alike. So it
+// neither tells the user a secret, nor copies one to where they could read it.
+pub fn no_write_tells(
+  a: State,
+  b: State,
+  tx: Tx,
+  user_id: Str,
+  staff: Staff,
+  write: Write,
+) -> ProofOnly<Bool> fails nothing {
+  proved require look_alike(a, b, user_id) and not write.is_hidden(a, tx.user_id, user_id)
+  claim result
+
+  proof access.same_listing_count(a, b, user_id, tx.user_id)
+  proof if write.target(tx.user_id) is some((car_id, buyer_id)) {
+    access.same_messages(a, b, user_id, car_id, buyer_id)
+  }
+
+  both = Pair { a, b, tx, user_id }
+  match write {
+    :add(advert) => both.agree((db, own) => listings.add(edit db, edit own, advert))
+    :update(car_id, change) =>
+      both.agree((db, own) => listings.update(edit db, edit own, car_id, change))
+    :set_paused(car_id, is_paused) =>
+      both.agree((db, own) => listings.set_paused(edit db, edit own, car_id, is_paused))
+    :take_down(car_id) => both.agree((db, _) => listings.take_down(staff, edit db, car_id))
+    :add_photo(car_id, file) =>
+      both.agree((db, own) => photos.attach(edit db, edit own, car_id, file))
+    :remove_photo(car_id, id) =>
+      both.agree((db, own) => photos.remove(edit db, edit own, car_id, id))
+    :open(car_id, seen, terms) =>
+      both.agree((db, own) => negotiations.open(edit db, edit own, car_id, seen, terms))
+    :propose(seen, terms) =>
+      both.agree((db, own) => negotiations.propose(edit db, edit own, seen, terms))
+    :decide(seen, kind) =>
+      both.agree((db, own) => negotiations.decide(edit db, edit own, seen, kind))
+    :send(car_id, buyer_id, text) =>
+      both.agree((db, own) => chat.send(edit db, edit own, car_id, buyer_id, text))
+  }
+}
+
+type Pair { a: read State, b: read State, tx: read Tx, user_id: Str }
+
+fn Pair.agree<T, E>(self, write: fn(edit State, edit Tx) -> T fails E) -> ProofOnly<Bool> {
+  (first, after_a) = rehearse(@a, @tx, write)
+  (second, after_b) = rehearse(@b, @tx, write)
+  proof_only(
+    identical(first, second) and (first is :refused(_) or look_alike(after_a, after_b, @user_id))
+  )
+}
+
+// A hidden write changes nothing that the user can see, except that a car leaves the board when a
+// deal begins, and comes back if it's called off.
+pub fn hidden_write_leaves_no_trace(
+  before: State,
+  tx: Tx,
+  user_id: Str,
+  write: Write,
+) -> ProofOnly<Bool> fails nothing {
+  proved require write.is_hidden(before, tx.user_id, user_id)
+  claim result
+
+  (answer, after) = match write {
+    :open(car_id, seen, terms) =>
+      rehearse(before, tx, (db, own) => negotiations.open(edit db, edit own, car_id, seen, terms))
+    :propose(seen, terms) =>
+      rehearse(before, tx, (db, own) => negotiations.propose(edit db, edit own, seen, terms))
+    :decide(seen, kind) =>
+      rehearse(before, tx, (db, own) => negotiations.decide(edit db, edit own, seen, kind))
+    :send(car_id, buyer_id, text) =>
+      rehearse(before, tx, (db, own) => chat.send(edit db, edit own, car_id, buyer_id, text))
+    else => return proof_only(false)
+  }
+
+  expected = with_public_news(copy before, write)
+  proof_only(answer is :refused(_) or look_alike(expected, after, user_id))
+}
+
+fn with_public_news(take db: State, write: Write) -> State {
+  :decide(seen, kind) = write else return db
+  Position { car_id, buyer_id, .. } = seen.value
+  listing = db.listings.get(car_id) else return db
+  if kind is :accept {
+    db.listings.put(car_id, listing.with_status(:promised(buyer_id)))
+  }
+
+  if kind is :call_off { db.listings.put(car_id, listing.with_status(:for_sale)) }
+  db
+}
+
+// Returns the write's answer, and the State that it would save if it isn't refused.
+fn rehearse<T, E>(
+  before: State,
+  tx: Tx,
+  write: fn(edit State, edit Tx) -> T fails E,
+) -> (Outcome<T, E>, State) {
+  var after = copy before, own = copy tx
+
+  // allow(lost-edit): it's a dry run.
+  answer = outcome(() => write(edit after, edit own))
+  (answer, after)
 }
 
 type Outcome<T, E> = replied(T) | refused(E)
