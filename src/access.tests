@@ -3,11 +3,12 @@ import server/access_test { Customer }
 import server/scenarios { TestClient, anonymous }
 import server/two_worlds
 import ../share/cars { Advert }
+import ../share/moves { MoveKind }
 import ../share/pricing { terms }
 import ./account { joined, signed_in }
 import ./listings { prado }
 import ./main { play }
-import ./negotiations { anns_prado, bidder }
+import ./negotiations { anns_prado, bidder, offer }
 import ./people { invited }
 import ./photos { adding_photo }
 import ./chat
@@ -39,6 +40,8 @@ test "only staff can tell what a member's email address is" with scenarios {
       () => admin.post_call(Server.people.invite("Ann", "ann@example.com", :member)),
       () => admin.post_call(Server.people.invite("Ann", "amy@example.com", :member)),
     )
+
+    trade(bo, helper: admin)
   })
 }
 
@@ -47,19 +50,24 @@ test "a rival, an onlooker and an admin can't tell that Bo is negotiating" with 
   two_worlds.run(play, worlds => {
     ((ann, car), (bo, bos_id)) = (anns_prado(), invited("bo"))
     (rival, onlooker) = (bidder("cy", car, 90_000, 9), joined("di"))
+    admin = signed_in("admin")
     opening = Server.negotiations.open(car, Seen.of(prado().car), terms(92_000, 5))
     _ = worlds.secretly(
       owner: ann,
-      outsiders: [rival.client, onlooker, signed_in("admin")],
+      outsiders: [rival.client, onlooker, admin],
       () => bo.post_call(opening),
     )
 
-    expect rival.client.send(Server.negotiations.thread(car, bos_id)) fails e
-      and e.kind is :not_found
+    for outsider in [rival.client, onlooker, admin] { pry(outsider, car, bos_id) }
     onlooker.send(opening)
     rival.propose(91_000, 12)
     rival.decide(:withdraw)
     _ = list_with_photo(onlooker, "di")
+
+    // In one world, this deal ends Bo's offer.
+    rival.propose(91_000, 12)
+    rival.seen_by(ann).propose(92_000, 12)
+    for kind in [MoveKind.accept, MoveKind.call_off] { rival.decide(kind) }
   })
 }
 
@@ -67,7 +75,7 @@ test "a rival can't tell what Bo and the seller have said" with scenarios {
   set_time_limit(10m)
   two_worlds.run(play, worlds => {
     (ann, car) = anns_prado()
-    (bo, rival) = (bidder("bo", car, 92_000, 5), bidder("cy", car, 90_000, 9))
+    (bo, rival) = (bidder("bo", car, 92_000, 5), offer(invited("cy").0, car, 90_000, 9))
     (seen, accept) = (bo.seen(), bo.deciding(:accept))
     _ = worlds.secretly_either(
       owner: bo.client,
@@ -76,10 +84,35 @@ test "a rival can't tell what Bo and the seller have said" with scenarios {
       () => ann.post_call(Server.chat.send(car, bo.buyer_id, "Come on Saturday.")),
     )
 
+    pry(rival.client, car, bo.buyer_id)
+
     // Only in one world is this a right guess at where the negotiation stands.
     expect rival.client.send(accept) fails e and e.kind is :not_found
     rival.propose(91_000, 12)
     rival.decide(:withdraw)
+    trade(rival.client, helper: ann)
+  })
+}
+
+test "a rival can't tell whose offer was accepted" with scenarios {
+  set_time_limit(10m)
+  two_worlds.run(play, worlds => {
+    (ann, car) = anns_prado()
+    (bo, di) = (bidder("bo", car, 92_000, 5), bidder("di", car, 93_000, 7))
+    rival = offer(invited("cy").0, car, 90_000, 9)
+    rival.seen_by(ann).propose(91_000, 20)
+    (accept_bo, accept_di) = (bo.deciding(:accept), di.deciding(:accept))
+    _ = worlds.secretly_either(
+      owner: ann,
+      outsiders: [rival.client],
+      () => ann.post_call(accept_bo),
+      () => ann.post_call(accept_di),
+    )
+
+    expect rival.decide(:accept) fails e
+      and e.message == "The car has been promised to another buyer."
+    for buyer in [bo, di] { pry(rival.client, car, buyer.buyer_id) }
+    trade(rival.client, helper: ann)
   })
 }
 
@@ -89,6 +122,32 @@ fn list_with_photo(seller: TestClient, name: Str) -> Text {
   _ = seller.send(Server.listings.update(car, Edit.of(prado(), Advert { ..prado(), area: name })))
   seller.send(adding_photo(car))
   car
+}
+
+// Once it's sold, only its seller and its buyer can read this car's advert.
+fn sell_outright(seller: TestClient, buyer: TestClient, name: Str) {
+  car = seller.send(Server.listings.add(Advert { ..prado(), description: "Sold to {name}." }))
+  deal = offer(buyer, car, 92_000, 1).seen_by(seller)
+  for kind in [MoveKind.accept, MoveKind.complete] { deal.decide(kind) }
+}
+
+// Asks for someone else's negotiation by its address, on both of the routes that take two ids.
+fn pry(outsider: TestClient, car_id: Str, buyer_id: Str) {
+  expect outsider.send(Server.negotiations.thread(car_id, buyer_id)) fails e
+    and e.kind is :not_found
+  expect outsider.get("/photos/{car_id}/{buyer_id}").status() == 404
+}
+
+// Has a member make every kind of write, with arguments that work. They sell a car to `helper`, and
+// then buy one back.
+fn trade(member: TestClient, helper: TestClient) {
+  for (seller, buyer) in [(member, helper), (helper, member)] {
+    car = list_with_photo(seller, "JLT")
+    party = offer(buyer, car, 90_000, 1)
+    party.seen_by(seller).propose(91_000, 1)
+    party.decide(:accept)
+    party.seen_by(seller).decide(:complete)
+  }
 }
 
 // List what a lower role may use after `except`, so that a route that's added later is refused too.
@@ -108,7 +167,13 @@ fn set_up_users(name: Str) -> Customer {
   buyer = bidder("buyer-{name}", car, 92_000, 5)
   buyer.decide(:withdraw)
   buyer.propose(92_000, 5)
+  buyer.seen_by(user).decide(:decline)
+  buyer.propose(92_000, 5)
+  buyer.seen_by(user).decide(:accept)
+  buyer.decide(:call_off)
+  buyer.propose(92_000, 5)
   buyer.seen_by(user).propose(90_000, 20)
+  sell_outright(buyer.client, user, name)
   buyer.client.send(Server.chat.send(car, buyer.buyer_id, "Hello, {name}."))
   Customer {
     people: [user, buyer.client],

@@ -22,7 +22,10 @@ pub fn anns_prado() -> (TestClient, Text) {
 
 // Has someone join, and make an offer for a day in March.
 pub fn bidder(name: Str, car_id: Str, price: Price, day: Int) -> Party {
-  client = joined(name)
+  offer(joined(name), car_id, price, day)
+}
+
+pub fn offer(client: TestClient, car_id: Str, price: Price, day: Int) -> Party {
   client.send(Server.negotiations.open(car_id, Seen.of(prado().car), terms(price, day)))
   summary = client.send(Server.listings.one(car_id)).my_negotiation else panic("they've offered")
   Party { client, car_id, buyer_id: summary.position.buyer_id }
