@@ -77,6 +77,8 @@ export query thread(user: User, db: State, now: Now, car_id: Text, buyer_id: Tex
 
 // Makes a buyer's first offer on a car.
 export mutation open(edit db: State, edit tx: Tx, car_id: Text, seen: Seen<Car>, terms: Terms) {
+  claim if succeeds { db.negotiation(car_id, tx.user_id)?.latest.terms == terms }
+
   today = dubai_date(tx.now)
   listing = access.listing_to_buy(db, tx, car_id, today)
   seen.check_unchanged(listing.advert.car)
@@ -88,8 +90,13 @@ export mutation open(edit db: State, edit tx: Tx, car_id: Text, seen: Seen<Car>,
 
 // Replaces whatever was proposed before.
 export mutation propose(edit db: State, edit tx: Tx, seen: Seen<Position>, terms: Terms) {
+  claim if succeeds { is_followed(db, seen.value, :propose, terms) }
+
   today = dubai_date(tx.now)
   seat = seat_to_move(db, tx, seen, :propose)
+  prove seat.car_id == seen.value.car_id and seat.buyer_id == seen.value.buyer_id
+  prove seat.negotiation.earlier.size + 1 == seen.value.move_count
+  prove db.listings.row(seat.car_id)?.advert.car == seen.value.car
   check_handover(seat.listing, terms.handover, today)
   if seat.side is :seller { check_counter(seat, terms.handover, today) }
   check_not_flooding(seat, tx.now)
@@ -98,6 +105,14 @@ export mutation propose(edit db: State, edit tx: Tx, seen: Seen<Position>, terms
 
 // Makes any other move, which is about the terms that were proposed last.
 export mutation decide(edit db: State, edit tx: Tx, seen: Seen<Position>, kind: MoveKind) {
+  claim if succeeds { is_followed(db, seen.value, kind, seen.value.terms) }
+
+  // The store's rules would all hold if every acceptance were refused.
+  claim if kind is :accept
+      and may_accept(old db, old tx.user_id, seen.value, dubai_date(old tx.now)) {
+    succeeds
+  }
+
   if kind is :propose { fail calls.invalid("An offer needs a price and a day.") }
   seat = seat_to_move(db, tx, seen, kind)
   add_move(edit db, edit tx, seat, kind, seat.negotiation.latest.terms)
@@ -106,6 +121,28 @@ export mutation decide(edit db: State, edit tx: Tx, seen: Seen<Position>, kind: 
     :call_off => db.listings.put(seat.car_id, seat.listing.with_status(:for_sale))
     else => {}
   }
+}
+
+// Whether this move has been saved, straight after the one that was on the screen, about that car.
+spec fn is_followed(db: State, seen: Position, kind: MoveKind, terms: Terms) -> Bool {
+  db.negotiation(seen.car_id, seen.buyer_id) is some(saved)
+    and saved.earlier.size == seen.move_count
+    and saved.latest.kind == kind
+    and saved.latest.terms == terms
+    and db.listings.row(seen.car_id)?.advert.car == seen.car
+}
+
+// Whether the user is looking at the other side's newest proposal, and it still stands.
+spec fn may_accept(db: State, user_id: Str, seen: Position, today: Date) -> Bool {
+  listing = db.listings.row(seen.car_id) else return false
+  saved = db.negotiation(seen.car_id, seen.buyer_id) else return false
+  answerer_id = if saved.latest.by is :buyer { listing.seller_id } else { seen.buyer_id }
+  user_id == answerer_id
+    and seen.buyer_id != listing.seller_id
+    and bargaining.stands(listing, saved.latest, today)
+    and seen.car == listing.advert.car
+    and seen.move_count == saved.earlier.size + 1
+    and seen.terms == saved.latest.terms
 }
 
 const moved_on =
