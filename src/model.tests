@@ -1,0 +1,193 @@
+// Plays random histories of one car on the real server, and on a plain model of NOTES.md. The model
+// has no editions: it strikes an offer out as soon as the car changes or is off the board.
+import calls { Edit }
+import random { Rng }
+import server/scenarios { TestClient, kill, start, wait }
+import ../share/calendar { march }
+import ../share/cars { Advert }
+import ../share/moves { MoveKind, Side }
+import ../share/pricing { Price, terms }
+import ./listings { prado }
+import ./main { play }
+import ./negotiations { Party, anns_prado, bidder }
+import ./ranking
+
+// Every day is a day in March. The flight is on the 28th.
+data Bid { price: Price, day: Int }
+data Details { last_safe_day: Int = 25, daily_rental: u8 = 150, is_worn: Bool = false }
+
+type Step =
+  | propose(buyer: Int, side: Side, bid: Bid)
+  | decide(buyer: Int, side: Side, kind: MoveKind)
+  | revise(details: Details)
+  | set_paused(is_paused: Bool)
+  | next_day
+  | restart
+
+// ## The model
+
+data Talk {
+  offer: Bid,
+  latest: Bid,
+  kind: MoveKind = :propose,
+  by: Side,
+  is_struck_out: Bool = false,
+}
+
+type Model {
+  talks: List<Talk>,
+  details: Details = Details {},
+  is_paused: Bool = false,
+  today: Int = 1,
+}
+
+fn Model.has_deal(self) -> Bool { @talks.any(talk => talk.kind is :accept | :complete) }
+
+fn Model.is_on_board(self) -> Bool {
+  not @is_paused and not @has_deal() and @today <= @details.last_safe_day
+}
+
+fn Model.is_in_time(self, bid: Bid) -> Bool { @today <= bid.day <= @details.last_safe_day }
+
+fn Model.stands(self, talk: Talk) -> Bool {
+  talk.kind is :propose and not talk.is_struck_out and @is_in_time(talk.latest)
+}
+
+fn Model.allows(self, step: Step) -> Bool {
+  match step {
+    :propose(_, :buyer, bid) => @is_on_board() and @is_in_time(bid)
+    :propose(buyer, :seller, bid) => {
+      talk = @talks[buyer]
+      has_walked_away = talk.kind is not :propose and talk.by is :buyer
+      is_no_earlier = bid.day >= min(talk.offer.day, @details.last_safe_day)
+      @is_on_board() and @is_in_time(bid) and is_no_earlier and not has_walked_away
+    }
+    :decide(buyer, side, kind) => {
+      talk = @talks[buyer]
+      match kind {
+        :accept | :decline => @stands(talk) and talk.by != side
+        :withdraw => @stands(talk) and talk.by == side
+        :call_off => talk.kind is :accept
+        :complete => talk.kind is :accept and side is :seller and talk.latest.day <= @today
+        :propose => false
+      }
+    }
+    :revise(details) => not @has_deal() and @today <= details.last_safe_day
+    :set_paused(_) => not @has_deal()
+    :next_day | :restart => true
+  }
+}
+
+fn Model.apply(edit self, step: Step) {
+  was_worn = @details.is_worn
+  match step {
+    :propose(buyer, side, bid) => {
+      offered = if side is :buyer { bid } else { @talks[buyer].offer }
+      @talks[buyer] = Talk { offer: offered, latest: bid, by: side }
+    }
+    :decide(buyer, side, kind) => @talks[buyer] = Talk { ..@talks[buyer], kind, by: side }
+    :revise(details) => @details = details
+    :set_paused(is_paused) => @is_paused = is_paused
+    :next_day => @today += 1
+    :restart => {}
+  }
+
+  if not @is_on_board() or @details.is_worn != was_worn {
+    for edit talk in @talks { talk.is_struck_out = true }
+  }
+}
+
+fn Model.ranking(self) -> List<Bid> {
+  @talks
+    .filter(talk => @stands(talk))
+    .map(talk => talk.offer)
+    .sorted_by(bid => (Int(@details.daily_rental) * (28 - bid.day) - bid.price, bid.day))
+}
+
+// ## The steps
+
+// The prices are a day's rental apart, so that offers tie, and the days are at the rules' edges.
+fn draw_step(edit rng: Rng, model: Model) -> Step {
+  (buyer, side) = (rng.below(3), Side.all[rng.below(2)])
+  (today, last) = (model.today, model.details.last_safe_day)
+  if model.has_deal() and rng.chance(0.3) {
+    return :decide(model.talks.find_where(talk => talk.kind is :accept) else 0, side, :call_off)
+  }
+
+  match rng.below(20) {
+    0..=6 => {
+      day = [max(1, today - 1), today, today + 1, max(1, last - 1), last, last, last + 1][rng.below(
+        7
+      )]
+      :propose(buyer, side, Bid { price: 90_000 + 150 * rng.below(2), day })
+    }
+    7..=10 => :decide(buyer, side, MoveKind.all[rng.below(MoveKind.all.size)])
+    11..=14 => :revise(Details {
+      last_safe_day: if today > last {
+        25
+      } else {
+        [max(1, today - 1), today, today, 25][rng.below(4)]
+      },
+      daily_rental: if rng.chance(0.2) { 0 } else { 150 },
+      is_worn: model.details.is_worn != rng.chance(0.1),
+    })
+    15 => :set_paused(not model.is_paused and rng.chance(0.5))
+    16..=18 if today < 24 => :next_day
+    else => if model.is_paused { :set_paused(false) } else { :restart }
+  }
+}
+
+fn advert_with(details: Details) -> Advert {
+  var advert = prado()
+  advert.departure.last_safe_day = march(details.last_safe_day)
+  advert.departure.daily_rental = Int(details.daily_rental)
+  if details.is_worn { advert.car.kilometers = 286_000 }
+  advert
+}
+
+fn send_step(seller: TestClient, buyers: [Party], details: Details, step: Step) {
+  car = buyers[0].car_id
+  match step {
+    :propose(buyer, side, bid) => party(seller, buyers[buyer], side).propose(bid.price, bid.day)
+    :decide(buyer, side, kind) => party(seller, buyers[buyer], side).decide(kind)
+    :revise(next) =>
+      _ = seller.send(Server.listings.update(car, Edit.of(advert_with(details), advert_with(next))))
+    :set_paused(is_paused) => seller.send(Server.listings.set_paused(car, is_paused))
+    :next_day => wait(24h)
+    :restart => {
+      kill()
+      start([])
+    }
+  }
+}
+
+fn party(seller: TestClient, buyer: Party, side: Side) -> Party {
+  if side is :seller { buyer.seen_by(seller) } else { buyer }
+}
+
+test "the server allows and ranks just what a plain model does" (seed: u32) with scenarios {
+  set_time_limit(2m)
+  play(() => {
+    ((ann, car), first) = (anns_prado(), Bid { price: 90_000, day: 25 })
+    buyers = ["bo", "cy", "di"].map(name => bidder(name, car, first.price, first.day))
+    var model = Model { talks: List.filled(3, Talk { offer: first, latest: first, by: :buyer }) }
+    var rng = random.new(seed)
+    for _ in 0..80 {
+      step = draw_step(edit rng, model)
+      if model.allows(step) {
+        send_step(ann, buyers, model.details, step)
+        model.apply(step)
+      } else {
+        expect send_step(ann, buyers, model.details, step) fails e
+          and e.kind is :invalid | :forbidden
+      }
+
+      ranked = ann.send(Server.ranking.for_car(car)).ranked
+      expect ranked.map(it => it.offer) == model.ranking().map(bid => terms(bid.price, bid.day))
+      for i, buyer in buyers {
+        expect ranked.any(it => it.position.buyer_id == buyer.buyer_id)
+          == model.stands(model.talks[i])
+      }
+    }
+  })
+}
