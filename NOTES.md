@@ -36,7 +36,7 @@ The brief leaves these open. Each says what the app does today.
 ## Other rules
 - Dates are Dubai's, and money is in whole dirhams. A flight has to be less than a year away.
 - A car leaves the board when its last safe day ends, and comes back if its seller moves that day. Its offers and counteroffers have lapsed by then.
-- An offer that's after a new last safe day can't be accepted. It stands again if that day is moved back before the car has left the board.
+- An offer that's after a new last safe day can't be accepted. It stands again if that day is moved back before the car has left the board, so it can still be withdrawn.
 - An offer's value may be negative. Values follow the listing's present flight and rental.
 - The ranking goes by each buyer's latest offer, even after the seller has countered it. A tie goes to the earlier handover.
 - Either side can replace or withdraw their own proposal. That never brings an older one back.

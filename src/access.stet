@@ -71,6 +71,11 @@ pub spec fn Seat.is_saved_in(self, db: State) -> Bool {
     and identical(db.negotiation(@car_id, @buyer_id), some(@negotiation))
 }
 
+pub spec fn Seat.belongs_to(self, user_id: Str) -> Bool {
+  @buyer_id != @listing.seller_id
+    and user_id == if @side is :buyer { @buyer_id } else { @listing.seller_id }
+}
+
 pub fn Seat.other_id(self) -> Text {
   if @side is :buyer { @listing.seller_id } else { @buyer_id }
 }

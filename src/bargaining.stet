@@ -32,6 +32,14 @@ pub fn refusal(listing: Listing, latest: Move, side: Side, kind: MoveKind, today
     (result is none) == (stands(listing, latest, today) and latest.by != side)
   }
 
+  // A deal can always be called off or, from its day, confirmed by the seller, and nothing else.
+  claim if kind is :call_off | :complete or latest.kind is :accept | :complete {
+    (result is none)
+      == (latest.kind is :accept
+        and (kind is :call_off
+          or (kind is :complete and side is :seller and latest.terms.handover <= today)))
+  }
+
   if kind is :complete and latest.kind is :accept and today < latest.terms.handover {
     return "The day of the handover hasn't come yet."
   }
@@ -52,6 +60,7 @@ table turn_refusal(kind: MoveKind, current: Stage, side: Side, moved_last: Bool)
   :propose               | _          | _       | _     => none
   _                      | :ended     | _       | _     => "That offer is no longer open."
   _                      | :expired   | _       | _     => "That offer's handover day has passed."
+  :withdraw              | :too_late  | _       | true  => none  // It may yet stand again.
   _                      | :too_late  | _       | _     => "That handover is now after the last safe day."
   _                      | :outdated  | _       | _     => "The listing has changed since that offer."
   :accept or :decline    | _          | _       | true  => "You can't answer your own offer."

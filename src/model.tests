@@ -49,9 +49,11 @@ fn Model.is_on_board(self) -> Bool {
 
 fn Model.is_in_time(self, bid: Bid) -> Bool { @today <= bid.day <= @details.last_safe_day }
 
-fn Model.stands(self, talk: Talk) -> Bool {
-  talk.kind is :propose and not talk.is_struck_out and @is_in_time(talk.latest)
+fn Model.may_yet_stand(self, talk: Talk) -> Bool {
+  talk.kind is :propose and not talk.is_struck_out and @today <= talk.latest.day
 }
+
+fn Model.stands(self, talk: Talk) -> Bool { @may_yet_stand(talk) and @is_in_time(talk.latest) }
 
 fn Model.allows(self, step: Step) -> Bool {
   match step {
@@ -66,7 +68,7 @@ fn Model.allows(self, step: Step) -> Bool {
       talk = @talks[buyer]
       match kind {
         :accept | :decline => @stands(talk) and talk.by != side
-        :withdraw => @stands(talk) and talk.by == side
+        :withdraw => @may_yet_stand(talk) and talk.by == side
         :call_off => talk.kind is :accept
         :complete => talk.kind is :accept and side is :seller and talk.latest.day <= @today
         :propose => false

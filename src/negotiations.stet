@@ -94,9 +94,6 @@ export mutation propose(edit db: State, edit tx: Tx, seen: Seen<Position>, terms
 
   today = dubai_date(tx.now)
   seat = seat_to_move(db, tx, seen, :propose)
-  prove seat.car_id == seen.value.car_id and seat.buyer_id == seen.value.buyer_id
-  prove seat.negotiation.earlier.size + 1 == seen.value.move_count
-  prove db.listings.row(seat.car_id)?.advert.car == seen.value.car
   check_handover(seat.listing, terms.handover, today)
   if seat.side is :seller { check_counter(seat, terms.handover, today) }
   check_not_flooding(seat, tx.now)
@@ -149,6 +146,22 @@ const moved_on =
   "This negotiation has changed since you saw it. Look at the newest offer, and try again."
 
 fn seat_to_move(db: State, tx: Tx, seen: Seen<Position>, kind: MoveKind) -> Seat {
+  // These are all that the proofs of the store's rules need, which spares them a long search.
+  claim if succeeds { result.is_saved_in(db) and result.belongs_to(tx.user_id) }
+  claim if succeeds { position_of(result) == seen.value }
+  claim if succeeds {
+    (last, today) = (result.negotiation.latest, dubai_date(tx.now))
+    match kind {
+      :accept => bargaining.stands(result.listing, last, today) and last.by != result.side
+      :call_off => last.kind is :accept and result.listing.status == :promised(result.buyer_id)
+      :complete => last.kind is :accept
+        and result.listing.status == :promised(result.buyer_id)
+        and result.side is :seller
+        and last.terms.handover <= today
+      else => last.kind is not (:accept | :complete) and result.listing.status is :for_sale
+    }
+  }
+
   seat = access.seat_to_write(db, tx, seen.value.car_id, seen.value.buyer_id)
   seen.check_unchanged(position_of(seat), message: moved_on)
   refusal =
@@ -189,6 +202,14 @@ fn check_not_flooding(seat: Seat, now: Moment) {
 }
 
 fn add_move(edit db: State, edit tx: Tx, seat: Seat, kind: MoveKind, terms: Terms) {
+  claim if succeeds {
+    db.negotiations.differs_only_at(old db.negotiations, (seat.car_id, seat.buyer_id))
+      and db.negotiation(seat.car_id, seat.buyer_id) is some(saved)
+      and saved.earlier == seat.negotiation.earlier + [seat.negotiation.latest]
+      and saved.latest
+        == Move { kind, by: seat.side, terms, at: tx.now, edition: seat.listing.edition }
+  }
+
   alerts.of_move(db, edit tx, seat, kind)
   latest = Move { kind, by: seat.side, terms, at: tx.now, edition: seat.listing.edition }
   db.put_negotiation(seat.car_id, seat.buyer_id, Negotiation {

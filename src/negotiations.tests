@@ -1,7 +1,7 @@
 // These scenes call the server directly, as anyone could.
 import calls { Edit, ExportCall }
 import tasks
-import test_tabs { BrowserTab }
+import test_tabs { BrowserTab, css }
 import server/scenarios { TestClient, anonymous, kill, start, wait }
 import ../share/calendar { march }
 import ../share/pricing { Price, terms }
@@ -219,5 +219,18 @@ test "an offer stands if the last safe day is moved back before the car leaves t
     wait(48h + 10h + 50m)  // It's ten to midnight on 3 March in Dubai.
     move_last_safe_day(ann, car, from: 3, to: 25)
     bo.seen_by(ann).decide(:accept)
+  })
+}
+
+test "a buyer can withdraw an offer that's too late, so that it doesn't stand again"
+    with scenarios, test_tabs {
+  play(() => {
+    (ann, car) = anns_prado()
+    bo = bidder("bo", car, 92_000, 25)
+    move_last_safe_day(ann, car, from: 25, to: 3)
+    expect bo.open_tab().texts(css(".decisions button")) == ["Withdraw"]
+    bo.decide(:withdraw)
+    move_last_safe_day(ann, car, from: 3, to: 25)
+    expect bo.seen_by(ann).decide(:accept) fails e and e.message == "That offer is no longer open."
   })
 }
