@@ -124,6 +124,29 @@ test "of three buyers who accept at once, exactly one gets the car" with scenari
   })
 }
 
+test "of an acceptance and a newer counteroffer that are sent at once, exactly one is saved"
+    with scenarios {
+  play(() => {
+    (ann, car) = anns_prado()
+    bo = bidder("bo", car, 92_000, 5)
+    bo.seen_by(ann).propose(89_750, 20)
+    racing = [
+      bo.client.new_call(bo.deciding(:accept)),
+      ann.new_call(Server.negotiations.propose(bo.seen(), terms(99_000, 20))),
+    ]
+
+    replies = simulate(only: [], () => tasks.map_index(2, i => racing[i].send()))
+    expect replies.count(reply => reply.contains(moved_on)) == 1
+    summary = bo.thread().summary
+    expect (summary.stage, summary.latest.terms)
+      == if replies[0].status() == 200 {
+        (Stage.agreed, terms(89_750, 20))
+      } else {
+        (Stage.countered, terms(99_000, 20))
+      }
+  })
+}
+
 test "an acceptance is saved once, even if the server crashes or its disk fails" with scenarios {
   play(() => {
     (ann, car) = anns_prado()
