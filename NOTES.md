@@ -14,7 +14,7 @@ The brief leaves these open. Each says what the app does today.
 ### Who may see and do what
 - A visitor sees no cars. Anyone may join, and every member can both sell and buy.
 - A member sees the cars on the board, their own cars, and the cars that they've made an offer on.
-- A negotiation is seen only by its buyer and the car's seller. Nobody else can tell that it exists, not even staff. Once there's a deal, the car leaves the board, and its other bidders are told only that it's promised.
+- A negotiation is seen only by its buyer and the car's seller. Nobody else can tell that it exists, not even staff. Once there's a deal, the car leaves the board, and its other bidders, and staff who try to take it down, are told only that it's promised.
 - Only its seller can edit a listing. Staff can take one down for good, unless it's promised, and can do nothing else to it.
 - Nobody acts or writes in someone else's name, and nobody bids on their own car.
 
@@ -31,6 +31,7 @@ The brief leaves these open. Each says what the app does today.
 - Only the newest offer or counteroffer can be accepted, only by the other person, and only on its own terms.
 - A car is promised to one buyer at a time, and its listing can't change while it is.
 - Nobody is held to an offer that they made before the car was changed, taken off the board or promised to someone else.
+- Every deal begins with an acceptance, and is final once the seller has confirmed the handover.
 - What has been offered or said is never rewritten.
 
 ## Other rules

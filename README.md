@@ -3,39 +3,60 @@
 A used car board for people leaving Dubai. A seller lists a car with their flight, their daily rental cost and the last safe day for the paperwork. Buyers offer a price and a handover day, and the seller sees the offers ranked by what's left after renting until the flight. The seller can counter with a later day, and is shown the price that would be equally good. Listings have photos, and each negotiation has private messages and email alerts.
 
     stet run --watch    # serves it at http://127.0.0.1:8081, and prints mail in place of sending it
-    stet test           # needs Node 22.15 or later, and Chromium
+    stet test           # needs Node 22.15 or later, and Chromium. --scripts needs Python 3.8 too
     stet prove
 
 It needs no settings to start. Create an account with the code that it prints, and a second in another browser to make an offer. [NOTES.md](NOTES.md) has the rules and the open questions.
 
 ## What's proved
-Of every mutation, by the rules in src/state.stet and src/rules.stet:
-- No handover is offered, countered or accepted for a day after the last safe day, or before today. Working out today's date in Dubai is only tested.
-- Only the newest offer or counteroffer is accepted, by the other side and on its own terms. That it's the one on the person's screen is only tested.
-- An offer isn't accepted if the car's facts have changed since, or if the car has been paused, taken down or promised since. That an offer notes the right edition of the listing is only tested.
+The proofs take Stet's word for its store, and say nothing of a call that panics.
+
+### Deals
+Of every mutation, even one that's added later, by the rules in src/state.stet and src/rules.stet:
+- No handover is offered, countered or accepted for a day after the last safe day, or before today.
+- Only the newest offer or counteroffer is accepted, by the other side and on its own terms.
+- An offer isn't accepted if the car's facts have changed since, or if the car has left the board since, by being paused, taken down, promised or past its last safe day. That supposes that the server's clock doesn't go back over a midnight.
 - A car has a deal with at most one buyer, and its advert doesn't change meanwhile.
+- Every deal begins with an acceptance. It can then only be called off, or confirmed by the seller on or after its day, which is final.
 - Only its buyer and the seller move or write in a negotiation, each as themselves, and nothing there is rewritten.
 - Only its seller changes a car's advert or photos.
 
-Those proofs start from any saved rows, so two facts are also checked on every write to a negotiation: that its buyer isn't the seller, and that it and the listing agree about the deal.
+Those proofs are about each change, and not about rows that an earlier release saved.
 
-Of the functions that work things out:
+Of the mutations in src/negotiations.stet:
+- An offer or a counteroffer is saved with the terms that were sent. An answer is saved only for the proposal and the car that its request says were on the screen.
+- Accepting the other side's newest proposal, while it stands, is never refused. That any other valid request goes through is only tested.
+
+### Money and the ranking
 - An offer's value is its price less the daily rental for each day from the handover to the flight. It's never more than the price, and paying more for a later day is never worth less.
 - The equally good price has exactly the offer's value, and is found whenever a valid price has.
-- The ranking has every open offer that it's given, in order of value. Finding the offers, and which are open, is only tested.
-- The check on an acceptance lets through every offer that still stands. That the deal is then saved is only tested.
-- The function that opens a negotiation does so only for its buyer or the seller, and the compiler checks that queries have no other way in. That it's told who is really asking is only tested.
+- The ranking that a seller is sent has each saved negotiation whose newest proposal can be accepted, once, and no other. Each is valued at its buyer's latest offer, with the listing's present flight and rental. The best comes first, and a tie goes to the earlier handover.
+
+### Privacy
+src/privacy.stet proves these of anyone who is neither a negotiation's buyer nor its seller, including staff:
+- No reply or refusal about cars, photos, offers or messages depends on whether that negotiation exists, what's in it, or who a car is promised to. That covers writes too, such as their own acceptance.
+- No write copies any of that to a row that they can read. All that reaches them is that a car has been promised, or is back on sale.
+
+That proof covers the reads and writes that are listed in its `Query` and `Write`, so a new one has to be added there. It trusts sign-in to say who is asking, and the photo routes to call `file_for` and `attach`. It doesn't cover accounts, mail, logs or how long a reply takes.
+
+## What's checked as it runs
+- Only staff can set someone else's name.
+- On every write to a negotiation, its buyer isn't the seller, and it and the listing agree about the deal. The proofs start from any saved rows, so they rest on this check.
+- Each field is within its limit, including a search's words.
 
 ## What's only tested
-- Everything on the page, including each figure that it shows.
-- That another buyer, an onlooker or an admin can't tell that a negotiation exists. Their replies are compared with it and without it.
-- Stale screens, lost replies, three buyers accepting at once, and crashes during an acceptance.
-- Declining, withdrawing, calling off and confirming a handover, and search, mail, limits and accounts.
+- Everything on the page, including each figure that it shows and that it sends the proposal that's on the screen.
+- Today's date in Dubai, which every rule about days is given.
+- That the whole server keeps negotiations private, with sign-in and every route. Outsiders' replies are compared with a secret and without it. Who gets each mail is only tested too.
+- When someone may propose, decline or withdraw. src/model.tests compares that, deals and the ranking with a plain model, on random histories.
+- The lists of sales and purchases, and the negotiations below the ranking.
+- Lost replies, moves that are sent at once, and crashes during an acceptance.
+- Search, the daily limits and accounts. test/full_board.py sends the costliest searches to a board of 2,003 cars.
 - That a photo loses its metadata, such as where it was taken. The page removes that, so a file that's sent straight to the server keeps it.
 
 ## The code
 - share/ has what the page and the server both use. Start with share/pricing.stet.
-- src/ is the server. state.stet has the data, access.stet says who may see it, and bargaining.stet says which moves are allowed.
+- src/ is the server. state.stet has the data, access.stet says who may see it, and bargaining.stet says which moves are allowed. privacy.stet and access_lemmas.stet are only proofs.
 - site/ is the page, which starts in site/src/app.stet.
 
 The page uses Stet's look, data table, pagination, zoomable, uploads, dialog, menus, relative time, avatar and icons. It leaves the combobox, since every choice fits in a short select, and the range slider, since a budget has only an upper end. It has no toasts, tabs or tooltips, since each result and hint is shown in place, and each list has its own address.
