@@ -25,7 +25,7 @@ Those proofs are about each change, and not about rows that an earlier release s
 
 Of the mutations in src/negotiations.stet:
 - An offer or a counteroffer is saved with the terms that were sent. An answer is saved only for the proposal and the car that its request says were on the screen.
-- Accepting the other side's newest proposal, while it stands, is never refused. That any other valid request goes through is only tested.
+- Accepting the other side's newest proposal, while it stands and from an up-to-date screen, is never refused. That any other valid request goes through is only tested.
 
 ### Money and the ranking
 - An offer's value is its price less the daily rental for each day from the handover to the flight. It's never more than the price, and paying more for a later day is never worth less.

@@ -25,10 +25,21 @@ pub fn offers_on(db: State, user: User, car_id: Str, today: Date) -> Offers {
   prove every it in all { is_faithful(it, db, car_id, today) }
   prove all.all_distinct(it => it.position.buyer_id)
   departure = all.first()?.advert.departure else return Offers {}
+  ranked = rank(departure, all)
+  prove db.listings.row(car_id) is some(listing)
+    and listing.seller_id == user.id
+    and identical(departure, listing.advert.departure)
+  prove every it in ranked { it.stage.is_open() and is_faithful(it, db, car_id, today) }
+  prove every it in all {
+    if it.stage.is_open() {
+      any kept in ranked { kept.position.buyer_id == it.position.buyer_id }
+    }
+  }
+
   others = all.filter(it => not it.stage.is_open() and not it.stage.is_deal())
   Offers {
     deal: all.first_where(it => it.stage.is_deal()),
-    ranked: rank(departure, all),
+    ranked,
     others: others.sorted_by(it => it.latest.at).reversed(),
   }
 }
