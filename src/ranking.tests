@@ -3,7 +3,7 @@ import test_tabs { css }
 import server/scenarios { becomes_true, wait }
 import ./listings { prado }
 import ./main { play }
-import ./negotiations { anns_prado, bidder }
+import ./negotiations { anns_prado, bidder, move_last_safe_day }
 
 test "offers are ranked by what the seller keeps, and not by price or day"
     with scenarios, test_tabs {
@@ -62,17 +62,45 @@ test "a seller who counters is also shown what would match a better offer"
   })
 }
 
-test "a buyer's latest offer is valued, even if it's lower, or has lapsed and been countered"
-    with scenarios {
+test "a buyer's latest offer is valued, even if it's lower" with scenarios {
   play(() => {
     (ann, car) = anns_prado()
-    (bo, cy) = (bidder("bo", car, 99_000, 25), bidder("cy", car, 90_000, 25))
+    (bo, _) = (bidder("bo", car, 99_000, 25), bidder("cy", car, 90_000, 25))
     bo.propose(85_000, 25)
     expect ann.send(Server.ranking.for_car(car)).ranked.map(it => it.offer.price)
       == [90_000, 85_000]
+  })
+}
 
-    for is_paused in [true, false] { ann.send(Server.listings.set_paused(car, is_paused)) }
-    cy.seen_by(ann).propose(95_000, 25)
-    expect ann.send(Server.ranking.for_car(car)).ranked.map(it => it.offer.price) == [90_000]
+type Ending = lapsed | declined | too_late | day_passed
+
+test "an offer that's over isn't shown as the best, though the seller has countered it"
+    with scenarios, test_tabs {
+  play(() => {
+    (ann, car) = anns_prado()
+    (bo, cy) = (bidder("bo", car, 90_000, 9), bidder("cy", car, 99_000, 11))
+    match each(Ending.lapsed, Ending.declined, Ending.too_late, Ending.day_passed) {
+      :lapsed => for is_paused in [true, false] {
+        ann.send(Server.listings.set_paused(car, is_paused))
+      }
+      :declined => cy.seen_by(ann).decide(:decline)
+      :too_late => move_last_safe_day(ann, car, from: 25, to: 10)
+      :day_passed => {
+        cy.propose(99_000, 1)
+        wait(12h)
+      }
+    }
+
+    bo.propose(90_000, 9)
+    last_day = cy.thread().summary.advert.departure.last_safe_day.day
+    cy.seen_by(ann).propose(99_500, last_day)
+    tab = ann.open_tab("/cars/{car}")
+    expect tab.texts(css(".row-link")) == ["bo"]
+    expect tab.texts(css(".stage")) == ["Your turn", "You countered"]
+    tab.click("bo")
+    expect tab.count(css(".equal-price")) == 1
+    tab.visit("/selling")
+    expect tab.texts(css(".figure")) == ["AED 87,150 after rental, from 1 offer"]
+    cy.decide(:accept)
   })
 }
