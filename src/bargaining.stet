@@ -3,7 +3,7 @@
 import time { Date }
 import ../share/calendar { day_text }
 import ../share/moves { Move, MoveKind, Side, Stage }
-import ./state { Listing }
+import ./state { Listing, Negotiation }
 
 // Whether the latest move is a proposal that can still be accepted.
 pub spec fn stands(listing: Listing, latest: Move, today: Date) -> Bool {
@@ -11,6 +11,18 @@ pub spec fn stands(listing: Listing, latest: Move, today: Date) -> Bool {
     and listing.status is :for_sale
     and latest.edition == listing.edition
     and today <= latest.terms.handover <= listing.advert.departure.last_safe_day
+}
+
+// Whether the newest proposal stands, and so would the buyer's offer, had it not been countered.
+pub spec fn is_on_table(listing: Listing, negotiation: Negotiation, today: Date) -> Bool {
+  spec made = negotiation.earlier + [negotiation.latest]
+  stands(listing, negotiation.latest, today) and any i in 0..made.size {
+    made[i].by is :buyer
+      and stands(listing, made[i], today)
+      and every later in i + 1..made.size {
+        made[later].kind is :propose and made[later].by is :seller
+      }
+  }
 }
 
 pub fn stage(listing: Listing, latest: Move, today: Date) -> Stage {

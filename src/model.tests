@@ -32,6 +32,7 @@ data Talk {
   kind: MoveKind = :propose,
   by: Side,
   is_struck_out: Bool = false,
+  is_offer_over: Bool = false,
 }
 
 type Model {
@@ -54,6 +55,10 @@ fn Model.may_yet_stand(self, talk: Talk) -> Bool {
 }
 
 fn Model.stands(self, talk: Talk) -> Bool { @may_yet_stand(talk) and @is_in_time(talk.latest) }
+
+fn Model.is_ranked(self, talk: Talk) -> Bool {
+  @stands(talk) and not talk.is_offer_over and @is_in_time(talk.offer)
+}
 
 fn Model.allows(self, step: Step) -> Bool {
   match step {
@@ -83,11 +88,19 @@ fn Model.allows(self, step: Step) -> Bool {
 fn Model.apply(edit self, step: Step) {
   was_worn = @details.is_worn
   match step {
-    :propose(buyer, side, bid) => {
-      offered = if side is :buyer { bid } else { @talks[buyer].offer }
-      @talks[buyer] = Talk { offer: offered, latest: bid, by: side }
+    :propose(buyer, :buyer, bid) => @talks[buyer] = Talk { offer: bid, latest: bid, by: :buyer }
+    :propose(buyer, :seller, bid) => @talks[buyer] = Talk {
+      offer: @talks[buyer].offer,
+      latest: bid,
+      by: :seller,
+      is_offer_over: @talks[buyer].is_offer_over,
     }
-    :decide(buyer, side, kind) => @talks[buyer] = Talk { ..@talks[buyer], kind, by: side }
+    :decide(buyer, side, kind) => @talks[buyer] = Talk {
+      ..@talks[buyer],
+      kind,
+      by: side,
+      is_offer_over: true,
+    }
     :revise(details) => @details = details
     :set_paused(is_paused) => @is_paused = is_paused
     :next_day => @today += 1
@@ -95,13 +108,15 @@ fn Model.apply(edit self, step: Step) {
   }
 
   if not @is_on_board() or @details.is_worn != was_worn {
-    for edit talk in @talks { talk.is_struck_out = true }
+    for edit talk in @talks {
+      talk = Talk { ..talk, is_struck_out: true, is_offer_over: true }
+    }
   }
 }
 
 fn Model.ranking(self) -> List<Bid> {
   @talks
-    .filter(talk => @stands(talk))
+    .filter(talk => @is_ranked(talk))
     .map(talk => talk.offer)
     .sorted_by(bid => (Int(@details.daily_rental) * (28 - bid.day) - bid.price, bid.day))
 }
@@ -188,7 +203,7 @@ test "the server allows and ranks just what a plain model does" (seed: u32) with
       expect ranked.map(it => it.offer) == model.ranking().map(bid => terms(bid.price, bid.day))
       for i, buyer in buyers {
         expect ranked.any(it => it.position.buyer_id == buyer.buyer_id)
-          == model.stands(model.talks[i])
+          == model.is_ranked(model.talks[i])
       }
     }
   })

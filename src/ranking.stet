@@ -4,7 +4,7 @@ import server/backend { Now, User }
 import ../share/calendar { dubai_date }
 import ../share/pricing { Departure }
 import ./access
-import ./bargaining { stands }
+import ./bargaining { is_on_table, stands }
 import ./negotiations { summarize, Summary }
 import ./state { State }
 
@@ -13,6 +13,11 @@ pub data Offers { deal: Summary? = none, ranked: List<Summary> = [], others: Lis
 
 export query for_car(user: User, db: State, now: Now, car_id: Text) -> Offers {
   claim succeeds and is_ranking(result.ranked, db, user.id, car_id, dubai_date(now))
+
+  // A seller is never told to prefer a handover that would be refused.
+  claim succeeds and every it in result.ranked {
+    dubai_date(now) <= it.offer.handover <= it.advert.departure.last_safe_day
+  }
 
   offers_on(db, user, car_id, dubai_date(now))
 }
@@ -60,21 +65,29 @@ fn rank(departure: Departure, all: [Summary]) -> List<Summary> {
 
 // ## What the ranking has to be, in terms of the saved rows
 
-// The seller gets each negotiation whose proposal still stands, once, and no other.
+// The seller gets each offer that's still on the table, once, and no other.
 spec fn is_ranking(ranked: [Summary], db: State, user_id: Str, car_id: Str, today: Date) -> Bool {
   listing = db.listings.row(car_id) else return ranked.size == 0
   if listing.seller_id != user_id { return ranked.size == 0 }
 
   has_every_live_offer = every buyer_id: Text {
-    if db.negotiation(car_id, buyer_id) is some(saved) and stands(listing, saved.latest, today) {
+    if db.negotiation(car_id, buyer_id) is some(saved) and is_on_table(listing, saved, today) {
       any it in ranked { it.position.buyer_id == buyer_id }
     }
   }
 
   has_every_live_offer
-    and (every it in ranked { it.stage.is_open() and is_faithful(it, db, car_id, today) })
+    and (every it in ranked { is_live_offer(it, db, car_id, today) })
     and ranked.all_distinct(it => it.position.buyer_id)
     and is_best_first(ranked, listing.advert.departure)
+}
+
+// It's on the table, with the listing's present figures and the buyer's latest offer.
+spec fn is_live_offer(summary: Summary, db: State, car_id: Str, today: Date) -> Bool {
+  is_faithful(summary, db, car_id, today)
+    and db.listings.row(car_id) is some(listing)
+    and db.negotiation(car_id, summary.position.buyer_id) is some(saved)
+    and is_on_table(listing, saved, today)
 }
 
 // It has the listing's present figures and the buyer's latest offer, and is open if it stands.
