@@ -7,7 +7,7 @@ The brief leaves these open. Each says what the app does today.
 - **Which days are rented?** The day of the handover is, and the day of the flight isn't. A handover on the 10th with a flight on the 25th costs 15 days.
 - **Must a counteroffer move the date?** No. It may keep the buyer's date and change only the price, or an offer for the last safe day could never be countered. It can't ask for an earlier date.
 - **A counteroffer is "equally good" as what?** As that buyer's latest offer. If another buyer's offer is better, the seller is also shown the price that matches it.
-- **Does a counteroffer put a dead offer back in the ranking?** Yes. A negotiation is ranked while its newest proposal can be accepted, at the value of the buyer's latest offer. That's so even if the offer had lapsed, been declined or become too late before the seller countered it, so the top figure may be one that the buyer wouldn't offer again.
+- **Does a counteroffer keep an offer in the ranking?** Only while the offer could have been accepted without it. Once the offer has lapsed, been declined, or its day has passed or is too late, the negotiation is listed below the ranking, and the counteroffer can still be accepted. It could be ranked at the counteroffer's value instead, but no buyer has offered that.
 - **Is an accepted offer final?** No. Either side can call it off, as after a failed inspection, until the seller confirms the handover on or after its day. The car then goes back on sale.
 
 ## Rules that always hold
@@ -20,7 +20,7 @@ The brief leaves these open. Each says what the app does today.
 
 ### Money
 - An offer's value is its price, less the daily rental for every day between the handover and the flight.
-- The seller's offers are ranked by that value.
+- The seller's offers are ranked by that value. One that has lapsed or been turned down, or whose handover would be refused, isn't ranked.
 - The price that's shown as equally good leaves the seller exactly as much as the offer would.
 
 ### Dates
@@ -39,7 +39,7 @@ The brief leaves these open. Each says what the app does today.
 - A car leaves the board when its last safe day ends, and comes back if its seller moves that day. Its offers and counteroffers have lapsed by then.
 - An offer that's after a new last safe day can't be accepted. It stands again if that day is moved back before the car has left the board, so it can still be withdrawn.
 - An offer's value may be negative. Values follow the listing's present flight and rental.
-- The ranking goes by each buyer's latest offer, even after the seller has countered it. A tie goes to the earlier handover.
+- The ranking goes by each buyer's latest offer, even while the seller's counteroffer to it stands. A tie goes to the earlier handover.
 - Either side can replace or withdraw their own proposal. That never brings an older one back.
 - If the buyer ends a negotiation, only they can restart it. Both can still send messages.
 - The car "is changed" if its make, model, year, kilometers, body, color or specs are. A lapsed offer can be countered or made again.

@@ -30,7 +30,7 @@ Of the mutations in src/negotiations.stet:
 ### Money and the ranking
 - An offer's value is its price less the daily rental for each day from the handover to the flight. It's never more than the price, and paying more for a later day is never worth less.
 - The equally good price has exactly the offer's value, and is found whenever a valid price has.
-- The ranking that a seller is sent has each saved negotiation whose newest proposal can be accepted, once, and no other. Each is valued at its buyer's latest offer, with the listing's present flight and rental. The best comes first, and a tie goes to the earlier handover.
+- The ranking that a seller is sent has each buyer's latest offer that's still on the table, once, and no other. That's an offer that can be accepted, or that could be but for a counteroffer that can. So no ranked handover has passed or is after the last safe day. Each is valued with the listing's present flight and rental. The best comes first, and a tie goes to the earlier handover.
 
 ### Privacy
 src/privacy.stet proves these of anyone who is neither a negotiation's buyer nor its seller, including staff:

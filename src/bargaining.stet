@@ -37,6 +37,17 @@ pub fn stage(listing: Listing, latest: Move, today: Date) -> Stage {
   if latest.by is :buyer { :offered } else { :countered }
 }
 
+// A counteroffer keeps the buyer's offer in the ranking, but doesn't bring back one that's over.
+pub fn has_live_offer(listing: Listing, negotiation: Negotiation, today: Date) -> Bool {
+  claim result == is_on_table(listing, negotiation, today)
+
+  before_counters = negotiation.moves()
+    .last_where(move => move.kind is not :propose or move.by is :buyer)
+    else panic("a negotiation begins with an offer")
+  stage(listing, before_counters, today) is :offered
+    and stage(listing, negotiation.latest, today).is_open()
+}
+
 // Returns why `side` may not follow the latest move with one of this kind, or none if they may.
 pub fn refusal(listing: Listing, latest: Move, side: Side, kind: MoveKind, today: Date) -> Str? {
   // The store's rules would all hold if nothing could be accepted, so this says exactly what can.

@@ -39,6 +39,7 @@ pub data Summary {
   stage: Stage,
   latest: Move,
   offer: Terms,
+  is_offer_live: Bool,
   has_listing_changed: Bool,  // since that offer
   choices: List<MoveKind>,
   today: Date,
@@ -48,6 +49,7 @@ pub fn summarize(db: State, seat: Seat, today: Date) -> Summary {
   claim result.position.buyer_id == seat.buyer_id and identical(result.advert, seat.listing.advert)
   claim seat.negotiation.is_buyers_latest(result.offer)
   claim result.stage.is_open() == bargaining.stands(seat.listing, seat.negotiation.latest, today)
+  claim result.is_offer_live == bargaining.is_on_table(seat.listing, seat.negotiation, today)
 
   Seat { listing, negotiation, side, .. } = seat
   (latest, offer) = (negotiation.latest, negotiation.buyers_offer())
@@ -60,6 +62,7 @@ pub fn summarize(db: State, seat: Seat, today: Date) -> Summary {
     stage: bargaining.stage(listing, latest, today),
     latest,
     offer: offer.terms,
+    is_offer_live: bargaining.has_live_offer(listing, negotiation, today),
     has_listing_changed: offer.edition != listing.edition,
     choices: MoveKind.all.filter(
       kind => bargaining.refusal(listing, latest, side, kind, today) is none

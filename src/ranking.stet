@@ -8,7 +8,8 @@ import ./bargaining { is_on_table, stands }
 import ./negotiations { summarize, Summary }
 import ./state { State }
 
-// `others` have neither a deal nor an open offer. The most recent comes first.
+// `others` have neither a deal nor a live offer, though a counteroffer may be open. The most recent
+// comes first.
 pub data Offers { deal: Summary? = none, ranked: List<Summary> = [], others: List<Summary> = [] }
 
 export query for_car(user: User, db: State, now: Now, car_id: Text) -> Offers {
@@ -34,14 +35,14 @@ pub fn offers_on(db: State, user: User, car_id: Str, today: Date) -> Offers {
   prove db.listings.row(car_id) is some(listing)
     and listing.seller_id == user.id
     and identical(departure, listing.advert.departure)
-  prove every it in ranked { it.stage.is_open() and is_faithful(it, db, car_id, today) }
+  prove every it in ranked { it.is_offer_live and is_faithful(it, db, car_id, today) }
   prove every it in all {
-    if it.stage.is_open() {
+    if it.is_offer_live {
       any kept in ranked { kept.position.buyer_id == it.position.buyer_id }
     }
   }
 
-  others = all.filter(it => not it.stage.is_open() and not it.stage.is_deal())
+  others = all.filter(it => not it.is_offer_live and not it.stage.is_deal())
   Offers {
     deal: all.first_where(it => it.stage.is_deal()),
     ranked,
@@ -52,14 +53,14 @@ pub fn offers_on(db: State, user: User, car_id: Str, today: Date) -> Offers {
 // This goes by what each buyer has offered, and not by the seller's counteroffer, which is only a
 // hope. Of two that are worth the same, the earlier handover leaves more time for the paperwork.
 fn rank(departure: Departure, all: [Summary]) -> List<Summary> {
-  claim is_permutation(result, all.filter(it => it.stage.is_open()))
+  claim is_permutation(result, all.filter(it => it.is_offer_live))
   claim is_best_first(result, departure)
   claim if all.all_distinct(it => it.position.buyer_id) {
     result.all_distinct(it => it.position.buyer_id)
   }
 
   all
-    .filter(it => it.stage.is_open())
+    .filter(it => it.is_offer_live)
     .sorted_by(it => (-departure.value_of(it.offer), it.offer.handover.day_number()))
 }
 
@@ -77,25 +78,18 @@ spec fn is_ranking(ranked: [Summary], db: State, user_id: Str, car_id: Str, toda
   }
 
   has_every_live_offer
-    and (every it in ranked { is_live_offer(it, db, car_id, today) })
+    and (every it in ranked { it.is_offer_live and is_faithful(it, db, car_id, today) })
     and ranked.all_distinct(it => it.position.buyer_id)
     and is_best_first(ranked, listing.advert.departure)
 }
 
-// It's on the table, with the listing's present figures and the buyer's latest offer.
-spec fn is_live_offer(summary: Summary, db: State, car_id: Str, today: Date) -> Bool {
-  is_faithful(summary, db, car_id, today)
-    and db.listings.row(car_id) is some(listing)
-    and db.negotiation(car_id, summary.position.buyer_id) is some(saved)
-    and is_on_table(listing, saved, today)
-}
-
-// It has the listing's present figures and the buyer's latest offer, and is open if it stands.
+// It has the listing's present figures and the buyer's latest offer, and says if that's live.
 spec fn is_faithful(summary: Summary, db: State, car_id: Str, today: Date) -> Bool {
   db.listings.row(car_id) is some(listing)
     and db.negotiation(car_id, summary.position.buyer_id) is some(saved)
     and identical(summary.advert, listing.advert)
     and summary.stage.is_open() == stands(listing, saved.latest, today)
+    and summary.is_offer_live == is_on_table(listing, saved, today)
     and saved.is_buyers_latest(summary.offer)
 }
 
