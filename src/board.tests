@@ -1,4 +1,6 @@
+import tasks
 import test_tabs { css }
+import server/backend
 import server/scenarios { TestClient, anonymous, wait }
 import ../share/calendar { march }
 import ../share/cars { Car }
@@ -6,6 +8,7 @@ import ../share/pricing { Departure }
 import ./account { joined }
 import ./listings { prado }
 import ./main { play }
+import ./state { Listing, Status }
 
 // No two orders put these three cars in the same sequence.
 fn list_three_cars(seller: TestClient) {
@@ -105,4 +108,27 @@ test "a search has up to 100 characters, and the page cuts a longer one short"
     tab = ann.open_tab("/?words={"a+".repeat(48)}golfing")
     expect tab.texts(css(".board h2")) == ["2017 VW Golf"]
   })
+}
+
+// Its description takes 8 KB, which is the most that one can.
+fn wordy_listing(status: Status) -> Listing {
+  Listing {
+    seller_id: "ann",
+    advert: Advert { ..prado(), description: "😀".repeat(2_000) },
+    status,
+  }
+}
+
+// A page of such cars takes a fifth of this limit, and a thousand of them take eight times it.
+fn find_in_a_megabyte(db: State, search: Search) -> Board {
+  tasks.isolated(limits: tasks.Limits { memory: 1_000_000 }, () => {
+    find(backend.fake_user("bo"), db, march(2).start_of_day(), search)
+  })
+}
+
+test "cars that have been taken down don't use up a search's memory" {
+  var db = State {}
+  for i in 0..1_000 { db.listings.insert("{i}", wordy_listing(:taken_down)) }
+  db.listings.insert("car", wordy_listing(:for_sale))
+  expect find_in_a_megabyte(db, Search {}).cards.map(card => card.id) == ["car"]
 }
