@@ -132,3 +132,22 @@ test "cars that have been taken down don't use up a search's memory" {
   db.listings.insert("car", wordy_listing(:for_sale))
   expect find_in_a_megabyte(db, Search {}).cards.map(card => card.id) == ["car"]
 }
+
+test "any search of any board needs memory for only a page of adverts" (
+  statuses: [Status; 4],
+  order: Order,
+  page: u8,
+  budget: u16?,
+) {
+  var db = State {}, fitting = 0
+  for i in 0..1_000 {
+    var listing = wordy_listing(statuses[i % 4])
+    listing.advert.asking_price = 1 + i
+    db.listings.insert("{i}", listing)
+    if listing.status is :for_sale and i < (budget else 1_000) { fitting += 1 }
+  }
+
+  found = find_in_a_megabyte(db, Search { order, page, budget: budget.map(most => Int(most)) })
+  expect found.total == fitting and found.cards.size == min(24, fitting - 24 * (found.page - 1))
+  expect found.cards.all(card => db.listings.get(card.id)?.advert == card.advert)
+}
