@@ -6,6 +6,7 @@ import calls
 import time { Date }
 import server/backend { Tx, User }
 import server/private_rows { Private, Reader }
+import ../share/cars { Advert }
 import ../share/moves { Message, Side }
 import ./privacy { is_stranger, look_alike }
 import ./roles { Role }
@@ -15,9 +16,13 @@ pub fn is_staff(user: User) -> Bool { user.role >= Role.staff.rank() }
 
 // ## Listings
 
-// Every member may see these. They're by id, oldest first.
-pub fn listings_on_board(db: State, today: Date) -> List<(Text, Listing)> {
-  db.listings.all().to_list().filter(((_, listing)) => listing.is_on_board(today))
+// Every car that was ever listed, oldest first. Their adverts are too large to copy all at once.
+pub fn listing_ids(db: State) -> List<Text> { db.listings.all().keys() }
+
+// Every member may see this.
+pub fn advert_on_board(db: State, id: Str, today: Date) -> Advert? {
+  found = try db.listings.get(id)
+  if found.is_on_board(today) { found.advert } else { none }
 }
 
 const not_on_board = "That car isn't on the board."

@@ -6,42 +6,15 @@ part of access
 
 pub proof fn same_board(a: State, b: State, user_id: Str, today: Date) {
   require look_alike(a, b, user_id)
-  claim if listings_on_board(a, today) returns x and listings_on_board(b, today) returns y {
-    identical(x, y)
-  }
+  claim if listing_ids(a) returns x and listing_ids(b) returns y { identical(x, y) }
+  claim every id: Text { identical(advert_on_board(a, id, today), advert_on_board(b, id, today)) }
 
-  if listings_on_board(a, today) returns x and listings_on_board(b, today) returns y {
-    prove every row in x {
-      identical(a.listings.row(row.0), some(row.1)) and row.1.is_on_board(today)
-    }
-
-    prove every row in y {
-      identical(b.listings.row(row.0), some(row.1)) and row.1.is_on_board(today)
-    }
-
-    prove every row in x { identical(b.listings.row(row.0), some(row.1)) }
-    prove every row in y { identical(a.listings.row(row.0), some(row.1)) }
-    prove every row in x {
-      any other in y { identical(row, other) }
-    } by {
-      is_listed(b, today, row.0)
-    }
-
-    prove every row in y {
-      any other in x { identical(row, other) }
-    } by {
-      is_listed(a, today, row.0)
-    }
-
-    same_members_sorted(x, y, (p, q) => p.0 < q.0)
-  }
-}
-
-proof fn is_listed(db: State, today: Date, id: Text) {
-  claim if listings_on_board(db, today) returns rows
-      and db.listings.row(id) is some(found)
-      and found.is_on_board(today) {
-    any row in rows { identical(row, (id, found)) }
+  if listing_ids(a) returns x and listing_ids(b) returns y {
+    prove every id in x { b.listings.row(id) is not none }
+    prove every id in y { a.listings.row(id) is not none }
+    prove every id in x { y.has(id) }
+    prove every id in y { x.has(id) }
+    same_members_sorted(x, y, (p, q) => p < q)
   }
 }
 

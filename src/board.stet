@@ -32,17 +32,37 @@ const page_size = 24
 
 export query find(_user: User, db: State, now: Now, search: Search) -> Board {
   today = dubai_date(now)
-  words = text_search.fold(search.words).split(' ').list().map(word => Text(word))
-  var cards = access.listings_on_board(db, today)
-    .filter(((_, listing)) => fits(listing.advert, search) and mentions(listing.advert, words))
-    .map(((id, listing)) => Card { id, advert: listing.advert, cover: photos.cover(db, id) })
-  sort(edit cards, search.order)
-
-  total = cards.size
+  ids = matching_ids(db, search, today)
+  total = ids.size
   page_count = max(1, total.ceil_div(page_size))
   page = search.page.clamp(1, page_count)
   start = (page - 1) * page_size
-  Board { today, cards: cards[start..min(start + page_size, total)], total, page, page_count }
+  cards = ids[start..min(start + page_size, total)].map(id => card_of(db, id, today))
+  Board { today, cards, total, page, page_count }
+}
+
+fn card_of(db: State, id: Str, today: Date) -> Card {
+  advert = access.advert_on_board(db, id, today) else panic("the search has just found it")
+  Card { id, advert, cover: photos.cover(db, id) }
+}
+
+// They're in the search's order, and a tie goes to the older listing.
+fn matching_ids(db: State, search: Search, today: Date) -> List<Text> {
+  words = text_search.fold(search.words).split(' ').list().map(word => Text(word))
+  ids = matches(db, search, words, today).sorted_by(it => it.sort_key).map(it => it.id)
+  if search.order is :just_listed { ids.reversed() } else { ids }
+}
+
+pub fn matches(db: State, search: Search, folded_words: [Text], today: Date) -> List<Match> {
+  access.listing_ids(db).filter_map(id => match_of(db, id, search, folded_words, today))
+}
+
+pub data Match { id: Text, sort_key: Int }
+
+pub fn match_of(db: State, id: Text, search: Search, folded_words: [Text], today: Date) -> Match? {
+  advert = try access.advert_on_board(db, id, today)
+  if not fits(advert, search) or not mentions(advert, folded_words) { return none }
+  Match { id, sort_key: sort_key(advert, search.order) }
 }
 
 fn fits(advert: Advert, search: Search) -> Bool {
@@ -58,11 +78,11 @@ fn mentions(advert: Advert, folded_words: [Text]) -> Bool {
   folded_words.all(word => text.contains(word))
 }
 
-fn sort(edit oldest_first: List<Card>, order: Order) {
+fn sort_key(advert: Advert, order: Order) -> Int {
   match order {
-    :leaving_soonest => oldest_first.sort_by(card => card.advert.departure.flight)
-    :cheapest => oldest_first.sort_by(card => card.advert.asking_price)
-    :least_driven => oldest_first.sort_by(card => card.advert.car.kilometers)
-    :just_listed => oldest_first.reverse()
+    :leaving_soonest => advert.departure.flight.day_number()
+    :cheapest => advert.asking_price
+    :least_driven => advert.car.kilometers
+    :just_listed => 0  // The ids are already in the order that they were listed.
   }
 }

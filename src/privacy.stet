@@ -81,7 +81,7 @@ pub fn no_query_tells(a: State, b: State, user: User, now: Now, query: Query) ->
   match query {
     :my_name => agree(a, b, db => account.my_name(user, db))
     :find(search) => {
-      proof access.same_board(a, b, user.id, today)
+      proof same_search(a, b, user, now, search)
       agree(a, b, db => board.find(user, db, now, search))
     }
     :one(car_id) => agree(a, b, db => listings.one(user, db, now, car_id))
@@ -258,6 +258,38 @@ fn outcome<T, E>(call: fn() -> T fails E) -> Outcome<T, E> {
 }
 
 // ## Lemmas
+
+proof fn same_search(a: State, b: State, user: User, now: Now, search: Search) {
+  require look_alike(a, b, user.id)
+  claim if board.find(user, a, now, search) returns x
+      and board.find(user, b, now, search) returns y {
+    identical(x, y)
+  }
+
+  spec today = dubai_date(now)
+  access.same_board(a, b, user.id, today)
+  prove every words: List<Text> {
+    if board.matches(a, search, words, today) returns x
+        and board.matches(b, search, words, today) returns y {
+      identical(x, y)
+    }
+  } by {
+    if access.listing_ids(a) returns ids {
+      same_filter_map(
+        ids,
+        id => board.match_of(a, id, search, words, today),
+        id => board.match_of(b, id, search, words, today),
+      )
+    }
+  }
+}
+
+proof fn same_filter_map<T: Exact + Copy>(ids: [Text], f: fn(Text) -> T?, g: fn(Text) -> T?) {
+  require every id in ids { identical(f(id), g(id)) }
+  claim identical(ids.filter_map(f), ids.filter_map(g))
+
+  if ids.size > 0 { same_filter_map(ids[..ids.size - 1], f, g) }
+}
 
 proof fn same_offers(a: State, b: State, user: User, car_id: Str, today: Date) {
   require look_alike(a, b, user.id)
