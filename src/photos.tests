@@ -55,3 +55,18 @@ test "only its seller changes a car's photos, and they're hidden whenever the ca
       and ann.get("/photos/{car}/{id}").bytes() == picture()
   })
 }
+
+// The start of a PNG, which is all that says how large it is.
+fn png_header(width: u32, height: u32) -> List<u8> {
+  var bytes = List<u8>()
+  bytes.extend(picture()[..16])
+  for side in [width, height] { bytes.put_be32(side) }
+  bytes + picture()[24..]
+}
+
+test "a small file with a huge picture is refused" with scenarios {
+  play(() => {
+    (ann, car) = anns_prado()
+    expect ann.send(adding_photo(car, png_header(16_000, 16_000))) fails e and e.kind is :invalid
+  })
+}
