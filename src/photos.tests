@@ -64,6 +64,69 @@ fn png_header(width: u32, height: u32) -> List<u8> {
   bytes + picture()[24..]
 }
 
+// Each of `extras` comes first, as metadata does, and ends in a thumbnail that's one pixel square.
+fn jpeg_header(width: u16, height: u16, extras: [List<u8>] = []) -> List<u8> {
+  var bytes: List<u8> = [0xff, 0xd8]
+  for extra in extras { bytes.append(jpeg_segment(0xe1, extra + jpeg_header(1, 1))) }
+  var frame: List<u8> = [8]
+  for side in [height, width] { frame.put_be16(side) }
+  bytes + jpeg_segment(0xc0, frame + [1, 1, 0x11, 0])
+}
+
+fn jpeg_segment(marker: u8, body: [u8]) -> List<u8> {
+  var bytes: List<u8> = [0xff, marker]
+  bytes.put_be16(u16(body.size + 2))
+  bytes.extend(body)
+  bytes
+}
+
+fn gif_header(width: u16, height: u16) -> List<u8> {
+  var bytes = concat(["GIF89a"])
+  for side in [width, height] { bytes.put_le16(side) }
+  bytes + [0, 0, 0]
+}
+
+// This is the extended format's, which has three bytes for each side, less one.
+fn webp_header(width: u16, height: u16) -> List<u8> {
+  var bytes = concat(["RIFF\0\0\0\0WEBPVP8X\n\0\0\0\0\0\0\0"])
+  for side in [width, height] {
+    bytes.put_le16(side - 1)
+    bytes.push(0)
+  }
+
+  bytes
+}
+
+type Fitting = u16 where 1 <= it <= 1440
+type TooLong = u16 where it > 1440
+
+test "a JPEG or a PNG is kept if it fits in 1,440 pixels, and no picture is if it doesn't" (
+  short: Fitting,
+  long: TooLong,
+  extras: List<List<u8>>,
+) with scenarios {
+  play(() => {
+    (ann, car) = anns_prado()
+    for (width, height) in [(short, long), (long, short), (1441, 1440), (1440, 1441)] {
+      for bytes in [
+        jpeg_header(width, height, extras),
+        png_header(width, height),
+        gif_header(width, height),
+        webp_header(width, height),
+      ] {
+        expect ann.send(adding_photo(car, bytes)) fails e and e.kind is :invalid
+      }
+    }
+
+    for (width, height) in [(short, u16(1440)), (u16(1440), short)] {
+      ann.send(adding_photo(car, jpeg_header(width, height, extras)))
+      ann.send(adding_photo(car, png_header(width, height)))
+    }
+
+    expect ann.send(Server.listings.one(car)).photos.size == 4
+  })
+}
+
 test "a small file with a huge picture is refused" with scenarios {
   play(() => {
     (ann, car) = anns_prado()
