@@ -45,5 +45,6 @@ The brief leaves these open. Each says what the app does today.
 - The car "is changed" if its make, model, year, kilometers, body, color or specs are. A lapsed offer can be countered or made again.
 - Each side is mailed a link when the other acts. Someone who acts again within an hour, unanswered, causes no more mail, unless they accept or call off a deal.
 - A search has up to 100 characters. The page ignores any more that are in its address.
+- A photo is a JPEG or a PNG of up to 1,440 pixels each way. The page turns any picture that the browser can read into one.
 - An account can list 25 cars, with 6 photos each and 60 MB or 120 photos in all. In one negotiation, each side can send 20 offers and 50 messages a day.
 - Disabling an account leaves its listings and offers, so staff take its cars down separately.

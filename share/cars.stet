@@ -55,6 +55,7 @@ pub data Advert {
 }
 
 pub const most_photos = 6
+pub const longest_photo_side = 1440  // in pixels
 
 // Each word of a search is looked for in every car on the board, so a long one is costly.
 pub const longest_search = 100

@@ -5,9 +5,10 @@ import server/backend { After, Request, Tx, User }
 import server/backend_uploads { SavedFile }
 import server/http
 import ../share/calendar { dubai_date }
-import ../share/cars { most_photos }
+import ../share/cars { longest_photo_side, most_photos }
 import ./access
 import ./listings { check_unlocked }
+import ./picture_size
 import ./state { database, State }
 
 export mutation add(
@@ -15,7 +16,18 @@ export mutation add(
   car_id: Text,
   photo: calls.Upload<3_000_000>,
 ) -> After<NewPhoto, ()> {
+  check_size(photo.bytes)
   After(NewPhoto { car_id, photo })
+}
+
+// The page shrinks each photo, but anyone can go round it. A file of a few kilobytes can hold a
+// picture that takes a gigabyte in every browser that shows the board.
+fn check_size(bytes: [u8]) {
+  (width, height) =
+    picture_size.of(bytes) else fail calls.invalid("That file isn't a JPEG or a PNG.")
+  if max(width, height) > longest_photo_side {
+    fail calls.invalid("A photo can be up to {longest_photo_side.with_commas()} pixels each way.")
+  }
 }
 
 data NewPhoto { car_id: Text, photo: calls.Upload<3_000_000> }
@@ -28,7 +40,6 @@ NewPhoto is backend_uploads.Change {
 
 pub fn attach(edit db: State, edit tx: Tx, car_id: Str, file: SavedFile) {
   check_unlocked(access.own_listing(db, tx.user_id, car_id))
-  if not file.is_picture() { fail calls.invalid("That file isn't a picture.") }
   if db.photos.count_under(car_id) >= most_photos {
     fail calls.invalid("A car can have up to {most_photos} photos.")
   }

@@ -5,6 +5,7 @@ import server/scenarios { anonymous, becomes_true }
 import ./account { joined }
 import ./main { play }
 import ./negotiations { anns_prado }
+import ./picture_size { wide }
 
 // A PNG of one pixel, whose metadata says that it was taken at "Villa 12".
 pub fn picture() -> List<u8> {
@@ -37,12 +38,24 @@ test "a seller's photo loses its metadata, is shown on the board, and can be rem
   })
 }
 
+test "the page shrinks a large photo to what the server allows" with scenarios, test_tabs {
+  play(() => {
+    (ann, car) = anns_prado()
+    tab = ann.open_tab("/cars/{car}")
+    tab.add_file("wide.png", "image/png", wide)
+    tab.drop_files(css(".drop-zone"), ["wide.png"])
+    expect becomes_true(15s, () => tab.is_visible("Remove photo 1"))
+    source = tab.attribute(css(".saved img"), "src") else never
+    expect picture_size.of(ann.get(source).bytes()) == (1440, 960)
+  })
+}
+
 test "only its seller changes a car's photos, and they're hidden whenever the car is"
     with scenarios {
   play(() => {
     ((ann, car), bo) = (anns_prado(), joined("bo"))
     expect ann.send(adding_photo(car, concat(["<script>"]))) fails e
-      and e.message == "That file isn't a picture."
+      and e.message == "That file isn't a JPEG or a PNG."
     expect bo.send(adding_photo(car)) fails e and e.kind is :not_found
     for _ in 0..6 { ann.send(adding_photo(car)) }
     expect ann.send(adding_photo(car)) fails e and e.message == "A car can have up to 6 photos."
@@ -65,7 +78,7 @@ fn png_header(width: u32, height: u32) -> List<u8> {
 }
 
 // Each of `extras` comes first, as metadata does, and ends in a thumbnail that's one pixel square.
-fn jpeg_header(width: u16, height: u16, extras: [List<u8>] = []) -> List<u8> {
+pub fn jpeg_header(width: u16, height: u16, extras: [List<u8>] = []) -> List<u8> {
   var bytes: List<u8> = [0xff, 0xd8]
   for extra in extras { bytes.append(jpeg_segment(0xe1, extra + jpeg_header(1, 1))) }
   var frame: List<u8> = [8]

@@ -4,7 +4,7 @@ import calls
 import icons { Icon }
 import uploads
 import extra/zoomable { Zoomable }
-import ../../share/cars { most_photos }
+import ../../share/cars { longest_photo_side, most_photos }
 import ../../src/listings { ShownListing }
 import ../../src/photos
 import ./car_picture { CarDrawing, source_of }
@@ -86,16 +86,14 @@ action attach(car_id: Text, file: File) {
   })
 }
 
-const longest_side = 1440
-
 // Drawing a photo afresh makes it small. It also drops its metadata, which may give the address of
 // a home that's about to be empty.
 fn shrink(file: File) -> File {
   bitmap = await window.create_image_bitmap(file)
-  longest = max(longest_side, max(bitmap.width, bitmap.height))
+  longest = max(longest_photo_side, max(bitmap.width, bitmap.height))
   (width, height) = (
-    (bitmap.width * longest_side).ceil_div(longest),
-    (bitmap.height * longest_side).ceil_div(longest),
+    (bitmap.width * longest_photo_side).ceil_div(longest),
+    (bitmap.height * longest_photo_side).ceil_div(longest),
   )
   canvas = OffscreenCanvas(width, height)
   pen = canvas.get_context("2d") else panic("a new canvas has a 2D context")
