@@ -1,7 +1,8 @@
 import test_tabs { css }
 import server/scenarios { becomes_true, wait }
 import ./main { play }
-import ./negotiations { anns_prado, bidder }
+import ./negotiations { anns_prado, bidder, offer }
+import ./people { invited }
 
 test "messages and moves are shown in order, and a message changes no offer"
     with scenarios, test_tabs {
@@ -44,5 +45,18 @@ test "one side can't flood a negotiation, or silence the other" with scenarios {
     bo.decide(:accept)
     wait(24h)
     bo.client.send(hello)
+  })
+}
+
+test "a name in Arabic isn't drawn in the middle of the time that follows it"
+    with scenarios, test_tabs {
+  play(() => {
+    (ann, car) = anns_prado()
+    buyer = offer(invited("mo", shown_as: "محمد").0, car, 92_000, 5)
+    wait(5m)
+    tab = buyer.seen_by(ann).open_tab()
+    expect tab.texts(css(".conversation small")) == ["محمد · 5 minutes ago"]
+    line = tab.bounding_box(css(".conversation small"))
+    expect tab.bounding_box(css(".conversation time")).x > line.x + 10.0
   })
 }
