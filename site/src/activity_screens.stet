@@ -70,7 +70,7 @@ view BuyingScreen() at "/buying" in Shell {
         <CarPicture car={summary.advert.car} cover={summary.cover}/>
         <div>
           <h2><a class="covers" href={address_of(summary)}>{summary.advert.car.title()}</a></h2>
-          <p class="muted">"From {summary.other_name} · {summary.advert.area}"</p>
+          <p class="muted">"From "<bdi>{summary.other_name}</bdi>" · {summary.advert.area}"</p>
           <StageBadge summary={summary}/>
         </div>
         <p class="figure">

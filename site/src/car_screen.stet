@@ -55,7 +55,8 @@ view FirstOffer(listing: ShownListing) {
     <hgroup>
       <h2>"Make an offer"</h2>
       <p>
-        "Each day that you wait saves {listing.seller_name} {aed(@advert.departure.daily_rental)}. Other buyers can't see your offer."
+        "Each day that you wait saves "<bdi>{listing.seller_name}</bdi>
+        " {aed(@advert.departure.daily_rental)}. Other buyers can't see your offer."
       </p>
     </hgroup>
     <OfferForm

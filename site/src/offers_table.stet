@@ -53,7 +53,7 @@ pub view SellersOffers(offers: Offers) {
 view Deal(summary: Summary) {
   <div class="card stack deal">
     <div class="row spread">
-      <h2 class="terms">"{summary.other_name}: {summary.latest.terms.text()}"</h2>
+      <h2 class="terms"><bdi>{summary.other_name}</bdi>": {summary.latest.terms.text()}"</h2>
       <StageBadge summary={summary}/>
     </div>
     <Breakdown departure={summary.advert.departure} terms={summary.latest.terms} reader={:seller}/>
@@ -114,8 +114,8 @@ view Upset(rows: List<Row>) {
 
   if highest.kept < best.kept {
     <p class="upset">
-      "{highest.buyer} offers {aed(highest.price - best.price)} more, but "
-      <strong>"{best.buyer}'s offer leaves you {aed(best.kept - highest.kept)} better off."</strong>
+      <bdi>{highest.buyer}</bdi>" offers {aed(highest.price - best.price)} more, but "
+      <strong><bdi>{best.buyer}</bdi>"'s offer leaves you {aed(best.kept - highest.kept)} better off."</strong>
     </p>
   }
 }
