@@ -16,10 +16,10 @@ Of every mutation, even one that's added later, by the rules in src/state.stet a
 - No handover is offered, countered or accepted for a day after the last safe day, or before today.
 - Only the newest offer or counteroffer is accepted, by the other side and on its own terms.
 - An offer isn't accepted if the car's facts have changed since, or if the car has left the board since, by being paused, taken down, promised or past its last safe day. That supposes that the server's clock doesn't go back over a midnight.
-- A car has a deal with at most one buyer, and its advert doesn't change meanwhile.
+- A car has a deal with at most one buyer, and its advert and photos don't change meanwhile.
 - Every deal begins with an acceptance. It can then only be called off, or confirmed by the seller on or after its day, which is final.
 - Only its buyer and the seller move or write in a negotiation, each as themselves, and nothing there is rewritten.
-- Only its seller changes a car's advert or photos.
+- Only its seller changes a car's advert or photos. A buyer can only begin or end their own deal, and staff can only take the car down.
 
 Those proofs are about each change, and not about rows that an earlier release saved.
 

@@ -10,7 +10,8 @@ fn may_change_listing(user_id: Str, rank: Int, before: Listing?, after: Listing?
   now = after else return false
   was = before else return now.seller_id == user_id
   if now.seller_id != was.seller_id or was.status is :taken_down { return false }
-  is_own_deal = was.status == :promised(user_id) or now.status == :promised(user_id)
+  is_own_deal = (was.status is :for_sale and now.status == :promised(user_id))
+    or (was.status == :promised(user_id) and now.status is :for_sale)
   is_takedown = rank >= Role.staff.rank() and now.status is :taken_down
   was.seller_id == user_id or ((is_own_deal or is_takedown) and now.advert == was.advert)
 }
@@ -18,6 +19,8 @@ fn may_change_listing(user_id: Str, rank: Int, before: Listing?, after: Listing?
 fn keeps_promised_advert(before: Listing?, after: Listing?) -> Bool {
   before?.status is not some(:promised(_)) or before?.advert == after?.advert
 }
+
+fn may_change_photos(listing: Listing?) -> Bool { listing?.status is some(:for_sale | :paused) }
 
 fn outdates_old_offers(today: Date, before: Listing?, after: Listing?) -> Bool {
   (some(was), some(now)) = (before, after) else return true

@@ -153,6 +153,11 @@ pub State is saved_state.Stored {
     kept_photos = tx.keeps_rule("only its seller changes a car's photos", only_own_photos)
     proved require kept_photos
 
+    photos_hold =
+      photos.all_changes(before.photos, (key, _, _) => may_change_photos(listings.get(key.0)))
+    kept_frozen = tx.keeps_rule("a car that's promised or taken down keeps its photos", photos_hold)
+    proved require kept_frozen
+
     only_own_moves = negotiations.all_changes(before.negotiations, (key, _, now) => {
       is_own_side(tx.user_id, key.1, before.listings.get(key.0), inside(now)?.latest.by)
     })

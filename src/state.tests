@@ -1,5 +1,6 @@
 // These tests break each of the store's rules on purpose. The mutations never do, so nothing else
 // would notice if a rule were weakened or removed.
+import server/attachments { fake_file }
 import ../share/calendar { march }
 import ./bargaining { move_of }
 import ./listings { prado }
@@ -77,6 +78,24 @@ test "a promised car's listing doesn't change" {
   expect broken_by("ann", promised_to_bo(), db => edit_car(edit db, car => {
     car.advert.area = "JLT"
   })) == "a promised car's listing doesn't change"
+}
+
+fn force_photo(edit db: State) {
+  db.photos.put(("car", "new"), SavedFile {
+    name: "a.png",
+    media_type: "image/png",
+    file: fake_file(),
+  })
+}
+
+test "only its seller changes a car's photos, and not once it's promised or taken down" {
+  expect broken_by("ann", db => force_photo(edit db)) is none
+  expect broken_by("bo", db => force_photo(edit db)) == "only its seller changes a car's photos"
+
+  var down = haggling()
+  set_status(edit down, :taken_down)
+  expect broken_by("ann", each(down, promised_to_bo()), db => force_photo(edit db))
+    == "a car that's promised or taken down keeps its photos"
 }
 
 test "offers lapse if the car changes" {
@@ -202,6 +221,13 @@ test "a deal ends only by being called off, and not once it's confirmed" {
     == ending_rule
   force_move(edit deal, "cy", move_of(:seller, :complete, 2))
   expect broken_by("cy", deal, db => force_end(edit db, call_off)) == ending_rule
+}
+
+test "a buyer who calls off a deal can only put the car back on sale" {
+  expect broken_by("cy", promised_to_cy(2), db => {
+    force_move(edit db, "cy", move_of(:buyer, :call_off, 2))
+    set_status(edit db, each(Status.paused, Status.taken_down))
+  }) == "only its seller can change a listing"
 }
 
 fn force_message(edit db: State, by: Side) {
