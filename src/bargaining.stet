@@ -17,11 +17,9 @@ pub spec fn stands(listing: Listing, latest: Move, today: Date) -> Bool {
 pub spec fn is_on_table(listing: Listing, negotiation: Negotiation, today: Date) -> Bool {
   spec made = negotiation.earlier + [negotiation.latest]
   stands(listing, negotiation.latest, today) and any i in 0..made.size {
-    made[i].by is :buyer
-      and stands(listing, made[i], today)
-      and every later in i + 1..made.size {
-        made[later].kind is :propose and made[later].by is :seller
-      }
+    made[i].by is :buyer and stands(listing, made[i], today) and every later in i + 1..made.size {
+      made[later].kind is :propose and made[later].by is :seller
+    }
   }
 }
 
@@ -42,7 +40,7 @@ pub fn has_live_offer(listing: Listing, negotiation: Negotiation, today: Date) -
   claim result == is_on_table(listing, negotiation, today)
 
   before_counters = negotiation.moves()
-    .last_where(move => move.kind is not :propose or move.by is :buyer)
+      .last_where(move => move.kind is not :propose or move.by is :buyer)
     else panic("a negotiation begins with an offer")
   stage(listing, before_counters, today) is :offered
     and stage(listing, negotiation.latest, today).is_open()

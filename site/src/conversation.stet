@@ -43,7 +43,10 @@ view Bubble(entry: Entry, summary: Summary) {
   <li class.mine={is_mine}>
     <p class.move={entry.is_move}>{entry.text}</p>
     <small>
-      <bdi>{if is_mine { "You" } else { summary.other_name }}</bdi>" · "
+      <bdi>
+        {if is_mine { "You" } else { summary.other_name }}
+      </bdi>
+      " · "
       <RelativeTime at={entry.at} is_past={true}/>
     </small>
   </li>

@@ -115,7 +115,9 @@ view Upset(rows: List<Row>) {
   if highest.kept < best.kept {
     <p class="upset">
       <bdi>{highest.buyer}</bdi>" offers {aed(highest.price - best.price)} more, but "
-      <strong><bdi>{best.buyer}</bdi>"'s offer leaves you {aed(best.kept - highest.kept)} better off."</strong>
+      <strong>
+        <bdi>{best.buyer}</bdi>"'s offer leaves you {aed(best.kept - highest.kept)} better off."
+      </strong>
     </p>
   }
 }
