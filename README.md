@@ -23,8 +23,9 @@ Of every mutation, even one that's added later, by the rules in src/state.stet a
 
 Those proofs are about each change, and not about rows that an earlier release saved.
 
-Of the mutations in src/negotiations.stet:
-- An offer or a counteroffer is saved with the terms that were sent. An answer is saved only for the proposal and the car that its request says were on the screen.
+Of src/negotiations.stet:
+- An offer or a counteroffer is saved with the terms that were sent. Any move is saved only for the car, and an answer only for the proposal, that its request says were on the screen.
+- A negotiation's summary gives the page the same terms and car to show as to send back.
 - Accepting the other side's newest proposal, while it stands and from an up-to-date screen, is never refused. That any other valid request goes through is only tested.
 
 ### Money and the ranking

@@ -48,6 +48,11 @@ pub data Summary {
 pub fn summarize(db: State, seat: Seat, today: Date) -> Summary {
   claim result.position.buyer_id == seat.buyer_id and identical(result.advert, seat.listing.advert)
   claim seat.negotiation.is_buyers_latest(result.offer)
+
+  // The page shows `latest` and `advert`, and sends back `position`.
+  claim result.latest == seat.negotiation.latest and result.position.terms == result.latest.terms
+  claim result.position.car == result.advert.car
+
   claim result.stage.is_open() == bargaining.stands(seat.listing, seat.negotiation.latest, today)
   claim result.is_offer_live == bargaining.is_on_table(seat.listing, seat.negotiation, today)
 
@@ -81,6 +86,7 @@ export query thread(user: User, db: State, now: Now, car_id: Text, buyer_id: Tex
 // Makes a buyer's first offer on a car.
 export mutation open(edit db: State, edit tx: Tx, car_id: Text, seen: Seen<Car>, terms: Terms) {
   claim if succeeds { db.negotiation(car_id, tx.user_id)?.latest.terms == terms }
+  claim if succeeds { db.listings.row(car_id)?.advert.car == seen.value }
 
   today = dubai_date(tx.now)
   listing = access.listing_to_buy(db, tx, car_id, today)
