@@ -1,8 +1,12 @@
 # Notes
 
 ## Open questions
-The brief leaves these open. Each says what the app does today.
+The brief leaves these open. Each says what the app does today. The first four can hurt someone, so they need an answer before a release.
 
+- **Should a new description or new photos make offers lapse?** They don't, and the buyer isn't told. A seller can change "no accidents" to "flood damage" and accept an offer that was made before. If they lapsed, so would every offer when a seller mended a typo.
+- **Should the buyer confirm the handover too?** Only the seller does. So on an offer's handover day, a seller can accept it and confirm it at once, and the buyer then can't call it off.
+- **Should disabling an account end its offers and listings?** It doesn't. A disabled buyer's offer can still be ranked first, and a seller who accepts it loses every other offer. Staff take a disabled seller's cars down separately, but can't open one that's paused or take down one that's promised, and that one returns to the board if its buyer calls off.
+- **Should an account have a limit across all cars?** It has none. One account can make an offer on every car, which mails each seller, and then store 200 KB of messages a day in each negotiation, for good. On 2,000 cars that's 400 MB of the server's memory a day. A limit would also stop a busy dealer, and one network address can open 600 accounts an hour.
 - **May buyers see the flight date and the daily rental?** Yes, since they're part of the listing, and they show a buyer what waiting is worth. They also say when a home will be empty, so visitors have to sign in to see any car.
 - **Which days are rented?** The day of the handover is, and the day of the flight isn't. A handover on the 10th with a flight on the 25th costs 15 days.
 - **Must a counteroffer move the date?** No. It may keep the buyer's date and change only the price, or an offer for the last safe day could never be countered. It can't ask for an earlier date.
@@ -29,8 +33,8 @@ The brief leaves these open. Each says what the app does today.
 
 ### Deals
 - Only the newest offer or counteroffer can be accepted, only by the other person, and only on its own terms.
-- A car is promised to one buyer at a time, and its listing can't change while it is.
-- Nobody is held to an offer that they made before the car was changed, taken off the board or promised to someone else.
+- A car is promised to one buyer at a time, and its listing and photos can't change while it is.
+- Nobody is held to an offer that they made before the car's facts were changed, or it was taken off the board or promised to someone else.
 - Every deal begins with an acceptance, and is final once the seller has confirmed the handover.
 - What has been offered or said is never rewritten.
 
@@ -42,9 +46,8 @@ The brief leaves these open. Each says what the app does today.
 - The ranking goes by each buyer's latest offer, even while the seller's counteroffer to it stands. A tie goes to the earlier handover.
 - Either side can replace or withdraw their own proposal. That never brings an older one back.
 - If the buyer ends a negotiation, only they can restart it. Both can still send messages.
-- The car "is changed" if its make, model, year, kilometers, body, color or specs are. A lapsed offer can be countered or made again.
-- Each side is mailed a link when the other acts. Someone who acts again within an hour, unanswered, causes no more mail, unless they accept or call off a deal.
+- A car's facts are its make, model, year, kilometers, body, color and specs. A lapsed offer can be countered or made again.
+- Each side is mailed a link when the other acts. Someone who acts again within an hour, unanswered, causes no more mail, unless they accept or call off a deal. So a counteroffer that closely follows a decline isn't mailed.
 - A search has up to 100 characters. The page ignores any more that are in its address.
 - A photo is a JPEG or a PNG of up to 1,440 pixels each way. The page turns any picture that the browser can read into one.
 - An account can list 25 cars, with 6 photos each and 60 MB or 120 photos in all. In one negotiation, each side can send 20 offers and 50 messages a day.
-- Disabling an account leaves its listings and offers, so staff take its cars down separately.

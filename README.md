@@ -38,7 +38,7 @@ src/privacy.stet proves these of anyone who is neither a negotiation's buyer nor
 - No reply or refusal about cars, photos, offers or messages depends on whether that negotiation exists, what's in it, or who a car is promised to. That covers writes too, such as their own acceptance.
 - No write copies any of that to a row that they can read. All that reaches them is that a car has been promised, or is back on sale.
 
-That proof covers the reads and writes that are listed in its `Query` and `Write`, so a new one has to be added there. It trusts sign-in to say who is asking, and the photo routes to call `file_for` and `attach`. It doesn't cover accounts, mail, logs or how long a reply takes.
+That proof covers the reads and writes that are listed in its `Query` and `Write`, so a new one has to be added there. Until it is, only src/access.tests checks it. It trusts sign-in to say who is asking, and the photo routes to call `file_for` and `attach`. It doesn't cover accounts, mail, logs or how long a reply takes.
 
 ## What's checked as it runs
 - Only staff can set someone else's name.
@@ -52,7 +52,8 @@ That proof covers the reads and writes that are listed in its `Query` and `Write
 - When someone may propose, decline or withdraw. src/model.tests compares that, deals and the ranking with a plain model, on random histories.
 - The lists of sales and purchases, and the negotiations below the ranking.
 - Lost replies, moves that are sent at once, and crashes during an acceptance.
-- Search, the daily limits and accounts. test/full_board.py sends the costliest searches to a board of 2,003 cars.
+- Search, the daily limits and accounts. test/full_board.py sends the costliest searches to a board of 2,003 cars, and src/board.tests limits a search's memory. Its time still grows with every car that was ever listed.
+- That a photo is at most 1,440 pixels each way. The server reads that from the file's header, and doesn't decode it.
 - That a photo loses its metadata, such as where it was taken. The page removes that, so a file that's sent straight to the server keeps it.
 
 ## The code
