@@ -1,31 +1,25 @@
 # Notes
 
 ## Open questions
-The brief leaves these open. Each says what the app does today. The first four can hurt someone, so they need an answer before a release.
+The brief leaves these open. Each says what the app does today. They can hurt someone, so they need an answer before a release.
 
 - **Should a new description or new photos make offers lapse?** They don't, and the buyer isn't told. A seller can change "no accidents" to "flood damage" and accept an offer that was made before. If they lapsed, so would every offer when a seller mended a typo.
 - **Should the buyer confirm the handover too?** Only the seller does. So on an offer's handover day, a seller can accept it and confirm it at once, and the buyer then can't call it off.
 - **Should disabling an account end its offers and listings?** It doesn't. A disabled buyer's offer can still be ranked first, and a seller who accepts it loses every other offer. Staff take a disabled seller's cars down separately, but can't open one that's paused or take down one that's promised, and that one returns to the board if its buyer calls off.
 - **Should an account have a limit across all cars?** It has none. One account can make an offer on every car, which mails each seller, and then store 200 KB of messages a day in each negotiation, for good. On 2,000 cars that's 400 MB of the server's memory a day. A limit would also stop a busy dealer, and one network address can open 600 accounts an hour.
-- **May buyers see the flight date and the daily rental?** Yes, since they're part of the listing, and they show a buyer what waiting is worth. They also say when a home will be empty, so visitors have to sign in to see any car.
-- **Which days are rented?** The day of the handover is, and the day of the flight isn't. A handover on the 10th with a flight on the 25th costs 15 days.
-- **Must a counteroffer move the date?** No. It may keep the buyer's date and change only the price, or an offer for the last safe day could never be countered. It can't ask for an earlier date.
-- **A counteroffer is "equally good" as what?** As that buyer's latest offer. If another buyer's offer is better, the seller is also shown the price that matches it.
-- **Does a counteroffer keep an offer in the ranking?** Only while the offer could have been accepted without it. Once the offer has lapsed, been declined, or its day has passed or is too late, the negotiation is listed below the ranking, and the counteroffer can still be accepted. It could be ranked at the counteroffer's value instead, but no buyer has offered that.
-- **Is an accepted offer final?** No. Either side can call it off, as after a failed inspection, until the seller confirms the handover on or after its day. The car then goes back on sale.
 
 ## Rules that always hold
 ### Who may see and do what
-- A visitor sees no cars. Anyone may join, and every member can both sell and buy.
-- A member sees the cars on the board, their own cars, and the cars that they've made an offer on.
+- A visitor sees no cars, since a flight date says when a home will be empty. Anyone may join, and every member can both sell and buy.
+- A member sees the cars on the board, their own cars, and the cars that they've made an offer on. That includes each one's flight date and daily rental.
 - A negotiation is seen only by its buyer and the car's seller. Nobody else can tell that it exists, not even staff. Once there's a deal, the car leaves the board, and its other bidders, and staff who try to take it down, are told only that it's promised.
 - Only its seller can edit a listing. Staff can take one down for good, unless it's promised, and can do nothing else to it.
 - Nobody acts or writes in someone else's name, and nobody bids on their own car.
 
 ### Money
-- An offer's value is its price, less the daily rental for every day between the handover and the flight.
+- An offer's value is its price, less the daily rental for every day between the handover and the flight. The day of the handover is rented and the day of the flight isn't, so the 10th to the 25th costs 15 days.
 - The seller's offers are ranked by that value. One that has lapsed or been turned down, or whose handover would be refused, isn't ranked.
-- The price that's shown as equally good leaves the seller exactly as much as the offer would.
+- The price that's shown as equally good leaves the seller exactly as much as that buyer's latest offer would.
 
 ### Dates
 - The last safe day is never after the flight.
@@ -35,7 +29,7 @@ The brief leaves these open. Each says what the app does today. The first four c
 - Only the newest offer or counteroffer can be accepted, only by the other person, and only on its own terms.
 - A car is promised to one buyer at a time, and its listing and photos can't change while it is.
 - Nobody is held to an offer that they made before the car's facts were changed, or it was taken off the board or promised to someone else.
-- Every deal begins with an acceptance, and is final once the seller has confirmed the handover.
+- Every deal begins with an acceptance, and is final once the seller has confirmed the handover. Until then either side can call it off, as after a failed inspection, and the car goes back on sale.
 - What has been offered or said is never rewritten.
 
 ## Other rules
@@ -44,6 +38,9 @@ The brief leaves these open. Each says what the app does today. The first four c
 - An offer that's after a new last safe day can't be accepted. It stands again if that day is moved back before the car has left the board, so it can still be withdrawn.
 - An offer's value may be negative. Values follow the listing's present flight and rental.
 - The ranking goes by each buyer's latest offer, even while the seller's counteroffer to it stands. A tie goes to the earlier handover.
+- A counteroffer keeps an offer in the ranking only while the offer could have been accepted without it. Once the offer has lapsed, been declined, or its day has passed or is too late, the negotiation is listed below the ranking, and the counteroffer can still be accepted.
+- A counteroffer may keep the buyer's date and change only the price. It can't ask for an earlier date.
+- If another buyer's offer is better, a seller who counters is also shown the price that matches it.
 - Either side can replace or withdraw their own proposal. That never brings an older one back.
 - If the buyer ends a negotiation, only they can restart it. Both can still send messages.
 - A car's facts are its make, model, year, kilometers, body, color and specs. A lapsed offer can be countered or made again.
