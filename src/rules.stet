@@ -22,9 +22,18 @@ fn keeps_promised_advert(before: Listing?, after: Listing?) -> Bool {
 
 fn may_change_photos(listing: Listing?) -> Bool { listing?.status is some(:for_sale | :paused) }
 
+// This names what may change, so that a field that's added to Advert counts as describing the car.
+fn describes_same_car(was: Advert, now: Advert) -> Bool {
+  now == Advert { ..was, area: now.area, asking_price: now.asking_price, departure: now.departure }
+}
+
+fn begins_edition(before: Listing?, after: Listing?) -> Bool {
+  before is some(was) and after is some(now) and now.edition > was.edition
+}
+
 fn outdates_old_offers(today: Date, before: Listing?, after: Listing?) -> Bool {
   (some(was), some(now)) = (before, after) else return true
-  is_same_sale = now.advert.car == was.advert.car
+  is_same_sale = describes_same_car(was.advert, now.advert)
     and now.status == was.status
     and today <= was.advert.departure.last_safe_day
   now.edition > was.edition or (is_same_sale and now.edition == was.edition)
@@ -97,11 +106,11 @@ spec fn lapses_offers(history: [Version]) -> Bool {
   }
 }
 
-// Each version is for sale, has the first one's car, and was replaced by its last safe day.
+// Each version is for sale, describes the first one's car, and was replaced by its last safe day.
 spec fn stayed_on_board(history: [Version]) -> Bool {
   every i, version in history {
     version.listing.status is :for_sale
-      and version.listing.advert.car == history[0].listing.advert.car
+      and describes_same_car(history[0].listing.advert, version.listing.advert)
       and (i == 0 or version.saved_on <= history[i - 1].listing.advert.departure.last_safe_day)
   }
 }

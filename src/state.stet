@@ -158,6 +158,13 @@ pub State is saved_state.Stored {
     kept_frozen = tx.keeps_rule("a car that's promised or taken down keeps its photos", photos_hold)
     proved require kept_frozen
 
+    removals_lapse = photos.all_changes(before.photos, (key, was, _) => {
+      was is none or begins_edition(before.listings.get(key.0), listings.get(key.0))
+    })
+
+    kept_removals = tx.keeps_rule("offers lapse if a photo is removed or replaced", removals_lapse)
+    proved require kept_removals
+
     only_own_moves = negotiations.all_changes(before.negotiations, (key, _, now) => {
       is_own_side(tx.user_id, key.1, before.listings.get(key.0), inside(now)?.latest.by)
     })

@@ -103,6 +103,27 @@ test "offers lapse if the car changes" {
     == "offers lapse if the car changes or leaves the board"
 }
 
+test "offers lapse if the description changes, but not if the price, area or departure does" {
+  expect broken_by("ann", db => edit_car(edit db, car => { car.advert.description = "Flooded" }))
+    == "offers lapse if the car changes or leaves the board"
+  expect broken_by("ann", db => edit_car(edit db, car => {
+    car.advert.asking_price = 1
+    car.advert.area = "JLT"
+    car.advert.departure.daily_rental = 0
+  })) is none
+}
+
+test "offers lapse if a photo is removed" {
+  var pictured = haggling()
+  force_photo(edit pictured)
+  expect broken_by("ann", pictured, db => db.photos.remove(("car", "new")))
+    == "offers lapse if a photo is removed or replaced"
+  expect broken_by("ann", pictured, db => {
+    db.photos.remove(("car", "new"))
+    edit_car(edit db, car => { car.edition += 1 })
+  }) is none
+}
+
 test "offers lapse if the car is paused" {
   expect broken_by("ann", db => set_status(edit db, :paused)) is none
   expect broken_by("ann", db => edit_car(edit db, car => { car.status = :paused }))
