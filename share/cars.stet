@@ -54,6 +54,15 @@ pub data Advert {
   departure: Departure,
 }
 
+// Whether an offer that was made on one advert is still for the same car under the other.
+pub fn Advert.is_same_car(self, other: Advert) -> Bool {
+  @car == other.car and @description == other.description
+}
+
+// Which account of a car was on someone's screen. The listing's `revision` stands for its
+// description and photos.
+pub data Showing { car: Car, revision: Int }
+
 pub const most_photos = 6
 pub const longest_photo_side = 1440  // in pixels
 

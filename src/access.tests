@@ -1,4 +1,4 @@
-import calls { Edit, Seen }
+import calls { Edit }
 import server/access_test { Customer }
 import server/scenarios { TestClient, anonymous }
 import server/two_worlds
@@ -8,7 +8,7 @@ import ../share/pricing { terms }
 import ./account { joined, signed_in }
 import ./listings { prado }
 import ./main { play }
-import ./negotiations { anns_prado, bidder, offer }
+import ./negotiations { anns_prado, as_listed, bidder, offer }
 import ./people { invited }
 import ./photos { adding_photo }
 import ./chat
@@ -51,7 +51,7 @@ test "a rival, an onlooker and an admin can't tell that Bo is negotiating" with 
     ((ann, car), (bo, bos_id)) = (anns_prado(), invited("bo"))
     (rival, onlooker) = (bidder("cy", car, 90_000, 9), joined("di"))
     admin = signed_in("admin")
-    opening = Server.negotiations.open(car, Seen.of(prado().car), terms(92_000, 5))
+    opening = Server.negotiations.open(car, as_listed(), terms(92_000, 5))
     _ = worlds.secretly(
       owner: ann,
       outsiders: [rival.client, onlooker, admin],

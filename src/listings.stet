@@ -3,7 +3,7 @@ import calls { Edit }
 import time { Date }
 import server/backend { Now, Staff, Tx, User }
 import ../share/calendar { dubai_date }
-import ../share/cars { Advert }
+import ../share/cars { Advert, Showing }
 import ./access
 import ./account
 import ./negotiations { Summary, summarize }
@@ -26,6 +26,7 @@ pub data ShownListing {
   id: Text,
   advert: Advert,
   photos: List<Photo>,
+  showing: Showing,
   seller_name: Text,
   availability: Availability,
   is_mine: Bool,
@@ -43,6 +44,7 @@ export query one(user: User, db: State, now: Now, id: Text) -> ShownListing {
     id,
     advert: listing.advert,
     photos: photos.of_car(db, id),
+    showing: listing.showing(),
     seller_name: account.name_of(db, listing.seller_id),
     availability: availability_of(listing, today),
     is_mine,
@@ -81,10 +83,15 @@ export mutation update(edit db: State, edit tx: Tx, id: Text, change: Edit<Adver
   today = dubai_date(tx.now)
   check_dates(advert, today)
 
-  // Nothing is saved when a last safe day ends, so its offers lapse here, before the car is back.
-  is_same_sale = advert.car == listing.advert.car and listing.is_on_board(today)
-  edition = if is_same_sale { listing.edition } else { listing.edition + 1 }
-  db.listings.put(id, Listing { ..listing, advert, edition })
+  var updated = Listing { ..listing, advert }
+  if not advert.is_same_car(listing.advert) {
+    updated = updated.revised()
+  } else if not listing.is_on_board(today) {
+    // Nothing is saved when a last safe day ends, so its offers lapse here, before the car is back.
+    updated.edition += 1
+  }
+
+  db.listings.put(id, updated)
   advert
 }
 

@@ -10,17 +10,26 @@ import ../share/pricing { Price, terms }
 import ./listings { prado }
 import ./main { play }
 import ./negotiations { Party, anns_prado, bidder }
+import ./photos { adding_photo, first_photo }
 import ./ranking
 
 // Every day is a day in March. The flight is on the 28th.
 data Bid { price: Price, day: Int }
-data Details { last_safe_day: Int = 25, daily_rental: u8 = 150, is_worn: Bool = false }
+
+data Details {
+  last_safe_day: Int = 25,
+  daily_rental: u8 = 150,
+  is_worn: Bool = false,
+  is_flooded: Bool = false,
+}
 
 type Step =
   | propose(buyer: Int, side: Side, bid: Bid)
   | decide(buyer: Int, side: Side, kind: MoveKind)
   | revise(details: Details)
   | set_paused(is_paused: Bool)
+  | add_photo
+  | remove_photo
   | next_day
   | restart
 
@@ -39,6 +48,7 @@ type Model {
   talks: List<Talk>,
   details: Details = Details {},
   is_paused: Bool = false,
+  photo_count: Int = 2,
   today: Int = 1,
 }
 
@@ -80,13 +90,14 @@ fn Model.allows(self, step: Step) -> Bool {
       }
     }
     :revise(details) => not @has_deal() and @today <= details.last_safe_day
-    :set_paused(_) => not @has_deal()
+    :set_paused(_) | :remove_photo => not @has_deal()
+    :add_photo => not @has_deal() and @photo_count < 6
     :next_day | :restart => true
   }
 }
 
 fn Model.apply(edit self, step: Step) {
-  was_worn = @details.is_worn
+  was = copy @details
   match step {
     :propose(buyer, :buyer, bid) => @talks[buyer] = Talk { offer: bid, latest: bid, by: :buyer }
     :propose(buyer, :seller, bid) => @talks[buyer] = Talk {
@@ -103,11 +114,14 @@ fn Model.apply(edit self, step: Step) {
     }
     :revise(details) => @details = details
     :set_paused(is_paused) => @is_paused = is_paused
+    :add_photo => @photo_count += 1
+    :remove_photo => @photo_count -= 1
     :next_day => @today += 1
     :restart => {}
   }
 
-  if not @is_on_board() or @details.is_worn != was_worn {
+  is_other_car = @details.is_worn != was.is_worn or @details.is_flooded != was.is_flooded
+  if not @is_on_board() or is_other_car or step is :remove_photo {
     for edit talk in @talks {
       talk = Talk { ..talk, is_struck_out: true, is_offer_over: true }
     }
@@ -131,7 +145,7 @@ fn draw_step(edit rng: Rng, model: Model) -> Step {
     return :decide(model.talks.find_where(talk => talk.kind is :accept) else 0, side, :call_off)
   }
 
-  match rng.below(20) {
+  match rng.below(21) {
     0..=6 => {
       day = [max(1, today - 1), today, today + 1, max(1, last - 1), last, last, last + 1][rng.below(
         7
@@ -147,9 +161,11 @@ fn draw_step(edit rng: Rng, model: Model) -> Step {
       },
       daily_rental: if rng.chance(0.2) { 0 } else { 150 },
       is_worn: model.details.is_worn != rng.chance(0.1),
+      is_flooded: model.details.is_flooded != rng.chance(0.1),
     })
     15 => :set_paused(not model.is_paused and rng.chance(0.5))
     16..=18 if today < 24 => :next_day
+    19 => if model.photo_count > 0 and rng.chance(0.5) { :remove_photo } else { :add_photo }
     else => if model.is_paused { :set_paused(false) } else { :restart }
   }
 }
@@ -159,6 +175,7 @@ fn advert_with(details: Details) -> Advert {
   advert.departure.last_safe_day = march(details.last_safe_day)
   advert.departure.daily_rental = Int(details.daily_rental)
   if details.is_worn { advert.car.kilometers = 286_000 }
+  if details.is_flooded { advert.description = "Flood damaged" }
   advert
 }
 
@@ -170,6 +187,8 @@ fn send_step(seller: TestClient, buyers: [Party], details: Details, step: Step) 
     :revise(next) =>
       _ = seller.send(Server.listings.update(car, Edit.of(advert_with(details), advert_with(next))))
     :set_paused(is_paused) => seller.send(Server.listings.set_paused(car, is_paused))
+    :add_photo => seller.send(adding_photo(car))
+    :remove_photo => seller.send(Server.photos.remove(car, first_photo(seller, car)))
     :next_day => wait(24h)
     :restart => {
       kill()
@@ -186,6 +205,7 @@ test "the server allows and ranks just what a plain model does" (seed: u32) with
   set_time_limit(2m)
   play(() => {
     ((ann, car), first) = (anns_prado(), Bid { price: 90_000, day: 25 })
+    for _ in 0..2 { ann.send(adding_photo(car)) }
     buyers = ["bo", "cy", "di"].map(name => bidder(name, car, first.price, first.day))
     var model = Model { talks: List.filled(3, Talk { offer: first, latest: first, by: :buyer }) }
     var rng = random.new(seed)

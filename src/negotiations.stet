@@ -3,7 +3,7 @@ import calls { Seen }
 import time { Date }
 import server/backend { Now, Tx, User }
 import ../share/calendar { day_text, dubai_date }
-import ../share/cars { Advert, Car }
+import ../share/cars { Advert, Showing }
 import ../share/moves { Move, MoveKind, Side, Stage, first_day_to_counter }
 import ../share/pricing { Terms }
 import ./access { Seat }
@@ -16,13 +16,13 @@ import ./state { Listing, Negotiation, State }
 
 // What someone was looking at when they made a move. Their screen may be out of date, so the move
 // is refused if any of it has changed.
-pub data Position { car_id: Text, buyer_id: Text, car: Car, move_count: Int, terms: Terms }
+pub data Position { car_id: Text, buyer_id: Text, showing: Showing, move_count: Int, terms: Terms }
 
 fn position_of(seat: Seat) -> Position {
   Position {
     car_id: seat.car_id,
     buyer_id: seat.buyer_id,
-    car: seat.listing.advert.car,
+    showing: seat.listing.showing(),
     move_count: seat.negotiation.earlier.size + 1,
     terms: seat.negotiation.latest.terms,
   }
@@ -51,7 +51,8 @@ pub fn summarize(db: State, seat: Seat, today: Date) -> Summary {
 
   // The page shows `latest` and `advert`, and sends back `position`.
   claim result.latest == seat.negotiation.latest and result.position.terms == result.latest.terms
-  claim result.position.car == result.advert.car
+  claim result.position.showing
+    == Showing { car: result.advert.car, revision: seat.listing.revision }
 
   claim result.stage.is_open() == bargaining.stands(seat.listing, seat.negotiation.latest, today)
   claim result.is_offer_live == bargaining.is_on_table(seat.listing, seat.negotiation, today)
@@ -84,13 +85,13 @@ export query thread(user: User, db: State, now: Now, car_id: Text, buyer_id: Tex
 }
 
 // Makes a buyer's first offer on a car.
-export mutation open(edit db: State, edit tx: Tx, car_id: Text, seen: Seen<Car>, terms: Terms) {
+export mutation open(edit db: State, edit tx: Tx, car_id: Text, seen: Seen<Showing>, terms: Terms) {
   claim if succeeds { db.negotiation(car_id, tx.user_id)?.latest.terms == terms }
-  claim if succeeds { db.listings.row(car_id)?.advert.car == seen.value }
+  claim if succeeds { is_as_shown(db, car_id, seen.value) }
 
   today = dubai_date(tx.now)
   listing = access.listing_to_buy(db, tx, car_id, today)
-  seen.check_unchanged(listing.advert.car)
+  seen.check_unchanged(listing.showing())
   check_handover(listing, terms.handover, today)
   latest = Move { kind: :propose, by: :buyer, terms, at: tx.now, edition: listing.edition }
   db.put_negotiation(car_id, tx.user_id, Negotiation { earlier: [], latest })
@@ -135,7 +136,13 @@ spec fn is_followed(db: State, seen: Position, kind: MoveKind, terms: Terms) -> 
     and saved.earlier.size == seen.move_count
     and saved.latest.kind == kind
     and saved.latest.terms == terms
-    and db.listings.row(seen.car_id)?.advert.car == seen.car
+    and is_as_shown(db, seen.car_id, seen.showing)
+}
+
+spec fn is_as_shown(db: State, car_id: Str, seen: Showing) -> Bool {
+  db.listings.row(car_id) is some(listing)
+    and listing.advert.car == seen.car
+    and listing.revision == seen.revision
 }
 
 // Whether the user is looking at the other side's newest proposal, and it still stands.
@@ -146,7 +153,7 @@ spec fn may_accept(db: State, user_id: Str, seen: Position, today: Date) -> Bool
   user_id == answerer_id
     and seen.buyer_id != listing.seller_id
     and bargaining.stands(listing, saved.latest, today)
-    and seen.car == listing.advert.car
+    and is_as_shown(db, seen.car_id, seen.showing)
     and seen.move_count == saved.earlier.size + 1
     and seen.terms == saved.latest.terms
 }

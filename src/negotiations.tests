@@ -20,13 +20,16 @@ pub fn anns_prado() -> (TestClient, Text) {
   (ann, ann.send(Server.listings.add(prado())))
 }
 
+// What a screen has if it shows the Prado as it was first listed.
+pub fn as_listed() -> Seen<Showing> { Seen.of(Showing { car: prado().car, revision: 0 }) }
+
 // Has someone join, and make an offer for a day in March.
 pub fn bidder(name: Str, car_id: Str, price: Price, day: Int) -> Party {
   offer(joined(name), car_id, price, day)
 }
 
 pub fn offer(client: TestClient, car_id: Str, price: Price, day: Int) -> Party {
-  client.send(Server.negotiations.open(car_id, Seen.of(prado().car), terms(price, day)))
+  client.send(Server.negotiations.open(car_id, as_listed(), terms(price, day)))
   summary = client.send(Server.listings.one(car_id)).my_negotiation else panic("they've offered")
   Party { client, car_id, buyer_id: summary.position.buyer_id }
 }
@@ -105,7 +108,7 @@ test "nobody else can read a negotiation or move in it, not even an admin" with 
 test "a buyer opens one negotiation on a car, and its seller none" with scenarios {
   play(() => {
     (ann, car) = anns_prado()
-    opening = Server.negotiations.open(car, Seen.of(prado().car), terms(90_000, 9))
+    opening = Server.negotiations.open(car, as_listed(), terms(90_000, 9))
     expect ann.send(opening) fails e and e.message == "You can't make an offer on your own car."
     expect bidder("bo", car, 92_000, 5).client.send(opening) fails e
       and e.message == "You've already made an offer on this car."

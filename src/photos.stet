@@ -48,8 +48,11 @@ pub fn attach(edit db: State, edit tx: Tx, car_id: Str, file: SavedFile) {
 }
 
 export mutation remove(edit db: State, edit tx: Tx, car_id: Text, id: Text) {
-  check_unlocked(access.own_listing(db, tx.user_id, car_id))
+  listing = access.own_listing(db, tx.user_id, car_id)
+  check_unlocked(listing)
+  if not db.photos.has((car_id, id)) { return }
   db.photos.remove((car_id, id))
+  db.listings.put(car_id, listing.revised())
 }
 
 pub fn send(

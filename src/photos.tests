@@ -1,7 +1,7 @@
 import calls { ExportCall }
 import codec
 import test_tabs { css }
-import server/scenarios { anonymous, becomes_true }
+import server/scenarios { TestClient, anonymous, becomes_true }
 import ./account { joined }
 import ./main { play }
 import ./negotiations { anns_prado }
@@ -20,6 +20,10 @@ pub fn adding_photo(car_id: Str, bytes: List<u8> = picture()) -> ExportCall<()> 
     client_content_type: "image/png",
     bytes,
   })
+}
+
+pub fn first_photo(viewer: TestClient, car_id: Str) -> Text {
+  copy viewer.send(Server.listings.one(car_id)).photos[0].id
 }
 
 test "a seller's photo loses its metadata, is shown on the board, and can be removed"

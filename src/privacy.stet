@@ -6,7 +6,7 @@ import time { Date }
 import server/backend { Now, Staff, Tx, User }
 import server/backend_uploads { SavedFile }
 import ../share/calendar { dubai_date }
-import ../share/cars { Advert, Car }
+import ../share/cars { Advert, Showing }
 import ../share/moves { MessageText, MoveKind }
 import ../share/pricing { Terms }
 import ./access
@@ -126,7 +126,7 @@ pub type Write =
   | take_down(car_id: Text)
   | add_photo(car_id: Text, file: SavedFile)
   | remove_photo(car_id: Text, id: Text)
-  | open(car_id: Text, seen: Seen<Car>, terms: Terms)
+  | open(car_id: Text, seen: Seen<Showing>, terms: Terms)
   | propose(seen: Seen<Position>, terms: Terms)
   | decide(seen: Seen<Position>, kind: MoveKind)
   | send(car_id: Text, buyer_id: Text, text: MessageText)

@@ -27,8 +27,15 @@ fn describes_same_car(was: Advert, now: Advert) -> Bool {
   now == Advert { ..was, area: now.area, asking_price: now.asking_price, departure: now.departure }
 }
 
-fn begins_edition(before: Listing?, after: Listing?) -> Bool {
-  before is some(was) and after is some(now) and now.edition > was.edition
+fn is_revised(before: Listing?, after: Listing?) -> Bool {
+  (some(was), some(now)) = (before, after) else return false
+  now.edition > was.edition and now.revision > was.revision
+}
+
+fn outdates_old_screens(before: Listing?, after: Listing?) -> Bool {
+  (some(was), some(now)) = (before, after) else return true
+  now.revision > was.revision
+    or (now.revision == was.revision and describes_same_car(was.advert, now.advert))
 }
 
 fn outdates_old_offers(today: Date, before: Listing?, after: Listing?) -> Bool {

@@ -10,7 +10,7 @@ import server/private_rows { Private }
 import server/saved_state
 import server/store
 import ../share/calendar { dubai_date }
-import ../share/cars { Advert }
+import ../share/cars { Advert, Showing }
 import ../share/moves { Message, Move, Side }
 import ../share/pricing { Terms }
 import ./roles { Role }
@@ -24,7 +24,21 @@ pub type Status = for_sale | paused | promised(buyer_id: Text) | taken_down
 
 // An offer only stands for the `edition` that it was made on. A new one begins whenever the car is
 // changed or leaves the board. If it leaves by date, that's at the next change to its listing.
-pub data Listing { seller_id: Text, advert: Advert, status: Status = :for_sale, edition: Int = 1 }
+// `revision` counts just the times that the car or its description was changed, or a photo removed.
+pub data Listing {
+  seller_id: Text,
+  advert: Advert,
+  status: Status = :for_sale,
+  edition: Int = 1,
+  revision: Int = 0,
+}
+
+pub fn Listing.showing(self) -> Showing { Showing { car: @advert.car, revision: @revision } }
+
+// Lapses every offer, and outdates every screen that shows the car.
+pub fn Listing.revised(self) -> Listing {
+  Listing { ..self, edition: @edition + 1, revision: @revision + 1 }
+}
 
 pub fn Listing.is_on_board(self, today: Date) -> Bool {
   @status is :for_sale and today <= @advert.departure.last_safe_day
@@ -148,6 +162,11 @@ pub State is saved_state.Stored {
     kept_lapses = tx.keeps_rule("offers lapse if the car changes or leaves the board", offers_lapse)
     proved require kept_lapses
 
+    screens_lapse =
+      listings.all_changes(before.listings, (_, was, now) => outdates_old_screens(was, now))
+    kept_revisions = tx.keeps_rule("a change to the car outdates its screens", screens_lapse)
+    proved require kept_revisions
+
     only_own_photos =
       photos.all_changes(before.photos, (key, _, _) => listings.get(key.0)?.seller_id == tx.user_id)
     kept_photos = tx.keeps_rule("only its seller changes a car's photos", only_own_photos)
@@ -159,7 +178,7 @@ pub State is saved_state.Stored {
     proved require kept_frozen
 
     removals_lapse = photos.all_changes(before.photos, (key, was, _) => {
-      was is none or begins_edition(before.listings.get(key.0), listings.get(key.0))
+      was is none or is_revised(before.listings.get(key.0), listings.get(key.0))
     })
 
     kept_removals = tx.keeps_rule("offers lapse if a photo is removed or replaced", removals_lapse)

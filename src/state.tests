@@ -120,8 +120,15 @@ test "offers lapse if a photo is removed" {
     == "offers lapse if a photo is removed or replaced"
   expect broken_by("ann", pictured, db => {
     db.photos.remove(("car", "new"))
-    edit_car(edit db, car => { car.edition += 1 })
+    edit_car(edit db, car => { car = car.revised() })
   }) is none
+}
+
+test "a change to the car outdates its screens" {
+  expect broken_by("ann", db => edit_car(edit db, car => {
+    car.advert.description = "Flooded"
+    car.edition += 1
+  })) == "a change to the car outdates its screens"
 }
 
 test "offers lapse if the car is paused" {

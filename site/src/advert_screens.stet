@@ -35,7 +35,7 @@ view EditScreen(id: Text) at "/cars/{id}/edit" in Shell {
   <hgroup>
     <h1>"Edit your listing"</h1>
     <p>
-      "You can change the price, area, description and departure freely. If you change anything else, open offers lapse until they're made again."
+      "You can change the price, area and departure freely. If you change anything else, open offers lapse until they're made again."
     </p>
   </hgroup>
   <form

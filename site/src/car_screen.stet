@@ -49,7 +49,7 @@ view CarScreen(id: Text) at "/cars/{id}" in Shell {
 
 view FirstOffer(listing: ShownListing) {
   live advert = listing.advert
-  live decision = calls.deciding_on(@advert.car)
+  live decision = calls.deciding_on(listing.showing)
 
   <div class="card stack">
     <hgroup>
