@@ -43,6 +43,7 @@ The brief leaves these open. Each says what the app does today. They can hurt so
 - Either side can replace or withdraw their own proposal. That never brings an older one back.
 - If the buyer ends a negotiation, only they can restart it. Both can still send messages.
 - A car's facts are its make, model, year, kilometers, body, color and specs. Changing those or the description, or removing a photo, lapses every offer and counteroffer, even if it's changed back, and nothing can be sent from a screen that was drawn before. Adding a photo lapses nothing, and nor do the asking price, area or departure. A lapsed offer can be countered or made again.
+- Before such a change, or a pause, the seller is told how many offers will lapse, and can back out. A negotiation counts once, if its newest offer or counteroffer is open or is only too late. An edit or a removal is refused if more would lapse than they were told of.
 - Each side is mailed a link when the other acts. Someone who acts again within an hour, unanswered, causes no more mail, unless they accept or call off a deal. So a counteroffer that closely follows a decline isn't mailed.
 - A search has up to 100 characters. The page ignores any more that are in its address.
 - A photo is a JPEG or a PNG of up to 1,440 pixels each way. The page turns any picture that the browser can read into one.

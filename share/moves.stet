@@ -37,3 +37,5 @@ pub fn Stage.is_deal(self) -> Bool { self is :agreed | :completed }
 pub fn first_day_to_counter(offer: Terms, departure: Departure, today: Date) -> Date {
   max(today, min(offer.handover, departure.last_safe_day))
 }
+
+pub fn lapse_warning(count: Int) -> Text { "{count.with_noun("offer", "offers")} will lapse" }

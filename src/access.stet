@@ -117,13 +117,13 @@ pub fn seats_as_buyer(db: State, user: User) -> List<Seat> {
 }
 
 // Every negotiation about a car, if the user is its seller.
-pub fn seats_as_seller(db: State, user: User, car_id: Str) -> List<Seat> {
+pub fn seats_as_seller(db: State, user_id: Str, car_id: Str) -> List<Seat> {
   claim every found in result {
-    found.car_id == car_id and found.is_saved_in(db) and found.listing.seller_id == user.id
+    found.car_id == car_id and found.is_saved_in(db) and found.listing.seller_id == user_id
   }
 
   claim every buyer_id: Text {
-    if db.listings.row(car_id)?.seller_id == user.id
+    if db.listings.row(car_id)?.seller_id == user_id
         and db.negotiation(car_id, buyer_id) is not none {
       any found in result { found.buyer_id == buyer_id }
     }
@@ -131,8 +131,8 @@ pub fn seats_as_seller(db: State, user: User, car_id: Str) -> List<Seat> {
 
   claim result.all_distinct(found => found.buyer_id)
 
-  if db.listings.get(car_id)?.seller_id != user.id { return [] }
-  keys_of_car(db, car_id).filter_map(key => find_seat(db, user.id, key.0, key.1))
+  if db.listings.get(car_id)?.seller_id != user_id { return [] }
+  keys_of_car(db, car_id).filter_map(key => find_seat(db, user_id, key.0, key.1))
 }
 
 fn find_seat(db: State, user_id: Str, car_id: Str, buyer_id: Str) -> Seat? {

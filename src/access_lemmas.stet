@@ -75,14 +75,14 @@ pub proof fn same_listing_count(a: State, b: State, user_id: Str, seller_id: Tex
 
 // ## Negotiations
 
-pub proof fn same_seats_as_seller(a: State, b: State, user: User, car_id: Str) {
-  require look_alike(a, b, user.id)
-  claim if seats_as_seller(a, user, car_id) returns x
-      and seats_as_seller(b, user, car_id) returns y {
+pub proof fn same_seats_as_seller(a: State, b: State, user_id: Str, car_id: Str) {
+  require look_alike(a, b, user_id)
+  claim if seats_as_seller(a, user_id, car_id) returns x
+      and seats_as_seller(b, user_id, car_id) returns y {
     identical(x, y)
   }
 
-  if a.listings.row(car_id)?.seller_id == user.id
+  if a.listings.row(car_id)?.seller_id == user_id
       and keys_of_car(a, car_id) returns x
       and keys_of_car(b, car_id) returns y {
     prove every key in x { key.0 == car_id and b.negotiations.row(key) is not none }
@@ -92,8 +92,8 @@ pub proof fn same_seats_as_seller(a: State, b: State, user: User, car_id: Str) {
     same_members_sorted(x, y, (p, q) => p < q)
     filter_map_alike(
       x,
-      key => find_seat(a, user.id, key.0, key.1),
-      key => find_seat(b, user.id, key.0, key.1),
+      key => find_seat(a, user_id, key.0, key.1),
+      key => find_seat(b, user_id, key.0, key.1),
       (p, q) => identical(p, q),
     )
   }

@@ -6,6 +6,7 @@ import ../share/calendar { dubai_date }
 import ../share/cars { Advert, Showing }
 import ./access
 import ./account
+import ./lapses
 import ./negotiations { Summary, summarize }
 import ./photos { Photo }
 import ./state { Listing, State, Status }
@@ -76,7 +77,14 @@ export mutation add(edit db: State, edit tx: Tx, advert: Advert) -> Text {
   id
 }
 
-export mutation update(edit db: State, edit tx: Tx, id: Text, change: Edit<Advert>) -> Advert {
+// `warned_of` is how many offers the seller was told would lapse.
+export mutation update(
+  edit db: State,
+  edit tx: Tx,
+  id: Text,
+  change: Edit<Advert>,
+  warned_of: Int = 0,
+) -> Advert {
   listing = access.own_listing(db, tx.user_id, id)
   check_unlocked(listing)
   advert = change.over(listing.advert)
@@ -85,6 +93,7 @@ export mutation update(edit db: State, edit tx: Tx, id: Text, change: Edit<Adver
 
   var updated = Listing { ..listing, advert }
   if not advert.is_same_car(listing.advert) {
+    lapses.check_warned(db, tx, id, warned_of)
     updated = updated.revised()
   } else if not listing.is_on_board(today) {
     // Nothing is saved when a last safe day ends, so its offers lapse here, before the car is back.

@@ -106,6 +106,7 @@ test "a car that's off the board takes no offers, and its old ones lapse"
     (bo, tab) = (bidder("bo", car, 92_000, 5), ann.open_tab("/cars/{car}"))
     expect bo.client.send(Server.listings.set_paused(car, true)) fails e and e.kind is :not_found
     tab.click("Take off the board")
+    expect tab.has_text(css("dialog"), "1 offer will lapse.")
     tab.click("Yes, take it off")
     expect tab.is_visible("Off the board.")
     expect bidder("cy", car, 92_000, 5) fails e and e.message == "That car isn't on the board."

@@ -157,7 +157,7 @@ test "a buyer is warned if the car changed between their offer and the counterof
     bo = bidder("bo", car, 92_000, 5)
     var worn = prado()
     worn.car.kilometers = 286_000
-    _ = ann.send(Server.listings.update(car, Edit.of(prado(), worn)))
+    _ = ann.send(Server.listings.update(car, Edit.of(prado(), worn), warned_of: 1))
     bo.seen_by(ann).propose(92_000, 5)
     expect bo.open_tab().has_text(css(".standing"), "The listing has changed since your offer")
   })

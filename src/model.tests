@@ -7,6 +7,7 @@ import ../share/calendar { march }
 import ../share/cars { Advert }
 import ../share/moves { MoveKind, Side }
 import ../share/pricing { Price, terms }
+import ./lapses
 import ./listings { prado }
 import ./main { play }
 import ./negotiations { Party, anns_prado, bidder }
@@ -65,6 +66,8 @@ fn Model.may_yet_stand(self, talk: Talk) -> Bool {
 }
 
 fn Model.stands(self, talk: Talk) -> Bool { @may_yet_stand(talk) and @is_in_time(talk.latest) }
+
+fn Model.open_count(self) -> Int { @talks.count(talk => @may_yet_stand(talk)) }
 
 fn Model.is_ranked(self, talk: Talk) -> Bool {
   @stands(talk) and not talk.is_offer_over and @is_in_time(talk.offer)
@@ -179,16 +182,18 @@ fn advert_with(details: Details) -> Advert {
   advert
 }
 
-fn send_step(seller: TestClient, buyers: [Party], details: Details, step: Step) {
-  car = buyers[0].car_id
+fn send_step(seller: TestClient, buyers: [Party], model: Model, step: Step) {
+  (car, warned_of) = (buyers[0].car_id, model.open_count())
   match step {
     :propose(buyer, side, bid) => party(seller, buyers[buyer], side).propose(bid.price, bid.day)
     :decide(buyer, side, kind) => party(seller, buyers[buyer], side).decide(kind)
-    :revise(next) =>
-      _ = seller.send(Server.listings.update(car, Edit.of(advert_with(details), advert_with(next))))
+    :revise(next) => {
+      change = Edit.of(advert_with(model.details), advert_with(next))
+      _ = seller.send(Server.listings.update(car, change, warned_of))
+    }
     :set_paused(is_paused) => seller.send(Server.listings.set_paused(car, is_paused))
     :add_photo => seller.send(adding_photo(car))
-    :remove_photo => seller.send(Server.photos.remove(car, first_photo(seller, car)))
+    :remove_photo => seller.send(Server.photos.remove(car, first_photo(seller, car), warned_of))
     :next_day => wait(24h)
     :restart => {
       kill()
@@ -212,13 +217,13 @@ test "the server allows and ranks just what a plain model does" (seed: u32) with
     for _ in 0..80 {
       step = draw_step(edit rng, model)
       if model.allows(step) {
-        send_step(ann, buyers, model.details, step)
+        send_step(ann, buyers, model, step)
         model.apply(step)
       } else {
-        expect send_step(ann, buyers, model.details, step) fails e
-          and e.kind is :invalid | :forbidden
+        expect send_step(ann, buyers, model, step) fails e and e.kind is :invalid | :forbidden
       }
 
+      expect ann.send(Server.lapses.count(car)) == model.open_count()
       ranked = ann.send(Server.ranking.for_car(car)).ranked
       expect ranked.map(it => it.offer) == model.ranking().map(bid => terms(bid.price, bid.day))
       for i, buyer in buyers {

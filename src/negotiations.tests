@@ -189,7 +189,7 @@ test "a seller can't swap the car under an offer, or under a screen that's open"
     bo = bidder("bo", car, 92_000, 5)
     var worn = prado()
     worn.car.kilometers = 286_000
-    _ = ann.send(Server.listings.update(car, Edit.of(prado(), worn)))
+    _ = ann.send(Server.listings.update(car, Edit.of(prado(), worn), warned_of: 1))
     expect bo.seen_by(ann).decide(:accept) fails e
       and e.message == "The listing has changed since that offer."
     expect bidder("cy", car, 92_000, 5) fails e and e.code == "changed_elsewhere"

@@ -7,6 +7,7 @@ import server/http
 import ../share/calendar { dubai_date }
 import ../share/cars { longest_photo_side, most_photos }
 import ./access
+import ./lapses
 import ./listings { check_unlocked }
 import ./picture_size
 import ./state { database, State }
@@ -47,10 +48,12 @@ pub fn attach(edit db: State, edit tx: Tx, car_id: Str, file: SavedFile) {
   db.photos.insert((car_id, tx.new_id()), file)
 }
 
-export mutation remove(edit db: State, edit tx: Tx, car_id: Text, id: Text) {
+// `warned_of` is how many offers the seller was told would lapse.
+export mutation remove(edit db: State, edit tx: Tx, car_id: Text, id: Text, warned_of: Int = 0) {
   listing = access.own_listing(db, tx.user_id, car_id)
   check_unlocked(listing)
   if not db.photos.has((car_id, id)) { return }
+  lapses.check_warned(db, tx, car_id, warned_of)
   db.photos.remove((car_id, id))
   db.listings.put(car_id, listing.revised())
 }

@@ -14,6 +14,7 @@ import ./account
 import ./activity
 import ./board { Search }
 import ./chat
+import ./lapses
 import ./listings
 import ./negotiations { Position, summarize }
 import ./photos
@@ -68,6 +69,7 @@ pub type Query =
   | photo(car_id: Text, id: Text)
   | thread(car_id: Text, buyer_id: Text)
   | for_car(car_id: Text)
+  | lapsing(car_id: Text)
   | selling
   | buying
   | waiting
@@ -95,6 +97,10 @@ pub fn no_query_tells(a: State, b: State, user: User, now: Now, query: Query) ->
       proof same_offers(a, b, user, car_id, today)
       agree(a, b, db => ranking.for_car(user, db, now, car_id))
     }
+    :lapsing(car_id) => {
+      proof access.same_seats_as_seller(a, b, user.id, car_id)
+      agree(a, b, db => lapses.count(user, db, now, car_id))
+    }
     :selling => {
       proof same_selling(a, b, user, now)
       agree(a, b, db => activity.selling(user, db, now))
@@ -121,11 +127,11 @@ fn agree<T, E>(a: State, b: State, ask: fn(State) -> T fails E) -> ProofOnly<Boo
 // Every write to a listing, a photo, a negotiation or a message. Add a case for each new one.
 pub type Write =
   | add(advert: Advert)
-  | update(car_id: Text, change: Edit<Advert>)
+  | update(car_id: Text, change: Edit<Advert>, warned_of: Int)
   | set_paused(car_id: Text, is_paused: Bool)
   | take_down(car_id: Text)
   | add_photo(car_id: Text, file: SavedFile)
-  | remove_photo(car_id: Text, id: Text)
+  | remove_photo(car_id: Text, id: Text, warned_of: Int)
   | open(car_id: Text, seen: Seen<Showing>, terms: Terms)
   | propose(seen: Seen<Position>, terms: Terms)
   | decide(seen: Seen<Position>, kind: MoveKind)
@@ -148,6 +154,21 @@ spec fn Write.is_hidden(self, db: State, writer_id: Text, user_id: Str) -> Bool 
     and is_stranger(db, user_id, car_id, buyer_id)
 }
 
+// Whether the write is someone else's, and can be refused for a count that differs in the two
+// States. That's a count of the writer's own offers, and only the writer gets the refusal.
+spec fn Write.counts_differ(self, a: State, b: State, tx: Tx, user_id: Str) -> Bool {
+  if tx.user_id == user_id { return false }
+  today = dubai_date(tx.now)
+  match self {
+    :update(car_id, _, _) | :remove_photo(car_id, _, _) => if lapses.at_stake(
+      a, tx.user_id, car_id, today,
+    ) returns x and lapses.at_stake(b, tx.user_id, car_id, today) returns y {
+      x != y
+    }
+    else => false
+  }
+}
+
 // Any other write gets the same reply or refusal in both States, which then still look alike. So it
 // neither tells the user a secret, nor copies one to where they could read it.
 pub fn no_write_tells(
@@ -166,18 +187,22 @@ pub fn no_write_tells(
     access.same_messages(a, b, user_id, car_id, buyer_id)
   }
 
-  both = Pair { a, b, tx, user_id }
+  proof if write is :update(car_id, _, _) | :remove_photo(car_id, _, _) {
+    access.same_seats_as_seller(a, b, user_id, car_id)
+  }
+
+  both = Pair { a, b, tx, user_id, write }
   match write {
     :add(advert) => both.agree((db, own) => listings.add(edit db, edit own, advert))
-    :update(car_id, change) =>
-      both.agree((db, own) => listings.update(edit db, edit own, car_id, change))
+    :update(car_id, change, warned_of) =>
+      both.agree((db, own) => listings.update(edit db, edit own, car_id, change, warned_of))
     :set_paused(car_id, is_paused) =>
       both.agree((db, own) => listings.set_paused(edit db, edit own, car_id, is_paused))
     :take_down(car_id) => both.agree((db, _) => listings.take_down(staff, edit db, car_id))
     :add_photo(car_id, file) =>
       both.agree((db, own) => photos.attach(edit db, edit own, car_id, file))
-    :remove_photo(car_id, id) =>
-      both.agree((db, own) => photos.remove(edit db, edit own, car_id, id))
+    :remove_photo(car_id, id, warned_of) =>
+      both.agree((db, own) => photos.remove(edit db, edit own, car_id, id, warned_of))
     :open(car_id, seen, terms) =>
       both.agree((db, own) => negotiations.open(edit db, edit own, car_id, seen, terms))
     :propose(seen, terms) =>
@@ -189,13 +214,17 @@ pub fn no_write_tells(
   }
 }
 
-type Pair { a: read State, b: read State, tx: read Tx, user_id: Str }
+type Pair { a: read State, b: read State, tx: read Tx, user_id: Str, write: read Write }
 
 fn Pair.agree<T, E>(self, write: fn(edit State, edit Tx) -> T fails E) -> ProofOnly<Bool> {
   (first, after_a) = rehearse(@a, @tx, write)
   (second, after_b) = rehearse(@b, @tx, write)
   proof_only(
-    identical(first, second) and (first is :refused(_) or look_alike(after_a, after_b, @user_id))
+    if first is :refused(_) or second is :refused(_) {
+      identical(first, second) or @write.counts_differ(@a, @b, @tx, @user_id)
+    } else {
+      identical(first, second) and look_alike(after_a, after_b, @user_id)
+    }
   )
 }
 
@@ -298,7 +327,7 @@ proof fn same_offers(a: State, b: State, user: User, car_id: Str, today: Date) {
     identical(x, y)
   }
 
-  access.same_seats_as_seller(a, b, user, car_id)
+  access.same_seats_as_seller(a, b, user.id, car_id)
 }
 
 proof fn same_selling(a: State, b: State, user: User, now: Now) {

@@ -27,7 +27,7 @@ export query for_car(user: User, db: State, now: Now, car_id: Text) -> Offers {
 pub fn offers_on(db: State, user: User, car_id: Str, today: Date) -> Offers {
   claim is_ranking(result.ranked, db, user.id, car_id, today)
 
-  all = access.seats_as_seller(db, user, car_id).map(seat => summarize(db, seat, today))
+  all = access.seats_as_seller(db, user.id, car_id).map(seat => summarize(db, seat, today))
   prove every it in all { is_faithful(it, db, car_id, today) }
   prove all.all_distinct(it => it.position.buyer_id)
   departure = all.first()?.advert.departure else return Offers {}

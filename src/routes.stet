@@ -8,6 +8,7 @@ import ./activity
 import ./alerts
 import ./board
 import ./chat
+import ./lapses
 import ./listings
 import ./negotiations
 import ./people
@@ -29,6 +30,7 @@ pub fn add(edit router: backend.Router) {
   activity.add_routes(edit router)
   board.add_routes(edit router)
   chat.add_routes(edit router)
+  lapses.add_routes(edit router)
   listings.add_routes(edit router)
   negotiations.add_routes(edit router)
   people.add_routes(edit router)

@@ -1,9 +1,12 @@
 // The forms that list a car and edit its listing.
+import calls { Edit }
 import editing { Draft }
+import form_state
 import router
 import ../../share/cars { Advert, Body, Color, Specs }
 import ../../share/pricing { Departure }
 import ../../src/listings
+import ./lapse_warnings { agree_to_lapses }
 import ./layout { Field, Shell }
 
 view SellScreen() at "/sell" in Shell {
@@ -31,6 +34,16 @@ view EditScreen(id: Text) at "/cars/{id}/edit" in Shell {
   live advert = await Server.listings.advert_to_edit(id)
   var draft = Draft.of(@advert)
 
+  fn save(change: Edit<Advert>) {
+    var warned_of = 0
+    if not form_state.typed(change).is_same_car(@advert) {
+      warned_of = (await agree_to_lapses(id, "Save these changes?", "Yes, save them")) else return
+    }
+
+    _ = await Server.listings.update(id, change, warned_of)
+    router.push("/cars/{id}")
+  }
+
   <title>"Edit your listing"</title>
   <hgroup>
     <h1>"Edit your listing"</h1>
@@ -38,14 +51,7 @@ view EditScreen(id: Text) at "/cars/{id}/edit" in Shell {
       "You can change the price, area and departure freely. If you change anything else, open offers lapse until they're made again."
     </p>
   </hgroup>
-  <form
-    edits={edit @draft}
-    key={id}
-    on.submit={
-      await Server.listings.update(id, form)
-      router.push("/cars/{id}")
-    }
-  >
+  <form edits={edit @draft} key={id} on.submit={await save(form)}>
     <AdvertFields advert={edit @draft}/>
     <footer>
       <button type="button" on.click={router.push("/cars/{id}")}>"Cancel"</button>

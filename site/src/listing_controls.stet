@@ -2,6 +2,8 @@
 import icons { Icon }
 import router
 import widgets/dialog
+import ../../share/moves { lapse_warning }
+import ../../src/lapses
 import ../../src/listings { Availability, ShownListing }
 
 pub table availability_text(availability: Availability) -> Str {
@@ -30,7 +32,9 @@ pub view ListingControls(listing: ShownListing) {
 }
 
 fn pause(id: Text) {
-  detail = "Open offers will lapse. You can put the car back later."
+  count = await Server.lapses.count(id)
+  lapsing = if count > 0 { lapse_warning(count) } else { "Open offers will lapse" }
+  detail = "{lapsing}. You can put the car back later."
   if await dialog.confirm("Take it off the board?", detail, accept: "Yes, take it off") {
     await Server.listings.set_paused(id, true)
   }

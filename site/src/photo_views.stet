@@ -8,6 +8,7 @@ import ../../share/cars { longest_photo_side, most_photos }
 import ../../src/listings { ShownListing }
 import ../../src/photos
 import ./car_picture { CarDrawing, source_of }
+import ./lapse_warnings { agree_to_lapses }
 
 pub view Gallery(listing: ShownListing) {
   var chosen: Size = 0
@@ -52,7 +53,7 @@ pub view PhotoEditor(listing: ShownListing) {
           <button
             class="icon small"
             aria-label="Remove photo {i + 1}"
-            on.click={await Server.photos.remove(listing.id, photo.id)}
+            on.click={await remove(listing.id, photo.id)}
           >
             <Icon name={icons.x}/>
           </button>
@@ -72,6 +73,11 @@ pub view PhotoEditor(listing: ShownListing) {
     }
     <uploads.UploadList/>
   </div>
+}
+
+fn remove(car_id: Text, id: Text) {
+  warned_of = (await agree_to_lapses(car_id, "Remove this photo?", "Yes, remove it")) else return
+  await Server.photos.remove(car_id, id, warned_of)
 }
 
 action attach(car_id: Text, file: File) {
