@@ -98,6 +98,14 @@ fn sees_deal_through(today: Date, before: Negotiation?, after: Negotiation?) -> 
   }
 }
 
+// Whatever else the rules allow, each side has moved since the acceptance when a deal becomes
+// final.
+fn is_final_by_both(before: Negotiation?, after: Negotiation?) -> Bool {
+  move = after?.latest else return true
+  if move.kind is not :complete { return true }
+  before?.latest is some(last) and last.kind is not :accept and last.by != move.by
+}
+
 fn is_deal(negotiation: Negotiation?) -> Bool {
   negotiation is some(found) and found.latest.kind is :accept | :complete
 }

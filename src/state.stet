@@ -228,6 +228,13 @@ pub State is saved_state.Stored {
       tx.keeps_rule("a deal is called off, or its seller confirms it", deals_end_properly)
     proved require kept_endings
 
+    both_confirm = negotiations.all_changes(before.negotiations, (_, was, now) => {
+      is_final_by_both(inside(was), inside(now))
+    })
+
+    kept_both = tx.keeps_rule("neither side makes a deal final alone", both_confirm)
+    proved require kept_both
+
     only_own_messages = messages.all_changes(before.messages, (key, was, now) => {
       was is none and is_own_side(tx.user_id, key.1, before.listings.get(key.0), inside(now)?.by)
     })
