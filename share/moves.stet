@@ -5,8 +5,9 @@ import ./pricing { Departure, Terms }
 pub type Side = buyer | seller
 
 // A buyer's proposal is an offer, and a seller's is a counteroffer. A deal begins with `accept`,
-// and ends with `call_off`, or with `complete` once the car has been handed over.
-pub type MoveKind = propose | accept | decline | withdraw | call_off | complete
+// and can be called off until it's complete. The first side to confirm the handover makes a
+// `confirm`, and the second a `complete`. An earlier release saved a seller's `complete` alone.
+pub type MoveKind = propose | accept | decline | withdraw | call_off | confirm | complete
 
 // `terms` are those that the move proposes or answers, and `edition` is the listing's at the time.
 pub data Move { kind: MoveKind, by: Side, terms: Terms, at: Moment, edition: Int }
@@ -25,13 +26,14 @@ pub type Stage =
   | outdated   // The car has been changed, or has been off the board, since it was made.
   | ended      // It was declined or withdrawn, or the deal was called off.
   | agreed
+  | confirmed  // One side has confirmed the handover.
   | completed
   | sold  // The car is promised to another buyer.
   | off_board
 
 pub fn Stage.is_open(self) -> Bool { self is :offered | :countered }
 
-pub fn Stage.is_deal(self) -> Bool { self is :agreed | :completed }
+pub fn Stage.is_deal(self) -> Bool { self is :agreed | :confirmed | :completed }
 
 // A counteroffer keeps the offer's day or moves it later, as far as the calendar still allows.
 pub fn first_day_to_counter(offer: Terms, departure: Departure, today: Date) -> Date {

@@ -103,7 +103,7 @@ pub fn seat_to_write(db: State, tx: Tx, car_id: Str, buyer_id: Str) -> Seat {
 
 // The proofs of the store's rules start from any rows at all, so they need this to be tested.
 fn Seat.is_consistent(self) -> Bool {
-  has_deal = @negotiation.latest.kind is :accept | :complete
+  has_deal = @negotiation.latest.kind is :accept | :confirm | :complete
   @buyer_id != @listing.seller_id and has_deal == (@listing.status == :promised(@buyer_id))
 }
 

@@ -128,7 +128,8 @@ fn list_with_photo(seller: TestClient, name: Str) -> Text {
 fn sell_outright(seller: TestClient, buyer: TestClient, name: Str) {
   car = seller.send(Server.listings.add(Advert { ..prado(), description: "Sold to {name}." }))
   deal = offer(buyer, car, 92_000, 1).seen_by(seller)
-  for kind in [MoveKind.accept, MoveKind.complete] { deal.decide(kind) }
+  for kind in [MoveKind.accept, MoveKind.confirm] { deal.decide(kind) }
+  deal.seen_by(buyer).decide(:complete)
 }
 
 // Asks for someone else's negotiation by its address, on both of the routes that take two ids.
@@ -146,7 +147,8 @@ fn trade(member: TestClient, helper: TestClient) {
     party = offer(buyer, car, 90_000, 1)
     party.seen_by(seller).propose(91_000, 1)
     party.decide(:accept)
-    party.seen_by(seller).decide(:complete)
+    party.seen_by(seller).decide(:confirm)
+    party.decide(:complete)
   }
 }
 

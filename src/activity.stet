@@ -37,7 +37,8 @@ export query selling(user: User, db: State, now: Now) -> List<Sale> {
       cover: photos.cover(db, id),
       availability: availability_of(listing, today),
       open_offers: offers.ranked.size,
-      to_answer: offers.ranked.count(needs_answer),
+      to_answer: offers.ranked.count(needs_answer)
+        + if offers.deal.map(needs_answer) == true { 1 } else { 0 },
       kept: terms.map(it => listing.advert.departure.value_of(it)),
     }
   })
@@ -60,4 +61,4 @@ export query waiting(user: User, db: State, now: Now) -> Waiting {
   }
 }
 
-fn needs_answer(summary: Summary) -> Bool { summary.choices.has(:accept) }
+fn needs_answer(summary: Summary) -> Bool { summary.choices.any(it => it is :accept | :complete) }

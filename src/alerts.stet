@@ -29,6 +29,7 @@ table subject_of(kind: MoveKind, by: Side) -> Str {
   :decline  | _       => "Your offer was declined"
   :withdraw | _       => "An offer was withdrawn"
   :call_off | _       => "Your deal was called off"
+  :confirm  | _       => "Your handover is waiting for you to confirm it"
   :complete | _       => "Your handover was confirmed"
 }
 
@@ -38,7 +39,7 @@ pub fn of_first_offer(edit tx: Tx, sender: Seat) {
 
 // Call this, or `of_message`, before saving what it's about.
 pub fn of_move(db: State, edit tx: Tx, sender: Seat, kind: MoveKind) {
-  if kind is :accept | :call_off or not has_just_written(db, sender, tx.now) {
+  if kind is :accept | :call_off | :confirm or not has_just_written(db, sender, tx.now) {
     add(edit tx, sender, subject_of(kind, sender.side))
   }
 }

@@ -3,7 +3,7 @@ import ./main { play }
 import ./negotiations { anns_prado, bidder }
 
 // The first line of each mail to someone that has this link.
-fn alerts_to(name: Str, link: Str, since: Checkpoint) -> List<Text> {
+pub fn alerts_to(name: Str, link: Str, since: Checkpoint) -> List<Text> {
   since.outgoing_calls("MAIL {name}@example.com")
     .filter(sent => sent.body.contains(link))
     .map(sent => Text(sent.body.lines()[0]))

@@ -25,6 +25,7 @@ pub spec fn is_on_table(listing: Listing, negotiation: Negotiation, today: Date)
 
 pub fn stage(listing: Listing, latest: Move, today: Date) -> Stage {
   if latest.kind is :accept { return :agreed }
+  if latest.kind is :confirm { return :confirmed }
   if latest.kind is :complete { return :completed }
   if listing.status is :promised(_) { return :sold }
   if not listing.is_on_board(today) { return :off_board }
@@ -53,15 +54,20 @@ pub fn refusal(listing: Listing, latest: Move, side: Side, kind: MoveKind, today
     (result is none) == (stands(listing, latest, today) and latest.by != side)
   }
 
-  // A deal can always be called off or, from its day, confirmed by the seller, and nothing else.
-  claim if kind is :call_off | :complete or latest.kind is :accept | :complete {
-    (result is none)
-      == (latest.kind is :accept
-        and (kind is :call_off
-          or (kind is :complete and side is :seller and latest.terms.handover <= today)))
+  // Until it's final, either side can call off a deal or, from its day, confirm it once. They can
+  // do nothing else.
+  claim if kind is :call_off | :confirm | :complete
+      or latest.kind is :accept | :confirm | :complete {
+    (result is none) == match (latest.kind, kind) {
+      (:accept | :confirm, :call_off) => true
+      (:accept, :confirm) => latest.terms.handover <= today
+      (:confirm, :complete) => latest.terms.handover <= today and latest.by != side
+      else => false
+    }
   }
 
-  if kind is :complete and latest.kind is :accept and today < latest.terms.handover {
+  is_confirming = kind is :confirm | :complete and latest.kind is :accept | :confirm
+  if is_confirming and today < latest.terms.handover {
     return "The day of the handover hasn't come yet."
   }
 
@@ -70,23 +76,27 @@ pub fn refusal(listing: Listing, latest: Move, side: Side, kind: MoveKind, today
 
 // The first row that matches wins.
 table turn_refusal(kind: MoveKind, current: Stage, side: Side, moved_last: Bool) -> Str? {
-  _                      | :sold      | _       | _     => "The car has been promised to another buyer."
-  _                      | :off_board | _       | _     => "The car is no longer on the board."
-  _                      | :completed | _       | _     => "The car has already been handed over."
-  :complete              | :agreed    | :buyer  | _     => "Only the seller can confirm the handover."
-  :call_off or :complete | :agreed    | _       | _     => none
-  _                      | :agreed    | _       | _     => "You've already agreed on a deal."
-  :call_off or :complete | _          | _       | _     => "You don't have a deal."
-  :propose               | :ended     | :seller | false => "The buyer ended this, so only they can restart it."
-  :propose               | _          | _       | _     => none
-  _                      | :ended     | _       | _     => "That offer is no longer open."
-  _                      | :expired   | _       | _     => "That offer's handover day has passed."
-  :withdraw              | :too_late  | _       | true  => none  // It may yet stand again.
-  _                      | :too_late  | _       | _     => "That handover is now after the last safe day."
-  _                      | :outdated  | _       | _     => "The listing has changed since that offer."
-  :accept or :decline    | _          | _       | true  => "You can't answer your own offer."
-  :withdraw              | _          | _       | false => "You can only withdraw your own offer."
-  _                      | _          | _       | _     => none
+  _                                  | :sold                 | _       | _     => "The car has been promised to another buyer."
+  _                                  | :off_board            | _       | _     => "The car is no longer on the board."
+  _                                  | :completed            | _       | _     => "The car has already been handed over."
+  :call_off                          | :agreed or :confirmed | _       | _     => none
+  :confirm                           | :agreed               | _       | _     => none
+  :complete                          | :agreed               | _       | _     => "You both have to confirm the handover."
+  :confirm or :complete              | :confirmed            | _       | true  => "You've already confirmed the handover."
+  :confirm                           | :confirmed            | _       | false => "They've confirmed the handover, so yours would be final."
+  :complete                          | :confirmed            | _       | false => none
+  _                                  | :agreed or :confirmed | _       | _     => "You've already agreed on a deal."
+  :call_off or :confirm or :complete | _                     | _       | _     => "You don't have a deal."
+  :propose                           | :ended                | :seller | false => "The buyer ended this, so only they can restart it."
+  :propose                           | _                     | _       | _     => none
+  _                                  | :ended                | _       | _     => "That offer is no longer open."
+  _                                  | :expired              | _       | _     => "That offer's handover day has passed."
+  :withdraw                          | :too_late             | _       | true  => none  // It may yet stand again.
+  _                                  | :too_late             | _       | _     => "That handover is now after the last safe day."
+  _                                  | :outdated             | _       | _     => "The listing has changed since that offer."
+  :accept or :decline                | _                     | _       | true  => "You can't answer your own offer."
+  :withdraw                          | _                     | _       | false => "You can only withdraw your own offer."
+  _                                  | _                     | _       | _     => none
 }
 
 // Returns why that day can't be proposed for the handover, or none if it can.

@@ -25,12 +25,14 @@ test "a buyer who has walked away is left alone, but may come back" {
   expect choices(move_of(:seller, kind), each(Side.buyer, Side.seller)) == [:propose]
 }
 
-test "either side can call off a deal, until the seller confirms the handover on its day or later" {
-  deal = move_of(:seller, :accept)
-  expect choices(deal, :seller, today: 9) == [:call_off]
-  expect choices(deal, :seller, today: each(10, 31)) == [:call_off, :complete]
-  expect choices(deal, :buyer, today: 10) == [:call_off]
-  expect choices(move_of(:seller, :complete), each(Side.buyer, Side.seller), today: 10).is_empty()
+test "either side can call off a deal, until both confirm the handover on its day or later" {
+  (own, other) = each((Side.buyer, Side.seller), (Side.seller, Side.buyer))
+  deal = move_of(each(own, other), :accept)
+  expect choices(deal, own, today: 9) == [:call_off]
+  expect choices(deal, own, today: each(10, 31)) == [:call_off, :confirm]
+  expect choices(move_of(own, :confirm), own, today: 10) == [:call_off]
+  expect choices(move_of(own, :confirm), other, today: 10) == [:call_off, :complete]
+  expect choices(move_of(own, :complete), each(own, other), today: 10).is_empty()
 }
 
 test "an offer stands through its handover day, unless the listing moves on" {

@@ -24,13 +24,13 @@ export mutation send(edit db: State, edit tx: Tx, car_id: Text, buyer_id: Text, 
 }
 
 table verb(kind: MoveKind, by: Side) -> Str {
-  :propose  | :buyer  => "Offered"
-  :propose  | :seller => "Countered with"
-  :accept   | _       => "Accepted"
-  :decline  | _       => "Declined"
-  :withdraw | _       => "Withdrew"
-  :call_off | _       => "Called off"
-  :complete | _       => "Confirmed the handover for"
+  :propose              | :buyer  => "Offered"
+  :propose              | :seller => "Countered with"
+  :accept               | _       => "Accepted"
+  :decline              | _       => "Declined"
+  :withdraw             | _       => "Withdrew"
+  :call_off             | _       => "Called off"
+  :confirm or :complete | _       => "Confirmed the handover for"
 }
 
 fn describe(move: Move) -> Text { "{verb(move.kind, move.by)} {move.terms.text()}" }

@@ -124,24 +124,6 @@ test "an offer is made once, whatever the network does" with scenarios, test_tab
   })
 }
 
-test "the seller confirms the handover on its day, and the deal is then final"
-    with scenarios, test_tabs {
-  play(() => {
-    (ann, car) = anns_prado()
-    bo = bidder("bo", car, 92_000, 2)
-    bo.seen_by(ann).decide(:accept)
-    expect bo.seen_by(ann).decide(:complete) fails e and e.message.contains("hasn't come yet")
-    wait(12h)
-    expect bo.open_tab().texts(css(".decisions button")) == ["Call off the deal"]
-    expect bo.decide(:complete) fails e and e.message.contains("Only the seller")
-    tab = bo.seen_by(ann).open_tab()
-    tab.click("Confirm the handover")
-    tab.click("Yes, confirm the handover")
-    expect tab.is_visible("Handed over") and not tab.is_visible("Send counteroffer")
-    expect bo.decide(:call_off) fails e and e.message == "The car has already been handed over."
-  })
-}
-
 test "a visitor is shown the idea, and no real car" with scenarios, test_tabs {
   play(() => {
     tab = open_tab("/cars/{anns_prado().1}")

@@ -53,7 +53,9 @@ type Model {
   today: Int = 1,
 }
 
-fn Model.has_deal(self) -> Bool { @talks.any(talk => talk.kind is :accept | :complete) }
+fn Model.has_deal(self) -> Bool {
+  @talks.any(talk => talk.kind is :accept | :confirm | :complete)
+}
 
 fn Model.is_on_board(self) -> Bool {
   not @is_paused and not @has_deal() and @today <= @details.last_safe_day
@@ -87,8 +89,9 @@ fn Model.allows(self, step: Step) -> Bool {
       match kind {
         :accept | :decline => @stands(talk) and talk.by != side
         :withdraw => @may_yet_stand(talk) and talk.by == side
-        :call_off => talk.kind is :accept
-        :complete => talk.kind is :accept and side is :seller and talk.latest.day <= @today
+        :call_off => talk.kind is :accept | :confirm
+        :confirm => talk.kind is :accept and talk.latest.day <= @today
+        :complete => talk.kind is :confirm and talk.by != side
         :propose => false
       }
     }
@@ -144,8 +147,9 @@ fn Model.ranking(self) -> List<Bid> {
 fn draw_step(edit rng: Rng, model: Model) -> Step {
   (buyer, side) = (rng.below(3), Side.all[rng.below(2)])
   (today, last) = (model.today, model.details.last_safe_day)
-  if model.has_deal() and rng.chance(0.3) {
-    return :decide(model.talks.find_where(talk => talk.kind is :accept) else 0, side, :call_off)
+  if model.has_deal() and rng.chance(0.6) {
+    dealer = model.talks.find_where(talk => talk.kind is :accept | :confirm) else 0
+    return :decide(dealer, side, [MoveKind.call_off, :call_off, :confirm, :complete][rng.below(4)])
   }
 
   match rng.below(21) {

@@ -167,14 +167,17 @@ fn seat_to_move(db: State, tx: Tx, seen: Seen<Position>, kind: MoveKind) -> Seat
   claim if succeeds { position_of(result) == seen.value }
   claim if succeeds {
     (last, today) = (result.negotiation.latest, dubai_date(tx.now))
+    is_promised = result.listing.status == :promised(result.buyer_id)
     match kind {
       :accept => bargaining.stands(result.listing, last, today) and last.by != result.side
-      :call_off => last.kind is :accept and result.listing.status == :promised(result.buyer_id)
-      :complete => last.kind is :accept
-        and result.listing.status == :promised(result.buyer_id)
-        and result.side is :seller
+      :call_off => last.kind is :accept | :confirm and is_promised
+      :confirm => last.kind is :accept and is_promised and last.terms.handover <= today
+      :complete => last.kind is :confirm
+        and is_promised
+        and last.by != result.side
         and last.terms.handover <= today
-      else => last.kind is not (:accept | :complete) and result.listing.status is :for_sale
+      else =>
+        last.kind is not (:accept | :confirm | :complete) and result.listing.status is :for_sale
     }
   }
 

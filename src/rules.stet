@@ -90,24 +90,23 @@ fn accepts_only_newest(listing: Listing?, before: Negotiation?, after: Negotiati
 fn sees_deal_through(today: Date, before: Negotiation?, after: Negotiation?) -> Bool {
   (some(last), some(move)) = (before?.latest, after?.latest) else return true
   match (last.kind, move.kind) {
-    (:accept, :call_off) => true
-    (:accept, :complete) =>
-      move.by is :seller and move.terms == last.terms and move.terms.handover <= today
-    (:accept | :complete, _) | (_, :call_off | :complete) => false
+    (:accept | :confirm, :call_off) => true
+    (:accept, :confirm) | (:confirm, :complete) =>
+      move.terms == last.terms and move.terms.handover <= today
+    (:accept | :confirm | :complete, _) | (_, :call_off | :confirm | :complete) => false
     else => true
   }
 }
 
-// Whatever else the rules allow, each side has moved since the acceptance when a deal becomes
-// final.
+// The two confirmations are next to each other, so one from an earlier deal can't count.
 fn is_final_by_both(before: Negotiation?, after: Negotiation?) -> Bool {
   move = after?.latest else return true
   if move.kind is not :complete { return true }
-  before?.latest is some(last) and last.kind is not :accept and last.by != move.by
+  before?.latest is some(last) and last.kind is :confirm and last.by != move.by
 }
 
 fn is_deal(negotiation: Negotiation?) -> Bool {
-  negotiation is some(found) and found.latest.kind is :accept | :complete
+  negotiation is some(found) and found.latest.kind is :accept | :confirm | :complete
 }
 
 // ## What the rules about editions add up to

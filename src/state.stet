@@ -225,7 +225,7 @@ pub State is saved_state.Stored {
     })
 
     kept_endings =
-      tx.keeps_rule("a deal is called off, or its seller confirms it", deals_end_properly)
+      tx.keeps_rule("a deal is called off, or confirmed from its day", deals_end_properly)
     proved require kept_endings
 
     both_confirm = negotiations.all_changes(before.negotiations, (_, was, now) => {

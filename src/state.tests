@@ -2,6 +2,7 @@
 // would notice if a rule were weakened or removed.
 import server/attachments { fake_file }
 import ../share/calendar { march }
+import ../share/moves { MoveKind }
 import ./bargaining { move_of }
 import ./listings { prado }
 
@@ -210,7 +211,7 @@ test "a car is promised to one buyer at a time" {
     == "a promise begins and ends with its deal"
 }
 
-const ending_rule = "a deal is called off, or its seller confirms it"
+const ending_rule = "a deal is called off, or confirmed from its day"
 
 // Ann has accepted Cy's offer for that day.
 fn promised_to_cy(day: Int) -> State {
@@ -225,28 +226,38 @@ fn force_end(edit db: State, latest: Move) {
   set_status(edit db, :for_sale)
 }
 
-test "only the seller confirms a handover, on the agreed terms and from its day" {
-  (due, early) = (move_of(:seller, :complete, 2), move_of(:seller, :complete, 3))
-  expect broken_by("ann", promised_to_cy(2), db => force_move(edit db, "cy", due)) is none
-  expect broken_by("ann", promised_to_cy(3), db => force_move(edit db, "cy", each(due, early)))
+test "either side confirms a handover, on the agreed terms and from its day" {
+  (user_id, side) = each(("cy", Side.buyer), ("ann", Side.seller))
+  (due, early) = (move_of(side, :confirm, 2), move_of(side, :confirm, 3))
+  expect broken_by(user_id, promised_to_cy(2), db => force_move(edit db, "cy", due)) is none
+  expect broken_by(user_id, promised_to_cy(3), db => force_move(edit db, "cy", each(due, early)))
     == ending_rule
-  expect broken_by("cy", promised_to_cy(2), db => force_move(edit db, "cy", Move {
-    ..due,
-    by: :buyer,
-  })) == ending_rule
+}
+
+test "neither side makes a deal final alone" {
+  (anns, cys) = (move_of(:seller, :complete, 2), move_of(:buyer, :complete, 2))
+  var deal = promised_to_cy(2)
+  expect broken_by("ann", deal, db => force_move(edit db, "cy", anns)) == ending_rule
+  expect broken_by("cy", deal, db => force_move(edit db, "cy", cys)) == ending_rule
+  force_move(edit deal, "cy", move_of(:seller, :confirm, 2))
+  expect broken_by("ann", deal, db => force_move(edit db, "cy", anns))
+    == "neither side makes a deal final alone"
+  expect broken_by("cy", deal, db => force_move(edit db, "cy", cys)) is none
 }
 
 test "a confirmation can't stand in for an acceptance" {
-  expect broken_by("ann", db => force_deal(edit db, "cy", move_of(:seller, :complete, 2)))
-    == ending_rule
+  kind = each(MoveKind.confirm, MoveKind.complete)
+  expect broken_by("ann", db => force_deal(edit db, "cy", move_of(:seller, kind, 2))) == ending_rule
 }
 
-test "a deal ends only by being called off, and not once it's confirmed" {
+test "a deal ends only by being called off, and not once it's final" {
   call_off = move_of(:buyer, :call_off, 2)
   var deal = promised_to_cy(2)
   expect broken_by("cy", deal, db => force_end(edit db, call_off)) is none
   expect broken_by("cy", deal, db => force_end(edit db, move_of(:buyer, :withdraw, 2)))
     == ending_rule
+  force_move(edit deal, "cy", move_of(:buyer, :confirm, 2))
+  expect broken_by("cy", deal, db => force_end(edit db, call_off)) is none
   force_move(edit deal, "cy", move_of(:seller, :complete, 2))
   expect broken_by("cy", deal, db => force_end(edit db, call_off)) == ending_rule
 }

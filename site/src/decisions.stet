@@ -8,6 +8,7 @@ table Decision | kind: MoveKind | label: Str             | consequence: Str {
   accept       | :accept        | "Accept"               | "The car comes off the board, and every other offer lapses."
   decline      | :decline       | "Decline"              | "This ends the negotiation, unless it's restarted."
   withdraw     | :withdraw      | "Withdraw"             | "This ends the negotiation, unless it's restarted."
+  confirm      | :confirm       | "Confirm the handover" | "It's final once you've both confirmed. Until then, either of you can call it off."
   complete     | :complete      | "Confirm the handover" | "The deal can't be called off after this."
   call_off     | :call_off      | "Call off the deal"    | "The car goes back on sale."
 }
@@ -28,7 +29,7 @@ pub view DecisionButtons(summary: Summary) {
   <div class="row decisions" hidden={@decisions.is_empty()}>
     for decision in @decisions {
       <button
-        class.primary={decision is :accept | :complete}
+        class.primary={decision is :accept | :confirm | :complete}
         on.click={
           if await ask(decision) {
             await Server.negotiations.decide(@deciding.seen, decision.kind)

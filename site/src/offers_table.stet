@@ -6,7 +6,7 @@ import ../../share/calendar { day_text }
 import ../../share/pricing { aed }
 import ../../src/negotiations { Summary }
 import ../../src/ranking { Offers }
-import ./stages { StageBadge, address_of }
+import ./stages { StageBadge, address_of, explain }
 import ./wording { days_text }
 import ./worth { Breakdown, DriveBar, DriveLegend }
 
@@ -56,6 +56,7 @@ view Deal(summary: Summary) {
       <h2 class="terms"><bdi>{summary.other_name}</bdi>": {summary.latest.terms.text()}"</h2>
       <StageBadge summary={summary}/>
     </div>
+    <p role="status">{explain(summary)}</p>
     <Breakdown departure={summary.advert.departure} terms={summary.latest.terms} reader={:seller}/>
     <div><a class="button primary" href={address_of(summary)}>"Open the deal"</a></div>
   </div>

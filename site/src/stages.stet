@@ -11,6 +11,8 @@ table badge(stage: Stage, moved_last: Bool) -> (Literal, Literal) {
   :outdated              | _     => ("Lapsed", "")
   :ended                 | _     => ("Ended", "")
   :agreed                | _     => ("Agreed", "success")
+  :confirmed             | false => ("Your turn", "warning")
+  :confirmed             | true  => ("You confirmed", "success")
   :completed             | _     => ("Handed over", "success")
   :sold                  | _     => ("Sold to another", "")
   :off_board             | _     => ("Off the board", "")
@@ -36,7 +38,9 @@ pub fn explain(summary: Summary) -> Text {
     :outdated =>
       "The car's details changed or it left the board after this was sent, so it has lapsed."
     :ended => "{if moved_last { "You" } else { other }} ended this negotiation."
-    :agreed => "It's a deal. Arrange the inspection, the payment and the transfer with {other}."
+    :agreed => "It's a deal. Arrange the inspection, the payment and the transfer with {other}. You both have still to confirm the handover, on or after its day."
+    :confirmed if moved_last => "Waiting for {other} to confirm the handover."
+    :confirmed => "Waiting for you to confirm the handover, as {other} has."
     :completed => "The car has been handed over."
     :sold => "The car has been promised to another buyer."
     :off_board => "The car is no longer on the board."
