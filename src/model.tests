@@ -1,5 +1,6 @@
 // Plays random histories of one car on the real server, and on a plain model of NOTES.md. The model
-// has no editions: it strikes an offer out as soon as the car changes or is off the board.
+// has no editions: it strikes an offer out as soon as the car changes or is off the board, or its
+// buyer is disabled.
 import calls { Edit }
 import random { Rng }
 import server/scenarios { TestClient, kill, start, wait }
@@ -7,12 +8,18 @@ import ../share/calendar { march }
 import ../share/cars { Advert }
 import ../share/moves { MoveKind, Side }
 import ../share/pricing { Price, terms }
+import ./account { signed_in }
+import ./board { Search }
 import ./lapses
 import ./listings { prado }
 import ./main { play }
 import ./negotiations { Party, anns_prado, bidder }
+import ./people { set_disabled_by_name }
 import ./photos { adding_photo, first_photo }
 import ./ranking
+
+const names: List<Text> = ["bo", "cy", "di", "ann"]
+const seller = 3
 
 // Every day is a day in March. The flight is on the 28th.
 data Bid { price: Price, day: Int }
@@ -27,6 +34,8 @@ data Details {
 type Step =
   | propose(buyer: Int, side: Side, bid: Bid)
   | decide(buyer: Int, side: Side, kind: MoveKind)
+  | write(buyer: Int, side: Side)
+  | set_disabled(person: Int, is_disabled: Bool)
   | revise(details: Details)
   | set_paused(is_paused: Bool)
   | add_photo
@@ -50,15 +59,30 @@ type Model {
   details: Details = Details {},
   is_paused: Bool = false,
   photo_count: Int = 2,
+  is_disabled: [Bool; 4] = [false; 4],
   today: Int = 1,
 }
+
+// Whoever takes the step, unless that's staff or nobody.
+fn Step.person(self) -> Int? {
+  match self {
+    :propose(buyer, :buyer, _) | :decide(buyer, :buyer, _) | :write(buyer, :buyer) => buyer
+    :set_disabled(_, _) | :next_day | :restart => none
+    else => seller
+  }
+}
+
+fn Model.is_signed_out(self, step: Step) -> Bool { step.person() is some(it) and @is_disabled[it] }
+
+fn Model.can_talk(self, buyer: Int) -> Bool { not @is_disabled[buyer] and not @is_disabled[seller] }
 
 fn Model.has_deal(self) -> Bool {
   @talks.any(talk => talk.kind is :accept | :confirm | :complete)
 }
 
 fn Model.is_on_board(self) -> Bool {
-  not @is_paused and not @has_deal() and @today <= @details.last_safe_day
+  is_for_sale = not @is_paused and not @has_deal() and not @is_disabled[seller]
+  is_for_sale and @today <= @details.last_safe_day
 }
 
 fn Model.is_in_time(self, bid: Bid) -> Bool { @today <= bid.day <= @details.last_safe_day }
@@ -82,7 +106,11 @@ fn Model.allows(self, step: Step) -> Bool {
       talk = @talks[buyer]
       has_walked_away = talk.kind is not :propose and talk.by is :buyer
       is_no_earlier = bid.day >= min(talk.offer.day, @details.last_safe_day)
-      @is_on_board() and @is_in_time(bid) and is_no_earlier and not has_walked_away
+      @is_on_board()
+        and @is_in_time(bid)
+        and is_no_earlier
+        and not has_walked_away
+        and @can_talk(buyer)
     }
     :decide(buyer, side, kind) => {
       talk = @talks[buyer]
@@ -98,7 +126,8 @@ fn Model.allows(self, step: Step) -> Bool {
     :revise(details) => not @has_deal() and @today <= details.last_safe_day
     :set_paused(_) | :remove_photo => not @has_deal()
     :add_photo => not @has_deal() and @photo_count < 6
-    :next_day | :restart => true
+    :write(buyer, _) => @can_talk(buyer)
+    :set_disabled(_, _) | :next_day | :restart => true
   }
 }
 
@@ -123,13 +152,15 @@ fn Model.apply(edit self, step: Step) {
     :add_photo => @photo_count += 1
     :remove_photo => @photo_count -= 1
     :next_day => @today += 1
-    :restart => {}
+    :set_disabled(person, is_disabled) => @is_disabled[person] = is_disabled
+    :write(_, _) | :restart => {}
   }
 
   is_other_car = @details.is_worn != was.is_worn or @details.is_flooded != was.is_flooded
-  if not @is_on_board() or is_other_car or step is :remove_photo {
-    for edit talk in @talks {
-      talk = Talk { ..talk, is_struck_out: true, is_offer_over: true }
+  do_all_lapse = not @is_on_board() or is_other_car or step is :remove_photo
+  for buyer in 0..3 {
+    if do_all_lapse or @is_disabled[buyer] {
+      @talks[buyer] = Talk { ..@talks[buyer], is_struck_out: true, is_offer_over: true }
     }
   }
 }
@@ -152,7 +183,11 @@ fn draw_step(edit rng: Rng, model: Model) -> Step {
     return :decide(dealer, side, [MoveKind.call_off, :call_off, :confirm, :complete][rng.below(4)])
   }
 
-  match rng.below(21) {
+  if model.is_disabled.find(true) is some(person) and rng.chance(0.25) {
+    return :set_disabled(person, false)
+  }
+
+  match rng.below(23) {
     0..=6 => {
       day = [max(1, today - 1), today, today + 1, max(1, last - 1), last, last, last + 1][rng.below(
         7
@@ -173,6 +208,8 @@ fn draw_step(edit rng: Rng, model: Model) -> Step {
     15 => :set_paused(not model.is_paused and rng.chance(0.5))
     16..=18 if today < 24 => :next_day
     19 => if model.photo_count > 0 and rng.chance(0.5) { :remove_photo } else { :add_photo }
+    20 => :set_disabled(rng.below(4), rng.chance(0.8))
+    21 => :write(buyer, side)
     else => if model.is_paused { :set_paused(false) } else { :restart }
   }
 }
@@ -186,18 +223,30 @@ fn advert_with(details: Details) -> Advert {
   advert
 }
 
-fn send_step(seller: TestClient, buyers: [Party], model: Model, step: Step) {
-  (car, warned_of) = (buyers[0].car_id, model.open_count())
+// `clients` are in the order of `names`.
+type Market { car: Text, admin: TestClient, clients: List<TestClient>, buyers: List<Party> }
+
+fn Market.party(self, buyer: Int, side: Side) -> Party {
+  @buyers[buyer].seen_by(@clients[if side is :seller { seller } else { buyer }])
+}
+
+fn Market.send(edit self, model: Model, step: Step) {
+  (ann, warned_of) = (copy @clients[seller], model.open_count())
   match step {
-    :propose(buyer, side, bid) => party(seller, buyers[buyer], side).propose(bid.price, bid.day)
-    :decide(buyer, side, kind) => party(seller, buyers[buyer], side).decide(kind)
+    :propose(buyer, side, bid) => @party(buyer, side).propose(bid.price, bid.day)
+    :decide(buyer, side, kind) => @party(buyer, side).decide(kind)
+    :write(buyer, side) => @party(buyer, side).write("Hello")
+    :set_disabled(person, is_disabled) => {
+      set_disabled_by_name(@admin, names[person], is_disabled)
+      if not is_disabled { @clients[person] = signed_in(names[person]) }
+    }
     :revise(next) => {
       change = Edit.of(advert_with(model.details), advert_with(next))
-      _ = seller.send(Server.listings.update(car, change, warned_of))
+      _ = ann.send(Server.listings.update(@car, change, warned_of))
     }
-    :set_paused(is_paused) => seller.send(Server.listings.set_paused(car, is_paused))
-    :add_photo => seller.send(adding_photo(car))
-    :remove_photo => seller.send(Server.photos.remove(car, first_photo(seller, car), warned_of))
+    :set_paused(is_paused) => ann.send(Server.listings.set_paused(@car, is_paused))
+    :add_photo => ann.send(adding_photo(@car))
+    :remove_photo => ann.send(Server.photos.remove(@car, first_photo(ann, @car), warned_of))
     :next_day => wait(24h)
     :restart => {
       kill()
@@ -206,8 +255,16 @@ fn send_step(seller: TestClient, buyers: [Party], model: Model, step: Step) {
   }
 }
 
-fn party(seller: TestClient, buyer: Party, side: Side) -> Party {
-  if side is :seller { buyer.seen_by(seller) } else { buyer }
+fn Market.check_against(self, model: Model) {
+  expect (@admin.send(Server.board.find(Search {})).total == 1) == model.is_on_board()
+  if model.is_disabled[seller] { return }
+  expect @clients[seller].send(Server.lapses.count(@car)) == model.open_count()
+  ranked = @clients[seller].send(Server.ranking.for_car(@car)).ranked
+  expect ranked.map(it => it.offer) == model.ranking().map(bid => terms(bid.price, bid.day))
+  for i, buyer in @buyers {
+    expect ranked.any(it => it.position.buyer_id == buyer.buyer_id)
+      == model.is_ranked(model.talks[i])
+  }
 }
 
 test "the server allows and ranks just what a plain model does" (seed: u32) with scenarios {
@@ -215,25 +272,23 @@ test "the server allows and ranks just what a plain model does" (seed: u32) with
   play(() => {
     ((ann, car), first) = (anns_prado(), Bid { price: 90_000, day: 25 })
     for _ in 0..2 { ann.send(adding_photo(car)) }
-    buyers = ["bo", "cy", "di"].map(name => bidder(name, car, first.price, first.day))
+    buyers = names[..seller].map(name => bidder(name, car, first.price, first.day))
+    clients = buyers.map(buyer => buyer.client) + [ann]
+    var market = Market { car, admin: signed_in("admin"), clients, buyers }
     var model = Model { talks: List.filled(3, Talk { offer: first, latest: first, by: :buyer }) }
     var rng = random.new(seed)
-    for _ in 0..80 {
+    for _ in 0..100 {
       step = draw_step(edit rng, model)
-      if model.allows(step) {
-        send_step(ann, buyers, model, step)
+      if model.is_signed_out(step) {
+        expect market.send(model, step) fails e and e.kind is :signed_out
+      } else if model.allows(step) {
+        market.send(model, step)
         model.apply(step)
       } else {
-        expect send_step(ann, buyers, model, step) fails e and e.kind is :invalid | :forbidden
+        expect market.send(model, step) fails e and e.kind is :invalid | :forbidden
       }
 
-      expect ann.send(Server.lapses.count(car)) == model.open_count()
-      ranked = ann.send(Server.ranking.for_car(car)).ranked
-      expect ranked.map(it => it.offer) == model.ranking().map(bid => terms(bid.price, bid.day))
-      for i, buyer in buyers {
-        expect ranked.any(it => it.position.buyer_id == buyer.buyer_id)
-          == model.is_ranked(model.talks[i])
-      }
+      market.check_against(model)
     }
   })
 }

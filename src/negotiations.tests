@@ -4,6 +4,7 @@ import tasks
 import test_tabs { BrowserTab, css }
 import server/scenarios { TestClient, anonymous, kill, start, wait }
 import ../share/calendar { march }
+import ../share/moves { MessageText }
 import ../share/pricing { Price, terms }
 import ./account { joined, signed_in }
 import ./board { Search }
@@ -47,6 +48,8 @@ pub fn Party.seen(self) -> Seen<Position> { Seen.of(@thread().summary.position) 
 pub fn Party.propose(self, price: Price, day: Int) {
   @client.send(Server.negotiations.propose(@seen(), terms(price, day)))
 }
+
+pub fn Party.write(self, text: MessageText) { @client.send(Server.chat.send(@car_id, @buyer_id, text)) }
 
 // The call that their screen would make now, which a test can send later.
 pub fn Party.deciding(self, kind: MoveKind) -> ExportCall<()> {
