@@ -3,7 +3,6 @@
 ## Open questions
 The brief leaves these open. Each says what the app does today. They can hurt someone, so they need an answer before a release.
 
-- **Should disabling an account end its offers and listings?** It doesn't. A disabled buyer's offer can still be ranked first, and a seller who accepts it loses every other offer. Staff take a disabled seller's cars down separately, but can't open one that's paused or take down one that's promised, and that one returns to the board if its buyer calls off.
 - **Should an account have a limit across all cars?** It has none. One account can make an offer on every car, which mails each seller, and then store 200 KB of messages a day in each negotiation, for good. On 2,000 cars that's 400 MB of the server's memory a day. A limit would also stop a busy dealer, and one network address can open 600 accounts an hour.
 
 ## Rules that always hold
@@ -26,10 +25,17 @@ The brief leaves these open. Each says what the app does today. They can hurt so
 ### Deals
 - Only the newest offer or counteroffer can be accepted, only by the other person, and only on its own terms.
 - A car is promised to one buyer at a time, and its listing and photos can't change while it is.
-- Nobody is held to an offer that they made before the car's facts or description were changed, a photo was removed, or the car was taken off the board or promised to someone else.
+- Nobody is held to an offer that they made before the car's facts or description were changed, a photo was removed, either account was disabled, or the car was taken off the board or promised to someone else.
 - Every deal begins with an acceptance, and is final only once both sides have confirmed the handover, in either order, on or after its day. Until then either side can call it off, even one who has confirmed, and the car goes back on sale. A confirmation never carries over to a later deal.
 - A handover that the seller confirmed alone, under an earlier release, stays final.
 - What has been offered or said is never rewritten.
+
+### Disabled accounts
+- A disabled account's cars are off the board and take no offers, even one whose deal is called off meanwhile.
+- Every offer and counteroffer to or from it has lapsed, and nobody can send it a new one, or a message.
+- Its deals stay, and the other side can call off one that isn't final.
+- The other side of each of its negotiations is told there that it's disabled. Staff learn nothing of those negotiations.
+- Enabling it returns its cars as they'd otherwise be, and no offer or counteroffer.
 
 ## Other rules
 - Dates are Dubai's, and money is in whole dirhams. A flight has to be less than a year away.
@@ -45,6 +51,7 @@ The brief leaves these open. Each says what the app does today. They can hurt so
 - A car's facts are its make, model, year, kilometers, body, color and specs. Changing those or the description, or removing a photo, lapses every offer and counteroffer, even if it's changed back, and nothing can be sent from a screen that was drawn before. Adding a photo lapses nothing, and nor do the asking price, area or departure. A lapsed offer can be countered or made again.
 - Before such a change, or a pause, the seller is told how many offers will lapse, and can back out. A negotiation counts once, if its newest offer or counteroffer is open or is only too late. An edit or a removal is refused if more would lapse than they were told of.
 - Both sides see who has still to confirm a handover, and the first confirmation counts as waiting for the other's answer. Someone whose screen didn't yet show it has to press again, since theirs would now be final.
+- The other side of a disabled account's deal can still confirm the handover, which is final if that account had confirmed it. Staff can't open a disabled seller's cars, so they take one down before disabling, or after enabling.
 - Each side is mailed a link when the other acts. Someone who acts again within an hour, unanswered, causes no more mail, unless they accept or call off a deal, or are the first to confirm its handover. So a counteroffer that closely follows a decline isn't mailed.
 - A search has up to 100 characters. The page ignores any more that are in its address.
 - A photo is a JPEG or a PNG of up to 1,440 pixels each way. The page turns any picture that the browser can read into one.

@@ -1,4 +1,6 @@
 // A negotiation is a series of moves between one buyer and a car's seller.
+import bytes { Bytes }
+import json { Json }
 import time { Date }
 import ./pricing { Departure, Terms }
 
@@ -10,7 +12,18 @@ pub type Side = buyer | seller
 pub type MoveKind = propose | accept | decline | withdraw | call_off | confirm | complete
 
 // `terms` are those that the move proposes or answers, and `edition` is the listing's at the time.
-pub data Move { kind: MoveKind, by: Side, terms: Terms, at: Moment, edition: Int }
+// `times_disabled` is how often the seller and the buyer had been by then, which no page is sent.
+pub data Move {
+  kind: MoveKind,
+  by: Side,
+  terms: Terms,
+  at: Moment,
+  edition: Int,
+  times_disabled: (Int, Int) = (0, 0),
+}
+
+pub Move is Bytes
+pub Move is Json { skip times_disabled }
 
 pub type MessageText = Text
   where not it.is_blank() and it.char_count() <= 1_000, "Write a message of up to 1,000 characters."
@@ -24,12 +37,14 @@ pub type Stage =
   | expired    // Its handover day has passed.
   | too_late   // The seller has moved the last safe day to before its handover.
   | outdated   // The car has been changed, or has been off the board, since it was made.
+  | voided     // Either account has been disabled since it was made, and is enabled again.
   | ended      // It was declined or withdrawn, or the deal was called off.
   | agreed
   | confirmed  // One side has confirmed the handover.
   | completed
   | sold  // The car is promised to another buyer.
   | off_board
+  | disabled  // The other side's account is.
 
 pub fn Stage.is_open(self) -> Bool { self is :offered | :countered }
 

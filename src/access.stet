@@ -10,7 +10,7 @@ import ../share/cars { Advert }
 import ../share/moves { Message, Side }
 import ./privacy { is_stranger, look_alike }
 import ./roles { Role }
-import ./state { Listing, Negotiation, State }
+import ./state { Listing, Negotiation, Parties, State }
 
 pub fn is_staff(user: User) -> Bool { user.role >= Role.staff.rank() }
 
@@ -19,10 +19,14 @@ pub fn is_staff(user: User) -> Bool { user.role >= Role.staff.rank() }
 // Every car that was ever listed, oldest first. Their adverts are too large to copy all at once.
 pub fn listing_ids(db: State) -> List<Text> { db.listings.all().keys() }
 
+pub fn is_on_board(db: State, found: Listing, today: Date) -> Bool {
+  found.is_on_board(db.standing(found.seller_id), today)
+}
+
 // Every member may see this.
 pub fn advert_on_board(db: State, id: Str, today: Date) -> Advert? {
   found = try db.listings.get(id)
-  if found.is_on_board(today) { found.advert } else { none }
+  if is_on_board(db, found, today) { found.advert } else { none }
 }
 
 const not_on_board = "That car isn't on the board."
@@ -30,7 +34,7 @@ const not_on_board = "That car isn't on the board."
 pub fn listing(db: State, user_id: Str, id: Str, today: Date) -> Listing {
   found = db.listings.get(id) else fail calls.not_found(not_on_board)
   has_offered = db.negotiations.has((id, user_id))
-  if found.is_on_board(today) or is_seller(user_id, found) or has_offered { return found }
+  if is_on_board(db, found, today) or is_seller(user_id, found) or has_offered { return found }
   fail calls.not_found(not_on_board)
 }
 
@@ -68,12 +72,14 @@ pub check Seat {
   pub readonly side: Side,
   pub readonly listing: Listing,
   pub readonly negotiation: Negotiation,
+  pub readonly parties: Parties,
   reader: Reader,
 }
 
 pub spec fn Seat.is_saved_in(self, db: State) -> Bool {
   identical(db.listings.row(@car_id), some(@listing))
     and identical(db.negotiation(@car_id, @buyer_id), some(@negotiation))
+    and @parties == db.parties(@listing, @buyer_id)
 }
 
 pub spec fn Seat.belongs_to(self, user_id: Str) -> Bool {
@@ -83,6 +89,10 @@ pub spec fn Seat.belongs_to(self, user_id: Str) -> Bool {
 
 pub fn Seat.other_id(self) -> Text {
   if @side is :buyer { @listing.seller_id } else { @buyer_id }
+}
+
+pub fn Seat.is_other_disabled(self) -> Bool {
+  if @side is :buyer { @parties.seller.is_disabled } else { @parties.buyer.is_disabled }
 }
 
 // Someone else's negotiation gets the same answer as one that doesn't exist.
@@ -146,7 +156,8 @@ fn find_seat(db: State, user_id: Str, car_id: Str, buyer_id: Str) -> Seat? {
   reader = private_rows.read_as(buyer_id)
   negotiation = try stored.read(reader)
   side: Side = if user_id == buyer_id { :buyer } else { :seller }
-  Seat { car_id, buyer_id, side, listing: found, negotiation, reader }
+  parties = db.parties(found, buyer_id)
+  Seat { car_id, buyer_id, side, listing: found, negotiation, parties, reader }
 }
 
 pub fn messages(db: State, own: Seat) -> List<Message> {

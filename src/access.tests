@@ -68,6 +68,7 @@ test "a rival, an onlooker and an admin can't tell that Bo is negotiating" with 
     rival.propose(91_000, 12)
     rival.seen_by(ann).propose(92_000, 12)
     for kind in [MoveKind.accept, MoveKind.call_off] { rival.decide(kind) }
+    for is_disabled in [true, false] { admin.send(Server.people.set_disabled(bos_id, is_disabled)) }
   })
 }
 

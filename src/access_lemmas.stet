@@ -104,6 +104,7 @@ pub spec fn Seat.is_like(self, other: Seat) -> Bool {
   @car_id == other.car_id
     and @buyer_id == other.buyer_id
     and @side == other.side
+    and @parties == other.parties
     and identical(@negotiation, other.negotiation)
     and privacy.listings_look_alike(@listing, other.listing, @buyer_id)
 }

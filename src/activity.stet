@@ -35,7 +35,7 @@ export query selling(user: User, db: State, now: Now) -> List<Sale> {
       id,
       advert: listing.advert,
       cover: photos.cover(db, id),
-      availability: availability_of(listing, today),
+      availability: availability_of(db, listing, today),
       open_offers: offers.ranked.size,
       to_answer: offers.ranked.count(needs_answer)
         + if offers.deal.map(needs_answer) == true { 1 } else { 0 },

@@ -3,55 +3,79 @@
 import time { Date }
 import ../share/calendar { day_text }
 import ../share/moves { Move, MoveKind, Side, Stage }
-import ./state { Listing, Negotiation }
+import ./state { Listing, Negotiation, Parties }
 
 // Whether the latest move is a proposal that can still be accepted.
-pub spec fn stands(listing: Listing, latest: Move, today: Date) -> Bool {
+pub spec fn stands(listing: Listing, parties: Parties, latest: Move, today: Date) -> Bool {
   latest.kind is :propose
     and listing.status is :for_sale
     and latest.edition == listing.edition
+    and not parties.seller.is_disabled
+    and not parties.buyer.is_disabled
+    and latest.times_disabled == (parties.seller.times_disabled, parties.buyer.times_disabled)
     and today <= latest.terms.handover <= listing.advert.departure.last_safe_day
 }
 
 // Whether the newest proposal stands, and so would the buyer's offer, had it not been countered.
-pub spec fn is_on_table(listing: Listing, negotiation: Negotiation, today: Date) -> Bool {
+pub spec fn is_on_table(
+  listing: Listing,
+  parties: Parties,
+  negotiation: Negotiation,
+  today: Date,
+) -> Bool {
   spec made = negotiation.earlier + [negotiation.latest]
-  stands(listing, negotiation.latest, today) and any i in 0..made.size {
-    made[i].by is :buyer and stands(listing, made[i], today) and every later in i + 1..made.size {
-      made[later].kind is :propose and made[later].by is :seller
-    }
+  stands(listing, parties, negotiation.latest, today) and any i in 0..made.size {
+    made[i].by is :buyer
+      and stands(listing, parties, made[i], today)
+      and every later in i + 1..made.size {
+        made[later].kind is :propose and made[later].by is :seller
+      }
   }
 }
 
-pub fn stage(listing: Listing, latest: Move, today: Date) -> Stage {
+pub fn stage(listing: Listing, parties: Parties, latest: Move, today: Date) -> Stage {
   if latest.kind is :accept { return :agreed }
   if latest.kind is :confirm { return :confirmed }
   if latest.kind is :complete { return :completed }
   if listing.status is :promised(_) { return :sold }
-  if not listing.is_on_board(today) { return :off_board }
+  if not parties.are_enabled() { return :disabled }
+  if not listing.is_on_board(parties.seller, today) { return :off_board }
   if latest.kind is not :propose { return :ended }
   if latest.edition != listing.edition { return :outdated }
+  if latest.times_disabled != parties.times_disabled() { return :voided }
   if latest.terms.handover < today { return :expired }
   if latest.terms.handover > listing.advert.departure.last_safe_day { return :too_late }
   if latest.by is :buyer { :offered } else { :countered }
 }
 
 // A counteroffer keeps the buyer's offer in the ranking, but doesn't bring back one that's over.
-pub fn has_live_offer(listing: Listing, negotiation: Negotiation, today: Date) -> Bool {
-  claim result == is_on_table(listing, negotiation, today)
+pub fn has_live_offer(
+  listing: Listing,
+  parties: Parties,
+  negotiation: Negotiation,
+  today: Date,
+) -> Bool {
+  claim result == is_on_table(listing, parties, negotiation, today)
 
   before_counters = negotiation.moves()
       .last_where(move => move.kind is not :propose or move.by is :buyer)
     else panic("a negotiation begins with an offer")
-  stage(listing, before_counters, today) is :offered
-    and stage(listing, negotiation.latest, today).is_open()
+  stage(listing, parties, before_counters, today) is :offered
+    and stage(listing, parties, negotiation.latest, today).is_open()
 }
 
 // Returns why `side` may not follow the latest move with one of this kind, or none if they may.
-pub fn refusal(listing: Listing, latest: Move, side: Side, kind: MoveKind, today: Date) -> Str? {
+pub fn refusal(
+  listing: Listing,
+  parties: Parties,
+  latest: Move,
+  side: Side,
+  kind: MoveKind,
+  today: Date,
+) -> Str? {
   // The store's rules would all hold if nothing could be accepted, so this says exactly what can.
   claim if kind is :accept {
-    (result is none) == (stands(listing, latest, today) and latest.by != side)
+    (result is none) == (stands(listing, parties, latest, today) and latest.by != side)
   }
 
   // Until it's final, either side can call off a deal or, from its day, confirm it once. They can
@@ -71,13 +95,16 @@ pub fn refusal(listing: Listing, latest: Move, side: Side, kind: MoveKind, today
     return "The day of the handover hasn't come yet."
   }
 
-  turn_refusal(kind, stage(listing, latest, today), side, moved_last: latest.by == side)
+  turn_refusal(kind, stage(listing, parties, latest, today), side, moved_last: latest.by == side)
 }
+
+pub const other_is_disabled = "Their account is disabled."
 
 // The first row that matches wins.
 table turn_refusal(kind: MoveKind, current: Stage, side: Side, moved_last: Bool) -> Str? {
   _                                  | :sold                 | _       | _     => "The car has been promised to another buyer."
   _                                  | :off_board            | _       | _     => "The car is no longer on the board."
+  _                                  | :disabled             | _       | _     => other_is_disabled
   _                                  | :completed            | _       | _     => "The car has already been handed over."
   :call_off                          | :agreed or :confirmed | _       | _     => none
   :confirm                           | :agreed               | _       | _     => none
@@ -94,6 +121,7 @@ table turn_refusal(kind: MoveKind, current: Stage, side: Side, moved_last: Bool)
   :withdraw                          | :too_late             | _       | true  => none  // It may yet stand again.
   _                                  | :too_late             | _       | _     => "That handover is now after the last safe day."
   _                                  | :outdated             | _       | _     => "The listing has changed since that offer."
+  _                                  | :voided               | _       | _     => "That offer lapsed when an account was disabled."
   :accept or :decline                | _                     | _       | true  => "You can't answer your own offer."
   :withdraw                          | _                     | _       | false => "You can only withdraw your own offer."
   _                                  | _                     | _       | _     => none

@@ -9,7 +9,9 @@ pub fn move_of(by: Side, kind: MoveKind, day: Int = 10) -> Move {
 }
 
 fn choices(latest: Move, side: Side, today: Int = 1) -> List<MoveKind> {
-  MoveKind.all.filter(kind => refusal(for_sale(), latest, side, kind, march(today)) is none)
+  MoveKind.all.filter(
+    kind => refusal(for_sale(), Parties {}, latest, side, kind, march(today)) is none
+  )
 }
 
 test "a proposal is answered by the other side, and withdrawn by its own" {
@@ -37,11 +39,12 @@ test "either side can call off a deal, until both confirm the handover on its da
 
 test "an offer stands through its handover day, unless the listing moves on" {
   offer = move_of(:buyer, :propose)
-  expect stage(for_sale(), offer, march(10)) is :offered
-  expect stage(for_sale(), offer, march(11)) is :expired
-  expect stage(for_sale(), offer, march(26)) is :off_board
-  expect stage(for_sale(), move_of(:seller, :propose, day: 25), march(1)) is :countered
-  expect stage(for_sale(), move_of(:seller, :propose, day: 26), march(1)) is :too_late
-  expect stage(Listing { ..for_sale(), edition: 2 }, offer, march(1)) is :outdated
-  expect stage(Listing { ..for_sale(), status: :promised("cy") }, offer, march(1)) is :sold
+  expect stage(for_sale(), Parties {}, offer, march(10)) is :offered
+  expect stage(for_sale(), Parties {}, offer, march(11)) is :expired
+  expect stage(for_sale(), Parties {}, offer, march(26)) is :off_board
+  expect stage(for_sale(), Parties {}, move_of(:seller, :propose, day: 25), march(1)) is :countered
+  expect stage(for_sale(), Parties {}, move_of(:seller, :propose, day: 26), march(1)) is :too_late
+  expect stage(Listing { ..for_sale(), edition: 2 }, Parties {}, offer, march(1)) is :outdated
+  expect stage(Listing { ..for_sale(), status: :promised("cy") }, Parties {}, offer, march(1))
+    is :sold
 }

@@ -5,12 +5,14 @@ import server/private_rows { Private }
 import ../share/moves { Message, MessageText, Move, MoveKind, Side }
 import ./access { Seat }
 import ./alerts
+import ./bargaining
 import ./state { State }
 
 const most_messages_a_day = 50
 
 export mutation send(edit db: State, edit tx: Tx, car_id: Text, buyer_id: Text, text: MessageText) {
   seat = access.seat_to_write(db, tx, car_id, buyer_id)
+  if not seat.parties.are_enabled() { fail calls.invalid(bargaining.other_is_disabled) }
   earlier = access.messages(db, seat)
   if earlier.count(it => it.by == seat.side and tx.now - it.at < 24h) >= most_messages_a_day {
     fail calls.invalid(

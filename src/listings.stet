@@ -12,11 +12,12 @@ import ./photos { Photo }
 import ./state { Listing, State, Status }
 
 // Unlike a saved Status, this doesn't say who the buyer is.
-pub type Availability = on_board | paused | overdue | promised | taken_down
+pub type Availability = on_board | paused | overdue | seller_disabled | promised | taken_down
 
-pub fn availability_of(listing: Listing, today: Date) -> Availability {
+pub fn availability_of(db: State, listing: Listing, today: Date) -> Availability {
   match listing.status {
-    :for_sale => if listing.is_on_board(today) { :on_board } else { :overdue }
+    :for_sale if db.standing(listing.seller_id).is_disabled => :seller_disabled
+    :for_sale => if access.is_on_board(db, listing, today) { :on_board } else { :overdue }
     :paused => :paused
     :promised(_) => :promised
     :taken_down => :taken_down
@@ -47,7 +48,7 @@ export query one(user: User, db: State, now: Now, id: Text) -> ShownListing {
     photos: photos.of_car(db, id),
     showing: listing.showing(),
     seller_name: account.name_of(db, listing.seller_id),
-    availability: availability_of(listing, today),
+    availability: availability_of(db, listing, today),
     is_mine,
     may_edit: is_mine and why_locked(listing.status) is none,
     may_take_down: access.is_staff(user) and why_locked(listing.status) is none,
@@ -95,7 +96,7 @@ export mutation update(
   if not advert.is_same_car(listing.advert) {
     lapses.check_warned(db, tx, id, warned_of)
     updated = updated.revised()
-  } else if not listing.is_on_board(today) {
+  } else if not access.is_on_board(db, listing, today) {
     // Nothing is saved when a last safe day ends, so its offers lapse here, before the car is back.
     updated.edition += 1
   }

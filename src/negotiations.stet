@@ -36,6 +36,7 @@ pub data Summary {
   cover: Photo?,
   side: Side,
   other_name: Text,
+  is_other_disabled: Bool,
   stage: Stage,
   latest: Move,
   offer: Terms,
@@ -54,10 +55,12 @@ pub fn summarize(db: State, seat: Seat, today: Date) -> Summary {
   claim result.position.showing
     == Showing { car: result.advert.car, revision: seat.listing.revision }
 
-  claim result.stage.is_open() == bargaining.stands(seat.listing, seat.negotiation.latest, today)
-  claim result.is_offer_live == bargaining.is_on_table(seat.listing, seat.negotiation, today)
+  claim result.stage.is_open()
+    == bargaining.stands(seat.listing, seat.parties, seat.negotiation.latest, today)
+  claim result.is_offer_live
+    == bargaining.is_on_table(seat.listing, seat.parties, seat.negotiation, today)
 
-  Seat { listing, negotiation, side, .. } = seat
+  Seat { listing, negotiation, parties, side, .. } = seat
   (latest, offer) = (negotiation.latest, negotiation.buyers_offer())
   Summary {
     position: position_of(seat),
@@ -65,13 +68,14 @@ pub fn summarize(db: State, seat: Seat, today: Date) -> Summary {
     cover: photos.cover(db, seat.car_id),
     side,
     other_name: account.name_of(db, seat.other_id()),
-    stage: bargaining.stage(listing, latest, today),
+    is_other_disabled: seat.is_other_disabled(),
+    stage: bargaining.stage(listing, parties, latest, today),
     latest,
     offer: offer.terms,
-    is_offer_live: bargaining.has_live_offer(listing, negotiation, today),
+    is_offer_live: bargaining.has_live_offer(listing, parties, negotiation, today),
     has_listing_changed: offer.edition != listing.edition,
     choices: MoveKind.all.filter(
-      kind => bargaining.refusal(listing, latest, side, kind, today) is none
+      kind => bargaining.refusal(listing, parties, latest, side, kind, today) is none
     ),
     today,
   }
@@ -93,7 +97,20 @@ export mutation open(edit db: State, edit tx: Tx, car_id: Text, seen: Seen<Showi
   listing = access.listing_to_buy(db, tx, car_id, today)
   seen.check_unchanged(listing.showing())
   check_handover(listing, terms.handover, today)
-  latest = Move { kind: :propose, by: :buyer, terms, at: tx.now, edition: listing.edition }
+  parties = db.parties(listing, tx.user_id)
+  if not parties.are_enabled() {
+    panic("a disabled account is signed out, and its cars are hidden")
+  }
+
+  latest = Move {
+    kind: :propose,
+    by: :buyer,
+    terms,
+    at: tx.now,
+    edition: listing.edition,
+    times_disabled: parties.times_disabled(),
+  }
+
   db.put_negotiation(car_id, tx.user_id, Negotiation { earlier: [], latest })
   alerts.of_first_offer(edit tx, access.seat_to_write(db, tx, car_id, tx.user_id))
 }
@@ -152,7 +169,7 @@ spec fn may_accept(db: State, user_id: Str, seen: Position, today: Date) -> Bool
   answerer_id = if saved.latest.by is :buyer { listing.seller_id } else { seen.buyer_id }
   user_id == answerer_id
     and seen.buyer_id != listing.seller_id
-    and bargaining.stands(listing, saved.latest, today)
+    and bargaining.stands(listing, db.parties(listing, seen.buyer_id), saved.latest, today)
     and is_as_shown(db, seen.car_id, seen.showing)
     and seen.move_count == saved.earlier.size + 1
     and seen.terms == saved.latest.terms
@@ -169,22 +186,30 @@ fn seat_to_move(db: State, tx: Tx, seen: Seen<Position>, kind: MoveKind) -> Seat
     (last, today) = (result.negotiation.latest, dubai_date(tx.now))
     is_promised = result.listing.status == :promised(result.buyer_id)
     match kind {
-      :accept => bargaining.stands(result.listing, last, today) and last.by != result.side
+      :accept =>
+        bargaining.stands(result.listing, result.parties, last, today) and last.by != result.side
       :call_off => last.kind is :accept | :confirm and is_promised
       :confirm => last.kind is :accept and is_promised and last.terms.handover <= today
       :complete => last.kind is :confirm
         and is_promised
         and last.by != result.side
         and last.terms.handover <= today
-      else =>
-        last.kind is not (:accept | :confirm | :complete) and result.listing.status is :for_sale
+      else => last.kind is not (:accept | :confirm | :complete)
+        and result.listing.status is :for_sale
+        and result.parties.are_enabled()
     }
   }
 
   seat = access.seat_to_write(db, tx, seen.value.car_id, seen.value.buyer_id)
   seen.check_unchanged(position_of(seat), message: moved_on)
-  refusal =
-    bargaining.refusal(seat.listing, seat.negotiation.latest, seat.side, kind, dubai_date(tx.now))
+  refusal = bargaining.refusal(
+    seat.listing,
+    seat.parties,
+    seat.negotiation.latest,
+    seat.side,
+    kind,
+    dubai_date(tx.now),
+  )
   if refusal is some(reason) { fail calls.invalid(reason) }
   seat
 }
@@ -225,14 +250,18 @@ fn add_move(edit db: State, edit tx: Tx, seat: Seat, kind: MoveKind, terms: Term
     db.negotiations.differs_only_at(old db.negotiations, (seat.car_id, seat.buyer_id))
       and db.negotiation(seat.car_id, seat.buyer_id) is some(saved)
       and saved.earlier == seat.negotiation.earlier + [seat.negotiation.latest]
-      and saved.latest
-        == Move { kind, by: seat.side, terms, at: tx.now, edition: seat.listing.edition }
+      and saved.latest == move_from(seat, kind, terms, tx.now)
   }
 
   alerts.of_move(db, edit tx, seat, kind)
-  latest = Move { kind, by: seat.side, terms, at: tx.now, edition: seat.listing.edition }
+  latest = move_from(seat, kind, terms, tx.now)
   db.put_negotiation(seat.car_id, seat.buyer_id, Negotiation {
     earlier: seat.negotiation.moves(),
     latest,
   })
+}
+
+fn move_from(seat: Seat, kind: MoveKind, terms: Terms, at: Moment) -> Move {
+  times_disabled = seat.parties.times_disabled()
+  Move { kind, by: seat.side, terms, at, edition: seat.listing.edition, times_disabled }
 }

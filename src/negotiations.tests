@@ -49,7 +49,9 @@ pub fn Party.propose(self, price: Price, day: Int) {
   @client.send(Server.negotiations.propose(@seen(), terms(price, day)))
 }
 
-pub fn Party.write(self, text: MessageText) { @client.send(Server.chat.send(@car_id, @buyer_id, text)) }
+pub fn Party.write(self, text: MessageText) {
+  @client.send(Server.chat.send(@car_id, @buyer_id, text))
+}
 
 // The call that their screen would make now, which a test can send later.
 pub fn Party.deciding(self, kind: MoveKind) -> ExportCall<()> {

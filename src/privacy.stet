@@ -17,6 +17,7 @@ import ./chat
 import ./lapses
 import ./listings
 import ./negotiations { Position, summarize }
+import ./people
 import ./photos
 import ./ranking { offers_on }
 import ./state { Listing, State }
@@ -43,9 +44,10 @@ pub spec fn listings_look_alike(a: Listing?, b: Listing?, user_id: Str) -> Bool 
 // Other people's negotiations and messages may differ in any way, or be in just one of the States.
 pub spec fn look_alike(a: State, b: State, user_id: Str) -> Bool {
   // A new table won't compile until it's listed here.
-  State { names, listings: cars, photos: files, negotiations: moves, messages } = a
+  State { names, standings, listings: cars, photos: files, negotiations: moves, messages } = a
 
   identical(names, b.names)
+    and identical(standings, b.standings)
     and identical(files, b.photos)
     and (every id: Text {
       listings_look_alike(cars.row(id), b.listings.row(id), user_id)
@@ -124,8 +126,10 @@ fn agree<T, E>(a: State, b: State, ask: fn(State) -> T fails E) -> ProofOnly<Boo
 
 // ## Writes
 
-// Every write to a listing, a photo, a negotiation or a message. Add a case for each new one.
+// Every write to a standing, a listing, a photo, a negotiation or a message. Add a case for each
+// new one.
 pub type Write =
+  | set_standing(id: Text, is_disabled: Bool)
   | add(advert: Advert)
   | update(car_id: Text, change: Edit<Advert>, warned_of: Int)
   | set_paused(car_id: Text, is_paused: Bool)
@@ -193,6 +197,8 @@ pub fn no_write_tells(
 
   both = Pair { a, b, tx, user_id, write }
   match write {
+    :set_standing(id, is_disabled) =>
+      both.agree((db, _) => people.set_standing(edit db, id, is_disabled))
     :add(advert) => both.agree((db, own) => listings.add(edit db, edit own, advert))
     :update(car_id, change, warned_of) =>
       both.agree((db, own) => listings.update(edit db, edit own, car_id, change, warned_of))

@@ -72,7 +72,8 @@ spec fn is_ranking(ranked: [Summary], db: State, user_id: Str, car_id: Str, toda
   if listing.seller_id != user_id { return ranked.size == 0 }
 
   has_every_live_offer = every buyer_id: Text {
-    if db.negotiation(car_id, buyer_id) is some(saved) and is_on_table(listing, saved, today) {
+    if db.negotiation(car_id, buyer_id) is some(saved)
+        and is_on_table(listing, db.parties(listing, buyer_id), saved, today) {
       any it in ranked { it.position.buyer_id == buyer_id }
     }
   }
@@ -85,11 +86,12 @@ spec fn is_ranking(ranked: [Summary], db: State, user_id: Str, car_id: Str, toda
 
 // It has the listing's present figures and the buyer's latest offer, and says if that's live.
 spec fn is_faithful(summary: Summary, db: State, car_id: Str, today: Date) -> Bool {
-  db.listings.row(car_id) is some(listing)
-    and db.negotiation(car_id, summary.position.buyer_id) is some(saved)
+  listing = db.listings.row(car_id) else return false
+  parties = db.parties(listing, summary.position.buyer_id)
+  db.negotiation(car_id, summary.position.buyer_id) is some(saved)
     and identical(summary.advert, listing.advert)
-    and summary.stage.is_open() == stands(listing, saved.latest, today)
-    and summary.is_offer_live == is_on_table(listing, saved, today)
+    and summary.stage.is_open() == stands(listing, parties, saved.latest, today)
+    and summary.is_offer_live == is_on_table(listing, parties, saved, today)
     and saved.is_buyers_latest(summary.offer)
 }
 

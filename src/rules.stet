@@ -2,6 +2,36 @@
 // removed. These deliberately share no code with bargaining.stet, which they're a check on.
 part of state
 
+// ## Accounts
+
+fn counts_disabling(was: Standing, now: Standing) -> Bool {
+  now.times_disabled > was.times_disabled
+    or (now.times_disabled == was.times_disabled and (was.is_disabled or not now.is_disabled))
+}
+
+fn State.parties_to(self, car_id: Str, buyer_id: Str) -> Parties? {
+  listing = try @listings.get(car_id)
+  Parties { seller: @standing(listing.seller_id), buyer: @standing(buyer_id) }
+}
+
+fn neither_is_disabled(parties: Parties) -> Bool {
+  not (parties.seller.is_disabled or parties.buyer.is_disabled)
+}
+
+// A proposal notes both accounts' counts, and is only accepted if they're still the same.
+fn trades_while_enabled(parties: Parties?, before: Negotiation?, after: Negotiation?) -> Bool {
+  move = after?.latest else return true
+  noted = match move.kind {
+    :propose => some(move.times_disabled)
+    :accept => before?.latest.times_disabled
+    else => return true
+  }
+
+  parties is some(both)
+    and neither_is_disabled(both)
+    and noted == (both.seller.times_disabled, both.buyer.times_disabled)
+}
+
 // ## Listings
 
 // All that a buyer can do to a listing is begin or end their own deal, and all that staff can do is
@@ -153,4 +183,43 @@ proof fn editions_never_return(history: [Version]) {
   claim last.edition > first.edition or (last.edition == first.edition and stayed_on_board(history))
 
   if history.size > 1 { editions_never_return(history[..history.size - 1]) }
+}
+
+// ## What the rules about accounts add up to
+
+// `history` runs from the two accounts when a proposal was made to when it's accepted. The
+// `require` lines after the first are the store's rules.
+pub proof fn no_offer_outlives_a_disabling(
+  history: [Parties],
+  before: Negotiation?,
+  made: Negotiation,
+  accepted: Negotiation,
+) {
+  require history.size > 0, made.latest.kind is :propose, accepted.latest.kind is :accept
+  require trades_while_enabled(history[0], before, made)
+  require counts_each_disabling(history)
+  require trades_while_enabled(history[history.size - 1], made, accepted)
+
+  claim every parties in history { neither_is_disabled(parties) }
+
+  counts_never_return(history)
+}
+
+spec fn counts_each_disabling(history: [Parties]) -> Bool {
+  every i in 1..history.size {
+    counts_disabling(history[i - 1].seller, history[i].seller)
+      and counts_disabling(history[i - 1].buyer, history[i].buyer)
+  }
+}
+
+proof fn counts_never_return(history: [Parties]) {
+  require history.size > 0, neither_is_disabled(history[0]), counts_each_disabling(history)
+
+  spec (first, last) = (history[0].times_disabled(), history[history.size - 1].times_disabled())
+  claim last.0 >= first.0 and last.1 >= first.1
+  claim if last == first {
+    every parties in history { neither_is_disabled(parties) }
+  }
+
+  if history.size > 1 { counts_never_return(history[..history.size - 1]) }
 }

@@ -19,6 +19,19 @@ import ./roles { Role }
 pub type UserName = Text
   where not it.is_blank() and it.char_count() <= 100, "Enter a name of up to 100 characters."
 
+// Whether an account is disabled, where queries and proofs can see it. Disabling one changes no
+// listing or negotiation. An offer only stands while neither side's `times_disabled` has moved.
+pub data Standing { is_disabled: Bool = false, times_disabled: Int = 0 }
+
+// The two accounts in a negotiation.
+pub data Parties { seller: Standing = Standing {}, buyer: Standing = Standing {} }
+
+pub fn Parties.are_enabled(self) -> Bool { not @seller.is_disabled and not @buyer.is_disabled }
+
+pub fn Parties.times_disabled(self) -> (Int, Int) {
+  (@seller.times_disabled, @buyer.times_disabled)
+}
+
 // A seller pauses a listing, and staff take one down.
 pub type Status = for_sale | paused | promised(buyer_id: Text) | taken_down
 
@@ -40,8 +53,8 @@ pub fn Listing.revised(self) -> Listing {
   Listing { ..self, edition: @edition + 1, revision: @revision + 1 }
 }
 
-pub fn Listing.is_on_board(self, today: Date) -> Bool {
-  @status is :for_sale and today <= @advert.departure.last_safe_day
+pub fn Listing.is_on_board(self, seller: Standing, today: Date) -> Bool {
+  @status is :for_sale and not seller.is_disabled and today <= @advert.departure.last_safe_day
 }
 
 pub fn Listing.with_status(self, status: Status) -> Listing {
@@ -85,6 +98,7 @@ pub NegotiationIndexes is store.Indexes<(Text, Text), Private<Negotiation>> {
 pub type State {
   // By user id. Show these to others, and not email addresses.
   pub names: store.Table<Text, UserName> = store.Table(),
+  pub standings: store.Table<Text, Standing> = store.Table(),  // of those who were ever disabled
   pub listings: store.Table<Text, Listing, store.InMemory, ListingIndexes> = store.Table(),
   // by the car's id and their own
   pub photos: store.Table<(Text, Text), SavedFile> = store.Table(),
@@ -100,6 +114,12 @@ pub type State {
 }
 
 pub State is store.Tables
+
+pub fn State.standing(self, user_id: Str) -> Standing { @standings.get(user_id) else Standing {} }
+
+pub fn State.parties(self, listing: Listing, buyer_id: Str) -> Parties {
+  Parties { seller: @standing(listing.seller_id), buyer: @standing(buyer_id) }
+}
 
 // What's saved about one buyer and one car. Only claims can call this.
 pub spec fn State.negotiation(self, car_id: Str, buyer_id: Str) -> Negotiation? {
@@ -135,13 +155,26 @@ pub State is saved_state.Stored {
   // This runs after every change, whichever mutation, job or sign-up made it. If a rule is broken,
   // nothing is saved. `stet prove` shows that no change breaks a rule that's `proved`.
   fn rules(before: State, after: State, edit tx: saved_state.Tx) {
-    State { names, listings, photos, negotiations, messages } = after
+    State { names, standings, listings, photos, negotiations, messages } = after
 
     only_own_name = names.all_changes(before.names, (member_id, _, _) => member_id == tx.user_id)
     tx.guard_rule(
       "only staff can set someone else's name",
       only_own_name or tx.role >= Role.staff.rank(),
     )
+
+    follows_members = standings.all_changes(before.standings, (id, _, now) => {
+      now?.is_disabled == tx.members.get(id)?.disabled
+    })
+
+    tx.guard_rule("an account's standing agrees with its sign-in", follows_members)
+
+    all_counted = standings.all_changes(before.standings, (id, _, _) => {
+      counts_disabling(before.standing(id), after.standing(id))
+    })
+
+    kept_counts = tx.keeps_rule("offers lapse if an account is disabled", all_counted)
+    proved require kept_counts
 
     only_own_listings = listings.all_changes(
       before.listings,
@@ -220,6 +253,13 @@ pub State is saved_state.Stored {
     kept_newest = tx.keeps_rule("only the newest proposal can be accepted", only_newest)
     proved require kept_newest
 
+    only_enabled = negotiations.all_changes(before.negotiations, (key, was, now) => {
+      trades_while_enabled(before.parties_to(key.0, key.1), inside(was), inside(now))
+    })
+
+    kept_enabled = tx.keeps_rule("a disabled account's offers have lapsed", only_enabled)
+    proved require kept_enabled
+
     deals_end_properly = negotiations.all_changes(before.negotiations, (_, was, now) => {
       sees_deal_through(dubai_date(tx.now), inside(was), inside(now))
     })
@@ -242,6 +282,13 @@ pub State is saved_state.Stored {
     kept_messages =
       tx.keeps_rule("a message is in its sender's name, and is never changed", only_own_messages)
     proved require kept_messages
+
+    only_to_enabled = messages.all_changes(before.messages, (key, _, _) => {
+      before.parties_to(key.0, key.1) is some(parties) and neither_is_disabled(parties)
+    })
+
+    kept_silence = tx.keeps_rule("nobody writes to a disabled account", only_to_enabled)
+    proved require kept_silence
   }
 
   // A listing names one buyer, and these two rules make that the only one who has a deal on it.

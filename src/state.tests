@@ -269,6 +269,47 @@ test "a buyer who calls off a deal can only put the car back on sale" {
   }) == "only its seller can change a listing"
 }
 
+// Has someone's account disabled for the first time, and perhaps enabled again.
+fn with_disabled(user_id: Str, is_disabled: Bool) -> State {
+  var db = haggling()
+  db.standings.put(user_id, Standing { is_disabled, times_disabled: 1 })
+  db
+}
+
+test "an account's standing agrees with its sign-in" {
+  expect broken_by("sam", role: :staff, db => db.standings.put("bo", Standing {
+    is_disabled: true,
+    times_disabled: 1,
+  })) == "an account's standing agrees with its sign-in"
+}
+
+test "a disabling is counted, and never forgotten" {
+  (once, back) = (Standing { is_disabled: true, times_disabled: 1 }, Standing { times_disabled: 1 })
+  expect counts_disabling(Standing {}, once) and counts_disabling(once, back)
+  expect not counts_disabling(back, once) and not counts_disabling(each(once, back), Standing {})
+}
+
+test "a disabled account's offers have lapsed, even once it's enabled" {
+  rule = "a disabled account's offers have lapsed"
+  (user_id, counts) = each(("ann", (1, 0)), ("cy", (0, 1)))
+  (disabled, enabled) = (with_disabled(user_id, true), with_disabled(user_id, false))
+  (stale, acceptance) = (move_of(:seller, :propose), move_of(:seller, :accept))
+  fresh = Move { ..stale, times_disabled: counts }
+  expect broken_by("ann", each(disabled, enabled), db => force_deal(edit db, "cy", acceptance))
+    == rule
+  expect broken_by("ann", disabled, db => force_move(edit db, "cy", fresh)) == rule
+  expect broken_by("ann", enabled, db => force_move(edit db, "cy", stale)) == rule
+  expect broken_by("ann", enabled, db => force_move(edit db, "cy", fresh)) is none
+}
+
+test "nobody writes to a disabled account" {
+  (user_id, side, other_id) = each(("ann", Side.seller, "bo"), ("bo", Side.buyer, "ann"))
+  expect broken_by(user_id, with_disabled(other_id, true), db => force_message(edit db, side))
+    == "nobody writes to a disabled account"
+  expect broken_by(user_id, with_disabled(other_id, false), db => force_message(edit db, side))
+    is none
+}
+
 fn force_message(edit db: State, by: Side) {
   db.messages.put(("car", "bo", 0), Private("bo", Message { by, text: "Hi", at: Moment.epoch() }))
 }

@@ -17,23 +17,27 @@ pub view Conversation(thread: Thread) {
     >
       for i, entry in thread.entries key i { <Bubble entry={entry} summary={thread.summary}/> }
     </ol>
-    <form
-      class="composer"
-      on.submit={
-        await Server.chat.send(@position.car_id, @position.buyer_id, form)
-        form.reset()
-      }
-    >
-      <div>
-        <textarea
-          name="text"
-          aria-label="Message"
-          placeholder="Write a message"
-          required
-        ></textarea>
-      </div>
-      <button>"Send"</button>
-    </form>
+    if thread.summary.is_other_disabled {
+      <p class="muted">"You can't write to an account that's disabled."</p>
+    } else {
+      <form
+        class="composer"
+        on.submit={
+          await Server.chat.send(@position.car_id, @position.buyer_id, form)
+          form.reset()
+        }
+      >
+        <div>
+          <textarea
+            name="text"
+            aria-label="Message"
+            placeholder="Write a message"
+            required
+          ></textarea>
+        </div>
+        <button>"Send"</button>
+      </form>
+    }
   </div>
 }
 

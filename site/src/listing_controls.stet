@@ -7,11 +7,12 @@ import ../../src/lapses
 import ../../src/listings { Availability, ShownListing }
 
 pub table availability_text(availability: Availability) -> Str {
-  :on_board   => "On the board"
-  :paused     => "Off the board"
-  :overdue    => "Off the board, since its last safe day has passed"
-  :promised   => "Promised to a buyer"
-  :taken_down => "Taken down by staff"
+  :on_board        => "On the board"
+  :paused          => "Off the board"
+  :overdue         => "Off the board, since its last safe day has passed"
+  :seller_disabled => "Off the board, since its seller's account is disabled"
+  :promised        => "Promised to a buyer"
+  :taken_down      => "Taken down by staff"
 }
 
 pub view ListingControls(listing: ShownListing) {

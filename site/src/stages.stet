@@ -8,13 +8,14 @@ table badge(stage: Stage, moved_last: Bool) -> (Literal, Literal) {
   :countered             | true  => ("You countered", "primary")
   :expired               | _     => ("Day passed", "")
   :too_late              | _     => ("Too late", "")
-  :outdated              | _     => ("Lapsed", "")
+  :outdated or :voided   | _     => ("Lapsed", "")
   :ended                 | _     => ("Ended", "")
   :agreed                | _     => ("Agreed", "success")
   :confirmed             | false => ("Your turn", "warning")
   :confirmed             | true  => ("You confirmed", "success")
   :completed             | _     => ("Handed over", "success")
   :sold                  | _     => ("Sold to another", "")
+  :disabled              | _     => ("Account disabled", "")
   :off_board             | _     => ("Off the board", "")
 }
 
@@ -25,6 +26,11 @@ pub view StageBadge(summary: Summary) {
 }
 
 pub fn explain(summary: Summary) -> Text {
+  news = if summary.is_other_disabled { "{summary.other_name}'s account is disabled. " } else { "" }
+  "{news}{explain_stage(summary)}"
+}
+
+fn explain_stage(summary: Summary) -> Text {
   other = summary.other_name
   moved_last = summary.latest.by == summary.side
   match summary.stage {
@@ -37,13 +43,17 @@ pub fn explain(summary: Summary) -> Text {
     :too_late => "The last safe day has moved to before this handover, so it can't be accepted."
     :outdated =>
       "The car's details changed or it left the board after this was sent, so it has lapsed."
+    :voided => "One of your accounts was disabled after this was sent, so it has lapsed."
     :ended => "{if moved_last { "You" } else { other }} ended this negotiation."
+    :agreed if summary.is_other_disabled =>
+      "The deal stays unless you call it off. You both have still to confirm the handover."
     :agreed => "It's a deal. Arrange the inspection, the payment and the transfer with {other}. You both have still to confirm the handover, on or after its day."
     :confirmed if moved_last => "Waiting for {other} to confirm the handover."
     :confirmed => "Waiting for you to confirm the handover, as {other} has."
     :completed => "The car has been handed over."
     :sold => "The car has been promised to another buyer."
     :off_board => "The car is no longer on the board."
+    :disabled => "Any offer here has lapsed, and you can't send another."
   }
 }
 
