@@ -3,7 +3,6 @@
 ## Open questions
 The brief leaves these open. Each says what the app does today. They can hurt someone, so they need an answer before a release.
 
-- **Should an account have a limit across all cars?** It has none. One account can make an offer on every car, which mails each seller, and then store 200 KB of messages a day in each negotiation, for good. On 2,000 cars that's 400 MB of the server's memory a day. A limit would also stop a busy dealer, and one network address can open 600 accounts an hour.
 
 ## Rules that always hold
 ### Who may see and do what
@@ -56,3 +55,4 @@ The brief leaves these open. Each says what the app does today. They can hurt so
 - A search has up to 100 characters. The page ignores any more that are in its address.
 - A photo is a JPEG or a PNG of up to 1,440 pixels each way. The page turns any picture that the browser can read into one.
 - An account can list 25 cars, with 6 photos each and 60 MB or 120 photos in all. In one negotiation, each side can send 20 offers and 50 messages a day.
+- In any 24 hours an account can send 100 offers and counteroffers, and 300 messages, over all cars together. A refusal names the limit, saves nothing, mails nobody and doesn't count. Nor does what was sent before this limit was released. Accepting, declining, withdrawing, calling off and confirming are never limited.

@@ -10,7 +10,7 @@ import ../share/cars { Advert }
 import ../share/moves { Message, Side }
 import ./privacy { is_stranger, look_alike }
 import ./roles { Role }
-import ./state { Listing, Negotiation, Parties, State }
+import ./state { Listing, Negotiation, Parties, Sends, State }
 
 pub fn is_staff(user: User) -> Bool { user.role >= Role.staff.rank() }
 
@@ -162,6 +162,11 @@ fn find_seat(db: State, user_id: Str, car_id: Str, buyer_id: Str) -> Seat? {
 
 pub fn messages(db: State, own: Seat) -> List<Message> {
   message_rows(db, own.car_id, own.buyer_id).filter_map(row => copy row.1.read(own.reader))
+}
+
+pub fn own_sends(db: State, tx: Tx) -> Sends {
+  stored = db.sends.get(tx.user_id) else return Sends {}
+  stored.read(private_rows.read_as(tx.user_id)) else Sends {}
 }
 
 // ## Walks

@@ -1,10 +1,12 @@
 // How much one account may send in a day, over all cars together.
 import calls { Seen }
 import random
+import tasks
 import server/backend
 import server/saved_state
-import server/scenarios { TestClient }
+import server/scenarios { TestClient, checkpoint, kill, start, stored_rows, wait }
 import ../share/calendar { march }
+import ../share/moves { MoveKind }
 import ../share/pricing { terms }
 import ./account { joined }
 import ./chat
@@ -39,6 +41,53 @@ test "one account can't fill every negotiation with messages" with scenarios {
     }
 
     expect talks[6].write("Hello?") fails e and e.message.contains("300 messages")
+  })
+}
+
+test "the limit on offers stops nothing else, mails nobody, and ends after 24 hours"
+    with scenarios {
+  set_time_limit(2m)
+  play(() => {
+    (cars, bo) = (list_cars(101), joined("bo"))
+    talks = cars[..99].map(((_, car)) => offer(bo, car, 90_000, 25))
+    talks[1].seen_by(cars[1].0).propose(91_000, 25)
+    talks[0].propose(90_500, 25)
+    wait(1m)
+    kill()
+    start([])
+
+    (since, rows) = (checkpoint(), stored_rows("sends") + stored_rows("negotiations"))
+    refusal =
+      "One account can send up to 100 offers and counteroffers in 24 hours. Try again later."
+    expect offer(bo, cars[99].1, 90_000, 25) fails e and e.message == refusal
+    expect talks[1].propose(90_500, 25) fails e and e.message == refusal
+    wait(1m)
+    expect since.outgoing_calls("MAIL").is_empty()
+    expect stored_rows("sends") + stored_rows("negotiations") == rows
+
+    for kind in [MoveKind.accept, MoveKind.call_off] { talks[1].decide(kind) }
+    talks[2].decide(:withdraw)
+    talks[3].write("Any news?")
+    _ = offer(joined("cy"), cars[99].1, 90_000, 25)
+    wait(24h - 3m)
+    expect offer(bo, cars[99].1, 90_000, 25) fails e and e.message == refusal
+    wait(2m)
+    _ = offer(bo, cars[99].1, 90_000, 25)
+  })
+}
+
+test "of three offers that are sent at once, only as many are saved as the limit has room for"
+    with scenarios {
+  set_time_limit(2m)
+  play(() => {
+    (cars, bo) = (list_cars(8), joined("bo"))
+    talks = cars[..5].map(((_, car)) => offer(bo, car, 90_000, 25))
+    for i in 5..99 { talks[i % 5].propose(90_000, 25) }
+    racing = cars[5..].map(
+      ((_, car)) => bo.new_call(Server.negotiations.open(car, as_listed(), terms(90_000, 25)))
+    )
+    replies = tasks.map_index(3, i => racing[i].send())
+    expect replies.map(reply => reply.status()).sorted() == [200, 400, 400]
   })
 }
 

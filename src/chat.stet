@@ -5,6 +5,7 @@ import server/private_rows { Private }
 import ../share/moves { Message, MessageText, Move, MoveKind, Side }
 import ./access { Seat }
 import ./alerts
+import ./allowance
 import ./bargaining
 import ./state { State }
 
@@ -20,6 +21,7 @@ export mutation send(edit db: State, edit tx: Tx, car_id: Text, buyer_id: Text, 
     )
   }
 
+  allowance.spend_message(edit db, tx)
   alerts.of_message(db, edit tx, seat)
   message = Message { by: seat.side, text, at: tx.now }
   db.messages.insert((car_id, buyer_id, earlier.size), Private(buyer_id, message))

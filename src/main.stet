@@ -19,9 +19,10 @@ import ./privacy
 import ./routes
 import ./state { database }
 
-// Nothing else can look inside a saved negotiation or message.
+// Nothing else can look inside a saved negotiation or message, or see when they were sent.
 claim never uses private_rows.read_as except [
   access.find_seat,
+  access.own_sends,
   state.State.rules,
   state.State.invariants,
 ]

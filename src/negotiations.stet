@@ -9,6 +9,7 @@ import ../share/pricing { Terms }
 import ./access { Seat }
 import ./account
 import ./alerts
+import ./allowance
 import ./bargaining
 import ./chat { Entry }
 import ./photos { Photo }
@@ -97,6 +98,7 @@ export mutation open(edit db: State, edit tx: Tx, car_id: Text, seen: Seen<Showi
   listing = access.listing_to_buy(db, tx, car_id, today)
   seen.check_unchanged(listing.showing())
   check_handover(listing, terms.handover, today)
+  allowance.spend_offer(edit db, tx)
   parties = db.parties(listing, tx.user_id)
   if not parties.are_enabled() {
     panic("a disabled account is signed out, and its cars are hidden")
@@ -124,6 +126,7 @@ export mutation propose(edit db: State, edit tx: Tx, seen: Seen<Position>, terms
   check_handover(seat.listing, terms.handover, today)
   if seat.side is :seller { check_counter(seat, terms.handover, today) }
   check_not_flooding(seat, tx.now)
+  allowance.spend_offer(edit db, tx)
   add_move(edit db, edit tx, seat, :propose, terms)
 }
 

@@ -41,13 +41,15 @@ pub spec fn listings_look_alike(a: Listing?, b: Listing?, user_id: Str) -> Bool 
     and identical(Listing { ..first, status: second.status }, second)
 }
 
-// Other people's negotiations and messages may differ in any way, or be in just one of the States.
+// Other people's negotiations, messages and sends may differ in any way, or be in just one State.
 pub spec fn look_alike(a: State, b: State, user_id: Str) -> Bool {
   // A new table won't compile until it's listed here.
-  State { names, standings, listings: cars, photos: files, negotiations: moves, messages } = a
+  State { names, standings, listings: cars, photos: files, negotiations: moves, messages, sends } =
+    a
 
   identical(names, b.names)
     and identical(standings, b.standings)
+    and identical(sends.row(user_id), b.sends.row(user_id))
     and identical(files, b.photos)
     and (every id: Text {
       listings_look_alike(cars.row(id), b.listings.row(id), user_id)
@@ -159,7 +161,8 @@ spec fn Write.is_hidden(self, db: State, writer_id: Text, user_id: Str) -> Bool 
 }
 
 // Whether the write is someone else's, and can be refused for a count that differs in the two
-// States. That's a count of the writer's own offers, and only the writer gets the refusal.
+// States. That's a count of what the writer has sent or been offered, and only the writer gets the
+// refusal.
 spec fn Write.counts_differ(self, a: State, b: State, tx: Tx, user_id: Str) -> Bool {
   if tx.user_id == user_id { return false }
   today = dubai_date(tx.now)
@@ -169,6 +172,8 @@ spec fn Write.counts_differ(self, a: State, b: State, tx: Tx, user_id: Str) -> B
     ) returns x and lapses.at_stake(b, tx.user_id, car_id, today) returns y {
       x != y
     }
+    :open(_, _, _) | :propose(_, _) | :send(_, _, _) =>
+      not identical(a.sends.row(tx.user_id), b.sends.row(tx.user_id))
     else => false
   }
 }

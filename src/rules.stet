@@ -32,6 +32,16 @@ fn trades_while_enabled(parties: Parties?, before: Negotiation?, after: Negotiat
     and noted == (both.seller.times_disabled, both.buyer.times_disabled)
 }
 
+fn State.sends_of(self, user_id: Str) -> Sends {
+  stored = @sends.get(user_id) else return Sends {}
+  stored.read(private_rows.read_as(user_id)) else Sends {}
+}
+
+// Whether one more is noted, within the limit, and none from the last 24 hours is forgotten.
+fn adds_send(before: [Moment], after: [Moment], now: Moment, most: Int) -> Bool {
+  after == before.filter(at => now - at < 24h) + [now] and after.size <= most
+}
+
 // ## Listings
 
 // All that a buyer can do to a listing is begin or end their own deal, and all that staff can do is

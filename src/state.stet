@@ -95,6 +95,9 @@ pub NegotiationIndexes is store.Indexes<(Text, Text), Private<Negotiation>> {
   fn add_keys(edit self, key: (Text, Text), _row: Private<Negotiation>) { @buyer.add(key.1) }
 }
 
+// When an account sent each offer and message that may still count against its limits.
+pub data Sends { offers: List<Moment> = [], messages: List<Moment> = [] }
+
 pub type State {
   // By user id. Show these to others, and not email addresses.
   pub names: store.Table<Text, UserName> = store.Table(),
@@ -111,6 +114,9 @@ pub type State {
 
   // By the negotiation's key, and then in the order that they were sent.
   pub messages: store.Table<(Text, Text, Int), Private<Message>> = store.Table(),
+
+  // By the sender's id. These are private too, since they show that someone is negotiating.
+  pub sends: store.Table<Text, Private<Sends>> = store.Table(),
 }
 
 pub State is store.Tables
@@ -155,7 +161,7 @@ pub State is saved_state.Stored {
   // This runs after every change, whichever mutation, job or sign-up made it. If a rule is broken,
   // nothing is saved. `stet prove` shows that no change breaks a rule that's `proved`.
   fn rules(before: State, after: State, edit tx: saved_state.Tx) {
-    State { names, standings, listings, photos, negotiations, messages } = after
+    State { names, standings, listings, photos, negotiations, messages, sends } = after
 
     only_own_name = names.all_changes(before.names, (member_id, _, _) => member_id == tx.user_id)
     tx.guard_rule(
@@ -289,6 +295,25 @@ pub State is saved_state.Stored {
 
     kept_silence = tx.keeps_rule("nobody writes to a disabled account", only_to_enabled)
     proved require kept_silence
+
+    (had_sent, has_sent) = (before.sends_of(tx.user_id), after.sends_of(tx.user_id))
+    is_offer_counted = adds_send(had_sent.offers, has_sent.offers, tx.now, most: 100)
+    is_message_counted = adds_send(had_sent.messages, has_sent.messages, tx.now, most: 300)
+    all_are_counted = negotiations.all_changes(before.negotiations, (_, _, now) => {
+      inside(now)?.latest.kind != :propose or is_offer_counted
+    }) and messages.all_changes(before.messages, (_, _, _) => is_message_counted)
+
+    kept_limits = tx.keeps_rule("what's sent counts against its sender's limit", all_are_counted)
+    proved require kept_limits
+
+    counts_stay = sends.all_changes(before.sends, (id, _, _) => {
+      id == tx.user_id
+        and (has_sent.offers == had_sent.offers or is_offer_counted)
+        and (has_sent.messages == had_sent.messages or is_message_counted)
+    })
+
+    kept_sends = tx.keeps_rule("an account's sends are only added to, and by itself", counts_stay)
+    proved require kept_sends
   }
 
   // A listing names one buyer, and these two rules make that the only one who has a deal on it.

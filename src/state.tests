@@ -24,6 +24,21 @@ fn promised_to_bo() -> State {
 fn force_move(edit db: State, buyer_id: Str, latest: Move) {
   earlier = inside(db.negotiations.get(("car", buyer_id)))?.moves() else []
   db.put_negotiation("car", buyer_id, Negotiation { earlier, latest })
+  if latest.kind is :propose {
+    edit_sends(
+      edit db,
+      if latest.by is :buyer { buyer_id } else { "ann" },
+      it => it.offers.push(test_time()),
+    )
+  }
+}
+
+fn test_time() -> Moment { march(2).start_of_day() }
+
+fn edit_sends(edit db: State, user_id: Str, change: fn(edit Sends)) {
+  var sent = db.sends_of(user_id)
+  change(edit sent)
+  db.sends.put(user_id, Private(user_id, sent))
 }
 
 fn force_deal(edit db: State, buyer_id: Str, acceptance: Move) {
@@ -44,7 +59,7 @@ fn broken_by(
   role: Role = :member,
   make_edit: fn(edit State),
 ) -> Text? {
-  var after = copy before, tx = saved_state.fake_tx(user_id, march(2).start_of_day(), role.rank())
+  var after = copy before, tx = saved_state.fake_tx(user_id, test_time(), role.rank())
   make_edit(edit after)
   saved_state.run_rules(before, after, edit tx)
   tx.broken_rule.map(rule => "{rule.text()}")
@@ -312,6 +327,7 @@ test "nobody writes to a disabled account" {
 
 fn force_message(edit db: State, by: Side) {
   db.messages.put(("car", "bo", 0), Private("bo", Message { by, text: "Hi", at: Moment.epoch() }))
+  edit_sends(edit db, if by is :buyer { "bo" } else { "ann" }, it => it.messages.push(test_time()))
 }
 
 test "a message is in its sender's name, and is never changed" {
@@ -321,4 +337,41 @@ test "a message is in its sender's name, and is never changed" {
   var said = haggling()
   force_message(edit said, :buyer)
   expect broken_by("ann", said, db => force_message(edit db, :seller)) is not none
+}
+
+test "what's sent counts against its sender's limit" {
+  rule = "what's sent counts against its sender's limit"
+  is_offer = each(true, false)
+  var nearly = haggling()
+  edit_sends(edit nearly, "bo", it => {
+    it = Sends { offers: List.filled(99, test_time()), messages: List.filled(299, test_time()) }
+  })
+
+  expect broken_by("bo", nearly, db => force_send(edit db, is_offer)) is none
+  expect broken_by("bo", nearly, db => {
+    force_send(edit db, is_offer)
+    edit_sends(edit db, "bo", it => { it = nearly.sends_of("bo") })
+  }) == rule
+
+  var spent = haggling()
+  edit_sends(edit spent, "bo", it => {
+    it = Sends { offers: List.filled(100, test_time()), messages: List.filled(300, test_time()) }
+  })
+
+  expect broken_by("bo", spent, db => force_send(edit db, is_offer)) == rule
+}
+
+fn force_send(edit db: State, is_offer: Bool) {
+  if is_offer {
+    force_move(edit db, "bo", move_of(:buyer, :propose))
+  } else {
+    force_message(edit db, :buyer)
+  }
+}
+
+test "an account's sends are only added to, and by itself" {
+  rule = "an account's sends are only added to, and by itself"
+  expect broken_by("bo", db => db.sends.remove("bo")) == rule
+  expect broken_by("ann", db => edit_sends(edit db, "bo", it => it.offers.push(test_time())))
+    == rule
 }
