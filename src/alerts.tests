@@ -35,3 +35,21 @@ test "each side is mailed about the other's actions, once for a run, and always 
     ]
   })
 }
+
+test "a counteroffer that follows a decline is mailed, and one that replaces it isn't"
+    with scenarios {
+  play(() => {
+    ((ann, car), since) = (anns_prado(), checkpoint())
+    seller = bidder("bo", car, 92_000, 5).seen_by(ann)
+    seller.decide(:decline)
+    wait(2m)
+    seller.write("On second thought…")
+    wait(2m)
+    for price in [93_000, 92_500] {
+      seller.propose(price, 20)
+      wait(1m)
+    }
+
+    expect alerts_to("bo", car, since) == ["Your offer was declined.", "You have a counteroffer."]
+  })
+}
