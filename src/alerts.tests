@@ -1,6 +1,6 @@
-import server/scenarios { Checkpoint, checkpoint, wait }
+import server/scenarios { Checkpoint, TestClient, checkpoint, move_clock, wait }
 import ./main { play }
-import ./negotiations { anns_prado, bidder }
+import ./negotiations { Party, anns_prado, bidder }
 
 // The first line of each mail to someone that has this link.
 pub fn alerts_to(name: Str, link: Str, since: Checkpoint) -> List<Text> {
@@ -52,4 +52,30 @@ test "a counteroffer that follows a decline is mailed, and one that replaces it 
 
     expect alerts_to("bo", car, since) == ["Your offer was declined.", "You have a counteroffer."]
   })
+}
+
+// A message, and how long it comes after the last thing.
+data Remark { by: Side, minutes_later: u8 }
+
+test "a buyer's last mail is the counteroffer, whatever is said after the decline" (
+  before: [Remark; 2],
+  between: [Remark?; 3],
+  minutes_later: u8,
+) with scenarios {
+  play(() => {
+    ((ann, car), since) = (anns_prado(), checkpoint())
+    bo = bidder("bo", car, 92_000, 5)
+    for remark in before { say(bo, ann, remark) }
+    bo.seen_by(ann).decide(:decline)
+    for remark in between.filter_map(it => it) { say(bo, ann, remark) }
+    move_clock(1m * Int(minutes_later % 70))
+    bo.seen_by(ann).propose(93_000, 20)
+    wait(1m)
+    expect alerts_to("bo", car, since).last() == "You have a counteroffer."
+  })
+}
+
+fn say(buyer: Party, seller: TestClient, remark: Remark) {
+  move_clock(1m * Int(remark.minutes_later % 70))
+  (if remark.by is :buyer { copy buyer } else { buyer.seen_by(seller) }).write("Hello")
 }
