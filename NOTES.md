@@ -51,7 +51,7 @@ The brief leaves these open. Each says what the app does today. They can hurt so
 - Before such a change, or a pause, the seller is told how many offers will lapse, and can back out. A negotiation counts once, if its newest offer or counteroffer is open or is only too late. An edit or a removal is refused if more would lapse than they were told of.
 - Both sides see who has still to confirm a handover, and the first confirmation counts as waiting for the other's answer. Someone whose screen didn't yet show it has to press again, since theirs would now be final.
 - The other side of a disabled account's deal can still confirm the handover, which is final if that account had confirmed it. Staff can't open a disabled seller's cars, so they take one down before disabling, or after enabling.
-- Each side is mailed a link when the other acts. Someone who acts again within an hour, unanswered, causes no more mail, unless they accept or call off a deal, or are the first to confirm its handover. So a counteroffer that closely follows a decline isn't mailed.
+- Each side is mailed a link when the other acts. Someone who acts again within an hour, unanswered, causes no more mail, unless they accept or call off a deal, are the first to confirm its handover, or counter an offer that they've declined.
 - A search has up to 100 characters. The page ignores any more that are in its address.
 - A photo is a JPEG or a PNG of up to 1,440 pixels each way. The page turns any picture that the browser can read into one.
 - An account can list 25 cars, with 6 photos each and 60 MB or 120 photos in all. In one negotiation, each side can send 20 offers and 50 messages a day.
