@@ -130,6 +130,22 @@ pub proof fn same_seats_as_buyer(a: State, b: State, user: User) {
   }
 }
 
+pub proof fn same_seat_to_write(
+  a: State,
+  b: State,
+  tx: Tx,
+  user_id: Str,
+  car_id: Str,
+  buyer_id: Str,
+) {
+  require look_alike(a, b, user_id)
+  require tx.user_id == user_id or not is_stranger(a, user_id, car_id, buyer_id)
+
+  spec (x, y) =
+    (find_seat(a, tx.user_id, car_id, buyer_id), find_seat(b, tx.user_id, car_id, buyer_id))
+  claim identical(x, y) or (x is some(p) and y is some(q) and p.is_like(q) and buyer_id == user_id)
+}
+
 proof fn filter_map_alike(
   keys: [(Text, Text)],
   f: fn((Text, Text)) -> Seat?,

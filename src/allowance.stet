@@ -8,7 +8,7 @@ import ./state { State }
 const most_offers = 100
 const most_messages = 300
 
-// A counteroffer counts as an offer. If the mutation fails later, the count isn't saved either.
+// A counteroffer counts as an offer. A refusal undoes the whole mutation, including its mail.
 pub fn spend_offer(edit db: State, tx: Tx) {
   var sent = access.own_sends(db, tx)
   sent.offers = with_another(sent.offers, tx.now, most_offers, "offers and counteroffers")

@@ -126,8 +126,8 @@ export mutation propose(edit db: State, edit tx: Tx, seen: Seen<Position>, terms
   check_handover(seat.listing, terms.handover, today)
   if seat.side is :seller { check_counter(seat, terms.handover, today) }
   check_not_flooding(seat, tx.now)
-  allowance.spend_offer(edit db, tx)
   add_move(edit db, edit tx, seat, :propose, terms)
+  allowance.spend_offer(edit db, tx)
 }
 
 // Makes any other move, which is about the terms that were proposed last.

@@ -93,10 +93,7 @@ pub fn no_query_tells(a: State, b: State, user: User, now: Now, query: Query) ->
     :one(car_id) => agree(a, b, db => listings.one(user, db, now, car_id))
     :advert_to_edit(car_id) => agree(a, b, db => listings.advert_to_edit(user, db, car_id))
     :photo(car_id, id) => agree(a, b, db => photos.file_for(user, db, today, car_id, id))
-    :thread(car_id, buyer_id) => {
-      proof access.same_messages(a, b, user.id, car_id, buyer_id)
-      agree(a, b, db => negotiations.thread(user, db, now, car_id, buyer_id))
-    }
+    :thread(car_id, buyer_id) => no_thread_tells(a, b, user, now, car_id, buyer_id)
     :for_car(car_id) => {
       proof same_offers(a, b, user, car_id, today)
       agree(a, b, db => ranking.for_car(user, db, now, car_id))
@@ -119,6 +116,23 @@ pub fn no_query_tells(a: State, b: State, user: User, now: Now, query: Query) ->
       agree(a, b, db => activity.waiting(user, db, now))
     }
   }
+}
+
+// This case, and those for moves below, are too large to prove along with the rest.
+fn no_thread_tells(
+  a: State,
+  b: State,
+  user: User,
+  now: Now,
+  car_id: Text,
+  buyer_id: Text,
+) -> ProofOnly<Bool> fails nothing {
+  proved require look_alike(a, b, user.id)
+  claim result
+
+  proof access.same_messages(a, b, user.id, car_id, buyer_id)
+  proof same_summary(a, b, user, car_id, buyer_id, dubai_date(now))
+  agree(a, b, db => negotiations.thread(user, db, now, car_id, buyer_id))
 }
 
 fn agree<T, E>(a: State, b: State, ask: fn(State) -> T fails E) -> ProofOnly<Bool> {
@@ -214,15 +228,73 @@ pub fn no_write_tells(
       both.agree((db, own) => photos.attach(edit db, edit own, car_id, file))
     :remove_photo(car_id, id, warned_of) =>
       both.agree((db, own) => photos.remove(edit db, edit own, car_id, id, warned_of))
-    :open(car_id, seen, terms) =>
-      both.agree((db, own) => negotiations.open(edit db, edit own, car_id, seen, terms))
-    :propose(seen, terms) =>
-      both.agree((db, own) => negotiations.propose(edit db, edit own, seen, terms))
-    :decide(seen, kind) =>
-      both.agree((db, own) => negotiations.decide(edit db, edit own, seen, kind))
+    :open(car_id, seen, terms) => no_opening_tells(a, b, tx, user_id, car_id, seen, terms)
+    :propose(seen, terms) => no_proposal_tells(a, b, tx, user_id, seen, terms)
+    :decide(seen, kind) => no_decision_tells(a, b, tx, user_id, seen, kind)
     :send(car_id, buyer_id, text) =>
       both.agree((db, own) => chat.send(edit db, edit own, car_id, buyer_id, text))
   }
+}
+
+fn no_opening_tells(
+  a: State,
+  b: State,
+  tx: Tx,
+  user_id: Str,
+  car_id: Text,
+  seen: Seen<Showing>,
+  terms: Terms,
+) -> ProofOnly<Bool> fails nothing {
+  proved require look_alike(a, b, user_id)
+  proved require tx.user_id == user_id or not is_stranger(a, user_id, car_id, tx.user_id)
+  claim result
+
+  write = Write.open(car_id, seen, terms)
+  Pair { a, b, tx, user_id, write }.agree(
+    (db, own) => negotiations.open(edit db, edit own, car_id, seen, terms)
+  )
+}
+
+fn no_proposal_tells(
+  a: State,
+  b: State,
+  tx: Tx,
+  user_id: Str,
+  seen: Seen<Position>,
+  terms: Terms,
+) -> ProofOnly<Bool> fails nothing {
+  proved require look_alike(a, b, user_id)
+  proved require tx.user_id == user_id
+    or not is_stranger(a, user_id, seen.value.car_id, seen.value.buyer_id)
+  claim result
+
+  proof same_entries(a, b, tx, user_id, seen.value.car_id, seen.value.buyer_id)
+  proof access.same_seat_to_write(a, b, tx, user_id, seen.value.car_id, seen.value.buyer_id)
+  write = Write.propose(seen, terms)
+  Pair { a, b, tx, user_id, write }.agree(
+    (db, own) => negotiations.propose(edit db, edit own, seen, terms)
+  )
+}
+
+fn no_decision_tells(
+  a: State,
+  b: State,
+  tx: Tx,
+  user_id: Str,
+  seen: Seen<Position>,
+  kind: MoveKind,
+) -> ProofOnly<Bool> fails nothing {
+  proved require look_alike(a, b, user_id)
+  proved require tx.user_id == user_id
+    or not is_stranger(a, user_id, seen.value.car_id, seen.value.buyer_id)
+  claim result
+
+  proof same_entries(a, b, tx, user_id, seen.value.car_id, seen.value.buyer_id)
+  proof access.same_seat_to_write(a, b, tx, user_id, seen.value.car_id, seen.value.buyer_id)
+  write = Write.decide(seen, kind)
+  Pair { a, b, tx, user_id, write }.agree(
+    (db, own) => negotiations.decide(edit db, edit own, seen, kind)
+  )
 }
 
 type Pair { a: read State, b: read State, tx: read Tx, user_id: Str, write: read Write }
@@ -378,4 +450,32 @@ proof fn same_summaries(a: State, b: State, user: User, today: Date) {
   }
 
   access.same_seats_as_buyer(a, b, user)
+}
+
+proof fn same_summary(a: State, b: State, user: User, car_id: Str, buyer_id: Str, today: Date) {
+  require look_alike(a, b, user.id)
+  claim if access.seat(a, user, car_id, buyer_id) returns x
+      and access.seat(b, user, car_id, buyer_id) returns y
+      and summarize(a, x, today) returns p
+      and summarize(b, y, today) returns q {
+    identical(p, q)
+  }
+
+  if access.seat(a, user, car_id, buyer_id) returns x
+      and access.seat(b, user, car_id, buyer_id) returns y {
+    prove x.is_like(y)
+  }
+}
+
+proof fn same_entries(a: State, b: State, tx: Tx, user_id: Str, car_id: Str, buyer_id: Str) {
+  require look_alike(a, b, user_id)
+  require tx.user_id == user_id or not is_stranger(a, user_id, car_id, buyer_id)
+  claim if access.seat_to_write(a, tx, car_id, buyer_id) returns x
+      and access.seat_to_write(b, tx, car_id, buyer_id) returns y
+      and chat.entries(a, x) returns p
+      and chat.entries(b, y) returns q {
+    identical(p, q)
+  }
+
+  access.same_messages(a, b, user_id, car_id, buyer_id)
 }
