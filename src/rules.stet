@@ -37,6 +37,11 @@ fn State.sends_of(self, user_id: Str) -> Sends {
   stored.read(private_rows.read_as(user_id)) else Sends {}
 }
 
+fn move_count(row: Private<Negotiation>) -> Int {
+  negotiation = row.read(private_rows.read_as(row.owner)) else return 0
+  negotiation.earlier.size + 1
+}
+
 // Whether one more is noted, within the limit, and none from the last 24 hours is forgotten.
 fn adds_send(before: [Moment], after: [Moment], now: Moment, most: Int) -> Bool {
   after == before.filter(at => now - at < 24h) + [now] and after.size <= most

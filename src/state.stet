@@ -306,6 +306,12 @@ pub State is saved_state.Stored {
     kept_limits = tx.keeps_rule("what's sent counts against its sender's limit", all_are_counted)
     proved require kept_limits
 
+    // The rule above would let several be saved in one change, and counted as one.
+    moves_added = negotiations.total_change(before.negotiations, row => move_count(row))
+    is_single = moves_added <= 1 and messages.total_change(before.messages, _ => 1) <= 1
+    kept_single = tx.keeps_rule("a change has at most one move and one message", is_single)
+    proved require kept_single
+
     counts_stay = sends.all_changes(before.sends, (id, _, _) => {
       id == tx.user_id
         and (has_sent.offers == had_sent.offers or is_offer_counted)

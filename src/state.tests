@@ -361,6 +361,18 @@ test "what's sent counts against its sender's limit" {
   expect broken_by("bo", spent, db => force_send(edit db, is_offer)) == rule
 }
 
+test "a change has at most one move and one message" {
+  expect broken_by("ann", db => {
+    force_move(edit db, "bo", move_of(:seller, :propose))
+    force_move(edit db, "cy", move_of(:seller, :decline))
+  }) == "a change has at most one move and one message"
+
+  expect broken_by("bo", db => {
+    force_message(edit db, :buyer)
+    db.messages.put(("car", "bo", 1), db.messages.get(("car", "bo", 0)) else never)
+  }) == "a change has at most one move and one message"
+}
+
 fn force_send(edit db: State, is_offer: Bool) {
   if is_offer {
     force_move(edit db, "bo", move_of(:buyer, :propose))
