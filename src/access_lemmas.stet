@@ -25,6 +25,7 @@ pub proof fn same_own_listings(a: State, b: State, user: User) {
   claim if own_listings(a, user) returns x and own_listings(b, user) returns y { identical(x, y) }
 
   if own_listings(a, user) returns x and own_listings(b, user) returns y {
+    // Each list has only the user's own cars, and those are the same in both States.
     prove every row in x {
       identical(a.listings.row(row.0), some(row.1)) and row.1.seller_id == user.id
     }
@@ -69,8 +70,6 @@ pub proof fn same_listing_count(a: State, b: State, user_id: Str, seller_id: Tex
     b.listings.rows_with(it => it.seller, seller_id),
   )
   prove every id: Text { x.has(id) == y.has(id) }
-  pigeonhole(x.keys(), id => id, y.keys())
-  pigeonhole(y.keys(), id => id, x.keys())
 }
 
 // ## Negotiations
