@@ -1,5 +1,5 @@
 #!/usr/bin/env python3
-"""Lists 2,003 cars on the built server, and sends it the costliest searches."""
+"""Lists 2,003 cars on the built server, sends it the costliest searches, and floods it."""
 import datetime
 import json
 import os
@@ -9,6 +9,8 @@ import time
 import urllib.error
 import urllib.request
 import uuid
+from collections import Counter
+from concurrent.futures import ThreadPoolExecutor
 
 CARS = 2003
 CARS_PER_ACCOUNT = 25
@@ -67,12 +69,14 @@ def fill_board():
         "asking_price": 1,
         "departure": {"flight": flight, "last_safe_day": flight, "daily_rental": 1},
     }
+    ids = []
     for listed in range(CARS):
         if listed % CARS_PER_ACCOUNT == 0:
             seller = joined(1 + listed // CARS_PER_ACCOUNT)
         reply = call(seller, "listings/add", advert=advert)
         assert reply.status == 200, reply.read()
-    return seller
+        ids.append(json.load(reply))
+    return seller, ids
 
 
 def search(member, words):
@@ -84,15 +88,34 @@ def search(member, words):
     return answer
 
 
+def flood(buyer, ids):
+    """Offers on every car, eight at a time, and then writes to each seller who got an offer."""
+    shown = json.load(call(buyer, "listings/one", id=ids[0]))
+    terms = {"price": 1, "handover": shown["advert"]["departure"]["last_safe_day"]}
+
+    def offer(car):
+        return call(buyer, "negotiations/open", car_id=car, seen=shown["showing"], terms=terms).status
+
+    def write(car):
+        return call(buyer, "chat/send", car_id=car, buyer_id=buyer_id, text="😀" * 1000).status
+
+    with ThreadPoolExecutor(8) as pool:
+        assert Counter(pool.map(offer, ids)) == {200: 100, 400: CARS - 100}
+        positions = [it["position"] for it in json.load(call(buyer, "activity/buying"))]
+        buyer_id = positions[0]["buyer_id"]
+        assert Counter(pool.map(write, [it["car_id"] for it in positions] * 4)) == {200: 300, 400: 100}
+
+
 settings = {**os.environ, "SMTP": "log"}
 with open("server.log", "w") as log:
     server = subprocess.Popen([os.environ["PROGRAM"]], env=settings, stdout=log, stderr=log)
 try:
     wait_for(is_up)
-    member = fill_board()
+    member, ids = fill_board()
     assert search(member, "a " * 50)["total"] == CARS
     assert search(member, " " * 100)["total"] == CARS
     assert "Search for up to 100 characters." in search(member, "a " * 100_000)["message"]
+    flood(joined(0), ids)
 finally:
     server.terminate()
     server.wait()
