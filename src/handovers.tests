@@ -2,7 +2,7 @@
 import tasks
 import test_tabs { css }
 import server/backend
-import server/scenarios { checkpoint, wait }
+import server/scenarios { becomes_true, checkpoint, wait }
 import ../share/calendar { march }
 import ../share/moves { MoveKind, Stage }
 import ./activity { Waiting }
@@ -92,6 +92,31 @@ test "each side confirms once, from the handover's day, and both see who has sti
     seller.click("Yes, confirm the handover")
     expect seller.is_visible("Handed over") and not seller.is_visible("Send counteroffer")
     expect seller.count(css(".count")) == 0
+  })
+}
+
+test "someone who's told that they can still call off doesn't make the deal final"
+    with scenarios, test_tabs {
+  play(() => {
+    (ann, car) = anns_prado()
+    bo = bidder("bo", car, 92_000, 1)
+    bo.seen_by(ann).decide(:accept)
+    tab = bo.open_tab()
+    tab.click("Confirm the handover")
+    expect tab.has_text(css("dialog"), "either of you can call it off")
+    bo.seen_by(ann).decide(:confirm)
+    if each(true, false) {
+      tab.click("Yes, confirm the handover")
+      expect tab.has_text(css("body"), "has changed since")
+    } else {
+      // Once the page has heard, it takes the question back.
+      expect becomes_true(20s, () => tab.count(css("dialog")) == 0)
+    }
+
+    expect tab.is_visible("Waiting for you to confirm the handover, as ann has.")
+    tab.click("Confirm the handover")
+    tab.click("Yes, confirm the handover")
+    expect bo.stage() is :completed
   })
 }
 

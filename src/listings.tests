@@ -71,6 +71,10 @@ test "a seller lists a car, is told of their mistakes, and edits it" with scenar
 
     tab.click("Edit")
     tab.type("Asking price (AED)", "93000")
+    tab.type("Last safe day", "2027-02-28")
+    tab.click("Save")
+    expect tab.texts(css(".field-error")) == ["That day has already passed."]
+    tab.type("Last safe day", "2027-03-25")
     tab.click("Save")
     expect tab.is_visible("AED 93,000") and tab.is_visible("Mirdif · listed by you")
   })

@@ -43,7 +43,7 @@ fn explain_stage(summary: Summary) -> Text {
     :too_late => "The last safe day has moved to before this handover, so it can't be accepted."
     :outdated =>
       "The car's details changed or it left the board after this was sent, so it has lapsed."
-    :voided => "One of your accounts was disabled after this was sent, so it has lapsed."
+    :voided => "Your account or {other}'s was disabled after this was sent, so it has lapsed."
     :ended => "{if moved_last { "You" } else { other }} ended this negotiation."
     :agreed if summary.is_other_disabled =>
       "The deal stays unless you call it off. You both have still to confirm the handover."
