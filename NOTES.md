@@ -1,8 +1,11 @@
 # Notes
 
 ## Open questions
-The brief leaves these open. Each says what the app does today. They can hurt someone, so they need an answer before a release.
+Each says what the app does today.
 
+- **Should every offer that's open at the upgrade lapse?** None does. The earlier release kept no record of a changed description, a removed photo, or an account that was disabled and then enabled. So an offer that went through one of those before the upgrade still stands, until its day passes. The only cure is to lapse them all, which would cost every honest seller their offers.
+- **Should every restart of an ended negotiation be mailed?** Only a counteroffer that follows the seller's decline always is. A new offer or counteroffer within an hour of its sender's own withdrawal or call-off, or of a buyer's own decline, isn't, so the other side's last mail can say that it's over.
+- **Should staff be able to open a disabled seller's cars?** They can't, since those are off the board. So they have to take one down before disabling its seller, or after enabling them.
 
 ## Rules that always hold
 ### Who may see and do what
@@ -50,9 +53,10 @@ The brief leaves these open. Each says what the app does today. They can hurt so
 - A car's facts are its make, model, year, kilometers, body, color and specs. Changing those or the description, or removing a photo, lapses every offer and counteroffer, even if it's changed back, and nothing can be sent from a screen that was drawn before. Adding a photo lapses nothing, and nor do the asking price, area or departure. A lapsed offer can be countered or made again.
 - Before such a change, or a pause, the seller is told how many offers will lapse, and can back out. A negotiation counts once, if its newest offer or counteroffer is open or is only too late. An edit or a removal is refused if more would lapse than they were told of.
 - Both sides see who has still to confirm a handover, and the first confirmation counts as waiting for the other's answer. Someone whose screen didn't yet show it has to press again, since theirs would now be final.
-- The other side of a disabled account's deal can still confirm the handover, which is final if that account had confirmed it. Staff can't open a disabled seller's cars, so they take one down before disabling, or after enabling.
+- The other side of a disabled account's deal can still confirm the handover, which is final if that account had confirmed it.
 - Each side is mailed a link when the other acts. Someone who acts again within an hour, unanswered, causes no more mail, unless they accept or call off a deal, are the first to confirm its handover, or counter an offer that they've declined.
 - A search has up to 100 characters. The page ignores any more that are in its address.
 - A photo is a JPEG or a PNG of up to 1,440 pixels each way. The page turns any picture that the browser can read into one.
 - An account can list 25 cars, with 6 photos each and 60 MB or 120 photos in all. In one negotiation, each side can send 20 offers and 50 messages a day.
-- In any 24 hours an account can send 100 offers and counteroffers, and 300 messages, over all cars together. A refusal names the limit, saves nothing, mails nobody and doesn't count. Nor does what was sent before this limit was released. Accepting, declining, withdrawing, calling off and confirming are never limited.
+- In any 24 hours an account can send 100 offers and counteroffers, and 300 messages, over all cars together. A refusal names the limit, saves nothing, mails nobody and doesn't count. Only what the account itself has sent counts, from the upgrade on. Accepting, declining, withdrawing, calling off and confirming are never limited.
+- A clock that's set back over midnight can revive an offer, and a photo that's sent straight to the server keeps its metadata. The owner has accepted both.

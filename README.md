@@ -15,16 +15,18 @@ The proofs take Stet's word for its store, and say nothing of a call that panics
 Of every mutation, even one that's added later, by the rules in src/state.stet and src/rules.stet:
 - No handover is offered, countered or accepted for a day after the last safe day, or before today.
 - Only the newest offer or counteroffer is accepted, by the other side and on its own terms.
-- An offer isn't accepted if the car's facts have changed since, or if the car has left the board since, by being paused, taken down, promised or past its last safe day. That supposes that the server's clock doesn't go back over a midnight.
+- An offer isn't accepted if the car's facts or description have changed since, a photo has been removed, or the car has left the board since, by being paused, taken down, promised or past its last safe day. That supposes that the server's clock doesn't go back over a midnight.
+- Nothing is offered, countered, accepted or written to an account that's disabled, and no offer is accepted if either account has been disabled since. That goes by the app's own record of who is disabled.
 - A car has a deal with at most one buyer, and its advert and photos don't change meanwhile.
-- Every deal begins with an acceptance. It can then only be called off, or confirmed by the seller on or after its day, which is final.
+- Every deal begins with an acceptance. It can then only be called off, or confirmed on or after its day. It's final only when both sides have confirmed it since that acceptance.
 - Only its buyer and the seller move or write in a negotiation, each as themselves, and nothing there is rewritten.
 - Only its seller changes a car's advert or photos. A buyer can only begin or end their own deal, and staff can only take the car down.
+- An account saves at most 100 offers and counteroffers, and 300 messages, in any 24 hours, if the clock doesn't go back. That nothing is refused sooner is only tested.
 
 Those proofs are about each change, and not about rows that an earlier release saved.
 
 Of src/negotiations.stet:
-- An offer or a counteroffer is saved with the terms that were sent. Any move is saved only for the car, and an answer only for the proposal, that its request says were on the screen.
+- An offer or a counteroffer is saved with the terms that were sent. Any move is saved only for the car and the revision, and an answer only for the proposal, that its request says were on the screen. The rules above make each new description or removed photo a new revision.
 - A negotiation's summary gives the page the same terms and car to show as to send back.
 - Accepting the other side's newest proposal, while it stands and from an up-to-date screen, is never refused. That any other valid request goes through is only tested.
 
@@ -35,24 +37,28 @@ Of src/negotiations.stet:
 
 ### Privacy
 src/privacy.stet proves these of anyone who is neither a negotiation's buyer nor its seller, including staff:
-- No reply or refusal about cars, photos, offers or messages depends on whether that negotiation exists, what's in it, or who a car is promised to. That covers writes too, such as their own acceptance.
-- No write copies any of that to a row that they can read. All that reaches them is that a car has been promised, or is back on sale.
+- No reply or refusal that they get about cars, photos, offers or messages depends on whether that negotiation exists, what's in it, or who a car is promised to. That covers writes too, such as their own acceptance.
+- No write copies any of that to a row that they can read. All that reaches them is that a car has been promised, or is back on sale. But a write that they'd have seen may not be made, if its writer is refused for their own daily limit, or for lapsing more of their own offers than they were warned of.
 
-That proof covers the reads and writes that are listed in its `Query` and `Write`, so a new one has to be added there. Until it is, only src/access.tests checks it. It trusts sign-in to say who is asking, and the photo routes to call `file_for` and `attach`. It doesn't cover accounts, mail, logs or how long a reply takes.
+That proof covers the reads and writes that are listed in its `Query` and `Write`, so a new one has to be added there. Until it is, only src/access.tests checks it. It trusts sign-in to say who is asking, the photo routes to call `file_for` and `attach`, and disabling to change nothing of the app's but by `set_standing`. It doesn't cover the rest of accounts, mail, logs or how long a reply takes.
 
 ## What's checked as it runs
 - Only staff can set someone else's name.
+- When the app's record of who is disabled changes, it agrees with sign-in. A first offer also checks that neither account is disabled.
 - On every write to a negotiation, its buyer isn't the seller, and it and the listing agree about the deal. The proofs start from any saved rows, so they rest on this check.
 - Each field is within its limit, including a search's words.
 
 ## What's only tested
 - Everything on the page, including each figure that it shows and that it sends the proposal that's on the screen.
 - Today's date in Dubai, which every rule about days is given.
-- That the whole server keeps negotiations private, with sign-in and every route. Outsiders' replies are compared with a secret and without it. Who gets each mail is only tested too.
+- That the whole server keeps negotiations private, with sign-in and every route. Outsiders' replies are compared with a secret and without it. Who gets each mail, and when, is only tested too.
 - When someone may propose, decline or withdraw. src/model.tests compares that, deals and the ranking with a plain model, on random histories.
-- The lists of sales and purchases, and the negotiations below the ranking.
+- That a seller is told how many offers will lapse, and that a new photo, price, area or departure lapses none.
+- That disabling an account, now or under an earlier release, gets into the app's record and takes its cars off the board.
+- That a handover which the seller confirmed alone, under an earlier release, still opens as handed over.
+- The lists of sales and purchases, what's waiting for an answer, and the negotiations below the ranking.
 - Lost replies, moves that are sent at once, and crashes during an acceptance.
-- Search, the daily limits and accounts. test/full_board.py sends the costliest searches to a board of 2,003 cars, and src/board.tests limits a search's memory. Its time still grows with every car that was ever listed.
+- Search, accounts and the limits within one negotiation. test/full_board.py sends the costliest searches and a flood of offers to a board of 2,003 cars, and src/board.tests limits a search's memory. Its time still grows with every car that was ever listed.
 - That a photo is at most 1,440 pixels each way. The server reads that from the file's header, and doesn't decode it.
 - That a photo loses its metadata, such as where it was taken. The page removes that, so a file that's sent straight to the server keeps it.
 
@@ -71,6 +77,6 @@ Stet's pages are experimental, and `stet doc KNOWN.pages` lists their known bugs
 For a hosting service, run `stet release --verify --target x86_64-linux-gnu` and then `stet deploy docker`, which adds a Dockerfile and out/backup. Ship everything in out/, and give it these settings. `stet doc DEPLOY BACKUPS` has the rest.
 - HOST=0.0.0.0 serves other machines, and PORT is 8080 by default. HOSTS lists the names that people call it by, separated by commas, such as notes.example.com or a router's nas.lan or nas.fritz.box. The server refuses any other, apart from an address or a local name such as localhost.
 - STET_BEHIND_PROXY=https says that a proxy in front of it handles TLS. With no proxy, as on a local network, set it to `none`. Passwords and cookies then travel unencrypted.
-- DATA is the folder that it saves in, which has to be on a disk that lasts. After the first start, set DATA_THERE=1, so that it won't start empty if that disk is missing. Back it up with `out/backup --from FOLDER --to NEW_FOLDER`, and never with cp.
+- DATA is the folder that it saves in, which has to be on a disk that lasts. After the first start, set DATA_THERE=1, so that it won't start empty if that disk is missing. Back it up with `out/backup --from FOLDER --to NEW_FOLDER`, and never with cp. Do that before an upgrade too, since an earlier release may not start on what a later one has saved.
 - ADMIN_EMAIL and ADMIN_PASSWORD add an admin. Use an address that's yours, since its mail can reset the password. If no admin can sign in, a new address adds another.
 - SMTP is the mail relay's HOST:PORT, and SMTP_LOGIN is user:password@HOST if it needs a login. MAIL_FROM is the sender's address, and SITE_URL is where a mail's links lead.
