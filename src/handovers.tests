@@ -87,9 +87,9 @@ test "each side confirms once, from the handover's day, and both see who has sti
     expect seller.is_visible("Waiting for you to confirm the handover, as bo has.")
     expect seller.texts(css("[href='/selling'] .count")) == ["1"]
     seller.click("Open the deal")
-    seller.click("Confirm the handover")
+    seller.click("Confirm the handover too")
     expect seller.has_text(css("dialog"), "The deal can't be called off after this.")
-    seller.click("Yes, confirm the handover")
+    seller.click("Yes, confirm the handover too")
     expect seller.is_visible("Handed over") and not seller.is_visible("Send counteroffer")
     expect seller.count(css(".count")) == 0
   })
@@ -114,8 +114,8 @@ test "someone who's told that they can still call off doesn't make the deal fina
     }
 
     expect tab.is_visible("Waiting for you to confirm the handover, as ann has.")
-    tab.click("Confirm the handover")
-    tab.click("Yes, confirm the handover")
+    tab.click("Confirm the handover too")
+    tab.click("Yes, confirm the handover too")
     expect bo.stage() is :completed
   })
 }

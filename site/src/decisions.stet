@@ -9,7 +9,7 @@ table Decision | kind: MoveKind | label: Str             | consequence: Str {
   decline      | :decline       | "Decline"              | "This ends the negotiation, unless it's restarted."
   withdraw     | :withdraw      | "Withdraw"             | "This ends the negotiation, unless it's restarted."
   confirm      | :confirm       | "Confirm the handover" | "It's final once you've both confirmed. Until then, either of you can call it off."
-  complete     | :complete      | "Confirm the handover" | "The deal can't be called off after this."
+  complete     | :complete      | "Confirm the handover too" | "The deal can't be called off after this."
   call_off     | :call_off      | "Call off the deal"    | "The car goes back on sale."
 }
 
