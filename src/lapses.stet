@@ -16,8 +16,8 @@ export query count(user: User, db: State, now: Now, car_id: Text) -> Int {
 // A proposal that's too late counts, since it could otherwise stand again.
 pub fn at_stake(db: State, user_id: Str, car_id: Str, today: Date) -> Int {
   access.seats_as_seller(db, user_id, car_id).count(seat => {
-    bargaining.stage(seat.listing, seat.parties, seat.negotiation.latest, today) is :offered
-      | :countered | :too_late
+    stage = bargaining.stage(seat.listing, seat.parties, seat.negotiation.latest, today)
+    stage.is_open() or stage is :too_late
   })
 }
 

@@ -32,6 +32,8 @@ fn trades_while_enabled(parties: Parties?, before: Negotiation?, after: Negotiat
     and noted == (both.seller.times_disabled, both.buyer.times_disabled)
 }
 
+// ## Daily limits
+
 fn State.sends_of(self, user_id: Str) -> Sends {
   stored = @sends.get(user_id) else return Sends {}
   stored.read(private_rows.read_as(user_id)) else Sends {}

@@ -121,7 +121,12 @@ pub type State {
 
 pub State is store.Tables
 
-pub fn State.standing(self, user_id: Str) -> Standing { @standings.get(user_id) else Standing {} }
+pub fn State.standing(self, user_id: Str) -> Standing {
+  // The rules read standings through this too, so they wouldn't notice a mistake here.
+  claim if @standings.row(user_id) is some(saved) { result == saved } else { not result.is_disabled }
+
+  @standings.get(user_id) else Standing {}
+}
 
 pub fn State.parties(self, listing: Listing, buyer_id: Str) -> Parties {
   Parties { seller: @standing(listing.seller_id), buyer: @standing(buyer_id) }
