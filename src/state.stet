@@ -123,7 +123,11 @@ pub State is store.Tables
 
 pub fn State.standing(self, user_id: Str) -> Standing {
   // The rules read standings through this too, so they wouldn't notice a mistake here.
-  claim if @standings.row(user_id) is some(saved) { result == saved } else { not result.is_disabled }
+  claim if @standings.row(user_id) is some(saved) {
+    result == saved
+  } else {
+    not result.is_disabled
+  }
 
   @standings.get(user_id) else Standing {}
 }

@@ -4,13 +4,13 @@ import widgets/dialog
 import ../../share/moves { MoveKind }
 import ../../src/negotiations { Summary }
 
-table Decision | kind: MoveKind | label: Str             | consequence: Str {
-  accept       | :accept        | "Accept"               | "The car comes off the board, and every other offer lapses."
-  decline      | :decline       | "Decline"              | "This ends the negotiation, unless it's restarted."
-  withdraw     | :withdraw      | "Withdraw"             | "This ends the negotiation, unless it's restarted."
-  confirm      | :confirm       | "Confirm the handover" | "It's final once you've both confirmed. Until then, either of you can call it off."
+table Decision | kind: MoveKind | label: Str                 | consequence: Str {
+  accept       | :accept        | "Accept"                   | "The car comes off the board, and every other offer lapses."
+  decline      | :decline       | "Decline"                  | "This ends the negotiation, unless it's restarted."
+  withdraw     | :withdraw      | "Withdraw"                 | "This ends the negotiation, unless it's restarted."
+  confirm      | :confirm       | "Confirm the handover"     | "It's final once you've both confirmed. Until then, either of you can call it off."
   complete     | :complete      | "Confirm the handover too" | "The deal can't be called off after this."
-  call_off     | :call_off      | "Call off the deal"    | "The car goes back on sale."
+  call_off     | :call_off      | "Call off the deal"        | "The car goes back on sale."
 }
 
 pub view DecisionButtons(summary: Summary) {
