@@ -3,16 +3,16 @@
 ## Open questions
 Each says what the app does today.
 
-- **Should every offer that's open at the upgrade lapse?** None does. The earlier release kept no record of a changed description, a removed photo, or an account that was disabled and then enabled. So an offer that went through one of those before the upgrade still stands, until its day passes. The only cure is to lapse them all, which would cost every honest seller their offers.
-- **Should every restart of an ended negotiation be mailed?** Only a counteroffer that follows the seller's decline always is. A new offer or counteroffer within an hour of its sender's own withdrawal or call-off, or of a buyer's own decline, isn't, so the other side's last mail can say that it's over.
-- **Should staff be able to open a disabled seller's cars?** They can't, since those are off the board. So they have to take one down before disabling its seller, or after enabling them.
+- **Should a lapsed offer that's made again always be mailed?** It isn't if its sender last acted there under an hour ago, unanswered. Only a negotiation that was declined, withdrawn or called off counts as ended. So a seller can miss the mail for a backup that comes within an hour of the same buyer's lapsed offer.
+- **Should the deal's buyer be told that staff took the car down?** They are, in the deal, since calling off no longer puts the car back on sale. Other bidders aren't, until that deal is called off.
 
 ## Rules that always hold
 ### Who may see and do what
 - A visitor sees no cars, since a flight date says when a home will be empty. Anyone may join, and every member can both sell and buy.
 - A member sees the cars on the board, their own cars, and the cars that they've made an offer on. That includes each one's flight date and daily rental.
-- A negotiation is seen only by its buyer and the car's seller. Nobody else can tell that it exists, not even staff. Once there's a deal, the car leaves the board, and its other bidders, and staff who try to take it down, are told only that it's promised.
-- Only its seller can edit a listing. Staff can take one down for good, unless it's promised, and can do nothing else to it.
+- A negotiation is seen only by its buyer and the car's seller. Nobody else can tell that it exists, not even staff. So a deal's buyer can't tell whether any backup exists.
+- Once there's a deal, other buyers and staff learn only whether the car is promised and taking backups, and nothing of the deal's buyer, price, day or confirmations.
+- Only its seller can edit a listing. Staff can take one down for good, and can do nothing else to it. They can take down a promised car only while it's taking backups. Its deal stays, and it never returns to the board, even if that deal is called off.
 - Nobody acts or writes in someone else's name, and nobody bids on their own car.
 
 ### Money
@@ -26,14 +26,23 @@ Each says what the app does today.
 
 ### Deals
 - Only the newest offer or counteroffer can be accepted, only by the other person, and only on its own terms.
-- A car is promised to one buyer at a time, and its listing and photos can't change while it is.
-- Nobody is held to an offer that they made before the car's facts or description were changed, a photo was removed, either account was disabled, or the car was taken off the board or promised to someone else.
-- Every deal begins with an acceptance, and is final only once both sides have confirmed the handover, in either order, on or after its day. Until then either side can call it off, even one who has confirmed, and the car goes back on sale. A confirmation never carries over to a later deal.
+- A car is promised to one buyer at a time, and its listing and photos can't change while it is. It's off the board meanwhile, unless it's taking backups.
+- Nobody is held to an offer that they made before the car's facts or description were changed, a photo was removed, either account was disabled, or the car was taken off the board or promised to someone else. An offer that lapsed when a deal began never stands again.
+- The one exception is an offer from before the app recorded changed descriptions, removed photos and disablings. An upgrade lapses no offer, so that one stands until its day passes.
+- Every deal begins with an acceptance, and is final only once both sides have confirmed the handover, in either order, on or after its day. Until then either side can call it off, even one who has confirmed, and the car goes back on sale, unless staff took it down. A confirmation never carries over to a later deal.
 - A handover that the seller confirmed alone, under an earlier release, stays final.
 - What has been offered or said is never rewritten.
 
+### Backups
+- Every deal, old or new, starts with backups off. Only the seller turns them on, and not once the deal is final, the last safe day has passed or staff have taken the car down.
+- Anyone but the seller and the deal's buyer can make a backup offer. They're first told that it can be accepted if the deal falls through, and an offer from a screen that showed the car as for sale is refused.
+- A backup never displaces a deal. It can be accepted only after the deal that it was made under is called off, and never if backups ended in between.
+- When either side calls off, the backup offers and counteroffers that stand become ordinary ones, on the same terms. Nothing is accepted automatically.
+- Backups end when the seller turns them off, the handover becomes final or staff take the car down. The car leaves the board, and every backup lapses for good. Their buyers are told only that, and that the car is promised, in the same words each time.
+
 ### Disabled accounts
 - A disabled account's cars are off the board and take no offers, even one whose deal is called off meanwhile.
+- Staff can't open those cars, so they have to take one down before disabling its seller, or after enabling them.
 - Every offer and counteroffer to or from it has lapsed, and nobody can send it a new one, or a message.
 - Its deals stay, and the other side can call off one that isn't final.
 - The other side of each of its negotiations is told there that it's disabled. Staff learn nothing of those negotiations.
@@ -51,10 +60,18 @@ Each says what the app does today.
 - Either side can replace or withdraw their own proposal. That never brings an older one back.
 - If the buyer ends a negotiation, only they can restart it. Both can still send messages.
 - A car's facts are its make, model, year, kilometers, body, color and specs. Changing those or the description, or removing a photo, lapses every offer and counteroffer, even if it's changed back, and nothing can be sent from a screen that was drawn before. Adding a photo lapses nothing, and nor do the asking price, area or departure. A lapsed offer can be countered or made again.
-- Before such a change, or a pause, the seller is told how many offers will lapse, and can back out. A negotiation counts once, if its newest offer or counteroffer is open or is only too late. An edit or a removal is refused if more would lapse than they were told of.
+- Before such a change, a pause or turning backups off, the seller is told how many offers will lapse, and can back out. A negotiation counts once, if its newest offer or counteroffer is open or is only too late. Any of those but a pause is refused if more would lapse than they were told of.
 - Both sides see who has still to confirm a handover, and the first confirmation counts as waiting for the other's answer. Someone whose screen didn't yet show it has to press again, since theirs would now be final.
+- From the day after its handover day, a deal that neither side has confirmed is shown to both as "Overdue", and counts as waiting for both.
+- A car that's taking backups is on the board, marked "Promised, taking backups", after all the cars for sale in every order. The board counts it apart from those. The deal's buyer is shown that backups are on.
+- A car isn't taking backups after its last safe day, or while its seller is disabled. Nobody is mailed about either. They're on again when the seller is enabled.
+- Backups are offered, countered, declined, withdrawn, mailed and limited as other offers are, but aren't waiting for anyone's answer. A move from a screen that showed a backup is refused once the car is back on sale, and can be sent again.
+- The seller sees the backups below the deal, ranked as usual, each with how much more or less it leaves than the deal. The list of sales gives the deal's value.
+- Before calling off, the seller is shown what the best ranked backup would leave, or that there's none. If that changes while they're deciding, they're asked again.
+- The first time that backups are turned on in a deal, each other bidder whose negotiation's last move is an offer or counteroffer is mailed an invitation. Those stay lapsed until they're made again.
+- Each buyer whose backup offer or counteroffer stands is always mailed when the deal is called off, or when backups end.
 - The other side of a disabled account's deal can still confirm the handover, which is final if that account had confirmed it.
-- Each side is mailed a link when the other acts. Someone who acts again within an hour, unanswered, causes no more mail, unless they accept or call off a deal, are the first to confirm its handover, or counter an offer that they've declined.
+- Each side is mailed a link when the other acts. Someone who acts again within an hour, unanswered, causes no more mail, unless they accept or call off a deal, are the first to confirm its handover, or restart an ended negotiation with an offer or a counteroffer.
 - A search has up to 100 characters. The page ignores any more that are in its address.
 - A photo is a JPEG or a PNG of up to 1,440 pixels each way. The page turns any picture that the browser can read into one.
 - An account can list 25 cars, with 6 photos each and 60 MB or 120 photos in all. In one negotiation, each side can send 20 offers and 50 messages a day.
