@@ -54,6 +54,30 @@ test "a counteroffer that follows a decline is mailed, and one that replaces it 
   })
 }
 
+test "whoever ended a negotiation, and however, their restart is mailed" with scenarios {
+  play(() => {
+    (ann, car) = anns_prado()
+    bo = bidder("bo", car, 92_000, 5)
+    (sender, other, name, subject) = each(
+      (bo, bo.seen_by(ann), "ann", "You have an offer for your car."),
+      (bo.seen_by(ann), bo, "bo", "You have a counteroffer."),
+    )
+
+    ending = each(MoveKind.decline, MoveKind.withdraw, MoveKind.call_off)
+    (if ending is :withdraw { copy sender } else { copy other }).propose(91_000, 20)
+    if ending is :call_off { sender.decide(:accept) }
+    sender.decide(ending)
+    wait(1m)
+    since = checkpoint()
+    for price in [90_000, 90_500] {
+      sender.propose(price, 20)
+      wait(1m)
+    }
+
+    expect alerts_to(name, car, since) == [subject]
+  })
+}
+
 // A message, and how long it comes after the last thing.
 data Remark { by: Side, minutes_later: u8 }
 
