@@ -40,6 +40,7 @@ pub type Stage =
   | voided     // Either account has been disabled since it was made, and is enabled again.
   | ended      // It was declined or withdrawn, or the deal was called off.
   | agreed
+  | overdue    // The deal's day has passed, and neither side has confirmed the handover.
   | confirmed  // One side has confirmed the handover.
   | completed
   | sold  // The car is promised to another buyer.
@@ -48,7 +49,7 @@ pub type Stage =
 
 pub fn Stage.is_open(self) -> Bool { self is :offered | :countered }
 
-pub fn Stage.is_deal(self) -> Bool { self is :agreed | :confirmed | :completed }
+pub fn Stage.is_deal(self) -> Bool { self is :agreed | :overdue | :confirmed | :completed }
 
 // A counteroffer keeps the offer's day or moves it later, as far as the calendar still allows.
 pub fn first_day_to_counter(offer: Terms, departure: Departure, today: Date) -> Date {

@@ -61,4 +61,6 @@ export query waiting(user: User, db: State, now: Now) -> Waiting {
   }
 }
 
-fn needs_answer(summary: Summary) -> Bool { summary.choices.any(it => it is :accept | :complete) }
+fn needs_answer(summary: Summary) -> Bool {
+  summary.stage is :overdue or summary.choices.any(it => it is :accept | :complete)
+}

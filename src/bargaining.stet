@@ -34,7 +34,10 @@ pub spec fn is_on_table(
 }
 
 pub fn stage(listing: Listing, parties: Parties, latest: Move, today: Date) -> Stage {
-  if latest.kind is :accept { return :agreed }
+  if latest.kind is :accept {
+    return if latest.terms.handover < today { :overdue } else { :agreed }
+  }
+
   if latest.kind is :confirm { return :confirmed }
   if latest.kind is :complete { return :completed }
   if listing.status is :promised(_) { return :sold }
@@ -102,29 +105,29 @@ pub const other_is_disabled = "Their account is disabled."
 
 // The first row that matches wins.
 table turn_refusal(kind: MoveKind, current: Stage, side: Side, moved_last: Bool) -> Str? {
-  _                                  | :sold                 | _       | _     => "The car has been promised to another buyer."
-  _                                  | :off_board            | _       | _     => "The car is no longer on the board."
-  _                                  | :disabled             | _       | _     => other_is_disabled
-  _                                  | :completed            | _       | _     => "The car has already been handed over."
-  :call_off                          | :agreed or :confirmed | _       | _     => none
-  :confirm                           | :agreed               | _       | _     => none
-  :complete                          | :agreed               | _       | _     => "You both have to confirm the handover."
-  :confirm or :complete              | :confirmed            | _       | true  => "You've already confirmed the handover."
-  :confirm                           | :confirmed            | _       | false => "They've confirmed the handover, so yours would be final."
-  :complete                          | :confirmed            | _       | false => none
-  _                                  | :agreed or :confirmed | _       | _     => "You've already agreed on a deal."
-  :call_off or :confirm or :complete | _                     | _       | _     => "You don't have a deal."
-  :propose                           | :ended                | :seller | false => "The buyer ended this, so only they can restart it."
-  :propose                           | _                     | _       | _     => none
-  _                                  | :ended                | _       | _     => "That offer is no longer open."
-  _                                  | :expired              | _       | _     => "That offer's handover day has passed."
-  :withdraw                          | :too_late             | _       | true  => none  // It may yet stand again.
-  _                                  | :too_late             | _       | _     => "That handover is now after the last safe day."
-  _                                  | :outdated             | _       | _     => "The listing has changed since that offer."
-  _                                  | :voided               | _       | _     => "That offer lapsed when an account was disabled."
-  :accept or :decline                | _                     | _       | true  => "You can't answer your own offer."
-  :withdraw                          | _                     | _       | false => "You can only withdraw your own offer."
-  _                                  | _                     | _       | _     => none
+  _                                  | :sold                             | _       | _     => "The car has been promised to another buyer."
+  _                                  | :off_board                        | _       | _     => "The car is no longer on the board."
+  _                                  | :disabled                         | _       | _     => other_is_disabled
+  _                                  | :completed                        | _       | _     => "The car has already been handed over."
+  :call_off                          | :agreed or :overdue or :confirmed | _       | _     => none
+  :confirm                           | :agreed or :overdue               | _       | _     => none
+  :complete                          | :agreed or :overdue               | _       | _     => "You both have to confirm the handover."
+  :confirm or :complete              | :confirmed                        | _       | true  => "You've already confirmed the handover."
+  :confirm                           | :confirmed                        | _       | false => "They've confirmed the handover, so yours would be final."
+  :complete                          | :confirmed                        | _       | false => none
+  _                                  | :agreed or :overdue or :confirmed | _       | _     => "You've already agreed on a deal."
+  :call_off or :confirm or :complete | _                                 | _       | _     => "You don't have a deal."
+  :propose                           | :ended                            | :seller | false => "The buyer ended this, so only they can restart it."
+  :propose                           | _                                 | _       | _     => none
+  _                                  | :ended                            | _       | _     => "That offer is no longer open."
+  _                                  | :expired                          | _       | _     => "That offer's handover day has passed."
+  :withdraw                          | :too_late                         | _       | true  => none  // It may yet stand again.
+  _                                  | :too_late                         | _       | _     => "That handover is now after the last safe day."
+  _                                  | :outdated                         | _       | _     => "The listing has changed since that offer."
+  _                                  | :voided                           | _       | _     => "That offer lapsed when an account was disabled."
+  :accept or :decline                | _                                 | _       | true  => "You can't answer your own offer."
+  :withdraw                          | _                                 | _       | false => "You can only withdraw your own offer."
+  _                                  | _                                 | _       | _     => none
 }
 
 // Returns why that day can't be proposed for the handover, or none if it can.

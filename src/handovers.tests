@@ -2,7 +2,7 @@
 import tasks
 import test_tabs { css }
 import server/backend
-import server/scenarios { becomes_true, checkpoint, wait }
+import server/scenarios { TestClient, becomes_true, checkpoint, wait }
 import ../share/calendar { march }
 import ../share/moves { MoveKind, Stage }
 import ./activity { Waiting }
@@ -93,6 +93,29 @@ test "each side confirms once, from the handover's day, and both see who has sti
     expect seller.is_visible("Handed over") and not seller.is_visible("Send counteroffer")
     expect seller.count(css(".count")) == 0
   })
+}
+
+test "from the day after, a deal that neither has confirmed is overdue, and waiting for both"
+    with scenarios, test_tabs {
+  play(() => {
+    (ann, car) = anns_prado()
+    bo = bidder("bo", car, 92_000, 2)
+    bo.seen_by(ann).decide(:accept)
+    wait(24h + 10h + 50m)  // It's ten to midnight on 2 March in Dubai.
+    expect bo.stage() is :agreed and waiting_for(ann, bo.client) == (0, 0)
+    wait(each(10m, 24h * 25))
+    expect waiting_for(ann, bo.client) == (1, 1)
+    expect ann.open_tab("/cars/{car}").texts(css(".stage")) == ["Overdue"]
+    tab = bo.open_tab()
+    expect tab.texts(css(".stage")) == ["Overdue"]
+    expect tab.texts(css(".decisions button")) == ["Confirm the handover", "Call off the deal"]
+    bo.decide(:confirm)
+    expect bo.stage() is :confirmed and waiting_for(ann, bo.client) == (1, 0)
+  })
+}
+
+pub fn waiting_for(seller: TestClient, buyer: TestClient) -> (Int, Int) {
+  (seller.send(Server.activity.waiting()).selling, buyer.send(Server.activity.waiting()).buying)
 }
 
 test "someone who's told that they can still call off doesn't make the deal final"

@@ -52,7 +52,7 @@ view Standing(summary: Summary) {
       <StageBadge summary={summary}/>
     </div>
     <p role="status">{explain(summary)}</p>
-    if summary.stage.is_open() or summary.stage is :agreed | :confirmed {
+    if summary.stage.is_open() or summary.stage is :agreed | :overdue | :confirmed {
       <div class="stack tight">
         <DriveBar departure={@departure} handover={@terms.handover} today={summary.today}/>
         <DriveLegend/>

@@ -11,6 +11,7 @@ table badge(stage: Stage, moved_last: Bool) -> (Literal, Literal) {
   :outdated or :voided   | _     => ("Lapsed", "")
   :ended                 | _     => ("Ended", "")
   :agreed                | _     => ("Agreed", "success")
+  :overdue | _ => ("Overdue", "danger")
   :confirmed             | false => ("Your turn", "warning")
   :confirmed             | true  => ("You confirmed", "success")
   :completed             | _     => ("Handed over", "success")
@@ -48,6 +49,7 @@ fn explain_stage(summary: Summary) -> Text {
     :agreed if summary.is_other_disabled =>
       "The deal stays unless you call it off. You both have still to confirm the handover."
     :agreed => "It's a deal. Arrange the inspection, the payment and the transfer with {other}. You both have still to confirm the handover, on or after its day."
+    :overdue => "The handover's day has passed, and neither of you has confirmed it. Confirm it if it took place, or else arrange it or call off the deal."
     :confirmed if moved_last => "Waiting for {other} to confirm the handover."
     :confirmed => "Waiting for you to confirm the handover, as {other} has."
     :completed => "The car has been handed over."
