@@ -60,8 +60,8 @@ pub fn Advert.is_same_car(self, other: Advert) -> Bool {
 }
 
 // Which account of a car was on someone's screen. The listing's `revision` stands for its
-// description and photos.
-pub data Showing { car: Car, revision: Int }
+// description and photos, and `is_backup` is whether it said that an offer would be a backup.
+pub data Showing { car: Car, revision: Int, is_backup: Bool }
 
 pub const most_photos = 6
 pub const longest_photo_side = 1440  // in pixels

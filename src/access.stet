@@ -23,6 +23,10 @@ pub fn is_on_board(db: State, found: Listing, today: Date) -> Bool {
   found.is_on_board(db.standing(found.seller_id), today)
 }
 
+pub fn takes_backups(db: State, found: Listing, today: Date) -> Bool {
+  found.takes_backups(db.standing(found.seller_id), today)
+}
+
 // Every member may see this.
 pub fn advert_on_board(db: State, id: Str, today: Date) -> Advert? {
   found = try db.listings.get(id)
@@ -91,6 +95,11 @@ pub fn Seat.other_id(self) -> Text {
   if @side is :buyer { @listing.seller_id } else { @buyer_id }
 }
 
+// Whether the car is promised to this negotiation's buyer.
+pub fn Seat.holds_deal(self) -> Bool { @listing.status == :promised(@buyer_id) }
+
+pub fn Seat.takes_backups(self, today: Date) -> Bool { @listing.takes_backups(@parties.seller, today) }
+
 pub fn Seat.is_other_disabled(self) -> Bool {
   if @side is :buyer { @parties.seller.is_disabled } else { @parties.buyer.is_disabled }
 }
@@ -114,7 +123,7 @@ pub fn seat_to_write(db: State, tx: Tx, car_id: Str, buyer_id: Str) -> Seat {
 // The proofs of the store's rules start from any rows at all, so they need this to be tested.
 fn Seat.is_consistent(self) -> Bool {
   has_deal = @negotiation.latest.kind is :accept | :confirm | :complete
-  @buyer_id != @listing.seller_id and has_deal == (@listing.status == :promised(@buyer_id))
+  @buyer_id != @listing.seller_id and has_deal == @holds_deal()
 }
 
 // The user's place as a buyer of this car.

@@ -9,7 +9,7 @@ import ./photos { Photo }
 import ./ranking { offers_on }
 import ./state { State }
 
-// `kept` is the value of the deal, or else of the best open offer.
+// `kept` is the value of the deal, or else of the best open offer. Backups aren't counted as open.
 pub data Sale {
   key id: Text,
   advert: Advert,
@@ -36,7 +36,7 @@ export query selling(user: User, db: State, now: Now) -> List<Sale> {
       advert: listing.advert,
       cover: photos.cover(db, id),
       availability: availability_of(db, listing, today),
-      open_offers: offers.ranked.size,
+      open_offers: if offers.deal is none { offers.ranked.size } else { 0 },
       to_answer: offers.ranked.count(needs_answer)
         + if offers.deal.map(needs_answer) == true { 1 } else { 0 },
       kept: terms.map(it => listing.advert.departure.value_of(it)),

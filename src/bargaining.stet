@@ -5,10 +5,10 @@ import ../share/calendar { day_text }
 import ../share/moves { Move, MoveKind, Side, Stage }
 import ./state { Listing, Negotiation, Parties }
 
-// Whether the latest move is a proposal that can still be accepted.
+// Whether the latest move is a proposal that can still be accepted, or could be but for a deal.
 pub spec fn stands(listing: Listing, parties: Parties, latest: Move, today: Date) -> Bool {
   latest.kind is :propose
-    and listing.status is :for_sale
+    and (listing.status is :for_sale or (listing.status is :promised(_) and listing.backups is :on))
     and latest.edition == listing.edition
     and not parties.seller.is_disabled
     and not parties.buyer.is_disabled
@@ -40,7 +40,7 @@ pub fn stage(listing: Listing, parties: Parties, latest: Move, today: Date) -> S
 
   if latest.kind is :confirm { return :confirmed }
   if latest.kind is :complete { return :completed }
-  if listing.status is :promised(_) { return :sold }
+  if listing.status is :promised(_) and not listing.takes_backups(parties.seller, today) { return :sold }
   if not parties.are_enabled() { return :disabled }
   if not listing.is_on_board(parties.seller, today) { return :off_board }
   if latest.kind is not :propose { return :ended }
@@ -78,7 +78,7 @@ pub fn refusal(
 ) -> Str? {
   // The store's rules would all hold if nothing could be accepted, so this says exactly what can.
   claim if kind is :accept {
-    (result is none) == (stands(listing, parties, latest, today) and latest.by != side)
+    (result is none) == (stands(listing, parties, latest, today) and latest.by != side and listing.status is :for_sale)
   }
 
   // Until it's final, either side can call off a deal or, from its day, confirm it once. They can
@@ -98,8 +98,23 @@ pub fn refusal(
     return "The day of the handover hasn't come yet."
   }
 
-  turn_refusal(kind, stage(listing, parties, latest, today), side, moved_last: latest.by == side)
+  current = stage(listing, parties, latest, today)
+  if kind is :accept and current.is_open() and listing.status is :promised(_) {
+    return "A backup can't be accepted unless the deal is called off."
+  }
+
+  turn_refusal(kind, current, side, moved_last: latest.by == side)
 }
+
+// Returns why a promised car's seller may not turn backups on, or none if they may. `latest` is the
+// deal's.
+pub fn backups_refusal(listing: Listing, latest: Move, today: Date) -> Str? {
+  if latest.kind is :complete { return handed_over }
+  if today > listing.advert.departure.last_safe_day { return "The last safe day has passed." }
+  none
+}
+
+const handed_over = "The car has already been handed over."
 
 pub const other_is_disabled = "Their account is disabled."
 
@@ -108,7 +123,7 @@ table turn_refusal(kind: MoveKind, current: Stage, side: Side, moved_last: Bool)
   _                                  | :sold                             | _       | _     => "The car has been promised to another buyer."
   _                                  | :off_board                        | _       | _     => "The car is no longer on the board."
   _                                  | :disabled                         | _       | _     => other_is_disabled
-  _                                  | :completed                        | _       | _     => "The car has already been handed over."
+  _                                  | :completed                        | _       | _     => handed_over
   :call_off                          | :agreed or :overdue or :confirmed | _       | _     => none
   :confirm                           | :agreed or :overdue               | _       | _     => none
   :complete                          | :agreed or :overdue               | _       | _     => "You both have to confirm the handover."

@@ -46,7 +46,7 @@ export query one(user: User, db: State, now: Now, id: Text) -> ShownListing {
     id,
     advert: listing.advert,
     photos: photos.of_car(db, id),
-    showing: listing.showing(),
+    showing: listing.showing(is_backup: access.takes_backups(db, listing, today)),
     seller_name: account.name_of(db, listing.seller_id),
     availability: availability_of(db, listing, today),
     is_mine,

@@ -19,11 +19,12 @@ import ./state { Listing, Negotiation, State }
 // is refused if any of it has changed.
 pub data Position { car_id: Text, buyer_id: Text, showing: Showing, move_count: Int, terms: Terms }
 
-fn position_of(seat: Seat) -> Position {
+// Turning backups on or off doesn't change the deal's own position, so it can't hold up a call-off.
+fn position_of(seat: Seat, today: Date) -> Position {
   Position {
     car_id: seat.car_id,
     buyer_id: seat.buyer_id,
-    showing: seat.listing.showing(),
+    showing: seat.listing.showing(is_backup: seat.takes_backups(today) and not seat.holds_deal()),
     move_count: seat.negotiation.earlier.size + 1,
     terms: seat.negotiation.latest.terms,
   }
@@ -42,7 +43,7 @@ pub data Summary {
   latest: Move,
   offer: Terms,
   is_offer_live: Bool,
-  has_listing_changed: Bool,  // since that offer
+  has_listing_changed: Bool,  // between that offer and the proposal that's open
   choices: List<MoveKind>,
   today: Date,
 }
@@ -53,8 +54,8 @@ pub fn summarize(db: State, seat: Seat, today: Date) -> Summary {
 
   // The page shows `latest` and `advert`, and sends back `position`.
   claim result.latest == seat.negotiation.latest and result.position.terms == result.latest.terms
-  claim result.position.showing
-    == Showing { car: result.advert.car, revision: seat.listing.revision }
+  claim result.position.showing.car == result.advert.car
+  claim result.position.showing.revision == seat.listing.revision
 
   claim result.stage.is_open()
     == bargaining.stands(seat.listing, seat.parties, seat.negotiation.latest, today)
@@ -63,18 +64,19 @@ pub fn summarize(db: State, seat: Seat, today: Date) -> Summary {
 
   Seat { listing, negotiation, parties, side, .. } = seat
   (latest, offer) = (negotiation.latest, negotiation.buyers_offer())
+  stage = bargaining.stage(listing, parties, latest, today)
   Summary {
-    position: position_of(seat),
+    position: position_of(seat, today),
     advert: listing.advert,
     cover: photos.cover(db, seat.car_id),
     side,
     other_name: account.name_of(db, seat.other_id()),
     is_other_disabled: seat.is_other_disabled(),
-    stage: bargaining.stage(listing, parties, latest, today),
+    stage,
     latest,
     offer: offer.terms,
     is_offer_live: bargaining.has_live_offer(listing, parties, negotiation, today),
-    has_listing_changed: offer.edition != listing.edition,
+    has_listing_changed: stage.is_open() and offer.edition != listing.edition,
     choices: MoveKind.all.filter(
       kind => bargaining.refusal(listing, parties, latest, side, kind, today) is none
     ),
@@ -93,10 +95,11 @@ export query thread(user: User, db: State, now: Now, car_id: Text, buyer_id: Tex
 export mutation open(edit db: State, edit tx: Tx, car_id: Text, seen: Seen<Showing>, terms: Terms) {
   claim if succeeds { db.negotiation(car_id, tx.user_id)?.latest.terms == terms }
   claim if succeeds { is_as_shown(db, car_id, seen.value) }
+  claim if succeeds { seen.value.is_backup == is_promised(db, car_id) }
 
   today = dubai_date(tx.now)
   listing = access.listing_to_buy(db, tx, car_id, today)
-  seen.check_unchanged(listing.showing())
+  seen.check_unchanged(listing.showing(is_backup: access.takes_backups(db, listing, today)))
   check_handover(listing, terms.handover, today)
   allowance.spend_offer(edit db, tx)
   parties = db.parties(listing, tx.user_id)
@@ -120,6 +123,7 @@ export mutation open(edit db: State, edit tx: Tx, car_id: Text, seen: Seen<Showi
 // Replaces whatever was proposed before.
 export mutation propose(edit db: State, edit tx: Tx, seen: Seen<Position>, terms: Terms) {
   claim if succeeds { is_followed(db, seen.value, :propose, terms) }
+  claim if succeeds { seen.value.showing.is_backup == is_promised(db, seen.value.car_id) }
 
   today = dubai_date(tx.now)
   seat = seat_to_move(db, tx, seen, :propose)
@@ -146,6 +150,7 @@ export mutation decide(edit db: State, edit tx: Tx, seen: Seen<Position>, kind: 
   match kind {
     :accept => db.listings.put(seat.car_id, seat.listing.with_status(:promised(seat.buyer_id)))
     :call_off => db.listings.put(seat.car_id, seat.listing.with_status(:for_sale))
+    :complete if seat.listing.backups is :on => db.listings.put(seat.car_id, seat.listing.with_backups(:off))
     else => {}
   }
 }
@@ -165,7 +170,9 @@ spec fn is_as_shown(db: State, car_id: Str, seen: Showing) -> Bool {
     and listing.revision == seen.revision
 }
 
-// Whether the user is looking at the other side's newest proposal, and it still stands.
+spec fn is_promised(db: State, car_id: Str) -> Bool { db.listings.row(car_id)?.status is some(:promised(_)) }
+
+// Whether the user is looking at the other side's newest proposal, which stands and isn't a backup.
 spec fn may_accept(db: State, user_id: Str, seen: Position, today: Date) -> Bool {
   listing = db.listings.row(seen.car_id) else return false
   saved = db.negotiation(seen.car_id, seen.buyer_id) else return false
@@ -173,6 +180,8 @@ spec fn may_accept(db: State, user_id: Str, seen: Position, today: Date) -> Bool
   user_id == answerer_id
     and seen.buyer_id != listing.seller_id
     and bargaining.stands(listing, db.parties(listing, seen.buyer_id), saved.latest, today)
+    and listing.status is :for_sale
+    and not seen.showing.is_backup
     and is_as_shown(db, seen.car_id, seen.showing)
     and seen.move_count == saved.earlier.size + 1
     and seen.terms == saved.latest.terms
@@ -184,27 +193,27 @@ const moved_on =
 fn seat_to_move(db: State, tx: Tx, seen: Seen<Position>, kind: MoveKind) -> Seat {
   // These are all that the proofs of the store's rules need, which spares them a long search.
   claim if succeeds { result.is_saved_in(db) and result.belongs_to(tx.user_id) }
-  claim if succeeds { position_of(result) == seen.value }
+  claim if succeeds { position_of(result, dubai_date(tx.now)) == seen.value }
   claim if succeeds {
     (last, today) = (result.negotiation.latest, dubai_date(tx.now))
-    is_promised = result.listing.status == :promised(result.buyer_id)
     match kind {
       :accept =>
-        bargaining.stands(result.listing, result.parties, last, today) and last.by != result.side
-      :call_off => last.kind is :accept | :confirm and is_promised
-      :confirm => last.kind is :accept and is_promised and last.terms.handover <= today
+        bargaining.stands(result.listing, result.parties, last, today) and last.by != result.side and result.listing.status is :for_sale
+      :call_off => last.kind is :accept | :confirm and result.holds_deal()
+      :confirm => last.kind is :accept and result.holds_deal() and last.terms.handover <= today
       :complete => last.kind is :confirm
-        and is_promised
+        and result.holds_deal()
         and last.by != result.side
         and last.terms.handover <= today
       else => last.kind is not (:accept | :confirm | :complete)
-        and result.listing.status is :for_sale
+        and result.listing.is_on_board(result.parties.seller, today)
+        and not result.holds_deal()
         and result.parties.are_enabled()
     }
   }
 
   seat = access.seat_to_write(db, tx, seen.value.car_id, seen.value.buyer_id)
-  seen.check_unchanged(position_of(seat), message: moved_on)
+  seen.check_unchanged(position_of(seat, dubai_date(tx.now)), message: moved_on)
   refusal = bargaining.refusal(
     seat.listing,
     seat.parties,

@@ -22,15 +22,17 @@ pub fn anns_prado() -> (TestClient, Text) {
 }
 
 // What a screen has if it shows the Prado as it was first listed.
-pub fn as_listed() -> Seen<Showing> { Seen.of(Showing { car: prado().car, revision: 0 }) }
+pub fn as_listed(is_backup: Bool = false) -> Seen<Showing> {
+  Seen.of(Showing { car: prado().car, revision: 0, is_backup })
+}
 
 // Has someone join, and make an offer for a day in March.
 pub fn bidder(name: Str, car_id: Str, price: Price, day: Int) -> Party {
   offer(joined(name), car_id, price, day)
 }
 
-pub fn offer(client: TestClient, car_id: Str, price: Price, day: Int) -> Party {
-  client.send(Server.negotiations.open(car_id, as_listed(), terms(price, day)))
+pub fn offer(client: TestClient, car_id: Str, price: Price, day: Int, seen: Seen<Showing> = as_listed()) -> Party {
+  client.send(Server.negotiations.open(car_id, seen, terms(price, day)))
   summary = client.send(Server.listings.one(car_id)).my_negotiation else panic("they've offered")
   Party { client, car_id, buyer_id: summary.position.buyer_id }
 }

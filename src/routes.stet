@@ -6,6 +6,7 @@ import ./account
 import ./account_mail
 import ./activity
 import ./alerts
+import ./backups
 import ./board
 import ./chat
 import ./lapses
@@ -28,6 +29,7 @@ pub fn config() -> http.Config {
 pub fn add(edit router: backend.Router) {
   account.add_routes(edit router)
   activity.add_routes(edit router)
+  backups.add_routes(edit router)
   board.add_routes(edit router)
   chat.add_routes(edit router)
   lapses.add_routes(edit router)

@@ -51,16 +51,32 @@ fn adds_send(before: [Moment], after: [Moment], now: Moment, most: Int) -> Bool 
 
 // ## Listings
 
-// All that a buyer can do to a listing is begin or end their own deal, and all that staff can do is
-// take it down, which is final.
+// All that a buyer can do to a listing is begin or end their own deal, which may end its backups.
+// All that staff can do is take it down, which is final.
 fn may_change_listing(user_id: Str, rank: Int, before: Listing?, after: Listing?) -> Bool {
   now = after else return false
   was = before else return now.seller_id == user_id
   if now.seller_id != was.seller_id or was.status is :taken_down { return false }
   is_own_deal = (was.status is :for_sale and now.status == :promised(user_id))
     or (was.status == :promised(user_id) and now.status is :for_sale)
+    or (was.status == :promised(user_id)
+      and now.status == was.status
+      and was.backups is :on
+      and now.backups is :off)
   is_takedown = rank >= Role.staff.rank() and now.status is :taken_down
   was.seller_id == user_id or ((is_own_deal or is_takedown) and now.advert == was.advert)
+}
+
+// The status has to stay the same, so every deal starts with backups off.
+fn starts_backups_properly(user_id: Str, today: Date, before: Listing?, after: Listing?) -> Bool {
+  if after?.backups != :on { return true }
+  (some(was), some(now)) = (before, after) else return false
+  is_allowed = user_id == was.seller_id and today <= was.advert.departure.last_safe_day
+  was.status is :promised(_) and now.status == was.status and (was.backups is :on or is_allowed)
+}
+
+fn takes_offers(listing: Listing) -> Bool {
+  listing.status is :for_sale or (listing.status is :promised(_) and listing.backups is :on)
 }
 
 fn keeps_promised_advert(before: Listing?, after: Listing?) -> Bool {
@@ -89,6 +105,7 @@ fn outdates_old_offers(today: Date, before: Listing?, after: Listing?) -> Bool {
   (some(was), some(now)) = (before, after) else return true
   is_same_sale = describes_same_car(was.advert, now.advert)
     and now.status == was.status
+    and now.backups == was.backups
     and today <= was.advert.departure.last_safe_day
   now.edition > was.edition or (is_same_sale and now.edition == was.edition)
 }
@@ -120,7 +137,7 @@ fn hands_over_in_time(today: Date, listing: Listing?, after: Negotiation?) -> Bo
 fn proposes_on_present_edition(listing: Listing?, after: Negotiation?) -> Bool {
   move = after?.latest else return true
   if move.kind is not :propose { return true }
-  listing is some(car) and car.status is :for_sale and move.edition == car.edition
+  listing is some(car) and takes_offers(car) and move.edition == car.edition
 }
 
 fn accepts_only_newest(listing: Listing?, before: Negotiation?, after: Negotiation?) -> Bool {
@@ -131,6 +148,10 @@ fn accepts_only_newest(listing: Listing?, before: Negotiation?, after: Negotiati
     and newest.by != move.by
     and newest.terms == move.terms
     and newest.edition == listing?.edition
+}
+
+fn accepts_only_for_sale(listing: Listing?, after: Negotiation?) -> Bool {
+  after?.latest.kind != :accept or listing?.status == :for_sale
 }
 
 // A confirmed handover counts as a deal, so without this, it would be a way round the rule above.
@@ -155,6 +176,8 @@ fn is_final_by_both(before: Negotiation?, after: Negotiation?) -> Bool {
 fn is_deal(negotiation: Negotiation?) -> Bool {
   negotiation is some(found) and found.latest.kind is :accept | :confirm | :complete
 }
+
+fn is_final(negotiation: Negotiation?) -> Bool { negotiation?.latest.kind == :complete }
 
 // ## What the rules about editions add up to
 

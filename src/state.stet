@@ -35,6 +35,10 @@ pub fn Parties.times_disabled(self) -> (Int, Int) {
 // A seller pauses a listing, and staff take one down.
 pub type Status = for_sale | paused | promised(buyer_id: Text) | taken_down
 
+// Whether a promised car's seller wants other offers, in case the deal falls through. It's `unused`
+// until they're first turned on in this deal, and whenever there's no deal.
+pub type Backups = unused | on | off
+
 // An offer only stands for the `edition` that it was made on. A new one begins whenever the car is
 // changed or leaves the board. If it leaves by date, that's at the next change to its listing.
 // `revision` counts just the times that the car or its description was changed, or a photo removed.
@@ -44,9 +48,12 @@ pub data Listing {
   status: Status = :for_sale,
   edition: Int = 1,
   revision: Int = 0,
+  backups: Backups = :unused,
 }
 
-pub fn Listing.showing(self) -> Showing { Showing { car: @advert.car, revision: @revision } }
+pub fn Listing.showing(self, is_backup: Bool) -> Showing {
+  Showing { car: @advert.car, revision: @revision, is_backup }
+}
 
 // Lapses every offer, and outdates every screen that shows the car.
 pub fn Listing.revised(self) -> Listing {
@@ -54,11 +61,20 @@ pub fn Listing.revised(self) -> Listing {
 }
 
 pub fn Listing.is_on_board(self, seller: Standing, today: Date) -> Bool {
-  @status is :for_sale and not seller.is_disabled and today <= @advert.departure.last_safe_day
+  is_open = @status is :for_sale or (@status is :promised(_) and @backups is :on)
+  is_open and not seller.is_disabled and today <= @advert.departure.last_safe_day
+}
+
+pub fn Listing.takes_backups(self, seller: Standing, today: Date) -> Bool {
+  @status is :promised(_) and @is_on_board(seller, today)
 }
 
 pub fn Listing.with_status(self, status: Status) -> Listing {
-  Listing { ..self, status, edition: @edition + 1 }
+  Listing { ..self, status, backups: :unused, edition: @edition + 1 }
+}
+
+pub fn Listing.with_backups(self, backups: Backups) -> Listing {
+  Listing { ..self, backups, edition: @edition + 1 }
 }
 
 pub data ListingIndexes { seller: store.Index<Text> }
@@ -215,6 +231,26 @@ pub State is saved_state.Stored {
     kept_revisions = tx.keeps_rule("a change to the car outdates its screens", screens_lapse)
     proved require kept_revisions
 
+    backups_asked_for = listings.all_changes(before.listings, (_, was, now) => {
+      starts_backups_properly(tx.user_id, dubai_date(tx.now), was, now)
+    })
+
+    kept_choice =
+      tx.keeps_rule("only the seller turns backups on, during a deal", backups_asked_for)
+    proved require kept_choice
+
+    none_when_final = listings.all_changes(before.listings, (id, _, now) => {
+      if now?.backups != :on { return true }
+      now?.status is some(:promised(buyer_id))
+        and not is_final(inside(negotiations.get((id, buyer_id))))
+    })
+      and negotiations.all_changes(before.negotiations, (key, _, now) => {
+        not is_final(inside(now)) or listings.get(key.0)?.backups != :on
+      })
+
+    kept_final = tx.keeps_rule("a final deal takes no backups", none_when_final)
+    proved require kept_final
+
     only_own_photos =
       photos.all_changes(before.photos, (key, _, _) => listings.get(key.0)?.seller_id == tx.user_id)
     kept_photos = tx.keeps_rule("only its seller changes a car's photos", only_own_photos)
@@ -267,6 +303,13 @@ pub State is saved_state.Stored {
 
     kept_newest = tx.keeps_rule("only the newest proposal can be accepted", only_newest)
     proved require kept_newest
+
+    deals_stand = negotiations.all_changes(before.negotiations, (key, _, now) => {
+      accepts_only_for_sale(before.listings.get(key.0), inside(now))
+    })
+
+    kept_place = tx.keeps_rule("a backup never displaces a deal", deals_stand)
+    proved require kept_place
 
     only_enabled = negotiations.all_changes(before.negotiations, (key, was, now) => {
       trades_while_enabled(before.parties_to(key.0, key.1), inside(was), inside(now))

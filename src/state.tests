@@ -215,13 +215,21 @@ test "a car is promised to one buyer at a time" {
   acceptance = move_of(:seller, :accept)
   expect broken_by("ann", db => force_deal(edit db, "cy", acceptance)) is none
 
-  // Cy's offer is renewed, since another rule would stop Ann from accepting one that has lapsed.
-  var promised = promised_to_bo()
-  force_move(edit promised, "cy", Move { ..move_of(:buyer, :propose), edition: 2 })
-  expect broken_by("ann", promised, db => force_move(edit db, "cy", acceptance))
+  expect broken_by("ann", db => force_move(edit db, "cy", acceptance))
     == "a deal's car is promised to its buyer"
-  expect broken_by("ann", promised, db => force_deal(edit db, "cy", acceptance))
-    == "a promise begins and ends with its deal"
+
+  // Cy's offer is renewed, since another rule would stop Ann from accepting one that has lapsed.
+  var promised = each(promised_to_bo(), taking_backups())
+  edition = promised.listings.get("car")?.edition else never
+  force_move(edit promised, "cy", Move { ..move_of(:buyer, :propose), edition })
+  rule = "a backup never displaces a deal"
+  expect broken_by("ann", promised, db => force_move(edit db, "cy", acceptance)) == rule
+  expect broken_by("ann", promised, db => force_deal(edit db, "cy", acceptance)) == rule
+  expect broken_by(
+    "ann",
+    promised,
+    db => set_status(edit db, each(Status.for_sale, Status.promised("cy"))),
+  ) == "a promise begins and ends with its deal"
   expect broken_by("di", db => set_status(edit db, :promised("di")))
     == "a promise begins and ends with its deal"
 }
@@ -282,6 +290,63 @@ test "a buyer who calls off a deal can only put the car back on sale" {
     force_move(edit db, "cy", move_of(:buyer, :call_off, 2))
     set_status(edit db, each(Status.paused, Status.taken_down))
   }) == "only its seller can change a listing"
+}
+
+fn set_backups(edit db: State, backups: Backups) {
+  edit_car(edit db, listing => { listing = listing.with_backups(backups) })
+}
+
+// The car is promised to Bo, and this is its third edition.
+fn taking_backups() -> State {
+  var db = promised_to_bo()
+  set_backups(edit db, :on)
+  db
+}
+
+test "only the seller turns backups on, during a deal" {
+  rule = "only the seller turns backups on, during a deal"
+  expect broken_by("ann", promised_to_bo(), db => set_backups(edit db, :on)) is none
+  expect broken_by(each("bo", "cy"), promised_to_bo(), db => set_backups(edit db, :on)) is not none
+  expect broken_by("ann", db => set_backups(edit db, :on)) == rule
+  expect broken_by("bo", db => {
+    force_deal(edit db, "bo", move_of(:buyer, :accept, 20))
+    set_backups(edit db, :on)
+  }) == rule
+
+  var late = promised_to_bo()
+  edit_car(edit late, car => { car.advert.departure.last_safe_day = march(1) })
+  expect broken_by("ann", late, db => set_backups(edit db, :on)) == rule
+}
+
+test "a promised car takes proposals only while backups are on, and they lapse when those end" {
+  second = Move { ..move_of(:buyer, :propose), edition: 2 }
+  third = Move { ..second, edition: 3 }
+  expect broken_by("cy", taking_backups(), db => force_move(edit db, "cy", third)) is none
+  expect broken_by(
+    "cy",
+    each(promised_to_bo(), taking_backups()),
+    db => force_move(edit db, "cy", second),
+  ) == "a proposal notes the edition that's for sale"
+  expect broken_by("bo", taking_backups(), db => force_move(edit db, "bo", third)) == ending_rule
+  expect broken_by("ann", taking_backups(), db => edit_car(edit db, car => { car.backups = :off }))
+    == "offers lapse if the car changes or leaves the board"
+}
+
+test "a final deal takes no backups" {
+  rule = "a final deal takes no backups"
+  last = move_of(:buyer, :complete, 2)
+  var deal = promised_to_cy(2)
+  set_backups(edit deal, :on)
+  force_move(edit deal, "cy", move_of(:seller, :confirm, 2))
+  expect broken_by("cy", deal, db => force_move(edit db, "cy", last)) == rule
+  expect broken_by("cy", deal, db => {
+    force_move(edit db, "cy", last)
+    set_backups(edit db, :off)
+  }) is none
+
+  force_move(edit deal, "cy", last)
+  set_backups(edit deal, :off)
+  expect broken_by("ann", deal, db => set_backups(edit db, :on)) == rule
 }
 
 // Has someone's account disabled for the first time, and perhaps enabled again.

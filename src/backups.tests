@@ -1,0 +1,161 @@
+// Backup offers on a promised car. These scenes call the server directly.
+import calls { Edit }
+import server/scenarios { TestClient, wait }
+import ../share/cars { Advert }
+import ../share/moves { MoveKind }
+import ../share/pricing { Price, terms }
+import ./account { joined }
+import ./activity
+import ./board { Search }
+import ./handovers { waiting_for }
+import ./listings { prado }
+import ./main { play }
+import ./negotiations { Party, anns_prado, as_listed, bidder, offer }
+import ./photos { adding_photo }
+import ./ranking
+
+pub data Promise { ann: TestClient, car: Text, bilal: Party, chen: Party }
+
+// Ann has accepted Bilal's offer for the 20th, which leaves her 90,800, and Chen's has lapsed.
+pub fn promised_prado() -> Promise {
+  (ann, car) = anns_prado()
+  (bilal, chen) = (bidder("bilal", car, 92_000, 20), bidder("chen", car, 88_000, 25))
+  bilal.seen_by(ann).decide(:accept)
+  Promise { ann, car, bilal, chen }
+}
+
+// Turns backups on, and has Chen and Dina make theirs. Returns Dina.
+pub fn Promise.line_up_backups(self) -> Party {
+  @turn_on()
+  @chen.propose(88_000, 25)
+  backup(joined("dina"), @car, 89_500, 10)
+}
+
+pub fn backup(client: TestClient, car_id: Str, price: Price, day: Int) -> Party {
+  offer(client, car_id, price, day, seen: as_listed(is_backup: true))
+}
+
+pub fn Promise.turn_on(self) { @ann.send(Server.backups.turn_on(@car)) }
+
+pub fn Promise.turn_off(self, warned_of: Int) {
+  @ann.send(Server.backups.turn_off(@car, warned_of))
+}
+
+pub fn Promise.is_on_board(self) -> Bool { @ann.send(Server.board.find(Search {})).total == 1 }
+
+// Each ranked buyer, and what their offer leaves.
+pub fn Promise.ranked(self) -> List<(Text, Int)> {
+  @ann.send(Server.ranking.for_car(@car)).ranked
+    .map(it => (it.other_name, it.advert.departure.value_of(it.offer)))
+}
+
+const promised_to_another = "The car has been promised to another buyer."
+const only_a_backup = "A backup can't be accepted unless the deal is called off."
+
+test "a promised car takes offers only once backups are on, and they wait for nobody"
+    with scenarios {
+  play(() => {
+    deal = promised_prado()
+    expect not deal.is_on_board()
+    expect deal.chen.propose(88_000, 25) fails e and e.message == promised_to_another
+    deal.turn_on()
+    expect deal.is_on_board() and deal.ranked().is_empty() and deal.chen.stage() is :outdated
+
+    dina = deal.line_up_backups()
+    expect deal.ranked() == [("chen", 87_550), ("dina", 86_800)]
+    sale = deal.ann.send(Server.activity.selling())[0]
+    expect (sale.kept, sale.open_offers) == (some(90_800), 0)
+    dina.seen_by(deal.ann).propose(87_250, 25)
+    expect waiting_for(deal.ann, dina.client) == (0, 0)
+  })
+}
+
+test "no backup displaces the deal, even a better one, and the listing stays frozen"
+    with scenarios {
+  play(() => {
+    deal = promised_prado()
+    dina = deal.line_up_backups()
+    deal.chen.propose(92_000, 25)
+    dina.seen_by(deal.ann).propose(87_250, 25)
+    for answerer in [deal.chen.seen_by(deal.ann), dina] {
+      expect answerer.decide(:accept) fails e and e.message == only_a_backup
+    }
+
+    frozen = "The car is promised to a buyer, so its listing can't change."
+    cheaper = Edit.of(prado(), Advert { ..prado(), asking_price: 1 })
+    expect deal.ann.send(Server.listings.update(deal.car, cheaper)) fails e and e.message == frozen
+    expect deal.ann.send(adding_photo(deal.car)) fails e and e.message == frozen
+    expect deal.ann.send(Server.listings.set_paused(deal.car, true)) fails e and e.message == frozen
+  })
+}
+
+test "neither side of the deal makes a backup, and nor does a screen that showed the car for sale"
+    with scenarios {
+  play(() => {
+    (ann, car) = anns_prado()
+    (bilal, chen) = (bidder("bilal", car, 92_000, 20), bidder("chen", car, 88_000, 25))
+    again = Server.negotiations.propose(chen.seen(), terms(88_000, 25))
+    bilal.seen_by(ann).decide(:accept)
+    call_off = bilal.deciding(:call_off)
+    ann.send(Server.backups.turn_on(car))
+    expect chen.client.send(again) fails e and e.code == "changed_elsewhere"
+    expect bidder("erin", car, 88_000, 25) fails e and e.code == "changed_elsewhere"
+    expect bilal.propose(93_000, 25) fails e and e.message == "You've already agreed on a deal."
+    expect backup(bilal.client, car, 93_000, 25) fails e and e.message.contains("already made")
+    expect backup(ann, car, 93_000, 25) fails e and e.message.contains("your own car")
+
+    // Or a seller could stop him calling off, by turning backups on and off.
+    bilal.client.send(call_off)
+  })
+}
+
+test "backups that were turned off never return" with scenarios {
+  play(() => {
+    deal = promised_prado()
+    dina = deal.line_up_backups()
+    expect deal.turn_off(warned_of: 1) fails e and e.message.contains("2 offers will lapse")
+    deal.turn_off(warned_of: 2)
+    expect not deal.is_on_board() and deal.chen.stage() is :sold
+    if each(true, false) { deal.turn_on() }
+    expect deal.ranked().is_empty()
+    deal.bilal.decide(:call_off)
+    for buyer in [deal.chen, dina] {
+      expect buyer.seen_by(deal.ann).decide(:accept) fails e
+        and e.message == "The listing has changed since that offer."
+    }
+  })
+}
+
+test "backups end when the handover is final, and not at its first confirmation" with scenarios {
+  play(() => {
+    deal = promised_prado()
+    _ = deal.line_up_backups()
+    wait(24h * 20)
+    (first, second) =
+      each((deal.bilal, deal.bilal.seen_by(deal.ann)), (deal.bilal.seen_by(deal.ann), deal.bilal))
+    first.decide(:confirm)
+    expect deal.is_on_board() and deal.ranked() == [("chen", 87_550)]
+    second.decide(:complete)
+    expect not deal.is_on_board() and deal.ranked().is_empty() and deal.chen.stage() is :sold
+    expect deal.turn_on() fails e and e.message == "The car has already been handed over."
+  })
+}
+
+test "only its seller turns backups on, during a deal and up to the last safe day" with scenarios {
+  play(() => {
+    deal = promised_prado()
+    for call in [Server.backups.turn_on(deal.car), Server.backups.turn_off(deal.car)] {
+      expect deal.bilal.client.send(call) fails e and e.kind is :not_found
+    }
+
+    wait(24h * 24 + 10h + 50m)  // It's ten to midnight on 25 March in Dubai.
+    deal.turn_on()
+    expect deal.is_on_board()
+    wait(10m)
+    expect not deal.is_on_board() and deal.chen.stage() is :sold
+    expect deal.turn_on() fails e and e.message == "The last safe day has passed."
+    deal.bilal.decide(:call_off)
+    expect deal.turn_on() fails e and e.message == not_promised
+    expect deal.turn_off(warned_of: 0) fails e and e.message == not_promised
+  })
+}
