@@ -1,5 +1,6 @@
 // Backup offers on a promised car. These scenes call the server directly.
 import calls { Edit }
+import tasks
 import server/scenarios { TestClient, wait }
 import ../share/cars { Advert }
 import ../share/moves { MoveKind }
@@ -157,5 +158,64 @@ test "only its seller turns backups on, during a deal and up to the last safe da
     deal.bilal.decide(:call_off)
     expect deal.turn_on() fails e and e.message == not_promised
     expect deal.turn_off(warned_of: 0) fails e and e.message == not_promised
+  })
+}
+
+test "a call-off makes backups ordinary, and they lapse for good at the next deal" with scenarios {
+  play(() => {
+    deal = promised_prado()
+    dina = deal.line_up_backups()
+    dina.seen_by(deal.ann).propose(87_250, 25)
+    each(deal.bilal, deal.bilal.seen_by(deal.ann)).decide(:call_off)
+    expect deal.ranked() == [("chen", 87_550), ("dina", 86_800)]
+    expect waiting_for(deal.ann, dina.client) == (1, 1)
+    dina.decide(:accept)
+    expect dina.thread().summary.latest.terms == terms(87_250, 25)
+    expect deal.chen.stage() is :sold and not deal.is_on_board()
+    if each(true, false) { deal.turn_on() }
+    dina.decide(:call_off)
+    expect deal.chen.stage() is :outdated and deal.ranked().is_empty()
+  })
+}
+
+test "an offer that lapsed when the deal began isn't freed with the backups" with scenarios {
+  play(() => {
+    deal = promised_prado()
+    deal.turn_on()
+    deal.bilal.decide(:call_off)
+    expect deal.chen.seen_by(deal.ann).decide(:accept) fails e
+      and e.message == "The listing has changed since that offer."
+  })
+}
+
+test "of a call-off and a turning off that are sent at once, the first decides a backup's fate"
+    with scenarios {
+  play(() => {
+    deal = promised_prado()
+    deal.turn_on()
+    deal.chen.propose(88_000, 25)
+    racing = [
+      deal.bilal.client.new_call(deal.bilal.deciding(:call_off)),
+      deal.ann.new_call(Server.backups.turn_off(deal.car, warned_of: 1)),
+    ]
+
+    replies = simulate(only: [], () => tasks.map_index(2, i => racing[i].send()))
+    expect replies[0].status() == 200
+    expect (replies[1].status(), deal.chen.stage()) is (200, :outdated) | (400, :offered)
+  })
+}
+
+test "a backup that's sent as the deal is called off stands, or is refused" with scenarios {
+  play(() => {
+    deal = promised_prado()
+    deal.turn_on()
+    racing = [
+      deal.bilal.client.new_call(deal.bilal.deciding(:call_off)),
+      deal.chen.client.new_call(Server.negotiations.propose(deal.chen.seen(), terms(88_000, 25))),
+    ]
+
+    replies = simulate(only: [], () => tasks.map_index(2, i => racing[i].send()))
+    expect replies[0].status() == 200
+    expect (replies[1].status(), deal.chen.stage()) is (200, :offered) | (400, :outdated)
   })
 }

@@ -149,7 +149,7 @@ export mutation decide(edit db: State, edit tx: Tx, seen: Seen<Position>, kind: 
   add_move(edit db, edit tx, seat, kind, seat.negotiation.latest.terms)
   match kind {
     :accept => db.listings.put(seat.car_id, seat.listing.with_status(:promised(seat.buyer_id)))
-    :call_off => db.listings.put(seat.car_id, seat.listing.with_status(:for_sale))
+    :call_off => db.listings.put(seat.car_id, seat.listing.called_off(seat.parties.seller, dubai_date(tx.now)))
     :complete if seat.listing.backups is :on => db.listings.put(seat.car_id, seat.listing.with_backups(:off))
     else => {}
   }

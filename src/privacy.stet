@@ -312,7 +312,7 @@ fn Pair.agree<T, E>(self, write: fn(edit State, edit Tx) -> T fails E) -> ProofO
 }
 
 // A hidden write changes nothing that the user can see, except that a car leaves the board when a
-// deal begins, and comes back if it's called off.
+// deal begins, comes back if it's called off, and stops taking backups once it's final.
 pub fn hidden_write_leaves_no_trace(
   before: State,
   tx: Tx,
@@ -334,11 +334,11 @@ pub fn hidden_write_leaves_no_trace(
     else => return proof_only(false)
   }
 
-  expected = with_public_news(copy before, write)
+  expected = with_public_news(copy before, write, dubai_date(tx.now))
   proof_only(answer is :refused(_) or look_alike(expected, after, user_id))
 }
 
-fn with_public_news(take db: State, write: Write) -> State {
+fn with_public_news(take db: State, write: Write, today: Date) -> State {
   :decide(seen, kind) = write else return db
   Position { car_id, buyer_id, .. } = seen.value
   listing = db.listings.get(car_id) else return db
@@ -346,7 +346,15 @@ fn with_public_news(take db: State, write: Write) -> State {
     db.listings.put(car_id, listing.with_status(:promised(buyer_id)))
   }
 
-  if kind is :call_off { db.listings.put(car_id, listing.with_status(:for_sale)) }
+  if kind is :call_off {
+    db.listings.put(car_id, listing.called_off(db.standing(listing.seller_id), today))
+  }
+
+  // This is just what the seller's turning them off would do.
+  if kind is :complete and listing.backups is :on {
+    db.listings.put(car_id, listing.with_backups(:off))
+  }
+
   db
 }
 

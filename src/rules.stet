@@ -103,9 +103,9 @@ fn outdates_old_screens(before: Listing?, after: Listing?) -> Bool {
 
 fn outdates_old_offers(today: Date, before: Listing?, after: Listing?) -> Bool {
   (some(was), some(now)) = (before, after) else return true
+  frees_backups = was.status is :promised(_) and was.backups is :on and now.status is :for_sale
   is_same_sale = describes_same_car(was.advert, now.advert)
-    and now.status == was.status
-    and now.backups == was.backups
+    and ((now.status == was.status and now.backups == was.backups) or frees_backups)
     and today <= was.advert.departure.last_safe_day
   now.edition > was.edition or (is_same_sale and now.edition == was.edition)
 }
@@ -190,10 +190,14 @@ spec fn lapses_offers(history: [Version]) -> Bool {
   }
 }
 
-// Each version is for sale, describes the first one's car, and was replaced by its last safe day.
+// Each version describes the first one's car, and was replaced by its last safe day. It's for sale,
+// or else it and all those before it are taking backups under the first one's deal.
 spec fn stayed_on_board(history: [Version]) -> Bool {
   every i, version in history {
-    version.listing.status is :for_sale
+    is_under_first_deal = version.listing.backups is :on
+      and version.listing.status is :promised(_)
+      and (i == 0 or version.listing.status == history[i - 1].listing.status)
+    (version.listing.status is :for_sale or is_under_first_deal)
       and describes_same_car(history[0].listing.advert, version.listing.advert)
       and (i == 0 or version.saved_on <= history[i - 1].listing.advert.departure.last_safe_day)
   }
@@ -210,17 +214,26 @@ pub proof fn no_stale_offer_is_accepted(
   require proposes_on_present_edition(history[0].listing, made)
   require lapses_offers(history)
   require accepts_only_newest(history[history.size - 1].listing, made, accepted)
+  require accepts_only_for_sale(history[history.size - 1].listing, accepted)
 
-  claim stayed_on_board(history)
+  claim stayed_on_board(history) and history[history.size - 1].listing.status is :for_sale
+
+  // An offer that was made before a deal is never accepted after it.
+  claim if history[0].listing.status is :for_sale {
+    every version in history { version.listing.status is :for_sale }
+  }
 
   editions_never_return(history)
 }
 
 proof fn editions_never_return(history: [Version]) {
-  require history.size > 0, history[0].listing.status is :for_sale, lapses_offers(history)
+  require history.size > 0, takes_offers(history[0].listing), lapses_offers(history)
 
   spec (first, last) = (history[0].listing, history[history.size - 1].listing)
   claim last.edition > first.edition or (last.edition == first.edition and stayed_on_board(history))
+  claim if last.edition == first.edition and first.status is :for_sale {
+    every version in history { version.listing.status is :for_sale }
+  }
 
   if history.size > 1 { editions_never_return(history[..history.size - 1]) }
 }

@@ -77,6 +77,12 @@ pub fn Listing.with_backups(self, backups: Backups) -> Listing {
   Listing { ..self, backups, edition: @edition + 1 }
 }
 
+// The edition stays if the car was taking backups, which makes those ordinary offers.
+pub fn Listing.called_off(self, seller: Standing, today: Date) -> Listing {
+  if not @takes_backups(seller, today) { return @with_status(:for_sale) }
+  Listing { ..self, status: :for_sale, backups: :unused }
+}
+
 pub data ListingIndexes { seller: store.Index<Text> }
 
 pub ListingIndexes is store.Indexes<Text, Listing> {

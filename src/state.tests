@@ -332,6 +332,26 @@ test "a promised car takes proposals only while backups are on, and they lapse w
     == "offers lapse if the car changes or leaves the board"
 }
 
+test "only backups that are still on outlast a call-off" {
+  (backups, last_safe_day) = (each(Backups.unused, Backups.on, Backups.off), each(1, 2))
+  var deal = taking_backups()
+  edit_car(edit deal, car => {
+    car.backups = backups
+    car.advert.departure.last_safe_day = march(last_safe_day)
+  })
+
+  broken = broken_by("bo", deal, db => {
+    force_move(edit db, "bo", move_of(:buyer, :call_off, 20))
+    edit_car(edit db, car => { car = Listing { ..car, status: :for_sale, backups: :unused } })
+  })
+
+  if backups is :on and last_safe_day == 2 {
+    expect broken is none
+  } else {
+    expect broken == "offers lapse if the car changes or leaves the board"
+  }
+}
+
 test "a final deal takes no backups" {
   rule = "a final deal takes no backups"
   last = move_of(:buyer, :complete, 2)
