@@ -5,13 +5,14 @@ import server/scenarios { TestClient, wait }
 import ../share/cars { Advert }
 import ../share/moves { MoveKind }
 import ../share/pricing { Price, terms }
-import ./account { joined }
+import ./account { joined, signed_in }
 import ./activity
 import ./board { Search }
 import ./handovers { waiting_for }
 import ./listings { prado }
 import ./main { play }
 import ./negotiations { Party, anns_prado, as_listed, bidder, offer }
+import ./people { set_disabled_by_name }
 import ./photos { adding_photo }
 import ./ranking
 
@@ -217,5 +218,47 @@ test "a backup that's sent as the deal is called off stands, or is refused" with
     replies = simulate(only: [], () => tasks.map_index(2, i => racing[i].send()))
     expect replies[0].status() == 200
     expect (replies[1].status(), deal.chen.stage()) is (200, :offered) | (400, :outdated)
+  })
+}
+
+test "staff can take down a car that's taking backups, and only its deal stays" with scenarios {
+  play(() => {
+    (deal, admin) = (promised_prado(), signed_in("admin"))
+    taking_down = Server.listings.take_down(deal.car)
+    frozen = "The car is promised to a buyer, so its listing can't change."
+    expect admin.send(taking_down) fails e and e.message == frozen
+    dina = deal.line_up_backups()
+    set_disabled_by_name(admin, "chen", true)
+    expect deal.ranked() == [("dina", 86_800)]
+
+    admin.send(taking_down)
+    expect admin.send(taking_down) fails e and e.message == frozen
+    expect dina.stage() is :sold and deal.bilal.stage() is :agreed and not deal.is_on_board()
+    deal.turn_off(warned_of: 0)
+    expect deal.turn_on() fails e and e.message == "Staff have taken this listing down."
+
+    each(deal.bilal, deal.bilal.seen_by(deal.ann)).decide(:call_off)
+    expect not deal.is_on_board() and deal.ranked().is_empty()
+    expect dina.propose(89_500, 10) fails e and e.message == "The car is no longer on the board."
+    expect deal.ann.send(Server.listings.set_paused(deal.car, false)) fails e
+      and e.message == "Staff have taken this listing down."
+  })
+}
+
+test "a disabled seller's car takes no backups, and none returns when she's enabled"
+    with scenarios {
+  play(() => {
+    (deal, admin) = (promised_prado(), signed_in("admin"))
+    _ = deal.line_up_backups()
+    set_disabled_by_name(admin, "ann", true)
+    expect admin.send(Server.board.find(Search {})).total == 0
+    expect deal.chen.propose(88_000, 25) fails e and e.message == promised_to_another
+    is_called_off = each(true, false)
+    if is_called_off { deal.bilal.decide(:call_off) }
+    set_disabled_by_name(admin, "ann", false)
+    back = Promise { ..deal, ann: signed_in("ann") }
+    expect back.is_on_board() and back.ranked().is_empty()
+    deal.chen.propose(88_000, 25)
+    expect deal.chen.thread().summary.position.showing.is_backup == not is_called_off
   })
 }

@@ -110,10 +110,12 @@ pub fn refusal(
 // deal's.
 pub fn backups_refusal(listing: Listing, latest: Move, today: Date) -> Str? {
   if latest.kind is :complete { return handed_over }
+  if listing.backups is :barred { return taken_down }
   if today > listing.advert.departure.last_safe_day { return "The last safe day has passed." }
   none
 }
 
+pub const taken_down = "Staff have taken this listing down."
 const handed_over = "The car has already been handed over."
 
 pub const other_is_disabled = "Their account is disabled."

@@ -6,6 +6,7 @@ import ../share/calendar { dubai_date }
 import ../share/cars { Advert, Showing }
 import ./access
 import ./account
+import ./bargaining
 import ./lapses
 import ./negotiations { Summary, summarize }
 import ./photos { Photo }
@@ -42,16 +43,17 @@ export query one(user: User, db: State, now: Now, id: Text) -> ShownListing {
   today = dubai_date(now)
   listing = access.listing(db, user.id, id, today)
   is_mine = access.is_seller(user.id, listing)
+  takes_backups = access.takes_backups(db, listing, today)
   ShownListing {
     id,
     advert: listing.advert,
     photos: photos.of_car(db, id),
-    showing: listing.showing(is_backup: access.takes_backups(db, listing, today)),
+    showing: listing.showing(is_backup: takes_backups),
     seller_name: account.name_of(db, listing.seller_id),
     availability: availability_of(db, listing, today),
     is_mine,
     may_edit: is_mine and why_locked(listing.status) is none,
-    may_take_down: access.is_staff(user) and why_locked(listing.status) is none,
+    may_take_down: access.is_staff(user) and (takes_backups or why_locked(listing.status) is none),
     my_negotiation: access.own_seat(db, user, id).map(seat => summarize(db, seat, today)),
     today,
   }
@@ -112,17 +114,21 @@ export mutation set_paused(edit db: State, edit tx: Tx, id: Text, is_paused: Boo
   if status != listing.status { db.listings.put(id, listing.with_status(status)) }
 }
 
-export mutation take_down(_staff: Staff, edit db: State, id: Text) {
+export mutation take_down(_staff: Staff, edit db: State, edit tx: Tx, id: Text) {
   listing = db.listings.get(id) else fail calls.not_found()
-  check_unlocked(listing)
-  db.listings.put(id, listing.with_status(:taken_down))
+  if access.takes_backups(db, listing, dubai_date(tx.now)) {
+    db.listings.put(id, listing.with_backups(:barred))
+  } else {
+    check_unlocked(listing)
+    db.listings.put(id, listing.with_status(:taken_down))
+  }
 }
 
 fn why_locked(status: Status) -> Str? {
   match status {
     :for_sale | :paused => none
     :promised(_) => "The car is promised to a buyer, so its listing can't change."
-    :taken_down => "Staff have taken this listing down."
+    :taken_down => bargaining.taken_down
   }
 }
 

@@ -223,7 +223,7 @@ pub fn no_write_tells(
       both.agree((db, own) => listings.update(edit db, edit own, car_id, change, warned_of))
     :set_paused(car_id, is_paused) =>
       both.agree((db, own) => listings.set_paused(edit db, edit own, car_id, is_paused))
-    :take_down(car_id) => both.agree((db, _) => listings.take_down(staff, edit db, car_id))
+    :take_down(car_id) => both.agree((db, own) => listings.take_down(staff, edit db, edit own, car_id))
     :add_photo(car_id, file) =>
       both.agree((db, own) => photos.attach(edit db, edit own, car_id, file))
     :remove_photo(car_id, id, warned_of) =>

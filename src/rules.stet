@@ -57,13 +57,16 @@ fn may_change_listing(user_id: Str, rank: Int, before: Listing?, after: Listing?
   now = after else return false
   was = before else return now.seller_id == user_id
   if now.seller_id != was.seller_id or was.status is :taken_down { return false }
-  is_own_deal = (was.status is :for_sale and now.status == :promised(user_id))
-    or (was.status == :promised(user_id) and now.status is :for_sale)
-    or (was.status == :promised(user_id)
-      and now.status == was.status
-      and was.backups is :on
-      and now.backups is :off)
-  is_takedown = rank >= Role.staff.rank() and now.status is :taken_down
+  ends_backups = now.status == was.status and was.backups is :on
+  is_own_deal = if was.status == :promised(user_id) {
+    now.status == (if was.backups is :barred { Status.taken_down } else { Status.for_sale })
+      or (ends_backups and now.backups is :off)
+  } else {
+    was.status is :for_sale and now.status == :promised(user_id)
+  }
+
+  is_takedown = rank >= Role.staff.rank()
+    and (now.status is :taken_down or (ends_backups and now.backups is :barred))
   was.seller_id == user_id or ((is_own_deal or is_takedown) and now.advert == was.advert)
 }
 
@@ -73,6 +76,12 @@ fn starts_backups_properly(user_id: Str, today: Date, before: Listing?, after: L
   (some(was), some(now)) = (before, after) else return false
   is_allowed = user_id == was.seller_id and today <= was.advert.departure.last_safe_day
   was.status is :promised(_) and now.status == was.status and (was.backups is :on or is_allowed)
+}
+
+fn stays_down(before: Listing?, after: Listing?) -> Bool {
+  (some(was), some(now)) = (before, after) else return true
+  if was.status is not :promised(_) or was.backups is not :barred { return true }
+  now.status is :taken_down or (now.status == was.status and now.backups is :barred)
 }
 
 fn takes_offers(listing: Listing) -> Bool {

@@ -36,8 +36,9 @@ pub fn Parties.times_disabled(self) -> (Int, Int) {
 pub type Status = for_sale | paused | promised(buyer_id: Text) | taken_down
 
 // Whether a promised car's seller wants other offers, in case the deal falls through. It's `unused`
-// until they're first turned on in this deal, and whenever there's no deal.
-pub type Backups = unused | on | off
+// until they're first turned on in this deal, and whenever there's no deal. It's `barred` once
+// staff have taken the car down, which only shows in its Status if the deal is called off.
+pub type Backups = unused | on | off | barred
 
 // An offer only stands for the `edition` that it was made on. A new one begins whenever the car is
 // changed or leaves the board. If it leaves by date, that's at the next change to its listing.
@@ -79,6 +80,7 @@ pub fn Listing.with_backups(self, backups: Backups) -> Listing {
 
 // The edition stays if the car was taking backups, which makes those ordinary offers.
 pub fn Listing.called_off(self, seller: Standing, today: Date) -> Listing {
+  if @backups is :barred { return @with_status(:taken_down) }
   if not @takes_backups(seller, today) { return @with_status(:for_sale) }
   Listing { ..self, status: :for_sale, backups: :unused }
 }
@@ -256,6 +258,10 @@ pub State is saved_state.Stored {
 
     kept_final = tx.keeps_rule("a final deal takes no backups", none_when_final)
     proved require kept_final
+
+    stay_down = listings.all_changes(before.listings, (_, was, now) => stays_down(was, now))
+    kept_down = tx.keeps_rule("a promised car that's taken down never returns", stay_down)
+    proved require kept_down
 
     only_own_photos =
       photos.all_changes(before.photos, (key, _, _) => listings.get(key.0)?.seller_id == tx.user_id)

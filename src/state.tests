@@ -352,6 +352,25 @@ test "only backups that are still on outlast a call-off" {
   }
 }
 
+test "staff take down a promised car only while backups are on, and it never returns" {
+  only_seller = "only its seller can change a listing"
+  expect broken_by("sam", taking_backups(), :staff, db => set_backups(edit db, :barred)) is none
+  expect broken_by("sam", taking_backups(), :staff, db => set_backups(edit db, :off)) == only_seller
+  expect broken_by("sam", promised_to_bo(), :staff, db => set_backups(edit db, :barred))
+    == only_seller
+  expect broken_by("bo", taking_backups(), db => set_backups(edit db, :barred)) == only_seller
+
+  rule = "a promised car that's taken down never returns"
+  var down = promised_to_cy(2)
+  set_backups(edit down, :barred)
+  expect broken_by("ann", down, db => set_backups(edit db, each(Backups.on, Backups.off))) == rule
+  expect broken_by("ann", down, db => force_end(edit db, move_of(:seller, :call_off, 2))) == rule
+  expect broken_by("cy", down, db => {
+    force_move(edit db, "cy", move_of(:buyer, :call_off, 2))
+    set_status(edit db, :taken_down)
+  }) is none
+}
+
 test "a final deal takes no backups" {
   rule = "a final deal takes no backups"
   last = move_of(:buyer, :complete, 2)
