@@ -154,6 +154,14 @@ pub fn seats_as_seller(db: State, user_id: Str, car_id: Str) -> List<Seat> {
   keys_of_car(db, car_id).filter_map(key => find_seat(db, user_id, key.0, key.1))
 }
 
+// Which of a car's buyers to mail. This looks at their negotiations whoever has asked, so a claim in
+// main.stet keeps it for that.
+pub fn buyers_to_mail(db: State, car_id: Str, is_concerned: fn(Seat) -> Bool) -> List<Text> {
+  keys_of_car(db, car_id)
+    .map(key => key.1)
+    .filter(id => find_seat(db, id, car_id, id) is some(found) and is_concerned(found))
+}
+
 fn find_seat(db: State, user_id: Str, car_id: Str, buyer_id: Str) -> Seat? {
   claim if result is not none {
     user_id == buyer_id or db.listings.row(car_id)?.seller_id == user_id

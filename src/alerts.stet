@@ -6,8 +6,10 @@ import smtp
 import server/backend { Tx }
 import server/jobs
 import server/mail
+import ../share/calendar { dubai_date }
 import ../share/moves { MoveKind, Side }
 import ./access { Seat }
+import ./bargaining
 import ./chat
 import ./mail_settings { Mailer }
 import ./state { database, State }
@@ -50,6 +52,27 @@ pub fn of_move(db: State, edit tx: Tx, sender: Seat, kind: MoveKind) {
 
 pub fn of_message(db: State, edit tx: Tx, sender: Seat) {
   if not has_just_written(db, sender, tx.now) { add(edit tx, sender, "You have a message") }
+}
+
+// What a promised car's other buyers are told. `lapsed` doesn't say why.
+pub table BackupNews | subject: Str {
+  invited | "A car that you made an offer on is taking backup offers"
+  freed | "The car is back on sale, so your backup can now be accepted"
+  lapsed | "Your backup has lapsed, and the car is promised to another buyer"
+}
+
+// Call this before saving the listing, while its backups still stand.
+pub fn of_backups(db: State, edit tx: Tx, car_id: Str, news: BackupNews) {
+  today = dubai_date(tx.now)
+  buyer_ids = access.buyers_to_mail(db, car_id, seat => {
+    latest = seat.negotiation.latest
+    if news is :invited { return latest.kind is :propose }
+    bargaining.stage(seat.listing, seat.parties, latest, today).is_open()
+  })
+
+  for buyer_id in buyer_ids {
+    Alerts {}.add(edit tx, buyer_id, Alert { to_id: buyer_id, subject: news.subject, car_id, buyer_id })
+  }
 }
 
 // A run of offers and messages from one person makes only one mail.

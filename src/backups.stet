@@ -3,6 +3,7 @@ import calls
 import server/backend { Tx }
 import ../share/calendar { dubai_date }
 import ./access
+import ./alerts
 import ./bargaining
 import ./lapses
 import ./state { State }
@@ -16,6 +17,7 @@ export mutation turn_on(edit db: State, edit tx: Tx, car_id: Text) {
   refusal = bargaining.backups_refusal(listing, deal, dubai_date(tx.now))
   if refusal is some(reason) { fail calls.invalid(reason) }
   if listing.backups is :on { return }
+  if listing.backups is :unused { alerts.of_backups(db, edit tx, car_id, :invited) }
   db.listings.put(car_id, listing.with_backups(:on))
 }
 
@@ -25,5 +27,6 @@ export mutation turn_off(edit db: State, edit tx: Tx, car_id: Text, warned_of: I
   if listing.status is not :promised(_) { fail calls.invalid(not_promised) }
   if listing.backups is not :on { return }
   lapses.check_warned(db, tx, car_id, warned_of)
+  alerts.of_backups(db, edit tx, car_id, :lapsed)
   db.listings.put(car_id, listing.with_backups(:off))
 }

@@ -6,6 +6,7 @@ import ../share/calendar { dubai_date }
 import ../share/cars { Advert, Showing }
 import ./access
 import ./account
+import ./alerts
 import ./bargaining
 import ./lapses
 import ./negotiations { Summary, summarize }
@@ -117,6 +118,7 @@ export mutation set_paused(edit db: State, edit tx: Tx, id: Text, is_paused: Boo
 export mutation take_down(_staff: Staff, edit db: State, edit tx: Tx, id: Text) {
   listing = db.listings.get(id) else fail calls.not_found()
   if access.takes_backups(db, listing, dubai_date(tx.now)) {
+    alerts.of_backups(db, edit tx, id, :lapsed)
     db.listings.put(id, listing.with_backups(:barred))
   } else {
     check_unlocked(listing)

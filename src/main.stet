@@ -14,6 +14,7 @@ import server/members
 import server/private_rows
 import server/saved_state
 import ./access
+import ./alerts
 import ./people
 import ./privacy
 import ./routes
@@ -26,6 +27,9 @@ claim never uses private_rows.read_as except [
   state.State.rules,
   state.State.invariants,
 ]
+
+// A deal's buyer and staff cause this mail, and mustn't learn who gets it.
+claim never uses access.buyers_to_mail except [alerts.of_backups]
 
 // Nothing else can disable or enable an account, and forget its standing.
 claim never uses members.disable except [people.set_disabled]

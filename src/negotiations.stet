@@ -147,10 +147,17 @@ export mutation decide(edit db: State, edit tx: Tx, seen: Seen<Position>, kind: 
   if kind is :propose { fail calls.invalid("An offer needs a price and a day.") }
   seat = seat_to_move(db, tx, seen, kind)
   add_move(edit db, edit tx, seat, kind, seat.negotiation.latest.terms)
+  Seat { car_id, listing, .. } = seat
   match kind {
-    :accept => db.listings.put(seat.car_id, seat.listing.with_status(:promised(seat.buyer_id)))
-    :call_off => db.listings.put(seat.car_id, seat.listing.called_off(seat.parties.seller, dubai_date(tx.now)))
-    :complete if seat.listing.backups is :on => db.listings.put(seat.car_id, seat.listing.with_backups(:off))
+    :accept => db.listings.put(car_id, listing.with_status(:promised(seat.buyer_id)))
+    :call_off => {
+      if listing.backups is :on { alerts.of_backups(db, edit tx, car_id, :freed) }
+      db.listings.put(car_id, listing.called_off(seat.parties.seller, dubai_date(tx.now)))
+    }
+    :complete if listing.backups is :on => {
+      alerts.of_backups(db, edit tx, car_id, :lapsed)
+      db.listings.put(car_id, listing.with_backups(:off))
+    }
     else => {}
   }
 }
