@@ -28,9 +28,12 @@ pub fn takes_backups(db: State, found: Listing, today: Date) -> Bool {
 }
 
 // Every member may see this.
-pub fn advert_on_board(db: State, id: Str, today: Date) -> Advert? {
+pub data Posting { advert: Advert, is_promised: Bool }
+
+pub fn posting(db: State, id: Str, today: Date) -> Posting? {
   found = try db.listings.get(id)
-  if is_on_board(db, found, today) { found.advert } else { none }
+  if not is_on_board(db, found, today) { return none }
+  Posting { advert: found.advert, is_promised: found.status is :promised(_) }
 }
 
 const not_on_board = "That car isn't on the board."

@@ -8,7 +8,7 @@ pub proof fn same_board(a: State, b: State, user_id: Str, today: Date) {
   require look_alike(a, b, user_id)
   claim if listing_ids(a) returns x and listing_ids(b) returns y { identical(x, y) }
   claim every id: Text {
-    identical(advert_on_board(a, id, today), advert_on_board(b, id, today))
+    identical(posting(a, id, today), posting(b, id, today))
   }
 
   if listing_ids(a) returns x and listing_ids(b) returns y {

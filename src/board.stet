@@ -1,10 +1,11 @@
-// The cars that are for sale. Nothing here depends on anyone's offers.
+// The cars that are for sale, and then those that are taking backups. Nothing here depends on
+// anyone's offers.
 import text_search
 import time { Date }
 import server/backend { Now, User }
 import ../share/calendar { dubai_date }
 import ../share/cars { Advert, Body, SearchWords }
-import ./access
+import ./access { Posting }
 import ./photos { Photo }
 import ./state { State }
 
@@ -23,46 +24,56 @@ pub data Search {
   page: Int = 1,
 }
 
-pub data Card { key id: Text, advert: Advert, cover: Photo? }
+pub data Card { key id: Text, advert: Advert, cover: Photo?, is_promised: Bool }
 
-// `total` counts the cars that match, on every page.
-pub data Board { today: Date, cards: List<Card>, total: Size, page: Size, page_count: Size }
+// `total` counts the cars that match, on every page, and `promised` those that are taking backups.
+pub data Board {
+  today: Date,
+  cards: List<Card>,
+  total: Size,
+  promised: Size,
+  page: Size,
+  page_count: Size,
+}
 
 const page_size = 24
 
 export query find(_user: User, db: State, now: Now, search: Search) -> Board {
   today = dubai_date(now)
-  ids = matching_ids(db, search, today)
-  total = ids.size
+  found = sorted_matches(db, search, today)
+  (total, promised) = (found.size, found.count(it => it.is_promised))
   page_count = max(1, total.ceil_div(page_size))
   page = search.page.clamp(1, page_count)
   start = (page - 1) * page_size
-  cards = ids[start..min(start + page_size, total)].map(id => card_of(db, id, today))
-  Board { today, cards, total, page, page_count }
+  cards = found[start..min(start + page_size, total)].map(it => card_of(db, it.id, today))
+  Board { today, cards, total, promised, page, page_count }
 }
 
 fn card_of(db: State, id: Str, today: Date) -> Card {
-  advert = access.advert_on_board(db, id, today) else panic("the search has just found it")
-  Card { id, advert, cover: photos.cover(db, id) }
+  Posting { advert, is_promised } =
+    access.posting(db, id, today) else panic("the search has just found it")
+  Card { id, advert, cover: photos.cover(db, id), is_promised }
 }
 
-// They're in the search's order, and a tie goes to the older listing.
-fn matching_ids(db: State, search: Search, today: Date) -> List<Text> {
+// Those for sale come first. Each group is in the search's order, and a tie goes to the older
+// listing.
+fn sorted_matches(db: State, search: Search, today: Date) -> List<Match> {
   words = text_search.fold(search.words).split(' ').list().map(word => Text(word))
-  ids = matches(db, search, words, today).sorted_by(it => it.sort_key).map(it => it.id)
-  if search.order is :just_listed { ids.reversed() } else { ids }
+  oldest_first = matches(db, search, words, today)
+  found = if search.order is :just_listed { oldest_first.reversed() } else { oldest_first }
+  found.sorted_by(it => (it.is_promised, it.sort_key))
 }
 
 pub fn matches(db: State, search: Search, folded_words: [Text], today: Date) -> List<Match> {
   access.listing_ids(db).filter_map(id => match_of(db, id, search, folded_words, today))
 }
 
-pub data Match { id: Text, sort_key: Int }
+pub data Match { id: Text, is_promised: Bool, sort_key: Int }
 
 pub fn match_of(db: State, id: Text, search: Search, folded_words: [Text], today: Date) -> Match? {
-  advert = try access.advert_on_board(db, id, today)
+  Posting { advert, is_promised } = try access.posting(db, id, today)
   if not fits(advert, search) or not mentions(advert, folded_words) { return none }
-  Match { id, sort_key: sort_key(advert, search.order) }
+  Match { id, is_promised, sort_key: sort_key(advert, search.order) }
 }
 
 fn fits(advert: Advert, search: Search) -> Bool {

@@ -6,6 +6,7 @@ import ../share/calendar { march }
 import ../share/cars { Car }
 import ../share/pricing { Departure }
 import ./account { joined }
+import ./backups { promised_prado }
 import ./listings { prado }
 import ./main { play }
 import ./state { Listing, Status }
@@ -46,6 +47,40 @@ test "the board shows each car's figures, in the chosen order" with scenarios, t
     expect tab.texts(css(".board h2")) == ["2019 Toyota Prado", "2020 Nissan Sunny", "2017 VW Golf"]
     tab.type("Order", "Just listed")
     expect tab.texts(css(".board h2")) == ["2020 Nissan Sunny", "2019 Toyota Prado", "2017 VW Golf"]
+  })
+}
+
+test "a car that's taking backups is marked, and comes after those for sale in every order"
+    with scenarios, test_tabs {
+  play(() => {
+    // In each order, one of these two would otherwise come before the Prado, and one after it.
+    (bo, other) = (joined("bo"), Car { make: "VW", model: "Golf", year: 2017, kilometers: 1 })
+    sooner = Departure { flight: march(9), last_safe_day: march(8), daily_rental: 90 }
+    later = Departure { ..sooner, flight: march(30) }
+    cheaper = Advert { ..prado(), car: other, asking_price: 50_000, departure: sooner }
+    var dearer = Advert { ..cheaper, asking_price: 99_000, departure: later }
+    dearer.car.kilometers = 200_000
+    _ = bo.send(Server.listings.add(cheaper))
+    deal = promised_prado()
+    _ = bo.send(Server.listings.add(dearer))
+    deal.turn_on()
+
+    tab = bo.open_tab("/")
+    expect tab.is_visible("2 cars for sale, and 1 taking backups")
+    expect tab.texts(css(".board .badge")) == ["Promised, taking backups"]
+    for order in Order.all {
+      tab.type("Order", order.label)
+      expect tab.texts(css(".price"))
+        == if order is :just_listed {
+          ["AED 99,000", "AED 50,000", "AED 95,000"]
+        } else {
+          ["AED 50,000", "AED 99,000", "AED 95,000"]
+        }
+    }
+
+    tab.type("Search", "prado")
+    tab.click("2019 Toyota Prado")
+    expect tab.is_visible("Promised, taking backups.")
   })
 }
 

@@ -1,13 +1,14 @@
-// The first screen, which has every car that's for sale.
+// The first screen, which has every car that's for sale or taking backups.
 import icons { Icon }
 import time { Date }
 import extra/data_table/pagination { Pagination }
 import ../../share/calendar { day_text }
 import ../../share/cars { Body, longest_search }
 import ../../share/pricing { aed }
-import ../../src/board { Card, Order, Search }
+import ../../src/board { Board, Card, Order, Search }
 import ./car_picture { CarPicture }
 import ./layout { Shell }
+import ./listing_controls { availability_text }
 import ./wording { from_today }
 
 const budgets = [25_000, 50_000, 75_000, 100_000, 150_000, 250_000]
@@ -54,7 +55,7 @@ view BoardScreen(
     </select>
   </div>
   if @found.total > 0 {
-    <p class="muted" role="status">"{@found.total.with_noun("car", "cars")} for sale"</p>
+    <p class="muted" role="status">{count_text(@found)}</p>
   } else if @words.is_blank() and @body is none and @budget is none {
     <p class="empty">"No cars are for sale yet. If you're leaving, yours can be the first."</p>
   } else {
@@ -66,6 +67,11 @@ view BoardScreen(
   if @found.page_count > 1 {
     <Pagination page={@found.page} page_count={@found.page_count} on.change={@page = value}/>
   }
+}
+
+fn count_text(board: Board) -> Text {
+  for_sale = "{(board.total - board.promised).with_noun("car", "cars")} for sale"
+  if board.promised == 0 { for_sale } else { "{for_sale}, and {board.promised} taking backups" }
 }
 
 view CarCard(card: Card, today: Date) {
@@ -82,6 +88,9 @@ view CarCard(card: Card, today: Date) {
       <p class="muted">
         "{@car.kilometers.with_commas()} km · {@car.specs.label} · {card.advert.area}"
       </p>
+      if card.is_promised {
+        <p><span class="badge warning">{availability_text(:taking_backups)}</span></p>
+      }
       <p class="price">{aed(card.advert.asking_price)}</p>
     </div>
     <dl class="stub">

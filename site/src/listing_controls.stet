@@ -12,6 +12,7 @@ pub table availability_text(availability: Availability) -> Str {
   :overdue         => "Off the board, since its last safe day has passed"
   :seller_disabled => "Off the board, since its seller's account is disabled"
   :promised        => "Promised to a buyer"
+  :taking_backups => "Promised, taking backups"
   :taken_down      => "Taken down by staff"
 }
 
@@ -28,7 +29,7 @@ pub view ListingControls(listing: ShownListing) {
       }
     </div>
   } else if listing.may_take_down {
-    <button class="ghost danger" on.click={await take_down(listing.id)}>"Take down"</button>
+    <button class="ghost danger" on.click={await take_down(listing)}>"Take down"</button>
   }
 }
 
@@ -41,15 +42,16 @@ fn pause(id: Text) {
   }
 }
 
-fn take_down(id: Text) {
-  detail = "Its seller won't be able to put it back."
+fn take_down(listing: ShownListing) {
+  deal = if listing.availability is :taking_backups { " Its deal stays." } else { "" }
+  detail = "Its seller won't be able to put it back.{deal}"
   if await dialog.confirm(
     "Take this listing down?",
     detail,
     accept: "Yes, take it down",
     is_destructive: true,
   ) {
-    await Server.listings.take_down(id)
+    await Server.listings.take_down(listing.id)
     router.push("/")
   }
 }
