@@ -45,6 +45,8 @@ pub data Summary {
   is_offer_live: Bool,
   has_listing_changed: Bool,  // between that offer and the proposal that's open
   choices: List<MoveKind>,
+  takes_backups: Bool,
+  is_taken_down: Bool,  // during this deal, which other bidders aren't told
   today: Date,
 }
 
@@ -80,6 +82,8 @@ pub fn summarize(db: State, seat: Seat, today: Date) -> Summary {
     choices: MoveKind.all.filter(
       kind => bargaining.refusal(listing, parties, latest, side, kind, today) is none
     ),
+    takes_backups: seat.takes_backups(today),
+    is_taken_down: seat.holds_deal() and listing.backups is :barred,
     today,
   }
 }

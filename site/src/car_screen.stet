@@ -53,7 +53,7 @@ view FirstOffer(listing: ShownListing) {
 
   <div class="card stack">
     <hgroup>
-      <h2>"Make an offer"</h2>
+      <h2>{if listing.showing.is_backup { "Make a backup offer" } else { "Make an offer" }}</h2>
       <p>
         "Each day that you wait saves "<bdi>{listing.seller_name}</bdi>
         " {aed(@advert.departure.daily_rental)}. Other buyers can't see your offer."
@@ -63,6 +63,7 @@ view FirstOffer(listing: ShownListing) {
       departure={@advert.departure}
       today={listing.today}
       start={Terms { price: @advert.asking_price, handover: @advert.departure.last_safe_day }}
+      is_backup={listing.showing.is_backup}
       on.send={await Server.negotiations.open(listing.id, @decision.seen, value)}
     />
   </div>

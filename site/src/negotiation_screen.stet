@@ -96,6 +96,7 @@ view Proposal(summary: Summary, best: Summary?) {
         departure={summary.advert.departure}
         today={summary.today}
         start={summary.latest.terms}
+        is_backup={summary.position.showing.is_backup}
         on.send={await Server.negotiations.propose(@deciding.seen, value)}
       />
     }

@@ -5,7 +5,7 @@ import ../../share/pricing { Departure, Price, Terms }
 import ./layout { Field }
 import ./worth { Breakdown }
 
-pub view OfferForm(departure: Departure, today: Date, start: Terms, on.send: Terms) {
+pub view OfferForm(departure: Departure, today: Date, start: Terms, is_backup: Bool, on.send: Terms) {
   var price: Price? = start.price
   var handover: Date? = max(today, min(start.handover, departure.last_safe_day))
 
@@ -17,6 +17,11 @@ pub view OfferForm(departure: Departure, today: Date, start: Terms, on.send: Ter
         and @handover is some(handover)
         and today <= handover <= departure.last_safe_day {
       <Breakdown departure={departure} terms={Terms { price, handover }} reader={:buyer}/>
+    }
+    if is_backup {
+      <p class="alert warning backup-notice">
+        "This car is promised to another buyer, so your offer is a backup. It can be accepted if that deal falls through."
+      </p>
     }
     <footer><button class="primary">"Send offer"</button></footer>
   </form>

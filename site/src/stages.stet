@@ -2,39 +2,51 @@
 import ../../share/moves { Stage }
 import ../../src/negotiations { Summary }
 
-table badge(stage: Stage, moved_last: Bool) -> (Literal, Literal) {
-  :offered or :countered | false => ("Your turn", "warning")
-  :offered               | true  => ("Offer sent", "primary")
-  :countered             | true  => ("You countered", "primary")
-  :expired               | _     => ("Day passed", "")
-  :too_late              | _     => ("Too late", "")
-  :outdated or :voided   | _     => ("Lapsed", "")
-  :ended                 | _     => ("Ended", "")
-  :agreed                | _     => ("Agreed", "success")
-  :overdue | _ => ("Overdue", "danger")
-  :confirmed             | false => ("Your turn", "warning")
-  :confirmed             | true  => ("You confirmed", "success")
-  :completed             | _     => ("Handed over", "success")
-  :sold                  | _     => ("Sold to another", "")
-  :disabled              | _     => ("Account disabled", "")
-  :off_board             | _     => ("Off the board", "")
+table badge(stage: Stage, moved_last: Bool, is_backup: Bool) -> (Literal, Literal) {
+  :offered | _ | true => ("Backup offer", "primary")
+  :countered | _ | true => ("Backup counteroffer", "primary")
+  :offered or :countered | false | _ => ("Your turn", "warning")
+  :offered               | true  | _ => ("Offer sent", "primary")
+  :countered             | true  | _ => ("You countered", "primary")
+  :expired               | _     | _ => ("Day passed", "")
+  :too_late              | _     | _ => ("Too late", "")
+  :outdated or :voided   | _     | _ => ("Lapsed", "")
+  :ended                 | _     | _ => ("Ended", "")
+  :agreed                | _     | _ => ("Agreed", "success")
+  :overdue | _ | _ => ("Overdue", "danger")
+  :confirmed             | false | _ => ("Your turn", "warning")
+  :confirmed             | true  | _ => ("You confirmed", "success")
+  :completed             | _     | _ => ("Handed over", "success")
+  :sold                  | _     | _ => ("Sold to another", "")
+  :disabled              | _     | _ => ("Account disabled", "")
+  :off_board             | _     | _ => ("Off the board", "")
 }
 
 pub view StageBadge(summary: Summary) {
-  (text, tone) = badge(summary.stage, moved_last: summary.latest.by == summary.side)
+  (text, tone) = badge(summary.stage, moved_last: summary.latest.by == summary.side, is_backup: summary.takes_backups)
 
   <span class="badge stage {tone}">{text}</span>
 }
 
 pub fn explain(summary: Summary) -> Text {
   news = if summary.is_other_disabled { "{summary.other_name}'s account is disabled. " } else { "" }
-  "{news}{explain_stage(summary)}"
+  "{news}{explain_stage(summary)}{explain_backups(summary)}"
+}
+
+fn explain_backups(summary: Summary) -> Text {
+  if summary.is_taken_down { return " Staff have taken the listing down." }
+  if not summary.takes_backups { return "" }
+  if summary.stage.is_open() { return " It's a backup, which can be accepted if the deal falls through." }
+  if not summary.stage.is_deal() { return "" }
+  who = if summary.side is :seller { "You're" } else { "{summary.other_name} is" }
+  " {who} taking backup offers, which can't be accepted unless this deal is called off."
 }
 
 fn explain_stage(summary: Summary) -> Text {
   other = summary.other_name
   moved_last = summary.latest.by == summary.side
   match summary.stage {
+    :offered | :countered if moved_last and summary.takes_backups => "You've sent this to {other}."
     :offered | :countered if moved_last => "Waiting for {other} to answer."
     :offered => "{other} has made you this offer."
     :countered if summary.has_listing_changed =>
@@ -53,6 +65,7 @@ fn explain_stage(summary: Summary) -> Text {
     :confirmed if moved_last => "Waiting for {other} to confirm the handover."
     :confirmed => "Waiting for you to confirm the handover, as {other} has."
     :completed => "The car has been handed over."
+    :sold if summary.latest.kind is :propose => "This has lapsed, and the car is promised to another buyer."
     :sold => "The car has been promised to another buyer."
     :off_board => "The car is no longer on the board."
     :disabled => "Any offer here has lapsed, and you can't send another."
