@@ -94,3 +94,92 @@ test "the deal's buyer is shown that backups are on, or that the car was taken d
     expect not tab.screen().contains("backup")
   })
 }
+
+test "a seller turns backups on, and sees each against the deal" with scenarios, test_tabs {
+  play(() => {
+    deal = promised_prado()
+    tab = deal.ann.open_tab("/cars/{deal.car}")
+    tab.click("Take backup offers")
+    tab.click("Yes, take backups")
+    expect tab.has_text(css(".empty"), "No backup offers yet.") and not tab.is_visible("Edit")
+    dina = deal.line_up_backups()
+    expect becomes_true(15s, () => tab.texts(css(".row-link")) == ["chen", "dina"])
+    expect tab.texts(css(".kept")) == ["AED 87,550", "AED 86,800"]
+    expect tab.texts(css(".gain")) == ["AED 3,250 less", "AED 4,000 less"]
+    expect tab.texts(css(".stage")) == ["Agreed", "Backup offer", "Backup offer"]
+    tab.visit("/selling")
+    expect tab.texts(css(".figure")) == ["AED 90,800 after rental"]
+      and tab.count(css(".count")) == 0
+
+    tab.visit("/cars/{deal.car}/offers/{dina.buyer_id}")
+    expect tab.texts(css(".decisions button")) == ["Decline"]
+    expect tab.texts(css(".equal-price strong")) == ["AED 87,250", "AED 88,000"]
+    deal.chen.propose(92_000, 25)
+    dina.propose(91_250, 25)
+    tab.visit("/cars/{deal.car}")
+    expect tab.texts(css(".kept")) == ["AED 91,550", "AED 90,800"]
+    expect tab.texts(css(".gain")) == ["AED 750 more", "The same"]
+  })
+}
+
+test "a seller is warned before turning backups off, and can back out" with scenarios, test_tabs {
+  play(() => {
+    deal = promised_prado()
+    _ = deal.line_up_backups()
+    tab = deal.ann.open_tab("/cars/{deal.car}")
+    tab.click("Stop taking backups")
+    expect tab.has_text(css("dialog"), "2 offers will lapse")
+    tab.click(css("dialog button", text: "Cancel"))
+    expect deal.ranked().size == 2
+    tab.click("Stop taking backups")
+    tab.click("Yes, stop")
+    expect not deal.is_on_board() and tab.count(css(".kept")) == 0
+    expect tab.is_visible("Take backup offers")
+    tab.close()
+    wait(24h * 25)
+    late = deal.ann.open_tab("/cars/{deal.car}")
+    expect late.is_visible("Open the deal") and not late.is_visible("Take backup offers")
+  })
+}
+
+test "before calling off, a seller is shown what the best backup would leave"
+    with scenarios, test_tabs {
+  play(() => {
+    deal = promised_prado()
+    _ = deal.line_up_backups()
+    wait(24h * 11)
+    tab = deal.bilal.seen_by(deal.ann).open_tab()
+    tab.click("Call off the deal")
+    expect tab.has_text(css("dialog"), "Your best backup would leave you AED 87,550.")
+    tab.click(css("dialog button", text: "Cancel"))
+
+    buyer = deal.bilal.open_tab()
+    buyer.click("Call off the deal")
+    expect buyer.texts(css("dialog p")) == ["AED 92,000 on Sat 20 Mar. The car goes back on sale."]
+    buyer.click("Yes, call off the deal")
+    tab.visit("/cars/{deal.car}")
+    expect tab.texts(css(".kept")) == ["AED 87,550"] and tab.count(css(".gain")) == 0
+    expect tab.texts(css(".stage")) == ["Your turn", "Ended", "Day passed"]
+    tab.click("chen")
+    tab.click("Accept")
+    tab.click("Yes, accept")
+    expect deal.chen.stage() is :agreed
+  })
+}
+
+test "a seller who's calling off is asked again if the best backup has just gone"
+    with scenarios, test_tabs {
+  play(() => {
+    deal = promised_prado()
+    deal.turn_on()
+    deal.chen.propose(88_000, 25)
+    tab = deal.bilal.seen_by(deal.ann).open_tab()
+    tab.click("Call off the deal")
+    deal.chen.decide(:withdraw)
+    tab.click("Yes, call off the deal")
+    expect tab.has_text(css("dialog"), "You have no backup offer.")
+      and deal.bilal.stage() is :agreed
+    tab.click("Yes, call off the deal")
+    expect deal.bilal.stage() is :ended
+  })
+}

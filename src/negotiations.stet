@@ -46,6 +46,7 @@ pub data Summary {
   has_listing_changed: Bool,  // between that offer and the proposal that's open
   choices: List<MoveKind>,
   takes_backups: Bool,
+  may_turn_on_backups: Bool,
   is_taken_down: Bool,  // during this deal, which other bidders aren't told
   today: Date,
 }
@@ -83,6 +84,7 @@ pub fn summarize(db: State, seat: Seat, today: Date) -> Summary {
       kind => bargaining.refusal(listing, parties, latest, side, kind, today) is none
     ),
     takes_backups: seat.takes_backups(today),
+    may_turn_on_backups: side is :seller and seat.holds_deal() and listing.backups is not :on and bargaining.backups_refusal(listing, latest, today) is none,
     is_taken_down: seat.holds_deal() and listing.backups is :barred,
     today,
   }

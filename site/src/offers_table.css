@@ -4,7 +4,7 @@
 .handover { display: grid; gap: .25rem; width: clamp(8rem, 18vw, 16rem); padding-block: .5rem }
 .rental small { display: block; color: var(--muted-foreground) }
 .kept { font-size: 1.125rem }
-.offered, .rental, .kept { white-space: nowrap }
+.offered, .rental, .kept, .gain { white-space: nowrap }
 .row-link { font-weight: 600 }
 
 /* On a phone each row is a card, where the bar gets a line to itself. */

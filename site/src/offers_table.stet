@@ -3,17 +3,19 @@ import fields
 import time { Date }
 import extra/data_table { column }
 import ../../share/calendar { day_text }
-import ../../share/pricing { aed }
+import ../../share/pricing { Terms, aed }
 import ../../src/negotiations { Summary }
 import ../../src/ranking { Offers }
+import ./backup_controls { BackupControls }
 import ./stages { StageBadge, address_of, explain }
 import ./wording { days_text }
 import ./worth { Breakdown, DriveBar, DriveLegend }
 
-data Row { rank: Int, buyer: Text, handover: Date, price: Int, rental: Int, kept: Int }
+data Row { rank: Int, buyer: Text, handover: Date, price: Int, rental: Int, kept: Int, gain: Int }
 Row is fields.Fields
 
-fn row_of(rank: Int, summary: Summary) -> Row {
+// `gain` is how much more a backup leaves than the deal.
+fn row_of(rank: Int, summary: Summary, deal: Terms?) -> Row {
   (departure, offer) = (summary.advert.departure, summary.offer)
   Row {
     rank,
@@ -22,12 +24,18 @@ fn row_of(rank: Int, summary: Summary) -> Row {
     price: offer.price,
     rental: departure.rental_cost(offer.handover),
     kept: departure.value_of(offer),
+    gain: if deal is some(agreed) { departure.value_of(offer) - departure.value_of(agreed) } else { 0 },
   }
 }
 
 pub view SellersOffers(offers: Offers) {
   if offers.deal is some(deal) {
     <Deal summary={deal}/>
+    if not offers.ranked.is_empty() {
+      <Ranking ranked={offers.ranked} deal={deal.latest.terms}/>
+    } else if deal.takes_backups {
+      <p class="empty card">"No backup offers yet. They'll be ranked here by what you keep."</p>
+    }
   } else if not offers.ranked.is_empty() {
     <Ranking ranked={offers.ranked}/>
   } else if offers.others.is_empty() {
@@ -58,12 +66,16 @@ view Deal(summary: Summary) {
     </div>
     <p role="status">{explain(summary)}</p>
     <Breakdown departure={summary.advert.departure} terms={summary.latest.terms} reader={:seller}/>
-    <div><a class="button primary" href={address_of(summary)}>"Open the deal"</a></div>
+    <div class="row">
+      <a class="button primary" href={address_of(summary)}>"Open the deal"</a>
+      <BackupControls deal={summary}/>
+    </div>
   </div>
 }
 
-view Ranking(ranked: List<Summary>) {
-  live rows = List.filled_by(ranked.size, i => row_of(i + 1, ranked[i]))
+// If there's a `deal`, these are its backups.
+view Ranking(ranked: List<Summary>, deal: Terms? = none) {
+  live rows = List.filled_by(ranked.size, i => row_of(i + 1, ranked[i], deal))
   live columns = [
     column("rank", "Rank", cell_class: "wide-only"),
     column("buyer", "Buyer", cell_class: "card-top"),
@@ -71,14 +83,16 @@ view Ranking(ranked: List<Summary>) {
     column("price", "Price"),
     column("rental", "Rental"),
     column("kept", "You keep"),
+    column("gain", "Against the deal"),
     column("stage", "Status", cell_class: "card-top", has_data: false),
-  ]
+  ].filter(it => it.field != "gain" or deal is not none)
+  live title = if deal is none { "Offers" } else { "Backups" }
   live table = data_table.table(@rows, row => "{row.rank}", @columns, default_sort: "rank")
 
   <div class="stack">
-    <div class="row spread"><h2>"Offers, by what you keep"</h2><DriveLegend/></div>
+    <div class="row spread"><h2>"{@title}, by what you keep"</h2><DriveLegend/></div>
     <Upset rows={@rows}/>
-    <data_table.Table table={@table} label="Offers" class="ranking">
+    <data_table.Table table={@table} label={@title} class="ranking">
       view cell(row, field) {
         if ranked.get(row.rank - 1) is some(summary) {
           <Cell row={row} field={field} summary={summary}/>
@@ -104,8 +118,14 @@ view Cell(row: Row, field: Str, summary: Summary) {
       "{aed(-row.rental)} "<small>"for {days_text(departure.rental_days(row.handover))}"</small>
     </span>
     "kept" => <strong class="kept">{aed(row.kept)}</strong>
+    "gain" => <span class="gain">{gain_text(row.gain)}</span>
     else => <StageBadge summary={summary}/>
   }
+}
+
+fn gain_text(gain: Int) -> Text {
+  if gain == 0 { return "The same" }
+  "{aed(gain.abs())} {if gain > 0 { "more" } else { "less" }}"
 }
 
 // Says so when the highest price isn't the best offer, which is the mistake that this app prevents.
