@@ -105,7 +105,8 @@ test "a seller turns backups on, and sees each against the deal" with scenarios,
     dina = deal.line_up_backups()
     expect becomes_true(15s, () => tab.texts(css(".row-link")) == ["chen", "dina"])
     expect tab.texts(css(".kept")) == ["AED 87,550", "AED 86,800"]
-    expect tab.texts(css(".gain")) == ["AED 3,250 less", "AED 4,000 less"]
+    expect tab.texts(css(".gain"))
+      == ["AED 3,250 less than the deal", "AED 4,000 less than the deal"]
     expect tab.texts(css(".stage")) == ["Agreed", "Backup offer", "Backup offer"]
     tab.visit("/selling")
     expect tab.texts(css(".figure")) == ["AED 90,800 after rental"]
@@ -118,7 +119,7 @@ test "a seller turns backups on, and sees each against the deal" with scenarios,
     dina.propose(91_250, 25)
     tab.visit("/cars/{deal.car}")
     expect tab.texts(css(".kept")) == ["AED 91,550", "AED 90,800"]
-    expect tab.texts(css(".gain")) == ["AED 750 more", "The same"]
+    expect tab.texts(css(".gain")) == ["AED 750 more than the deal", "the same as the deal"]
   })
 }
 

@@ -6,6 +6,7 @@ import ../../share/pricing { aed, Price, Terms }
 import ../../src/negotiations { Summary }
 import ./layout { Field }
 import ./offer_form { HandoverField }
+import ./wording { compare }
 
 // `best` is the negotiation at the top of the seller's ranking.
 pub view CounterForm(summary: Summary, best: Summary?, on.send: Terms) {
@@ -81,9 +82,4 @@ view EqualPrice(rival: Str, day: Date, price: Price?, on.use) {
       <p>"No price on {day_text(day)} comes to the same as {rival}."</p>
     }
   </div>
-}
-
-fn compare(amount: Int, other: Int) -> Text {
-  if amount == other { return "the same as" }
-  "{aed((amount - other).abs())} {if amount > other { "more" } else { "less" }} than"
 }

@@ -8,14 +8,13 @@ import ../../src/negotiations { Summary }
 import ../../src/ranking { Offers }
 import ./backup_controls { BackupControls }
 import ./stages { StageBadge, address_of, explain }
-import ./wording { days_text }
+import ./wording { compare, days_text }
 import ./worth { Breakdown, DriveBar, DriveLegend }
 
-data Row { rank: Int, buyer: Text, handover: Date, price: Int, rental: Int, kept: Int, gain: Int }
+data Row { rank: Int, buyer: Text, handover: Date, price: Int, rental: Int, kept: Int }
 Row is fields.Fields
 
-// `gain` is how much more a backup leaves than the deal.
-fn row_of(rank: Int, summary: Summary, deal: Terms?) -> Row {
+fn row_of(rank: Int, summary: Summary) -> Row {
   (departure, offer) = (summary.advert.departure, summary.offer)
   Row {
     rank,
@@ -24,7 +23,6 @@ fn row_of(rank: Int, summary: Summary, deal: Terms?) -> Row {
     price: offer.price,
     rental: departure.rental_cost(offer.handover),
     kept: departure.value_of(offer),
-    gain: if deal is some(agreed) { departure.value_of(offer) - departure.value_of(agreed) } else { 0 },
   }
 }
 
@@ -75,7 +73,7 @@ view Deal(summary: Summary) {
 
 // If there's a `deal`, these are its backups.
 view Ranking(ranked: List<Summary>, deal: Terms? = none) {
-  live rows = List.filled_by(ranked.size, i => row_of(i + 1, ranked[i], deal))
+  live rows = List.filled_by(ranked.size, i => row_of(i + 1, ranked[i]))
   live columns = [
     column("rank", "Rank", cell_class: "wide-only"),
     column("buyer", "Buyer", cell_class: "card-top"),
@@ -83,9 +81,8 @@ view Ranking(ranked: List<Summary>, deal: Terms? = none) {
     column("price", "Price"),
     column("rental", "Rental"),
     column("kept", "You keep"),
-    column("gain", "Against the deal"),
     column("stage", "Status", cell_class: "card-top", has_data: false),
-  ].filter(it => it.field != "gain" or deal is not none)
+  ]
   live title = if deal is none { "Offers" } else { "Backups" }
   live table = data_table.table(@rows, row => "{row.rank}", @columns, default_sort: "rank")
 
@@ -95,7 +92,7 @@ view Ranking(ranked: List<Summary>, deal: Terms? = none) {
     <data_table.Table table={@table} label={@title} class="ranking">
       view cell(row, field) {
         if ranked.get(row.rank - 1) is some(summary) {
-          <Cell row={row} field={field} summary={summary}/>
+          <Cell row={row} field={field} summary={summary} deal={deal}/>
         }
       }
     </data_table.Table>
@@ -103,7 +100,7 @@ view Ranking(ranked: List<Summary>, deal: Terms? = none) {
   </div>
 }
 
-view Cell(row: Row, field: Str, summary: Summary) {
+view Cell(row: Row, field: Str, summary: Summary, deal: Terms?) {
   departure = summary.advert.departure
 
   match field {
@@ -117,15 +114,14 @@ view Cell(row: Row, field: Str, summary: Summary) {
     "rental" => <span class="rental">
       "{aed(-row.rental)} "<small>"for {days_text(departure.rental_days(row.handover))}"</small>
     </span>
-    "kept" => <strong class="kept">{aed(row.kept)}</strong>
-    "gain" => <span class="gain">{gain_text(row.gain)}</span>
+    "kept" => <span>
+      <strong class="kept">{aed(row.kept)}</strong>
+      if deal is some(agreed) {
+        <small class="gain">"{compare(row.kept, departure.value_of(agreed))} the deal"</small>
+      }
+    </span>
     else => <StageBadge summary={summary}/>
   }
-}
-
-fn gain_text(gain: Int) -> Text {
-  if gain == 0 { return "The same" }
-  "{aed(gain.abs())} {if gain > 0 { "more" } else { "less" }}"
 }
 
 // Says so when the highest price isn't the best offer, which is the mistake that this app prevents.

@@ -4,7 +4,7 @@ import ../../src/negotiations { Summary }
 
 table badge(stage: Stage, moved_last: Bool, is_backup: Bool) -> (Literal, Literal) {
   :offered | _ | true => ("Backup offer", "primary")
-  :countered | _ | true => ("Backup counteroffer", "primary")
+  :countered | false | true => ("Backup counteroffer", "primary")
   :offered or :countered | false | _ => ("Your turn", "warning")
   :offered               | true  | _ => ("Offer sent", "primary")
   :countered             | true  | _ => ("You countered", "primary")

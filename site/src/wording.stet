@@ -1,5 +1,6 @@
 // Phrases that several screens use.
 import time { Date }
+import ../../share/pricing { aed }
 
 pub fn days_text(days: Int) -> Text { days.with_noun("day", "days") }
 
@@ -11,4 +12,9 @@ pub fn from_today(day: Date, today: Date) -> Text {
     days if days < 0 => "{-days} days ago"
     days => "in {days} days"
   }
+}
+
+pub fn compare(amount: Int, other: Int) -> Text {
+  if amount == other { return "the same as" }
+  "{aed((amount - other).abs())} {if amount > other { "more" } else { "less" }} than"
 }
