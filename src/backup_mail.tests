@@ -13,7 +13,7 @@ pub const back_on_sale = "The car is back on sale, so your backup can now be acc
 pub const lapse = "Your backup has lapsed, and the car is promised to another buyer."
 
 // Returns what `act` has each of these people mailed about the car, as in "bo: You have a message."
-fn mail_from(car_id: Str, names: [Str], act: fn()) -> List<Text> {
+pub fn mail_from(car_id: Str, names: [Str], act: fn()) -> List<Text> {
   wait(5s)
   since = checkpoint()
   act()

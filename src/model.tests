@@ -9,6 +9,9 @@ import ../share/cars { Advert }
 import ../share/moves { MoveKind, Side }
 import ../share/pricing { Price, terms }
 import ./account { signed_in }
+import ./activity
+import ./backup_mail { back_on_sale, invitation, lapse, mail_from }
+import ./backups
 import ./board { Search }
 import ./lapses
 import ./listings { prado }
@@ -38,6 +41,8 @@ type Step =
   | set_disabled(person: Int, is_disabled: Bool)
   | revise(details: Details)
   | set_paused(is_paused: Bool)
+  | set_backups(is_on: Bool)
+  | take_down
   | add_photo
   | remove_photo
   | next_day
@@ -58,6 +63,9 @@ type Model {
   talks: List<Talk>,
   details: Details = Details {},
   is_paused: Bool = false,
+  are_backups_on: Bool = false,
+  has_invited: Bool = false,  // in this deal
+  is_taken_down: Bool = false,
   photo_count: Int = 2,
   is_disabled: [Bool; 4] = [false; 4],
   today: Int = 1,
@@ -67,7 +75,7 @@ type Model {
 fn Step.person(self) -> Int? {
   match self {
     :propose(buyer, :buyer, _) | :decide(buyer, :buyer, _) | :write(buyer, :buyer) => buyer
-    :set_disabled(_, _) | :next_day | :restart => none
+    :set_disabled(_, _) | :take_down | :next_day | :restart => none
     else => seller
   }
 }
@@ -76,14 +84,19 @@ fn Model.is_signed_out(self, step: Step) -> Bool { step.person() is some(it) and
 
 fn Model.can_talk(self, buyer: Int) -> Bool { not @is_disabled[buyer] and not @is_disabled[seller] }
 
-fn Model.has_deal(self) -> Bool {
-  @talks.any(talk => talk.kind is :accept | :confirm | :complete)
-}
+fn Talk.is_deal(self) -> Bool { @kind is :accept | :confirm | :complete }
+
+fn Model.has_deal(self) -> Bool { @talks.any(talk => talk.is_deal()) }
 
 fn Model.is_on_board(self) -> Bool {
-  is_for_sale = not @is_paused and not @has_deal() and not @is_disabled[seller]
-  is_for_sale and @today <= @details.last_safe_day
+  wants_offers = if @has_deal() { @are_backups_on } else { not @is_paused }
+  wants_offers
+    and not @is_taken_down
+    and not @is_disabled[seller]
+    and @today <= @details.last_safe_day
 }
+
+fn Model.is_frozen(self) -> Bool { @has_deal() or @is_taken_down }
 
 fn Model.is_in_time(self, bid: Bid) -> Bool { @today <= bid.day <= @details.last_safe_day }
 
@@ -101,6 +114,7 @@ fn Model.is_ranked(self, talk: Talk) -> Bool {
 
 fn Model.allows(self, step: Step) -> Bool {
   match step {
+    :propose(buyer, _, _) if @talks[buyer].is_deal() => false
     :propose(_, :buyer, bid) => @is_on_board() and @is_in_time(bid)
     :propose(buyer, :seller, bid) => {
       talk = @talks[buyer]
@@ -115,7 +129,8 @@ fn Model.allows(self, step: Step) -> Bool {
     :decide(buyer, side, kind) => {
       talk = @talks[buyer]
       match kind {
-        :accept | :decline => @stands(talk) and talk.by != side
+        :accept => @stands(talk) and talk.by != side and not @has_deal()
+        :decline => @stands(talk) and talk.by != side
         :withdraw => @may_yet_stand(talk) and talk.by == side
         :call_off => talk.kind is :accept | :confirm
         :confirm => talk.kind is :accept and talk.latest.day <= @today
@@ -123,9 +138,14 @@ fn Model.allows(self, step: Step) -> Bool {
         :propose => false
       }
     }
-    :revise(details) => not @has_deal() and @today <= details.last_safe_day
-    :set_paused(_) | :remove_photo => not @has_deal()
-    :add_photo => not @has_deal() and @photo_count < 6
+    :revise(details) => not @is_frozen() and @today <= details.last_safe_day
+    :set_paused(_) | :remove_photo => not @is_frozen()
+    :set_backups(true) => @talks.any(talk => talk.kind is :accept | :confirm)
+      and not @is_taken_down
+      and @today <= @details.last_safe_day
+    :set_backups(false) => @has_deal()
+    :take_down => if @has_deal() { @is_on_board() } else { not @is_taken_down }
+    :add_photo => not @is_frozen() and @photo_count < 6
     :write(buyer, _) => @can_talk(buyer)
     :set_disabled(_, _) | :next_day | :restart => true
   }
@@ -149,6 +169,8 @@ fn Model.apply(edit self, step: Step) {
     }
     :revise(details) => @details = details
     :set_paused(is_paused) => @is_paused = is_paused
+    :set_backups(is_on) => @are_backups_on = is_on
+    :take_down => @is_taken_down = true
     :add_photo => @photo_count += 1
     :remove_photo => @photo_count -= 1
     :next_day => @today += 1
@@ -156,12 +178,41 @@ fn Model.apply(edit self, step: Step) {
     :write(_, _) | :restart => {}
   }
 
+  if step is :take_down | :decide(_, _, :call_off | :complete) { @are_backups_on = false }
+  @has_invited = @has_deal() and (@has_invited or @are_backups_on)
+
   is_other_car = @details.is_worn != was.is_worn or @details.is_flooded != was.is_flooded
   do_all_lapse = not @is_on_board() or is_other_car or step is :remove_photo
   for buyer in 0..3 {
     if do_all_lapse or @is_disabled[buyer] {
       @talks[buyer] = Talk { ..@talks[buyer], is_struck_out: true, is_offer_over: true }
     }
+  }
+}
+
+// The mail about backups that an allowed step is about to cause.
+fn Model.backup_mail(self, step: Step) -> List<Text> {
+  subject = match step {
+    :set_backups(true) if not @has_invited => invitation
+    :decide(_, _, :call_off) => back_on_sale
+    :set_backups(false) | :take_down | :decide(_, _, :complete) => lapse
+    else => return []
+  }
+
+  var mail = List<Text>()
+  for buyer, talk in @talks {
+    is_told = if subject == invitation { talk.kind is :propose } else { @stands(talk) }
+    if is_told and not @is_disabled[buyer] { mail.push("{names[buyer]}: {subject}") }
+  }
+
+  mail
+}
+
+fn Model.waits_for_seller(self, talk: Talk) -> Bool {
+  match talk.kind {
+    :accept => talk.latest.day < @today
+    :confirm => talk.by is :buyer
+    else => @stands(talk) and talk.by is :buyer and not @has_deal()
   }
 }
 
@@ -178,7 +229,33 @@ fn Model.ranking(self) -> List<Bid> {
 fn draw_step(edit rng: Rng, model: Model) -> Step {
   (buyer, side) = (rng.below(3), Side.all[rng.below(2)])
   (today, last) = (model.today, model.details.last_safe_day)
-  if model.has_deal() and rng.chance(0.6) {
+  if model.has_deal() and rng.chance(if model.are_backups_on { 0.06 } else { 0.4 }) {
+    return :set_backups(not model.are_backups_on)
+  }
+
+  if model.are_backups_on and rng.chance(0.2) {
+    return :propose(buyer, side, Bid { price: 90_000, day: last })
+  }
+
+  // Few deals would otherwise become final while a backup stands.
+  if model.talks.find_where(talk => talk.is_deal() and talk.latest.day <= today) is some(dealer)
+      and model.open_count() > 0
+      and rng.chance(0.5) {
+    return :decide(
+      dealer,
+      side,
+      if model.talks[dealer].kind is :accept { :confirm } else { :complete },
+    )
+  }
+
+  // A takedown ends a history's trading, so it's rare.
+  if rng.chance(if model.has_deal() { 0.015 } else { 0.001 }) { return :take_down }
+  if rng.chance(0.02) { return :set_backups(rng.chance(0.5)) }
+  if rng.chance(0.12) {
+    return :decide(buyer, if model.talks[buyer].by is :buyer { :seller } else { :buyer }, :accept)
+  }
+
+  if model.has_deal() and rng.chance(if model.are_backups_on { 0.3 } else { 0.6 }) {
     dealer = model.talks.find_where(talk => talk.kind is :accept | :confirm) else 0
     return :decide(dealer, side, [MoveKind.call_off, :call_off, :confirm, :complete][rng.below(4)])
   }
@@ -245,6 +322,9 @@ fn Market.send(edit self, model: Model, step: Step) {
       _ = ann.send(Server.listings.update(@car, change, warned_of))
     }
     :set_paused(is_paused) => ann.send(Server.listings.set_paused(@car, is_paused))
+    :set_backups(true) => ann.send(Server.backups.turn_on(@car))
+    :set_backups(false) => ann.send(Server.backups.turn_off(@car, warned_of))
+    :take_down => @admin.send(Server.listings.take_down(@car))
     :add_photo => ann.send(adding_photo(@car))
     :remove_photo => ann.send(Server.photos.remove(@car, first_photo(ann, @car), warned_of))
     :next_day => wait(24h)
@@ -255,10 +335,19 @@ fn Market.send(edit self, model: Model, step: Step) {
   }
 }
 
+// Returns the mail about backups that the step has caused.
+fn Market.send_in_deal(edit self, model: Model, step: Step) -> List<Text> {
+  mail_from(copy @car, ["bo", "cy", "di"], () => @send(model, step))
+    .filter(mail => mail.contains("backup"))
+}
+
 fn Market.check_against(self, model: Model) {
-  expect (@admin.send(Server.board.find(Search {})).total == 1) == model.is_on_board()
+  shown = @admin.send(Server.board.find(Search {})).cards.first()
+  expect shown?.is_promised == if model.is_on_board() { some(model.has_deal()) } else { none }
   if model.is_disabled[seller] { return }
   expect @clients[seller].send(Server.lapses.count(@car)) == model.open_count()
+  expect @clients[seller].send(Server.activity.waiting()).selling
+    == model.talks.count(talk => model.waits_for_seller(talk))
   ranked = @clients[seller].send(Server.ranking.for_car(@car)).ranked
   expect ranked.map(it => it.offer) == model.ranking().map(bid => terms(bid.price, bid.day))
   for i, buyer in @buyers {
@@ -282,7 +371,12 @@ test "the server allows and ranks just what a plain model does" (seed: u32) with
       if model.is_signed_out(step) {
         expect market.send(model, step) fails e and e.kind is :signed_out
       } else if model.allows(step) {
-        market.send(model, step)
+        if model.has_deal() {
+          expect market.send_in_deal(model, step) == model.backup_mail(step)
+        } else {
+          market.send(model, step)
+        }
+
         model.apply(step)
       } else {
         expect market.send(model, step) fails e and e.kind is :invalid | :forbidden
