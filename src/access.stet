@@ -101,7 +101,9 @@ pub fn Seat.other_id(self) -> Text {
 // Whether the car is promised to this negotiation's buyer.
 pub fn Seat.holds_deal(self) -> Bool { @listing.status == :promised(@buyer_id) }
 
-pub fn Seat.takes_backups(self, today: Date) -> Bool { @listing.takes_backups(@parties.seller, today) }
+pub fn Seat.takes_backups(self, today: Date) -> Bool {
+  @listing.takes_backups(@parties.seller, today)
+}
 
 pub fn Seat.is_other_disabled(self) -> Bool {
   if @side is :buyer { @parties.seller.is_disabled } else { @parties.buyer.is_disabled }
@@ -157,8 +159,8 @@ pub fn seats_as_seller(db: State, user_id: Str, car_id: Str) -> List<Seat> {
   keys_of_car(db, car_id).filter_map(key => find_seat(db, user_id, key.0, key.1))
 }
 
-// Which of a car's buyers to mail. This looks at their negotiations whoever has asked, so a claim in
-// main.stet keeps it for that.
+// Which of a car's buyers to mail. This looks at their negotiations whoever has asked, so a claim
+// in main.stet keeps it for that.
 pub fn buyers_to_mail(db: State, car_id: Str, is_concerned: fn(Seat) -> Bool) -> List<Text> {
   keys_of_car(db, car_id)
     .map(key => key.1)

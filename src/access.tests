@@ -1,11 +1,12 @@
 import calls { Edit }
 import server/access_test { Customer }
-import server/scenarios { TestClient, anonymous }
+import server/scenarios { TestClient, anonymous, wait }
 import server/two_worlds
 import ../share/cars { Advert }
 import ../share/moves { MoveKind }
 import ../share/pricing { terms }
 import ./account { joined, signed_in }
+import ./backups { backup }
 import ./listings { prado }
 import ./main { play }
 import ./negotiations { anns_prado, as_listed, bidder, offer }
@@ -63,6 +64,7 @@ test "a rival, an onlooker and an admin can't tell that Bo is negotiating" with 
     rival.propose(91_000, 12)
     rival.decide(:withdraw)
     _ = list_with_photo(onlooker, "di")
+    trade(onlooker, helper: rival.client)
 
     // In one world, this deal ends Bo's offer.
     rival.propose(91_000, 12)
@@ -117,6 +119,49 @@ test "a rival can't tell whose offer was accepted" with scenarios {
   })
 }
 
+test "the deal's buyer can't tell whether any backup exists, even by ending the deal"
+    with scenarios {
+  set_time_limit(10m)
+  ending = each(MoveKind.call_off, MoveKind.complete)
+  two_worlds.run(play, worlds => {
+    (ann, car) = anns_prado()
+    (bilal, (dina, dinas_id)) = (offer(invited("bilal").0, car, 92_000, 1), invited("dina"))
+    for kind in [MoveKind.accept, MoveKind.confirm] { bilal.seen_by(ann).decide(kind) }
+    ann.send(Server.backups.turn_on(car))
+    _ = worlds.secretly(
+      owner: ann,
+      outsiders: [bilal.client],
+      () => dina.post_call(
+        Server.negotiations.open(car, as_listed(is_backup: true), terms(89_500, 10))
+      ),
+    )
+
+    pry(bilal.client, car, dinas_id)
+    _ = (bilal.thread(), bilal.client.send(Server.listings.one(car)))
+    bilal.decide(ending)
+    trade(bilal.client, helper: ann)
+  })
+}
+
+test "a backup's buyer can't tell that the deal is overdue, or that its buyer has confirmed"
+    with scenarios {
+  set_time_limit(10m)
+  two_worlds.run(play, worlds => {
+    (ann, car) = anns_prado()
+    bilal = bidder("bilal", car, 92_000, 1)
+    bilal.seen_by(ann).decide(:accept)
+    ann.send(Server.backups.turn_on(car))
+    chen = backup(invited("chen").0, car, 88_000, 25)
+    wait(24h)
+    confirm = bilal.deciding(:confirm)
+    _ = worlds.secretly(owner: ann, outsiders: [chen.client], () => bilal.client.post_call(confirm))
+    pry(chen.client, car, bilal.buyer_id)
+    chen.propose(88_500, 25)
+    chen.decide(:withdraw)
+    trade(chen.client, helper: ann, today: 2)
+  })
+}
+
 // Returns the id of a car that has `name` in its advert.
 fn list_with_photo(seller: TestClient, name: Str) -> Text {
   car = seller.send(Server.listings.add(prado()))
@@ -142,12 +187,13 @@ fn pry(outsider: TestClient, car_id: Str, buyer_id: Str) {
 
 // Has a member make every kind of write, with arguments that work. They sell a car to `helper`, and
 // then buy one back.
-fn trade(member: TestClient, helper: TestClient) {
+fn trade(member: TestClient, helper: TestClient, today: Int = 1) {
   for (seller, buyer) in [(member, helper), (helper, member)] {
     car = list_with_photo(seller, "JLT")
-    party = offer(buyer, car, 90_000, 1)
-    party.seen_by(seller).propose(91_000, 1)
+    party = offer(buyer, car, 90_000, today)
+    party.seen_by(seller).propose(91_000, today)
     party.decide(:accept)
+    for call in [Server.backups.turn_on(car), Server.backups.turn_off(car)] { seller.send(call) }
     party.seen_by(seller).decide(:confirm)
     party.decide(:complete)
   }
@@ -173,6 +219,7 @@ fn set_up_users(name: Str) -> Customer {
   buyer.seen_by(user).decide(:decline)
   buyer.propose(92_000, 5)
   buyer.seen_by(user).decide(:accept)
+  for call in [Server.backups.turn_on(car), Server.backups.turn_off(car)] { user.send(call) }
   buyer.decide(:call_off)
   buyer.propose(92_000, 5)
   buyer.seen_by(user).propose(90_000, 20)

@@ -7,9 +7,7 @@ part of access
 pub proof fn same_board(a: State, b: State, user_id: Str, today: Date) {
   require look_alike(a, b, user_id)
   claim if listing_ids(a) returns x and listing_ids(b) returns y { identical(x, y) }
-  claim every id: Text {
-    identical(posting(a, id, today), posting(b, id, today))
-  }
+  claim every id: Text { identical(posting(a, id, today), posting(b, id, today)) }
 
   if listing_ids(a) returns x and listing_ids(b) returns y {
     prove every id in x { b.listings.row(id) is not none }

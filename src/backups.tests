@@ -262,3 +262,26 @@ test "a disabled seller's car takes no backups, and none returns when she's enab
     expect deal.chen.thread().summary.position.showing.is_backup == not is_called_off
   })
 }
+
+// All that Chen is sent about the car.
+fn chens_replies(deal: Promise) -> List<Text> {
+  client = deal.chen.client
+  [
+    client.post_call(Server.listings.one(deal.car)).body,
+    client.post_call(Server.negotiations.thread(deal.car, deal.chen.buyer_id)).body,
+    client.post_call(Server.activity.buying()).body,
+  ]
+}
+
+test "once backups have closed, a bidder can't tell that the deal becomes final" with scenarios {
+  play(() => {
+    deal = promised_prado()
+    _ = deal.line_up_backups()
+    if each(true, false) { deal.turn_off(warned_of: 2) }
+    wait(24h * 25)
+    before = chens_replies(deal)
+    deal.bilal.decide(:confirm)
+    deal.bilal.seen_by(deal.ann).decide(:complete)
+    expect chens_replies(deal) == before
+  })
+}
