@@ -56,9 +56,9 @@ pub fn of_message(db: State, edit tx: Tx, sender: Seat) {
 
 // What a promised car's other buyers are told. `lapsed` doesn't say why.
 pub table BackupNews | subject: Str {
-  invited | "A car that you made an offer on is taking backup offers"
-  freed | "The car is back on sale, so your backup can now be accepted"
-  lapsed | "Your backup has lapsed, and the car is promised to another buyer"
+  invited            | "A car that you made an offer on is taking backup offers"
+  freed              | "The car is back on sale, so your backup can now be accepted"
+  lapsed             | "Your backup has lapsed, and the car is promised to another buyer"
 }
 
 // Call this before saving the listing, while its backups still stand.
@@ -71,7 +71,12 @@ pub fn of_backups(db: State, edit tx: Tx, car_id: Str, news: BackupNews) {
   })
 
   for buyer_id in buyer_ids {
-    Alerts {}.add(edit tx, buyer_id, Alert { to_id: buyer_id, subject: news.subject, car_id, buyer_id })
+    Alerts {}.add(edit tx, buyer_id, Alert {
+      to_id: buyer_id,
+      subject: news.subject,
+      car_id,
+      buyer_id,
+    })
   }
 }
 

@@ -3,7 +3,6 @@ import calls { Edit }
 import tasks
 import server/scenarios { TestClient, wait }
 import ../share/cars { Advert }
-import ../share/moves { MoveKind }
 import ../share/pricing { Price, terms }
 import ./account { joined, signed_in }
 import ./activity

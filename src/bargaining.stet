@@ -40,7 +40,10 @@ pub fn stage(listing: Listing, parties: Parties, latest: Move, today: Date) -> S
 
   if latest.kind is :confirm { return :confirmed }
   if latest.kind is :complete { return :completed }
-  if listing.status is :promised(_) and not listing.takes_backups(parties.seller, today) { return :sold }
+  if listing.status is :promised(_) and not listing.takes_backups(parties.seller, today) {
+    return :sold
+  }
+
   if not parties.are_enabled() { return :disabled }
   if not listing.is_on_board(parties.seller, today) { return :off_board }
   if latest.kind is not :propose { return :ended }
@@ -78,7 +81,10 @@ pub fn refusal(
 ) -> Str? {
   // The store's rules would all hold if nothing could be accepted, so this says exactly what can.
   claim if kind is :accept {
-    (result is none) == (stands(listing, parties, latest, today) and latest.by != side and listing.status is :for_sale)
+    (result is none)
+      == (stands(listing, parties, latest, today)
+        and latest.by != side
+        and listing.status is :for_sale)
   }
 
   // Until it's final, either side can call off a deal or, from its day, confirm it once. They can

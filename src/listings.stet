@@ -14,14 +14,25 @@ import ./photos { Photo }
 import ./state { Listing, State, Status }
 
 // Unlike a saved Listing, this doesn't say who the buyer is, or why there are no backups.
-pub type Availability = on_board | paused | overdue | seller_disabled | promised | taking_backups | taken_down
+pub type Availability =
+  | on_board
+  | paused
+  | overdue
+  | seller_disabled
+  | promised
+  | taking_backups
+  | taken_down
 
 pub fn availability_of(db: State, listing: Listing, today: Date) -> Availability {
   match listing.status {
     :for_sale if db.standing(listing.seller_id).is_disabled => :seller_disabled
     :for_sale => if access.is_on_board(db, listing, today) { :on_board } else { :overdue }
     :paused => :paused
-    :promised(_) => if access.takes_backups(db, listing, today) { :taking_backups } else { :promised }
+    :promised(_) => if access.takes_backups(db, listing, today) {
+      :taking_backups
+    } else {
+      :promised
+    }
     :taken_down => :taken_down
   }
 }

@@ -84,7 +84,10 @@ pub fn summarize(db: State, seat: Seat, today: Date) -> Summary {
       kind => bargaining.refusal(listing, parties, latest, side, kind, today) is none
     ),
     takes_backups: seat.takes_backups(today),
-    may_turn_on_backups: side is :seller and seat.holds_deal() and listing.backups is not :on and bargaining.backups_refusal(listing, latest, today) is none,
+    may_turn_on_backups: side is :seller
+      and seat.holds_deal()
+      and listing.backups is not :on
+      and bargaining.backups_refusal(listing, latest, today) is none,
     is_taken_down: seat.holds_deal() and listing.backups is :barred,
     today,
   }
@@ -129,7 +132,9 @@ export mutation open(edit db: State, edit tx: Tx, car_id: Text, seen: Seen<Showi
 // Replaces whatever was proposed before.
 export mutation propose(edit db: State, edit tx: Tx, seen: Seen<Position>, terms: Terms) {
   claim if succeeds { is_followed(db, seen.value, :propose, terms) }
-  claim if succeeds { seen.value.showing.is_backup == is_promised(db, seen.value.car_id) }
+  claim if succeeds {
+    seen.value.showing.is_backup == is_promised(db, seen.value.car_id)
+  }
 
   today = dubai_date(tx.now)
   seat = seat_to_move(db, tx, seen, :propose)
@@ -183,7 +188,9 @@ spec fn is_as_shown(db: State, car_id: Str, seen: Showing) -> Bool {
     and listing.revision == seen.revision
 }
 
-spec fn is_promised(db: State, car_id: Str) -> Bool { db.listings.row(car_id)?.status is some(:promised(_)) }
+spec fn is_promised(db: State, car_id: Str) -> Bool {
+  db.listings.row(car_id)?.status is some(:promised(_))
+}
 
 // Whether the user is looking at the other side's newest proposal, which stands and isn't a backup.
 spec fn may_accept(db: State, user_id: Str, seen: Position, today: Date) -> Bool {
@@ -210,8 +217,9 @@ fn seat_to_move(db: State, tx: Tx, seen: Seen<Position>, kind: MoveKind) -> Seat
   claim if succeeds {
     (last, today) = (result.negotiation.latest, dubai_date(tx.now))
     match kind {
-      :accept =>
-        bargaining.stands(result.listing, result.parties, last, today) and last.by != result.side and result.listing.status is :for_sale
+      :accept => bargaining.stands(result.listing, result.parties, last, today)
+        and last.by != result.side
+        and result.listing.status is :for_sale
       :call_off => last.kind is :accept | :confirm and result.holds_deal()
       :confirm => last.kind is :accept and result.holds_deal() and last.terms.handover <= today
       :complete => last.kind is :confirm

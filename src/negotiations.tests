@@ -31,7 +31,13 @@ pub fn bidder(name: Str, car_id: Str, price: Price, day: Int) -> Party {
   offer(joined(name), car_id, price, day)
 }
 
-pub fn offer(client: TestClient, car_id: Str, price: Price, day: Int, seen: Seen<Showing> = as_listed()) -> Party {
+pub fn offer(
+  client: TestClient,
+  car_id: Str,
+  price: Price,
+  day: Int,
+  seen: Seen<Showing> = as_listed(),
+) -> Party {
   client.send(Server.negotiations.open(car_id, seen, terms(price, day)))
   summary = client.send(Server.listings.one(car_id)).my_negotiation else panic("they've offered")
   Party { client, car_id, buyer_id: summary.position.buyer_id }

@@ -53,7 +53,9 @@ view FirstOffer(listing: ShownListing) {
 
   <div class="card stack">
     <hgroup>
-      <h2>{if listing.showing.is_backup { "Make a backup offer" } else { "Make an offer" }}</h2>
+      <h2>
+        {if listing.showing.is_backup { "Make a backup offer" } else { "Make an offer" }}
+      </h2>
       <p>
         "Each day that you wait saves "<bdi>{listing.seller_name}</bdi>
         " {aed(@advert.departure.daily_rental)}. Other buyers can't see your offer."

@@ -55,7 +55,12 @@ pub view DecisionButtons(summary: Summary) {
 
 fn consequence(decision: Decision, summary: Summary) -> Text {
   if decision is not :call_off { return decision.consequence }
-  car: Str = if summary.is_taken_down { "The car stays off the board." } else { decision.consequence }
+  car: Str = if summary.is_taken_down {
+    "The car stays off the board."
+  } else {
+    decision.consequence
+  }
+
   if summary.side is :buyer { return car }
   offers = await Server.ranking.for_car(summary.position.car_id)
   best = offers.ranked.first() else return "{car} You have no backup offer."

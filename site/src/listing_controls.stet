@@ -12,7 +12,7 @@ pub table availability_text(availability: Availability) -> Str {
   :overdue         => "Off the board, since its last safe day has passed"
   :seller_disabled => "Off the board, since its seller's account is disabled"
   :promised        => "Promised to a buyer"
-  :taking_backups => "Promised, taking backups"
+  :taking_backups  => "Promised, taking backups"
   :taken_down      => "Taken down by staff"
 }
 

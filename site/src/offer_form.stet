@@ -5,7 +5,13 @@ import ../../share/pricing { Departure, Price, Terms }
 import ./layout { Field }
 import ./worth { Breakdown }
 
-pub view OfferForm(departure: Departure, today: Date, start: Terms, is_backup: Bool, on.send: Terms) {
+pub view OfferForm(
+  departure: Departure,
+  today: Date,
+  start: Terms,
+  is_backup: Bool,
+  on.send: Terms,
+) {
   var price: Price? = start.price
   var handover: Date? = max(today, min(start.handover, departure.last_safe_day))
 

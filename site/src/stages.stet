@@ -3,27 +3,31 @@ import ../../share/moves { Stage }
 import ../../src/negotiations { Summary }
 
 table badge(stage: Stage, moved_last: Bool, is_backup: Bool) -> (Literal, Literal) {
-  :offered | _ | true => ("Backup offer", "primary")
-  :countered | false | true => ("Backup counteroffer", "primary")
-  :offered or :countered | false | _ => ("Your turn", "warning")
-  :offered               | true  | _ => ("Offer sent", "primary")
-  :countered             | true  | _ => ("You countered", "primary")
-  :expired               | _     | _ => ("Day passed", "")
-  :too_late              | _     | _ => ("Too late", "")
-  :outdated or :voided   | _     | _ => ("Lapsed", "")
-  :ended                 | _     | _ => ("Ended", "")
-  :agreed                | _     | _ => ("Agreed", "success")
-  :overdue | _ | _ => ("Overdue", "danger")
-  :confirmed             | false | _ => ("Your turn", "warning")
-  :confirmed             | true  | _ => ("You confirmed", "success")
-  :completed             | _     | _ => ("Handed over", "success")
-  :sold                  | _     | _ => ("Sold to another", "")
-  :disabled              | _     | _ => ("Account disabled", "")
-  :off_board             | _     | _ => ("Off the board", "")
+  :offered               | _     | true => ("Backup offer", "primary")
+  :countered             | false | true => ("Backup counteroffer", "primary")
+  :offered or :countered | false | _    => ("Your turn", "warning")
+  :offered               | true  | _    => ("Offer sent", "primary")
+  :countered             | true  | _    => ("You countered", "primary")
+  :expired               | _     | _    => ("Day passed", "")
+  :too_late              | _     | _    => ("Too late", "")
+  :outdated or :voided   | _     | _    => ("Lapsed", "")
+  :ended                 | _     | _    => ("Ended", "")
+  :agreed                | _     | _    => ("Agreed", "success")
+  :overdue               | _     | _    => ("Overdue", "danger")
+  :confirmed             | false | _    => ("Your turn", "warning")
+  :confirmed             | true  | _    => ("You confirmed", "success")
+  :completed             | _     | _    => ("Handed over", "success")
+  :sold                  | _     | _    => ("Sold to another", "")
+  :disabled              | _     | _    => ("Account disabled", "")
+  :off_board             | _     | _    => ("Off the board", "")
 }
 
 pub view StageBadge(summary: Summary) {
-  (text, tone) = badge(summary.stage, moved_last: summary.latest.by == summary.side, is_backup: summary.takes_backups)
+  (text, tone) = badge(
+    summary.stage,
+    moved_last: summary.latest.by == summary.side,
+    is_backup: summary.takes_backups,
+  )
 
   <span class="badge stage {tone}">{text}</span>
 }
@@ -36,7 +40,10 @@ pub fn explain(summary: Summary) -> Text {
 fn explain_backups(summary: Summary) -> Text {
   if summary.is_taken_down { return " Staff have taken the listing down." }
   if not summary.takes_backups { return "" }
-  if summary.stage.is_open() { return " It's a backup, which can be accepted if the deal falls through." }
+  if summary.stage.is_open() {
+    return " It's a backup, which can be accepted if the deal falls through."
+  }
+
   if not summary.stage.is_deal() { return "" }
   who = if summary.side is :seller { "You're" } else { "{summary.other_name} is" }
   " {who} taking backup offers, which can't be accepted unless this deal is called off."
@@ -65,7 +72,8 @@ fn explain_stage(summary: Summary) -> Text {
     :confirmed if moved_last => "Waiting for {other} to confirm the handover."
     :confirmed => "Waiting for you to confirm the handover, as {other} has."
     :completed => "The car has been handed over."
-    :sold if summary.latest.kind is :propose => "This has lapsed, and the car is promised to another buyer."
+    :sold if summary.latest.kind is :propose =>
+      "This has lapsed, and the car is promised to another buyer."
     :sold => "The car has been promised to another buyer."
     :off_board => "The car is no longer on the board."
     :disabled => "Any offer here has lapsed, and you can't send another."
