@@ -12,6 +12,7 @@ import ../share/pricing { Terms }
 import ./access
 import ./account
 import ./activity
+import ./backups
 import ./board { Search }
 import ./chat
 import ./lapses
@@ -30,7 +31,8 @@ pub spec fn is_stranger(db: State, user_id: Str, car_id: Str, buyer_id: Str) -> 
   db.listings.row(car_id) is some(listing) and user_id != listing.seller_id and user_id != buyer_id
 }
 
-// Someone may learn that a car is promised, but not to whom.
+// Someone may learn that a car is promised and whether backups are on, but not to whom it's
+// promised, or why they're off.
 pub spec fn listings_look_alike(a: Listing?, b: Listing?, user_id: Str) -> Bool {
   if identical(a, b) { return true }
   (some(first), some(second)) = (a, b) else return false
@@ -38,7 +40,8 @@ pub spec fn listings_look_alike(a: Listing?, b: Listing?, user_id: Str) -> Bool 
   user_id != one
     and user_id != other
     and user_id != first.seller_id
-    and identical(Listing { ..first, status: second.status }, second)
+    and (first.backups is :on) == (second.backups is :on)
+    and identical(Listing { ..first, status: second.status, backups: second.backups }, second)
 }
 
 // Other people's negotiations, messages and sends may differ in any way, or be in just one State.
@@ -150,6 +153,8 @@ pub type Write =
   | update(car_id: Text, change: Edit<Advert>, warned_of: Int)
   | set_paused(car_id: Text, is_paused: Bool)
   | take_down(car_id: Text)
+  | turn_on_backups(car_id: Text)
+  | turn_off_backups(car_id: Text, warned_of: Int)
   | add_photo(car_id: Text, file: SavedFile)
   | remove_photo(car_id: Text, id: Text, warned_of: Int)
   | open(car_id: Text, seen: Seen<Showing>, terms: Terms)
@@ -174,18 +179,21 @@ spec fn Write.is_hidden(self, db: State, writer_id: Text, user_id: Str) -> Bool 
     and is_stranger(db, user_id, car_id, buyer_id)
 }
 
-// Whether the write is someone else's, and can be refused for a count that differs in the two
-// States. That's a count of what the writer has sent or been offered, and only the writer gets the
-// refusal.
-spec fn Write.counts_differ(self, a: State, b: State, tx: Tx, user_id: Str) -> Bool {
+// Whether the write is someone else's, and can be refused for something that differs in the two
+// States. That's a count of what the writer has sent or been offered, or whether their deal with
+// another buyer can still take backups. Only the writer gets the refusal.
+spec fn Write.rests_on_secret(self, a: State, b: State, tx: Tx, user_id: Str) -> Bool {
   if tx.user_id == user_id { return false }
   today = dubai_date(tx.now)
   match self {
-    :update(car_id, _, _) | :remove_photo(car_id, _, _) => if lapses.at_stake(
-      a, tx.user_id, car_id, today,
-    ) returns x and lapses.at_stake(b, tx.user_id, car_id, today) returns y {
-      x != y
-    }
+    :turn_on_backups(car_id) =>
+      a.listings.row(car_id)?.status is some(:promised(buyer_id)) and buyer_id != user_id
+    :update(car_id, _, _)
+      | :remove_photo(car_id, _, _)
+      | :turn_off_backups(car_id, _) => if lapses.at_stake(a, tx.user_id, car_id, today) returns x
+          and lapses.at_stake(b, tx.user_id, car_id, today) returns y {
+            x != y
+          }
     :open(_, _, _) | :propose(_, _) | :send(_, _, _) =>
       not identical(a.sends.row(tx.user_id), b.sends.row(tx.user_id))
     else => false
@@ -210,7 +218,9 @@ pub fn no_write_tells(
     access.same_messages(a, b, user_id, car_id, buyer_id)
   }
 
-  proof if write is :update(car_id, _, _) | :remove_photo(car_id, _, _) {
+  proof if write is :update(car_id, _, _)
+      | :remove_photo(car_id, _, _)
+      | :turn_off_backups(car_id, _) {
     access.same_seats_as_seller(a, b, user_id, car_id)
   }
 
@@ -223,7 +233,11 @@ pub fn no_write_tells(
       both.agree((db, own) => listings.update(edit db, edit own, car_id, change, warned_of))
     :set_paused(car_id, is_paused) =>
       both.agree((db, own) => listings.set_paused(edit db, edit own, car_id, is_paused))
-    :take_down(car_id) => both.agree((db, own) => listings.take_down(staff, edit db, edit own, car_id))
+    :take_down(car_id) =>
+      both.agree((db, own) => listings.take_down(staff, edit db, edit own, car_id))
+    :turn_on_backups(car_id) => both.agree((db, own) => backups.turn_on(edit db, edit own, car_id))
+    :turn_off_backups(car_id, warned_of) =>
+      both.agree((db, own) => backups.turn_off(edit db, edit own, car_id, warned_of))
     :add_photo(car_id, file) =>
       both.agree((db, own) => photos.attach(edit db, edit own, car_id, file))
     :remove_photo(car_id, id, warned_of) =>
@@ -304,7 +318,7 @@ fn Pair.agree<T, E>(self, write: fn(edit State, edit Tx) -> T fails E) -> ProofO
   (second, after_b) = rehearse(@b, @tx, write)
   proof_only(
     if first is :refused(_) or second is :refused(_) {
-      identical(first, second) or @write.counts_differ(@a, @b, @tx, @user_id)
+      identical(first, second) or @write.rests_on_secret(@a, @b, @tx, @user_id)
     } else {
       identical(first, second) and look_alike(after_a, after_b, @user_id)
     }

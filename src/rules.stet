@@ -74,8 +74,10 @@ fn may_change_listing(user_id: Str, rank: Int, before: Listing?, after: Listing?
 fn starts_backups_properly(user_id: Str, today: Date, before: Listing?, after: Listing?) -> Bool {
   if after?.backups != :on { return true }
   (some(was), some(now)) = (before, after) else return false
-  is_allowed = user_id == was.seller_id and today <= was.advert.departure.last_safe_day
-  was.status is :promised(_) and now.status == was.status and (was.backups is :on or is_allowed)
+  may_start = was.status is :promised(_)
+    and user_id == was.seller_id
+    and today <= was.advert.departure.last_safe_day
+  now.status == was.status and (was.backups is :on or may_start)
 }
 
 fn stays_down(before: Listing?, after: Listing?) -> Bool {

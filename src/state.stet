@@ -247,8 +247,8 @@ pub State is saved_state.Stored {
       tx.keeps_rule("only the seller turns backups on, during a deal", backups_asked_for)
     proved require kept_choice
 
-    none_when_final = listings.all_changes(before.listings, (id, _, now) => {
-      if now?.backups != :on { return true }
+    none_when_final = listings.all_changes(before.listings, (id, was, now) => {
+      if now?.backups != :on or was?.backups == :on { return true }
       now?.status is some(:promised(buyer_id))
         and not is_final(inside(negotiations.get((id, buyer_id))))
     })
