@@ -33,6 +33,25 @@ pub spec fn is_on_table(
   }
 }
 
+// The store's rules would all hold if a call-off lapsed every backup. `proposal` is another
+// buyer's.
+pub proof fn call_off_frees_backups(
+  listing: Listing,
+  parties: Parties,
+  proposal: Move,
+  today: Date,
+) {
+  require listing.status is :promised(_), proposal.edition <= listing.edition
+
+  claim if listing.called_off(parties.seller, today) returns freed {
+    if stands(listing, parties, proposal, today) {
+      stands(freed, parties, proposal, today) and freed.status is :for_sale
+    } else {
+      not stands(freed, parties, proposal, today)
+    }
+  }
+}
+
 pub fn stage(listing: Listing, parties: Parties, latest: Move, today: Date) -> Stage {
   if latest.kind is :accept {
     return if latest.terms.handover < today { :overdue } else { :agreed }
