@@ -131,10 +131,15 @@ test "backups end when the handover is final, and not at its first confirmation"
   play(() => {
     deal = promised_prado()
     _ = deal.line_up_backups()
-    wait(24h * 20)
+    wait(24h * 19)
+    expect deal.bilal.stage() is :agreed and waiting_for(deal.ann, deal.bilal.client) == (0, 0)
+    wait(24h)
+    expect deal.bilal.stage() is :overdue and waiting_for(deal.ann, deal.bilal.client) == (1, 1)
     (first, second) =
       each((deal.bilal, deal.bilal.seen_by(deal.ann)), (deal.bilal.seen_by(deal.ann), deal.bilal))
     first.decide(:confirm)
+    expect waiting_for(deal.ann, deal.bilal.client)
+      == if first.thread().summary.side is :buyer { (1, 0) } else { (0, 1) }
     expect deal.is_on_board() and deal.ranked() == [("chen", 87_550)]
     second.decide(:complete)
     expect not deal.is_on_board() and deal.ranked().is_empty() and deal.chen.stage() is :sold

@@ -1,5 +1,6 @@
 #!/usr/bin/env python3
-"""Lists 2,003 cars on the built server, sends it the costliest searches, and floods it."""
+"""Lists 2,003 cars on the built server, sends it the costliest searches, floods it, and lines
+up backups on one car from 80 buyers at once."""
 import datetime
 import json
 import os
@@ -69,14 +70,14 @@ def fill_board():
         "asking_price": 1,
         "departure": {"flight": flight, "last_safe_day": flight, "daily_rental": 1},
     }
-    ids = []
+    ids, sellers = [], []
     for listed in range(CARS):
         if listed % CARS_PER_ACCOUNT == 0:
-            seller = joined(1 + listed // CARS_PER_ACCOUNT)
-        reply = call(seller, "listings/add", advert=advert)
+            sellers.append(joined(1 + listed // CARS_PER_ACCOUNT))
+        reply = call(sellers[-1], "listings/add", advert=advert)
         assert reply.status == 200, reply.read()
         ids.append(json.load(reply))
-    return seller, ids
+    return sellers, ids
 
 
 def search(member, words):
@@ -106,15 +107,46 @@ def flood(buyer, ids):
         assert Counter(pool.map(write, [it["car_id"] for it in positions] * 4)) == {200: 300, 400: 100}
 
 
+def mail_count(subject):
+    with open("server.log") as log:
+        return len(re.findall(f"mail: not sent, to .*{subject}", log.read()))
+
+
+def line_up_backups(seller, buyer, others, car):
+    """Has every other member make a backup, which the buyer's call-off then frees."""
+
+    def offer(member):
+        shown = json.load(call(member, "listings/one", id=car))
+        terms = {"price": 1, "handover": shown["advert"]["departure"]["last_safe_day"]}
+        return call(member, "negotiations/open", car_id=car, seen=shown["showing"], terms=terms).status
+
+    def decide(member, kind):
+        mine = json.load(call(buyer, "listings/one", id=car))["my_negotiation"]
+        assert call(member, "negotiations/decide", seen=mine["position"], kind=kind).status == 200
+
+    assert offer(buyer) == 200
+    decide(seller, "accept")
+    assert call(seller, "backups/turn_on", car_id=car).status == 200
+    last_page = json.load(call(buyer, "board/find", search={"page": CARS}))
+    assert last_page["cards"][-1]["id"] == car and last_page["promised"] == 1
+    with ThreadPoolExecutor(8) as pool:
+        assert set(pool.map(offer, others)) == {200}
+    decide(buyer, "call_off")
+    assert json.load(call(seller, "activity/waiting"))["selling"] == len(others)
+    wait_for(lambda: mail_count("The car is back on sale") == len(others))
+
+
 settings = {**os.environ, "SMTP": "log"}
 with open("server.log", "w") as log:
     server = subprocess.Popen([os.environ["PROGRAM"]], env=settings, stdout=log, stderr=log)
 try:
     wait_for(is_up)
-    member, ids = fill_board()
+    sellers, ids = fill_board()
+    member = sellers[-1]
     assert search(member, "a " * 50)["total"] == CARS
     assert search(member, " " * 100)["total"] == CARS
     assert "Search for up to 100 characters." in search(member, "a " * 100_000)["message"]
+    line_up_backups(sellers[0], joined(len(sellers) + 1), sellers[1:], ids[0])
     flood(joined(0), ids)
 finally:
     server.terminate()
