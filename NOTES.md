@@ -3,16 +3,17 @@
 ## Open questions
 Each says what the app does today.
 
-- **Should a lapsed offer that's made again always be mailed?** It isn't if its sender last acted there under an hour ago, unanswered. Only a negotiation that was declined, withdrawn or called off counts as ended. So a seller can miss the mail for a backup that comes within an hour of the same buyer's lapsed offer.
-- **Should the deal's buyer be told that staff took the car down?** They are, in the deal, since calling off no longer puts the car back on sale. Other bidders aren't, until that deal is called off.
+- **May a seller move the last safe day, or the flight, to before their deal's day?** They may, since only the usual checks apply. The deal stays, and can still be confirmed. If it's after the flight, no rental comes off its price.
+- **Should the buyer of a backup that's too late be mailed when the deal is called off, or backups end?** They aren't, since it doesn't stand. After a call-off it's an ordinary offer that's too late, so it can be accepted if the seller then moves the day back.
 
 ## Rules that always hold
 ### Who may see and do what
 - A visitor sees no cars, since a flight date says when a home will be empty. Anyone may join, and every member can both sell and buy.
 - A member sees the cars on the board, their own cars, and the cars that they've made an offer on. That includes each one's flight date and daily rental.
 - A negotiation is seen only by its buyer and the car's seller. Nobody else can tell that it exists, not even staff. So a deal's buyer can't tell whether any backup exists.
-- Once there's a deal, other buyers and staff learn only whether the car is promised and taking backups, and nothing of the deal's buyer, price, day or confirmations.
+- Once there's a deal, other buyers and staff learn only whether the car is promised and taking backups, and nothing of the deal's buyer, price, day or confirmations. Everyone who can see the car sees its present flight, last safe day and daily rental.
 - Only its seller can edit a listing. Staff can take one down for good, and can do nothing else to it. They can take down a promised car only while it's taking backups. Its deal stays, and it never returns to the board, even if that deal is called off.
+- When staff take down a promised car, the deal's buyer is told so in the deal. Other bidders aren't, until that deal is called off.
 - Nobody acts or writes in someone else's name, and nobody bids on their own car.
 
 ### Money
@@ -26,7 +27,9 @@ Each says what the app does today.
 
 ### Deals
 - Only the newest offer or counteroffer can be accepted, only by the other person, and only on its own terms.
-- A car is promised to one buyer at a time, and its listing and photos can't change while it is. It's off the board meanwhile, unless it's taking backups.
+- A car is promised to one buyer at a time. It's off the board meanwhile, unless it's taking backups.
+- Only its seller can change a promised car's departure, which is its flight, last safe day and daily rental, and only until the deal is final. Nothing else in its listing can change, and nor can its photos.
+- Such a change never alters the deal's buyer, price, day or confirmations, and never calls it off. It turns backups neither on nor off, and mails nobody.
 - Nobody is held to an offer that they made before the car's facts or description were changed, a photo was removed, either account was disabled, or the car was taken off the board or promised to someone else. An offer that lapsed when a deal began never stands again.
 - The one exception is an offer from before the app recorded changed descriptions, removed photos and disablings. An upgrade lapses no offer, so that one stands until its day passes.
 - Every deal begins with an acceptance, and is final only once both sides have confirmed the handover, in either order, on or after its day. Until then either side can call it off, even one who has confirmed, and the car goes back on sale, unless staff took it down. A confirmation never carries over to a later deal.
@@ -52,7 +55,9 @@ Each says what the app does today.
 - Dates are Dubai's, and money is in whole dirhams. A flight has to be less than a year away.
 - A car leaves the board when its last safe day ends, and comes back if its seller moves that day. Its offers and counteroffers have lapsed by then.
 - An offer that's after a new last safe day can't be accepted. It stands again if that day is moved back before the car has left the board, so it can still be withdrawn.
-- An offer's value may be negative. Values follow the listing's present flight and rental.
+- An offer's value may be negative. Values follow the listing's present flight and rental, and so does a deal's.
+- A promised car's departure is changed on the car's page, with the usual checks, even if staff have taken the car down. If anything else is changed along with it, nothing is saved.
+- A new departure affects backups as it would offers on a car that's for sale. It doesn't outdate a screen from which the deal is confirmed or called off.
 - The ranking goes by each buyer's latest offer, even while the seller's counteroffer to it stands. A tie goes to the earlier handover.
 - A counteroffer keeps an offer in the ranking only while the offer could have been accepted without it. Once the offer has lapsed, been declined, or its day has passed or is too late, the negotiation is listed below the ranking, and the counteroffer can still be accepted.
 - A counteroffer may keep the buyer's date and change only the price. It can't ask for an earlier date.
@@ -64,14 +69,14 @@ Each says what the app does today.
 - Both sides see who has still to confirm a handover, and the first confirmation counts as waiting for the other's answer. Someone whose screen didn't yet show it has to press again, since theirs would now be final.
 - From the day after its handover day, a deal that neither side has confirmed is shown to both as "Overdue", and counts as waiting for both.
 - A car that's taking backups is on the board, marked "Promised, taking backups", after all the cars for sale in every order. The board counts it apart from those. The deal's buyer is shown that backups are on.
-- A car isn't taking backups after its last safe day, or while its seller is disabled. Nobody is mailed about either. They're on again when the seller is enabled.
+- A car isn't taking backups after its last safe day, or while its seller is disabled. Nobody is mailed about either. They're on again when the seller moves that day or is enabled, and the earlier backups stay lapsed.
 - Backups are offered, countered, declined, withdrawn, mailed and limited as other offers are, but aren't waiting for anyone's answer. A move from a screen that showed a backup is refused once the car is back on sale, and can be sent again.
 - The seller sees the backups below the deal, ranked as usual, each with how much more or less it leaves than the deal. The list of sales gives the deal's value.
 - Before calling off, the seller is shown what the best ranked backup would leave, or that there's none. If that changes while they're deciding, they're asked again.
 - The first time that backups are turned on in a deal, each other bidder whose negotiation's last move is an offer or counteroffer is mailed an invitation. Those stay lapsed until they're made again.
 - Each buyer whose backup offer or counteroffer stands is always mailed when the deal is called off, or when backups end.
 - The other side of a disabled account's deal can still confirm the handover, which is final if that account had confirmed it.
-- Each side is mailed a link when the other acts. Someone who acts again within an hour, unanswered, causes no more mail, unless they accept or call off a deal, are the first to confirm its handover, or restart an ended negotiation with an offer or a counteroffer.
+- Each side is mailed a link when the other acts. Someone who acts again within an hour, unanswered, causes no more mail, unless they accept or call off a deal, or are the first to confirm its handover. An offer or a counteroffer is always mailed if the one before it no longer stands, whether that was ended, has lapsed, or its day has passed or is too late.
 - A search has up to 100 characters. The page ignores any more that are in its address.
 - A photo is a JPEG or a PNG of up to 1,440 pixels each way. The page turns any picture that the browser can read into one.
 - An account can list 25 cars, with 6 photos each and 60 MB or 120 photos in all. In one negotiation, each side can send 20 offers and 50 messages a day.
