@@ -41,9 +41,11 @@ pub fn of_first_offer(edit tx: Tx, sender: Seat) {
 
 // Call this, or `of_message`, before saving what it's about.
 pub fn of_move(db: State, edit tx: Tx, sender: Seat, kind: MoveKind) {
-  // The other side would otherwise go on thinking that it's over.
-  is_restart =
-    kind is :propose and sender.negotiation.latest.kind is :decline | :withdraw | :call_off
+  before =
+    bargaining.stage(sender.listing, sender.parties, sender.negotiation.latest, dubai_date(tx.now))
+
+  // The other side would otherwise go on thinking that there's nothing to answer.
+  is_restart = kind is :propose and not before.is_open()
   is_urgent = kind is :accept | :call_off | :confirm or is_restart
   if is_urgent or not has_just_written(db, sender, tx.now) {
     add(edit tx, sender, subject_of(kind, sender.side))

@@ -1,6 +1,11 @@
+import calls { Edit }
 import server/scenarios { Checkpoint, TestClient, checkpoint, move_clock, wait }
+import ../share/calendar { march }
+import ./account { signed_in }
+import ./listings { prado }
 import ./main { play }
 import ./negotiations { Party, anns_prado, bidder }
+import ./people { set_disabled_by_name }
 
 // The first line of each mail to someone that has this link.
 pub fn alerts_to(name: Str, link: Str, since: Checkpoint) -> List<Text> {
@@ -75,6 +80,51 @@ test "whoever ended a negotiation, and however, their restart is mailed" with sc
     }
 
     expect alerts_to(name, car, since) == [subject]
+  })
+}
+
+type Loss = outdated | expired | too_late | voided
+
+test "a proposal is mailed if its sender's last one no longer stands, whatever the reason"
+    with scenarios {
+  play(() => {
+    ((ann, car), admin) = (anns_prado(), signed_in("admin"))
+    wait(10h + 45m)  // It's a quarter to midnight in Dubai.
+    (loss, side) = (each(Loss.outdated, :expired, :too_late, :voided), each(Side.buyer, :seller))
+    day = if loss is :expired { 1 } else { 20 }
+    bo = bidder("bo", car, 92_000, day)
+    sender = if side is :buyer { copy bo } else { bo.seen_by(ann) }
+    (other, subject) = if side is :buyer {
+      ("ann", "You have an offer for your car.")
+    } else {
+      ("bo", "You have a counteroffer.")
+    }
+
+    sender.propose(91_000, day)
+    match loss {
+      :outdated => for is_paused in [true, false] {
+        ann.send(Server.listings.set_paused(car, is_paused))
+      }
+      :expired => wait(20m)
+      :too_late => {
+        var sooner = prado()
+        sooner.departure.last_safe_day = march(19)
+        _ = ann.send(Server.listings.update(car, Edit.of(prado(), sooner)))
+      }
+      :voided => for is_disabled in [true, false] {
+        set_disabled_by_name(admin, other, is_disabled)
+      }
+    }
+
+    expect sender.stage().name == loss.name
+    wait(1m)
+    since = checkpoint()
+    for price in [90_000, 90_500] {
+      sender.propose(price, if loss is :too_late { 19 } else { 20 })
+      wait(1m)
+    }
+
+    expect alerts_to(other, car, since) == [subject]
   })
 }
 

@@ -118,6 +118,21 @@ test "a backup that's withdrawn and made again is mailed twice, and one that rep
   })
 }
 
+test "a backup that has lapsed and is made again at once is mailed, and a raise isn't"
+    with scenarios {
+  play(() => {
+    deal = promised_prado()
+    _ = deal.line_up_backups()
+    wait(5m)
+    deal.turn_off(warned_of: 2)
+    deal.turn_on()
+    expect mail_from(deal.car, ["ann"], () => deal.chen.propose(88_000, 25))
+      == ["ann: You have an offer for your car."]
+    wait(1m)
+    expect mail_from(deal.car, ["ann"], () => deal.chen.propose(88_500, 25)).is_empty()
+  })
+}
+
 test "the deal's buyer is mailed the same, whether or not anyone has made a backup" with scenarios {
   play(() => {
     deal = promised_prado()
