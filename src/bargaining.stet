@@ -141,7 +141,7 @@ pub fn backups_refusal(listing: Listing, latest: Move, today: Date) -> Str? {
 }
 
 pub const taken_down = "Staff have taken this listing down."
-const handed_over = "The car has already been handed over."
+pub const handed_over = "The car has already been handed over."
 
 pub const other_is_disabled = "Their account is disabled."
 

@@ -92,7 +92,8 @@ export mutation add(edit db: State, edit tx: Tx, advert: Advert) -> Text {
   id
 }
 
-// `warned_of` is how many offers the seller was told would lapse.
+// Only the departure can change while the car is promised. `warned_of` is how many offers the
+// seller was told would lapse.
 export mutation update(
   edit db: State,
   edit tx: Tx,
@@ -101,8 +102,9 @@ export mutation update(
   warned_of: Int = 0,
 ) -> Advert {
   listing = access.own_listing(db, tx.user_id, id)
-  check_unlocked(listing)
+  check_departure_unlocked(db, tx, id, listing)
   advert = change.over(listing.advert)
+  if advert != Advert { ..listing.advert, departure: advert.departure } { check_unlocked(listing) }
   today = dubai_date(tx.now)
   check_dates(advert, today)
 
@@ -147,6 +149,15 @@ fn why_locked(status: Status) -> Str? {
 
 pub fn check_unlocked(listing: Listing) {
   if why_locked(listing.status) is some(reason) { fail calls.forbidden(reason) }
+}
+
+fn check_departure_unlocked(db: State, tx: Tx, id: Str, listing: Listing) {
+  if listing.status is :promised(buyer_id) {
+    deal = access.seat_to_write(db, tx, id, buyer_id).negotiation.latest
+    if deal.kind is :complete { fail calls.forbidden(bargaining.handed_over) }
+  } else {
+    check_unlocked(listing)
+  }
 }
 
 // Dates are shown without their year, so a mistyped one would otherwise go unnoticed.

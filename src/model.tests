@@ -7,7 +7,7 @@ import server/scenarios { TestClient, kill, start, wait }
 import ../share/calendar { march }
 import ../share/cars { Advert }
 import ../share/moves { MoveKind, Side }
-import ../share/pricing { Price, terms }
+import ../share/pricing { Departure, Price, terms }
 import ./account { signed_in }
 import ./activity
 import ./backup_mail { back_on_sale, invitation, lapse, mail_from }
@@ -24,10 +24,11 @@ import ./ranking
 const names: List<Text> = ["bo", "cy", "di", "ann"]
 const seller = 3
 
-// Every day is a day in March. The flight is on the 28th.
+// Every day is a day in March.
 data Bid { price: Price, day: Int }
 
 data Details {
+  flight: Int = 28,
   last_safe_day: Int = 25,
   daily_rental: u8 = 150,
   is_worn: Bool = false,
@@ -84,6 +85,10 @@ fn Model.is_signed_out(self, step: Step) -> Bool { step.person() is some(it) and
 
 fn Model.can_talk(self, buyer: Int) -> Bool { not @is_disabled[buyer] and not @is_disabled[seller] }
 
+fn Details.is_same_car(self, other: Details) -> Bool {
+  @is_worn == other.is_worn and @is_flooded == other.is_flooded
+}
+
 fn Talk.is_deal(self) -> Bool { @kind is :accept | :confirm | :complete }
 
 fn Model.has_deal(self) -> Bool { @talks.any(talk => talk.is_deal()) }
@@ -138,7 +143,10 @@ fn Model.allows(self, step: Step) -> Bool {
         :propose => false
       }
     }
-    :revise(details) => not @is_frozen() and @today <= details.last_safe_day
+    :revise(details) if @has_deal() => @talks.any(talk => talk.kind is :accept | :confirm)
+      and details.is_same_car(@details)
+      and @today <= details.last_safe_day
+    :revise(details) => not @is_taken_down and @today <= details.last_safe_day
     :set_paused(_) | :remove_photo => not @is_frozen()
     :set_backups(true) => @talks.any(talk => talk.kind is :accept | :confirm)
       and not @is_taken_down
@@ -181,8 +189,7 @@ fn Model.apply(edit self, step: Step) {
   if step is :take_down | :decide(_, _, :call_off | :complete) { @are_backups_on = false }
   @has_invited = @has_deal() and (@has_invited or @are_backups_on)
 
-  is_other_car = @details.is_worn != was.is_worn or @details.is_flooded != was.is_flooded
-  do_all_lapse = not @is_on_board() or is_other_car or step is :remove_photo
+  do_all_lapse = not @is_on_board() or not @details.is_same_car(was) or step is :remove_photo
   for buyer in 0..3 {
     if do_all_lapse or @is_disabled[buyer] {
       @talks[buyer] = Talk { ..@talks[buyer], is_struck_out: true, is_offer_over: true }
@@ -216,11 +223,15 @@ fn Model.waits_for_seller(self, talk: Talk) -> Bool {
   }
 }
 
+fn Model.value_of(self, bid: Bid) -> Int {
+  bid.price - Int(@details.daily_rental) * max(0, @details.flight - bid.day)
+}
+
 fn Model.ranking(self) -> List<Bid> {
   @talks
     .filter(talk => @is_ranked(talk))
     .map(talk => talk.offer)
-    .sorted_by(bid => (Int(@details.daily_rental) * (28 - bid.day) - bid.price, bid.day))
+    .sorted_by(bid => (-@value_of(bid), bid.day))
 }
 
 // ## The steps
@@ -235,6 +246,14 @@ fn draw_step(edit rng: Rng, model: Model) -> Step {
 
   if model.are_backups_on and rng.chance(0.2) {
     return :propose(buyer, side, Bid { price: 90_000, day: last })
+  }
+
+  if model.are_backups_on and rng.chance(0.25) {
+    return if today < 24 and rng.chance(0.3) {
+      :next_day
+    } else {
+      :revise(draw_details(edit rng, model))
+    }
   }
 
   // Few deals would otherwise become final while a backup stands.
@@ -272,16 +291,7 @@ fn draw_step(edit rng: Rng, model: Model) -> Step {
       :propose(buyer, side, Bid { price: 90_000 + 150 * rng.below(2), day })
     }
     7..=10 => :decide(buyer, side, MoveKind.all[rng.below(MoveKind.all.size)])
-    11..=14 => :revise(Details {
-      last_safe_day: if today > last {
-        25
-      } else {
-        [max(1, today - 1), today, today, 25][rng.below(4)]
-      },
-      daily_rental: if rng.chance(0.2) { 0 } else { 150 },
-      is_worn: model.details.is_worn != rng.chance(0.1),
-      is_flooded: model.details.is_flooded != rng.chance(0.1),
-    })
+    11..=14 => :revise(draw_details(edit rng, model))
     15 => :set_paused(not model.is_paused and rng.chance(0.5))
     16..=18 if today < 24 => :next_day
     19 => if model.photo_count > 0 and rng.chance(0.5) { :remove_photo } else { :add_photo }
@@ -291,10 +301,31 @@ fn draw_step(edit rng: Rng, model: Model) -> Step {
   }
 }
 
+fn draw_details(edit rng: Rng, model: Model) -> Details {
+  today = model.today
+  last_safe_day = if today > model.details.last_safe_day {
+    25
+  } else {
+    [max(1, today - 1), today, today, 25][rng.below(4)]
+  }
+
+  Details {
+    flight: [last_safe_day, 28, 31][rng.below(3)],
+    last_safe_day,
+    daily_rental: if rng.chance(0.2) { 0 } else { 150 },
+    is_worn: model.details.is_worn != rng.chance(0.1),
+    is_flooded: model.details.is_flooded != rng.chance(0.1),
+  }
+}
+
 fn advert_with(details: Details) -> Advert {
   var advert = prado()
-  advert.departure.last_safe_day = march(details.last_safe_day)
-  advert.departure.daily_rental = Int(details.daily_rental)
+  advert.departure = Departure {
+    flight: march(details.flight),
+    last_safe_day: march(details.last_safe_day),
+    daily_rental: Int(details.daily_rental),
+  }
+
   if details.is_worn { advert.car.kilometers = 286_000 }
   if details.is_flooded { advert.description = "Flood damaged" }
   advert
@@ -335,10 +366,10 @@ fn Market.send(edit self, model: Model, step: Step) {
   }
 }
 
-// Returns the mail about backups that the step has caused.
+// Returns the mail about backups that the step has caused, or any at all for a new departure.
 fn Market.send_in_deal(edit self, model: Model, step: Step) -> List<Text> {
-  mail_from(copy @car, ["bo", "cy", "di"], () => @send(model, step))
-    .filter(mail => mail.contains("backup"))
+  mail_from(copy @car, ["bo", "cy", "di", "ann"], () => @send(model, step))
+    .filter(mail => mail.contains("backup") or step is :revise(_))
 }
 
 fn Market.check_against(self, model: Model) {
@@ -348,6 +379,10 @@ fn Market.check_against(self, model: Model) {
   expect @clients[seller].send(Server.lapses.count(@car)) == model.open_count()
   expect @clients[seller].send(Server.activity.waiting()).selling
     == model.talks.count(talk => model.waits_for_seller(talk))
+  if model.talks.first_where(talk => talk.is_deal()) is some(deal) {
+    expect @clients[seller].send(Server.activity.selling())[0].kept == model.value_of(deal.latest)
+  }
+
   ranked = @clients[seller].send(Server.ranking.for_car(@car)).ranked
   expect ranked.map(it => it.offer) == model.ranking().map(bid => terms(bid.price, bid.day))
   for i, buyer in @buyers {

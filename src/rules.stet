@@ -91,7 +91,24 @@ fn takes_offers(listing: Listing) -> Bool {
 }
 
 fn keeps_promised_advert(before: Listing?, after: Listing?) -> Bool {
-  before?.status is not some(:promised(_)) or before?.advert == after?.advert
+  was = before else return true
+  if was.status is not :promised(_) { return true }
+  after is some(now) and now.advert == Advert { ..was.advert, departure: now.advert.departure }
+}
+
+// `deal` and `deal_after` are the negotiation of the buyer that the car was promised to.
+fn moves_departure_alone(
+  before: Listing?,
+  after: Listing?,
+  deal: Negotiation?,
+  deal_after: Negotiation?,
+) -> Bool {
+  (some(was), some(now)) = (before, after) else return true
+  if now.advert.departure == was.advert.departure { return true }
+  not is_final(deal)
+    and deal_after == deal
+    and now.status == was.status
+    and now.backups == was.backups
 }
 
 fn may_change_photos(listing: Listing?) -> Bool { listing?.status is some(:for_sale | :paused) }

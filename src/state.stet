@@ -224,8 +224,18 @@ pub State is saved_state.Stored {
 
     deals_hold =
       listings.all_changes(before.listings, (_, was, now) => keeps_promised_advert(was, now))
-    kept_deals = tx.keeps_rule("a promised car's listing doesn't change", deals_hold)
+    kept_deals = tx.keeps_rule("only a promised car's departure can change", deals_hold)
     proved require kept_deals
+
+    deals_untouched = listings.all_changes(before.listings, (id, was, now) => {
+      some(:promised(buyer_id)) = was?.status else return true
+      deal = inside(before.negotiations.get((id, buyer_id)))
+      moves_departure_alone(was, now, deal, inside(negotiations.get((id, buyer_id))))
+    })
+
+    kept_untouched =
+      tx.keeps_rule("a departure changes alone, and not once the deal is final", deals_untouched)
+    proved require kept_untouched
 
     offers_lapse = listings.all_changes(before.listings, (_, was, now) => {
       outdates_old_offers(dubai_date(tx.now), was, now)

@@ -90,10 +90,37 @@ test "staff can only take a listing down, and its seller can't undo that" {
   expect broken_by("ann", down, db => set_status(edit db, :for_sale)) is not none
 }
 
-test "a promised car's listing doesn't change" {
-  expect broken_by("ann", promised_to_bo(), db => edit_car(edit db, car => {
-    car.advert.area = "JLT"
-  })) == "a promised car's listing doesn't change"
+fn move_flight(edit db: State) {
+  edit_car(edit db, car => { car.advert.departure.flight = march(31) })
+}
+
+test "only a promised car's departure can change, and only its seller changes it" {
+  deal = each(promised_to_bo(), taking_backups())
+  expect broken_by("ann", deal, db => move_flight(edit db)) is none
+  expect broken_by(each("bo", "cy"), deal, each(Role.member, :admin), db => move_flight(edit db))
+    == "only its seller can change a listing"
+  expect broken_by("ann", deal, db => {
+    if each(true, false) { move_flight(edit db) }
+    edit_car(edit db, car => { car.advert.area = "JLT" })
+  }) == "only a promised car's departure can change"
+}
+
+test "a departure changes alone, and not once the deal is final" {
+  rule = "a departure changes alone, and not once the deal is final"
+  var deal = promised_to_cy(2)
+  expect broken_by("ann", deal, db => {
+    move_flight(edit db)
+    match each(0..3) {
+      0 => force_end(edit db, move_of(:seller, :call_off, 2))
+      1 => force_move(edit db, "cy", move_of(:seller, :confirm, 2))
+      else => set_backups(edit db, :on)
+    }
+  }) == rule
+
+  force_move(edit deal, "cy", move_of(:buyer, :confirm, 2))
+  expect broken_by("ann", deal, db => move_flight(edit db)) is none
+  force_move(edit deal, "cy", move_of(:seller, :complete, 2))
+  expect broken_by("ann", deal, db => move_flight(edit db)) == rule
 }
 
 fn force_photo(edit db: State) {
