@@ -15,7 +15,7 @@ import ./listings { prado }
 import ./main { play }
 
 // The days are counted from 1 March, so 36 is 5 April.
-fn leaving(flight: Int, last_safe_day: Int, daily_rental: DailyRental = 150) -> Departure {
+pub fn leaving(flight: Int, last_safe_day: Int, daily_rental: DailyRental = 150) -> Departure {
   Departure {
     flight: march(1).plus_days(flight - 1) else never,
     last_safe_day: march(1).plus_days(last_safe_day - 1) else never,
@@ -23,14 +23,14 @@ fn leaving(flight: Int, last_safe_day: Int, daily_rental: DailyRental = 150) -> 
   }
 }
 
-fn advert_of(deal: Promise) -> Advert { deal.ann.send(Server.listings.one(deal.car)).advert }
+pub fn advert_of(deal: Promise) -> Advert { deal.ann.send(Server.listings.one(deal.car)).advert }
 
 fn moving(deal: Promise, departure: Departure) -> ExportCall<Advert> {
   advert = advert_of(deal)
   Server.listings.update(deal.car, Edit.of(advert, Advert { ..advert, departure }))
 }
 
-fn move(deal: Promise, departure: Departure) { _ = deal.ann.send(moving(deal, departure)) }
+pub fn move(deal: Promise, departure: Departure) { _ = deal.ann.send(moving(deal, departure)) }
 
 // What the deal leaves, on Ann's list of sales.
 fn kept(deal: Promise) -> Int? { deal.ann.send(Server.activity.selling())[0].kept }

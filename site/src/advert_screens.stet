@@ -1,4 +1,4 @@
-// The forms that list a car and edit its listing.
+// The forms that list a car, edit its listing, and change its departure once it's promised.
 import calls { Edit }
 import editing { Draft }
 import form_state
@@ -60,6 +60,33 @@ view EditScreen(id: Text) at "/cars/{id}/edit" in Shell {
   </form>
 }
 
+pub view DepartureForm(id: Text, advert: Advert) {
+  var draft = Draft.of(advert)
+  var is_saved = false
+
+  <form
+    id="departure"
+    edits={edit @draft}
+    key={id}
+    on.input={@is_saved = false}
+    on.submit={
+      @is_saved = false
+      _ = await Server.listings.update(id, form)
+      @is_saved = true
+    }
+  >
+    <DepartureFields departure={edit @draft.departure}>
+      <p class="muted">"Your deal keeps its price and its day, and nobody is mailed."</p>
+      <div class="row">
+        <button>"Save your departure"</button>
+        <p role="status">
+          if @is_saved { "Saved." }
+        </p>
+      </div>
+    </DepartureFields>
+  </form>
+}
+
 view AdvertFields(edit advert: Draft<Advert>) {
   <div class="with-aside">
     <div class="card stack">
@@ -107,7 +134,7 @@ view AdvertFields(edit advert: Draft<Advert>) {
   </div>
 }
 
-view DepartureFields(edit departure: Draft<Departure>) {
+view DepartureFields(edit departure: Draft<Departure>, children: view()) {
   <div class="card stack">
     <h2>"Your departure"</h2>
     <Field label="Flight date" type="date" value={edit @departure.flight} required/>
@@ -126,5 +153,6 @@ view DepartureFields(edit departure: Draft<Departure>) {
       required
     />
     <p class="muted">"Anyone who is signed in can see these three."</p>
+    children()
   </div>
 }

@@ -7,6 +7,7 @@ import ../../share/pricing { Terms, aed }
 import ../../src/listings { ShownListing }
 import ../../src/negotiations { Summary }
 import ../../src/ranking
+import ./advert_screens { DepartureForm }
 import ./layout { Shell }
 import ./listing_controls { ListingControls, availability_text }
 import ./offer_form { OfferForm }
@@ -19,6 +20,7 @@ view CarScreen(id: Text) at "/cars/{id}" in Shell {
   live listing = await Server.listings.one(id)
   live offers = await Server.ranking.for_car(id)
   live title = @listing.advert.car.title()
+  live may_change_departure = @offers.deal is some(deal) and deal.stage is not :completed
 
   <title>{@title}</title>
   <header>
@@ -28,6 +30,7 @@ view CarScreen(id: Text) at "/cars/{id}" in Shell {
         "{@listing.advert.area} · listed by {if @listing.is_mine { "you" } else { @listing.seller_name }}"
       </p>
     </hgroup>
+    if @may_change_departure { <a class="button" href="#departure">"Change your departure"</a> }
     <ListingControls listing={@listing}/>
   </header>
   if @listing.availability is not :on_board {
@@ -43,6 +46,8 @@ view CarScreen(id: Text) at "/cars/{id}" in Shell {
       <FirstOffer listing={@listing}/>
     } else if @listing.may_edit {
       <PhotoEditor listing={@listing}/>
+    } else if @may_change_departure {
+      <DepartureForm id={id} advert={@listing.advert}/>
     }
   </div>
 }
