@@ -70,6 +70,9 @@ type Model {
   photo_count: Int = 2,
   is_disabled: [Bool; 4] = [false; 4],
   today: Int = 1,
+
+  // Who has last acted in each talk, if that was today. A day's steps all come within an hour.
+  just_acted: [Side?; 3] = [some(Side.buyer); 3],
 }
 
 // Whoever takes the step, unless that's staff or nobody.
@@ -186,6 +189,11 @@ fn Model.apply(edit self, step: Step) {
     :write(_, _) | :restart => {}
   }
 
+  if step is :next_day { @just_acted = [none; 3] }
+  if step is :propose(buyer, side, _) | :decide(buyer, side, _) | :write(buyer, side) {
+    @just_acted[buyer] = side
+  }
+
   if step is :take_down | :decide(_, _, :call_off | :complete) { @are_backups_on = false }
   @has_invited = @has_deal() and (@has_invited or @are_backups_on)
 
@@ -197,9 +205,13 @@ fn Model.apply(edit self, step: Step) {
   }
 }
 
-// The mail about backups that an allowed step is about to cause.
-fn Model.backup_mail(self, step: Step) -> List<Text> {
+// The mail that an allowed step is about to cause. Of a decision's or a message's, this has only
+// what's about backups.
+fn Model.mail(self, step: Step) -> List<Text> {
   subject = match step {
+    :propose(buyer, side, _) if @stands(@talks[buyer]) and @just_acted[buyer] == side => return []
+    :propose(_, :buyer, _) => return ["ann: You have an offer for your car."]
+    :propose(buyer, :seller, _) => return ["{names[buyer]}: You have a counteroffer."]
     :set_backups(true) if not @has_invited => invitation
     :decide(_, _, :call_off) => back_on_sale
     :set_backups(false) | :take_down | :decide(_, _, :complete) => lapse
@@ -366,10 +378,10 @@ fn Market.send(edit self, model: Model, step: Step) {
   }
 }
 
-// Returns the mail about backups that the step has caused, or any at all for a new departure.
-fn Market.send_in_deal(edit self, model: Model, step: Step) -> List<Text> {
+// Returns the mail that the step has caused, as far as the model knows of it.
+fn Market.send_for_mail(edit self, model: Model, step: Step) -> List<Text> {
   mail_from(copy @car, ["bo", "cy", "di", "ann"], () => @send(model, step))
-    .filter(mail => mail.contains("backup") or step is :revise(_))
+    .filter(mail => mail.contains("backup") or step is not (:decide(_, _, _) | :write(_, _)))
 }
 
 fn Market.check_against(self, model: Model) {
@@ -406,8 +418,8 @@ test "the server allows and ranks just what a plain model does" (seed: u32) with
       if model.is_signed_out(step) {
         expect market.send(model, step) fails e and e.kind is :signed_out
       } else if model.allows(step) {
-        if model.has_deal() {
-          expect market.send_in_deal(model, step) == model.backup_mail(step)
+        if model.has_deal() or step is :propose(_, _, _) {
+          expect market.send_for_mail(model, step) == model.mail(step)
         } else {
           market.send(model, step)
         }
