@@ -30,7 +30,9 @@ view CarScreen(id: Text) at "/cars/{id}" in Shell {
         "{@listing.advert.area} · listed by {if @listing.is_mine { "you" } else { @listing.seller_name }}"
       </p>
     </hgroup>
-    if @may_change_departure { <a class="button" href="#departure">"Change your departure"</a> }
+    if @may_change_departure {
+      <a class="button" href="#departure">"Change your departure"</a>
+    }
     <ListingControls listing={@listing}/>
   </header>
   if @listing.availability is not :on_board {
