@@ -101,6 +101,19 @@ export mutation update(
   change: Edit<Advert>,
   warned_of: Int = 0,
 ) -> Advert {
+  // This touches no negotiation, and queues no mail.
+  claim identical(db.negotiations, old db.negotiations) and identical(tx, old tx)
+
+  // The store's rules would all hold if a new departure were refused, or lapsed every backup.
+  claim if (old db).listings.row(id) is some(was)
+      and change.over(was.advert) returns sent
+      and may_move_departure(old db, old tx.user_id, id, sent, dubai_date(old tx.now)) {
+    succeeds
+      and db.listings.row(id) is some(saved)
+      and saved == Listing { ..was, advert: sent, edition: saved.edition }
+      and (saved.edition == was.edition) == access.takes_backups(old db, was, dubai_date(tx.now))
+  }
+
   listing = access.own_listing(db, tx.user_id, id)
   check_departure_unlocked(db, tx, id, listing)
   advert = change.over(listing.advert)
@@ -119,6 +132,19 @@ export mutation update(
 
   db.listings.put(id, updated)
   advert
+}
+
+// Whether the user sells this car, its deal isn't final, and `sent` has valid dates and differs in
+// nothing but its departure.
+spec fn may_move_departure(db: State, user_id: Str, id: Str, sent: Advert, today: Date) -> Bool {
+  listing = db.listings.row(id) else return false
+  :promised(buyer_id) = listing.status else return false
+  user_id == listing.seller_id
+    and db.negotiation(id, buyer_id)?.latest.kind is some(:accept | :confirm)
+    and sent == Advert { ..listing.advert, departure: sent.departure }
+    and today <= sent.departure.last_safe_day
+    and sent.departure.flight.day_number() - today.day_number() < 365
+    and sent.car.year <= today.year + 1
 }
 
 export mutation set_paused(edit db: State, edit tx: Tx, id: Text, is_paused: Bool) {

@@ -181,13 +181,14 @@ spec fn Write.is_hidden(self, db: State, writer_id: Text, user_id: Str) -> Bool 
 
 // Whether the write is someone else's, and can be refused for something that differs in the two
 // States. That's a count of what the writer has sent or been offered, or whether their deal with
-// another buyer can still take backups. Only the writer gets the refusal.
+// another buyer is final or can still take backups. Only the writer gets the refusal.
 spec fn Write.rests_on_secret(self, a: State, b: State, tx: Tx, user_id: Str) -> Bool {
   if tx.user_id == user_id { return false }
   today = dubai_date(tx.now)
   match self {
     :turn_on_backups(car_id) =>
       a.listings.row(car_id)?.status is some(:promised(buyer_id)) and buyer_id != user_id
+    :update(car_id, _, _) if is_deal_final(a, car_id) != is_deal_final(b, car_id) => true
     :update(car_id, _, _)
       | :remove_photo(car_id, _, _)
       | :turn_off_backups(car_id, _) => if lapses.at_stake(a, tx.user_id, car_id, today) returns x
@@ -198,6 +199,13 @@ spec fn Write.rests_on_secret(self, a: State, b: State, tx: Tx, user_id: Str) ->
       not identical(a.sends.row(tx.user_id), b.sends.row(tx.user_id))
     else => false
   }
+}
+
+// This is none if the car has no deal.
+spec fn is_deal_final(db: State, car_id: Str) -> Bool? {
+  some(:promised(buyer_id)) = db.listings.row(car_id)?.status else return none
+  deal = try db.negotiation(car_id, buyer_id)
+  deal.latest.kind is :complete
 }
 
 // Any other write gets the same reply or refusal in both States, which then still look alike. So it
