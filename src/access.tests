@@ -7,6 +7,7 @@ import ../share/moves { MoveKind }
 import ../share/pricing { terms }
 import ./account { joined, signed_in }
 import ./backups { backup }
+import ./departures { leaving }
 import ./listings { prado }
 import ./main { play }
 import ./negotiations { anns_prado, as_listed, bidder, offer }
@@ -136,6 +137,7 @@ test "the deal's buyer can't tell whether any backup exists, even by ending the 
       ),
     )
 
+    move_flight(ann, car)
     pry(bilal.client, car, dinas_id)
     _ = (bilal.thread(), bilal.client.send(Server.listings.one(car)))
     bilal.decide(ending)
@@ -155,6 +157,7 @@ test "a backup's buyer can't tell that the deal is overdue, or that its buyer ha
     wait(24h)
     confirm = bilal.deciding(:confirm)
     _ = worlds.secretly(owner: ann, outsiders: [chen.client], () => bilal.client.post_call(confirm))
+    move_flight(ann, car)
     pry(chen.client, car, bilal.buyer_id)
     chen.propose(88_500, 25)
     chen.decide(:withdraw)
@@ -168,6 +171,11 @@ fn list_with_photo(seller: TestClient, name: Str) -> Text {
   _ = seller.send(Server.listings.update(car, Edit.of(prado(), Advert { ..prado(), area: name })))
   seller.send(adding_photo(car))
   car
+}
+
+fn move_flight(seller: TestClient, car_id: Str) {
+  later = Advert { ..prado(), departure: leaving(31, 29) }
+  _ = seller.send(Server.listings.update(car_id, Edit.of(prado(), later)))
 }
 
 // Once it's sold, only its seller and its buyer can read this car's advert.

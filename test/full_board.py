@@ -91,7 +91,7 @@ def search(member, words):
 
 def flood(buyer, ids):
     """Offers on every car, eight at a time, and then writes to each seller who got an offer."""
-    shown = json.load(call(buyer, "listings/one", id=ids[0]))
+    shown = json.load(call(buyer, "listings/one", id=ids[-1]))
     terms = {"price": 1, "handover": shown["advert"]["departure"]["last_safe_day"]}
 
     def offer(car):
@@ -113,7 +113,8 @@ def mail_count(subject):
 
 
 def line_up_backups(seller, buyer, others, car):
-    """Has every other member make a backup, which the buyer's call-off then frees."""
+    """Has every other member make a backup while the seller moves their flight. The buyer's
+    call-off then frees them all."""
 
     def offer(member):
         shown = json.load(call(member, "listings/one", id=car))
@@ -124,13 +125,23 @@ def line_up_backups(seller, buyer, others, car):
         mine = json.load(call(buyer, "listings/one", id=car))["my_negotiation"]
         assert call(member, "negotiations/decide", seen=mine["position"], kind=kind).status == 200
 
+    def put_off_flight():
+        was = json.load(call(seller, "listings/one", id=car))["advert"]
+        day = datetime.date.fromisoformat(was["departure"]["flight"]) + datetime.timedelta(days=1)
+        now = {**was, "departure": {**was["departure"], "flight": str(day), "last_safe_day": str(day)}}
+        reply = call(seller, "listings/update", id=car, change={"was": was, "now": now})
+        assert reply.status == 200 and json.load(reply) == now
+
     assert offer(buyer) == 200
     decide(seller, "accept")
     assert call(seller, "backups/turn_on", car_id=car).status == 200
     last_page = json.load(call(buyer, "board/find", search={"page": CARS}))
     assert last_page["cards"][-1]["id"] == car and last_page["promised"] == 1
     with ThreadPoolExecutor(8) as pool:
-        assert set(pool.map(offer, others)) == {200}
+        statuses = pool.map(offer, others)
+        for _ in range(20):
+            put_off_flight()
+        assert set(statuses) == {200}
     decide(buyer, "call_off")
     assert json.load(call(seller, "activity/waiting"))["selling"] == len(others)
     wait_for(lambda: mail_count("The car is back on sale") == len(others))
