@@ -11,7 +11,7 @@ Each says what the app does today.
 - A visitor sees no cars, since a flight date says when a home will be empty. Anyone may join, and every member can both sell and buy.
 - A member sees the cars on the board, their own cars, and the cars that they've made an offer on. That includes each one's flight date and daily rental.
 - A negotiation is seen only by its buyer and the car's seller. Nobody else can tell that it exists, not even staff. So a deal's buyer can't tell whether any backup exists.
-- Once there's a deal, other buyers and staff learn only whether the car is promised and taking backups, and nothing of the deal's buyer, price, day or confirmations. Everyone who can see the car sees its present flight, last safe day and daily rental.
+- Once there's a deal, other buyers and staff learn only whether the car is promised and taking backups, and nothing of the deal's buyer, price, day or confirmations. Everyone who can see the car sees its present flight, last safe day and daily rental, though a change to those shows that the deal wasn't yet final.
 - Only its seller can edit a listing. Staff can take one down for good, and can do nothing else to it. They can take down a promised car only while it's taking backups. Its deal stays, and it never returns to the board, even if that deal is called off.
 - When staff take down a promised car, the deal's buyer is told so in the deal. Other bidders aren't, until that deal is called off.
 - Nobody acts or writes in someone else's name, and nobody bids on their own car.

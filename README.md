@@ -1,6 +1,6 @@
 # Sell It, Drive It Longer
 
-A used car board for people leaving Dubai. A seller lists a car with their flight, their daily rental cost and the last safe day for the paperwork. Buyers offer a price and a handover day, and the seller sees the offers ranked by what's left after renting until the flight. The seller can counter with a later day, and is shown the price that would be equally good. Once there's a deal, they can take backup offers in case it falls through. Listings have photos, and each negotiation has private messages and email alerts.
+A used car board for people leaving Dubai. A seller lists a car with their flight, their daily rental cost and the last safe day for the paperwork. Buyers offer a price and a handover day, and the seller sees the offers ranked by what's left after renting until the flight. The seller can counter with a later day, and is shown the price that would be equally good. Once there's a deal, they can take backup offers in case it falls through, and can still move their flight. Listings have photos, and each negotiation has private messages and email alerts.
 
     stet run --watch    # serves it at http://127.0.0.1:8081, and prints mail in place of sending it
     stet test           # needs Node 22.15 or later, and Chromium. --scripts needs Python 3.8 too
@@ -17,7 +17,8 @@ Of every mutation, even one that's added later, by the rules in src/state.stet a
 - Only the newest offer or counteroffer is accepted, by the other side and on its own terms.
 - An offer isn't accepted if the car's facts or description have changed since, a photo has been removed, or the car has left the board since, by being paused, taken down or past its last safe day. Nor is one that was made before a deal began. That supposes that the server's clock doesn't go back over a midnight.
 - Nothing is offered, countered, accepted or written to an account that's disabled, and no offer is accepted if either account has been disabled since. That goes by the app's own record of who is disabled.
-- A car has a deal with at most one buyer, and its advert and photos don't change meanwhile.
+- A car has a deal with at most one buyer. Meanwhile its photos don't change, and nor does anything in its advert but the flight, the last safe day and the daily rental.
+- A change to those three leaves the deal's buyer, price, day and confirmations as they were, never calls it off, and turns backups neither on nor off. None is made once the deal is final.
 - Nothing is accepted while a deal stands. A backup is accepted only after the deal that it was made under is called off, and never if backups ended or another deal began in between.
 - Every deal starts with backups off. Only the seller turns them on, and not after the last safe day. A final deal has them off, and a promised car that's taken down never takes another offer.
 - Every deal begins with an acceptance. It can then only be called off, or confirmed on or after its day. It's final only when both sides have confirmed it since that acceptance.
@@ -34,6 +35,10 @@ Of src/negotiations.stet:
 - Accepting the other side's newest proposal, while it stands, the car is for sale and the screen is up to date, is never refused. That any other valid request goes through is only tested.
 - The listing that a call-off makes, by `Listing.called_off`, keeps standing just the backups that stood, and is then for sale.
 
+Of src/listings.stet:
+- Editing a listing changes no negotiation, and queues no mail.
+- Until a deal is final, its seller's new flight, last safe day and rental are saved as they were sent, if they pass the usual checks and the form is up to date. If the car is taking backups, that lapses none for good. That those checks refuse bad dates is only tested.
+
 ### Money and the ranking
 - An offer's value is its price less the daily rental for each day from the handover to the flight. It's never more than the price, and paying more for a later day is never worth less.
 - The equally good price has exactly the offer's value, and is found whenever a valid price has.
@@ -42,7 +47,7 @@ Of src/negotiations.stet:
 ### Privacy
 src/privacy.stet proves these of anyone who is neither a negotiation's buyer nor its seller, including staff:
 - No reply or refusal that they get about cars, photos, offers or messages depends on whether that negotiation exists, what's in it, or who a car is promised to. That covers writes too, such as their own acceptance or call-off. So a deal's buyer can't tell whether any backup exists, and other bidders can't tell why a promised car's backups are off.
-- No write copies any of that to a row that they can read. All that reaches them is that a car has been promised, has stopped taking backups, or is no longer promised. But a write that they'd have seen may not be made, if its writer is refused for their own daily limit, for lapsing more of their own offers than they were warned of, or for turning backups on when their deal no longer allows it.
+- No write copies any of that to a row that they can read. All that reaches them is that a car has been promised, has stopped taking backups, or is no longer promised. But a write that they'd have seen may not be made, if its writer is refused for their own daily limit, for lapsing more of their own offers than they were warned of, or for turning backups on or changing their departure when their deal no longer allows it. So someone who sees a promised car's flight move can tell that its deal wasn't yet final.
 
 That proof covers the reads and writes that are listed in its `Query` and `Write`, so a new one has to be added there. Until it is, only src/access.tests checks it. It trusts sign-in to say who is asking, the photo routes to call `file_for` and `attach`, and disabling to change nothing of the app's but by `set_standing`. It doesn't cover the rest of accounts, mail, logs or how long a reply takes.
 
@@ -56,7 +61,7 @@ That proof covers the reads and writes that are listed in its `Query` and `Write
 - Everything on the page, including each figure that it shows and that it sends the proposal that's on the screen.
 - Today's date in Dubai, which every rule about days is given.
 - That the whole server keeps negotiations private, with sign-in and every route. Outsiders' replies are compared with a secret and without it. Who gets each mail, and when, is only tested too.
-- When someone may propose, decline or withdraw. src/model.tests compares that, deals, backups and their mail, and the ranking with a plain model, on random histories.
+- When someone may propose, decline or withdraw. src/model.tests compares that, deals, backups, new departures, the mail for backups and offers, and the ranking with a plain model, on random histories.
 - That a car which is taking backups is on the board, marked and after those for sale, and that a buyer is told what a backup is before sending one.
 - That bidders can't tell when a deal becomes final after the last safe day, if its backups were still on.
 - That a seller is told how many offers will lapse, and that a new photo, price, area or departure lapses none.
@@ -64,7 +69,7 @@ That proof covers the reads and writes that are listed in its `Query` and `Write
 - That a handover which the seller confirmed alone, under an earlier release, still opens as handed over.
 - The lists of sales and purchases, what's waiting for an answer, when a deal is overdue, and the negotiations below the ranking.
 - Lost replies, moves that are sent at once, and crashes during an acceptance.
-- Search, accounts and the limits within one negotiation. test/full_board.py sends the costliest searches, a flood of offers and 80 backups to a board of 2,003 cars, and src/board.tests limits a search's memory. Its time still grows with every car that was ever listed.
+- Search, accounts and the limits within one negotiation. test/full_board.py sends the costliest searches, a flood of offers, and 80 backups during 20 changes of flight to a board of 2,003 cars, and src/board.tests limits a search's memory. Its time still grows with every car that was ever listed.
 - That a photo is at most 1,440 pixels each way. The server reads that from the file's header, and doesn't decode it.
 - That a photo loses its metadata, such as where it was taken. The page removes that, so a file that's sent straight to the server keeps it.
 
