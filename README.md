@@ -9,47 +9,56 @@ A used car board for people leaving Dubai. A seller lists a car with their fligh
 It needs no settings to start. Create an account with the code that it prints, and a second in another browser to make an offer. [NOTES.md](NOTES.md) has the rules and the open questions.
 
 ## What's proved
-The proofs take Stet's word for its store, and say nothing of a call that panics.
+The proofs are about the server. They trust Stet's store, and say nothing of a call that panics.
 
 ### Deals
-Of every mutation, even one that's added later, by the rules in src/state.stet and src/rules.stet:
-- No handover is offered, countered or accepted for a day after the last safe day, or before today.
+These hold for every change that the server makes, even one that's added later. They're the rules in src/state.stet and src/rules.stet.
+- No handover is offered, countered or accepted for a day after the last safe day, or before today. But once there's a deal, the seller can move the last safe day or the flight to before its day, and it can still be confirmed.
 - Only the newest offer or counteroffer is accepted, by the other side and on its own terms.
-- An offer isn't accepted if the car's facts or description have changed since, a photo has been removed, or the car has left the board since, by being paused, taken down or past its last safe day. Nor is one that was made before a deal began. That supposes that the server's clock doesn't go back over a midnight.
-- Nothing is offered, countered, accepted or written to an account that's disabled, and no offer is accepted if either account has been disabled since. That goes by the app's own record of who is disabled.
-- A car has a deal with at most one buyer. Meanwhile its photos don't change, and nor does anything in its advert but the flight, the last safe day and the daily rental.
-- A change to those three leaves the deal's buyer, price, day and confirmations as they were, never calls it off, and turns backups neither on nor off. None is made once the deal is final.
+- An offer isn't accepted if, since it was made, the car's facts or description have changed, a photo has been removed, a deal has begun, or the car has been paused, taken down or past its last safe day.
+- Nothing is offered, countered, accepted or written to a disabled account. No offer is accepted if either account has been disabled since it was made.
+- A car has a deal with at most one buyer. Meanwhile its photos and its advert don't change, apart from its departure: the flight, the last safe day and the daily rental.
+- A new departure leaves the deal's buyer, price, day and confirmations as they were, never calls it off, and turns backups neither on nor off. None is saved once the deal is final.
 - Nothing is accepted while a deal stands. A backup is accepted only after the deal that it was made under is called off, and never if backups ended or another deal began in between.
 - Every deal starts with backups off. Only the seller turns them on, and not after the last safe day. A final deal has them off, and a promised car that's taken down never takes another offer.
 - Every deal begins with an acceptance. It can then only be called off, or confirmed on or after its day. It's final only when both sides have confirmed it since that acceptance.
-- Only its buyer and the seller move or write in a negotiation, each as themselves, and nothing there is rewritten.
-- Only its seller changes a car's advert or photos. A buyer can only begin or end their own deal, or turn its backups off, and staff can only take the car down.
-- An account saves at most 100 offers and counteroffers, and 300 messages, in any 24 hours, if the clock doesn't go back. That nothing is refused sooner is only tested.
+- Only its buyer and the seller act or write in a negotiation, each as themselves, and nothing there is rewritten.
+- Only its seller changes a car's advert or photos. A buyer can only begin or end their own deal, or end its backups, as a final confirmation does. Staff can only take the car down.
+- An account sends at most 100 offers and counteroffers, and 300 messages, in any 24 hours.
 
-Those proofs are about each change, and not about rows that an earlier release saved.
+Those rules have three limits:
+- They go by what has been saved. That pausing a car, taking it down, stopping backups or disabling an account does get saved is only tested.
+- They suppose that the server's clock doesn't go back.
+- They don't cover what an earlier release saved. NOTES.md says which old offers still stand.
 
-Of src/negotiations.stet:
-- An offer or a counteroffer is saved with the terms that were sent. Any move is saved only for the car and the revision, and an answer only for the proposal, that its request says were on the screen. The rules above make each new description or removed photo a new revision.
-- An offer or a counteroffer on a promised car is saved only if its request says that the screen showed it as a backup.
-- A negotiation's summary gives the page the same terms and car to show as to send back.
-- Accepting the other side's newest proposal, while it stands, the car is for sale and the screen is up to date, is never refused. That any other valid request goes through is only tested.
-- The listing that a call-off makes, by `Listing.called_off`, keeps standing just the backups that stood, and is then for sale.
+These are proved of the calls in src/negotiations.stet and src/listings.stet:
+- An offer or a counteroffer is saved with the price and day that were sent.
+- Each offer or answer says what was on its sender's screen. It's refused if the car's facts or description have changed since, a photo has been removed, or a newer offer or answer has come. An offer on a promised car is also refused unless the screen showed it as a backup.
+- The page is given the same price, day and car to show as to send back.
+- A call-off keeps just the backups that stood. If any did, the car is back on sale.
+- Editing a listing mails nobody, and adds nothing to any negotiation, though it may lapse offers.
+- Accepting the other side's newest offer or counteroffer always works, if it stands, the car is for sale and the screen is up to date.
+- Until a deal is final, its seller's new departure is always saved as it was sent, if its dates are valid and the form is up to date. That lapses no backup, though one may become too late. That bad dates are refused is only tested.
 
-Of src/listings.stet:
-- Editing a listing changes no negotiation, and queues no mail.
-- Until a deal is final, its seller's new flight, last safe day and rental are saved as they were sent, if they pass the usual checks and the form is up to date. If the car is taking backups, that lapses none for good. That those checks refuse bad dates is only tested.
+It's only tested that any other valid request goes through, such as an offer, a call-off or a confirmation.
 
 ### Money and the ranking
 - An offer's value is its price less the daily rental for each day from the handover to the flight. It's never more than the price, and paying more for a later day is never worth less.
-- The equally good price has exactly the offer's value, and is found whenever a valid price has.
-- The ranking that a seller is sent has each buyer's latest offer that's still on the table, once, and no other. That's an offer that stands, as a backup or not, or that would but for a counteroffer that does. So no ranked handover has passed or is after the last safe day. Each is valued with the listing's present flight and rental. The best comes first, and a tie goes to the earlier handover.
+- The equally good price has exactly the offer's value, and is found whenever there's such a price.
+- A seller's ranking has each buyer's latest offer, once, if it can still be accepted, or could be but for the present deal or a counteroffer that still stands. It has no others, so no ranked handover has passed or is after the last safe day.
+- The best value comes first, by the listing's present flight and rental. A tie goes to the earlier handover.
+
+That each screen gives those sums the right offer and day, and shows their answers, is only tested.
 
 ### Privacy
 src/privacy.stet proves these of anyone who is neither a negotiation's buyer nor its seller, including staff:
-- No reply or refusal that they get about cars, photos, offers or messages depends on whether that negotiation exists, what's in it, or who a car is promised to. That covers writes too, such as their own acceptance or call-off. So a deal's buyer can't tell whether any backup exists, and other bidders can't tell why a promised car's backups are off.
-- No write copies any of that to a row that they can read. All that reaches them is that a car has been promised, has stopped taking backups, or is no longer promised. But a write that they'd have seen may not be made, if its writer is refused for their own daily limit, for lapsing more of their own offers than they were warned of, or for turning backups on or changing their departure when their deal no longer allows it. So someone who sees a promised car's flight move can tell that its deal wasn't yet final.
+- No reply or refusal that they get about cars, photos, offers or messages depends on whether that negotiation exists, what's in it, or who a car is promised to. That includes the reply to their own acceptance or call-off. So a deal's buyer can't tell whether any backup exists.
+- Nobody's action copies any of that to where they can read it. All that they learn is that a car has been promised, has stopped taking backups, or is no longer promised.
+- No reply says why a promised car's backups are off. That bidders can't work it out isn't proved. Tests only check that they get the same words and mail whether the seller stopped backups, the deal became final or staff took the car down. They do see a takedown if the deal is then called off.
 
-That proof covers the reads and writes that are listed in its `Query` and `Write`, so a new one has to be added there. Until it is, only src/access.tests checks it. It trusts sign-in to say who is asking, the photo routes to call `file_for` and `attach`, and disabling to change nothing of the app's but by `set_standing`. It doesn't cover the rest of accounts, mail, logs or how long a reply takes.
+A little can still be inferred from a change that went through. Someone who sees a promised car's flight move, or its backups come on, can tell that its deal wasn't yet final. Whether a change goes through can also depend on its sender's daily limit, or on how many offers it would lapse.
+
+The proof covers the reads and writes that are listed in its `Query` and `Write`, so a new one has to be added there. Until it is, only src/access.tests checks it. It trusts sign-in to say who is asking, the photo routes to call `file_for` and `attach`, and disabling to change nothing of the app's but by `set_standing`. It doesn't cover the rest of accounts, mail, logs or how long a reply takes.
 
 ## What's checked as it runs
 - Only staff can set someone else's name.
