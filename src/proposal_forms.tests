@@ -1,0 +1,100 @@
+// What the forms for an offer and a counteroffer send, as the negotiation moves under them.
+import test_tabs { BrowserTab, css }
+import server/scenarios { wait }
+import ../share/pricing { terms }
+import ./activity
+import ./main { play }
+import ./negotiations { Party, anns_prado, bidder }
+
+const price = "Your price (AED)"
+const day = "Handover day"
+
+// Bo has offered 92,000 for the 5th. Returns him, and then Ann.
+fn haggling() -> (Party, Party) {
+  (ann, car) = anns_prado()
+  bo = bidder("bo", car, 92_000, 5)
+  (bo, bo.seen_by(ann))
+}
+
+fn fields_of(tab: BrowserTab) -> (Text, Text) { (tab.value(price), tab.value(day)) }
+
+// It takes a person a second to press again, and a quicker press would be dropped.
+fn press(tab: BrowserTab) {
+  wait(1s)
+  tab.click(css(".proposal button.primary"))
+  wait(1s)
+}
+
+// The message takes two seconds to arrive.
+fn send_slow_message(tab: BrowserTab) {
+  tab.type("Message", "One moment.")
+  tab.set_network(:late_request(2s))
+  tab.click("Send")
+}
+
+test "a seller's form keeps the counteroffer that stands, so a second press sends the same"
+    with scenarios, test_tabs {
+  play(() => {
+    (bo, ann) = haggling()
+    tab = ann.open_tab()
+    tab.type(day, "2027-03-15")
+    tab.type(price, "99000")
+    for _ in 0..2 { press(tab) }
+    expect fields_of(tab) == ("99000", "2027-03-15")
+    tab.reload()
+    expect fields_of(tab) == ("99000", "2027-03-15")
+    tab.type(day, "2027-03-25")
+    expect tab.texts(css(".equal-price strong")) == ["AED 89,000"] and tab.value(price) == "99000"
+    tab.click("Match bo's offer")
+    expect tab.value(price) == "89000"
+    bo.decide(:accept)
+    expect ann.client.send(Server.activity.selling())[0].kept == 97_050
+  })
+}
+
+test "a buyer is told and stopped if a counteroffer crosses their message"
+    with scenarios, test_tabs {
+  play(() => {
+    (bo, ann) = haggling()
+    tab = bo.open_tab()
+    tab.type(price, "80000")
+    send_slow_message(tab)
+    ann.propose(99_000, 25)
+    wait(5s)
+    expect tab.has_text(css("main"), "You had entered AED 80,000 on Fri 5 Mar.")
+    press(tab)
+    expect bo.stage() is :countered and tab.has_text(css("body"), "has changed since")
+    tab.type(price, "81000")
+    press(tab)
+    expect bo.thread().summary.offer == terms(81_000, 25)
+    expect not tab.has_text(css("main"), "You had entered")
+  })
+}
+
+test "a seller is told and stopped if a new offer crosses their message" with scenarios, test_tabs {
+  play(() => {
+    (bo, ann) = haggling()
+    tab = ann.open_tab()
+    tab.type(price, "99000")
+    send_slow_message(tab)
+    bo.propose(80_000, 5)
+    wait(5s)
+    expect tab.has_text(css("main"), "You had entered AED 99,000 on Thu 25 Mar.")
+    press(tab)
+    expect bo.stage() is :offered and tab.has_text(css("body"), "has changed since")
+  })
+}
+
+test "a typed price outlasts a message that nothing crosses, and one press sends it"
+    with scenarios, test_tabs {
+  play(() => {
+    (bo, ann) = haggling()
+    tab = each(bo, ann).open_tab()
+    tab.type(price, "80000")
+    send_slow_message(tab)
+    wait(5s)
+    expect tab.value(price) == "80000" and not tab.has_text(css("main"), "You had entered")
+    press(tab)
+    expect bo.thread().summary.latest.terms.price == 80_000
+  })
+}
