@@ -98,3 +98,77 @@ test "a typed price outlasts a message that nothing crosses, and one press sends
     expect bo.thread().summary.latest.terms.price == 80_000
   })
 }
+
+// Each way in which a move can reach someone who has entered terms.
+type Arrival =
+  | while_idle
+  | during_message
+  | during_own_proposal
+  | during_own_ending
+  | by_own_ending
+  | from_own_phone
+  | while_on_listing
+  | after_form_has_gone
+
+// `own` has just made a proposal, and has `tab` open.
+fn bring_move(arrival: Arrival, tab: BrowserTab, own: Party, other: Party) {
+  match arrival {
+    :while_idle => other.propose(99_000, 25)
+    :during_message => {
+      send_slow_message(tab)
+      other.propose(99_000, 25)
+    }
+    :during_own_proposal => {
+      tab.set_network(:late_reply(5s))
+      press(tab)
+      other.propose(99_000, 25)
+    }
+    :during_own_ending | :by_own_ending => {
+      tab.set_network(:late_reply(2s))
+      tab.click("Withdraw")
+      tab.click("Yes, withdraw")
+      if arrival is :during_own_ending and other.thread().summary.choices.has(:propose) {
+        other.propose(99_000, 25)
+      }
+    }
+    :from_own_phone => own.propose(99_000, 25)
+    :while_on_listing => {
+      tab.click("2019 Toyota Prado")
+      other.propose(99_000, 25)
+      tab.back()
+    }
+    :after_form_has_gone => {
+      send_slow_message(tab)
+      other.decide(:accept)
+      wait(15s)
+      other.decide(:call_off)
+      if not own.thread().summary.choices.has(:propose) { other.propose(99_000, 25) }
+    }
+  }
+
+  wait(15s)
+}
+
+test "however a move replaces what was entered, one press is stopped, and the next sends what shows"
+    with scenarios, test_tabs {
+  set_time_limit(2m)
+  play(() => {
+    (bo, ann) = haggling()
+    ann.propose(95_000, 20)
+    (own, other) = each((bo, ann), (ann, bo))
+    own.propose(93_000, 20)
+    tab = own.open_tab()
+    if each(true, false) { tab.type(price, "80000") } else { tab.type(day, "2027-03-22") }
+    entered = fields_of(tab)
+    bring_move(Arrival.all[each(0..Arrival.all.size)], tab, own, other)
+    (shown, before) = (fields_of(tab), own.thread().entries)
+    expect shown != entered
+
+    press(tab)
+    expect own.thread().entries == before and tab.has_text(css("body"), "has changed since")
+    press(tab)
+    expect own.thread().entries.size == before.size + 1
+    sent = own.thread().summary.latest.terms
+    expect ("{sent.price}", "{sent.handover}") == shown
+  })
+}
