@@ -20,6 +20,7 @@ Each says what the app does today.
 - An offer's value is its price, less the daily rental for every day between the handover and the flight. The day of the handover is rented and the day of the flight isn't, so the 10th to the 25th costs 15 days.
 - The seller's offers are ranked by that value. One that has lapsed or been turned down, or whose handover would be refused, isn't ranked.
 - The price that's shown as equally good leaves the seller exactly as much as that buyer's latest offer would.
+- A form never sends terms that replaced what someone had entered without their being told.
 
 ### Dates
 - The last safe day is never after the flight.
@@ -61,6 +62,8 @@ Each says what the app does today.
 - The ranking goes by each buyer's latest offer, even while the seller's counteroffer to it stands. A tie goes to the earlier handover.
 - A counteroffer keeps an offer in the ranking only while the offer could have been accepted without it. Once the offer has lapsed, been declined, or its day has passed or is too late, the negotiation is listed below the ranking, and the counteroffer can still be accepted.
 - A counteroffer may keep the buyer's date and change only the price. It can't ask for an earlier date.
+- The form for an offer or a counteroffer starts again after each move. A buyer's starts from the newest terms. A seller's starts from their counteroffer while that stands, and otherwise from the equally good price on the last safe day.
+- If that replaces terms that were entered and not sent, the form quotes them and stops the first press, whoever made the move. The other side's move stops one press even if nothing was entered. Typing that a reload doesn't bring back is quoted, and stops no press.
 - If another buyer's offer is better, a seller who counters is also shown the price that matches it.
 - Either side can replace or withdraw their own proposal. That never brings an older one back.
 - If the buyer ends a negotiation, only they can restart it. Both can still send messages.

@@ -92,7 +92,7 @@ test "a price that the seller typed stays, and is always compared with the buyer
     tab.click("Send counteroffer")
     expect tab.is_visible("Countered with AED 90,000 on Wed 10 Mar")
     expect tab.texts(css(".equal-price p"))
-      == ["AED 89,000 on Thu 25 Mar is as good as bo's offer."]
+      == ["AED 91,250 on Wed 10 Mar is as good as bo's offer."]
   })
 }
 

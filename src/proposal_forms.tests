@@ -172,3 +172,83 @@ test "however a move replaces what was entered, one press is stopped, and the ne
     expect ("{sent.price}", "{sent.handover}") == shown
   })
 }
+
+test "a buyer's entry comes back after a reload or Back, and one press sends it"
+    with scenarios, test_tabs {
+  play(() => {
+    (bo, _) = haggling()
+    tab = bo.open_tab()
+    tab.type(day, "2027-03-15")
+    tab.type(price, "80000")
+    if each(true, false) {
+      tab.reload()
+    } else {
+      tab.click("2019 Toyota Prado")
+      tab.back()
+    }
+
+    press(tab)
+    expect bo.thread().summary.latest.terms == terms(80_000, 15)
+  })
+}
+
+test "their own moves stop no press, unless they replace something that wasn't sent"
+    with scenarios, test_tabs {
+  play(() => {
+    (bo, ann) = haggling()
+    tab = each(bo, ann).open_tab()
+    for amount in [93_000, 94_000] {
+      tab.type(price, "{amount}")
+      press(tab)
+      expect bo.thread().summary.latest.terms.price == amount
+      tab.click("Withdraw")
+      tab.click("Yes, withdraw")
+      expect bo.stage() is :ended and not tab.has_text(css("main"), "You had entered")
+    }
+  })
+}
+
+test "a press that the server refuses for a crossing move is the only one that's stopped"
+    with scenarios, test_tabs {
+  play(() => {
+    (bo, ann) = haggling()
+    tab = bo.open_tab()
+    tab.type(price, "80000")
+    tab.set_network(:late_request(5s))
+    press(tab)
+    ann.propose(99_000, 25)
+    wait(10s)
+    expect bo.stage() is :countered and tab.has_text(css("body"), "has changed since")
+    expect tab.has_text(css("main"), "You had entered AED 80,000 on Fri 5 Mar.")
+    tab.type(price, "81000")
+    press(tab)
+    expect bo.thread().summary.offer == terms(81_000, 25)
+  })
+}
+
+test "a price that the seller matched counts as entered" with scenarios, test_tabs {
+  play(() => {
+    (bo, ann) = haggling()
+    _ = bidder("cy", bo.car_id, 90_500, 22)
+    tab = ann.open_tab()
+    tab.click("Match cy's better offer")
+    bo.propose(80_000, 5)
+    wait(15s)
+    expect tab.has_text(css("main"), "You had entered AED 90,050 on Thu 25 Mar.")
+  })
+}
+
+test "a counteroffer that crosses a message isn't accepted in place of the one that was asked about"
+    with scenarios, test_tabs {
+  play(() => {
+    (bo, ann) = haggling()
+    ann.propose(89_750, 20)
+    tab = bo.open_tab()
+    send_slow_message(tab)
+    tab.click("Accept")
+    ann.propose(99_000, 25)
+    wait(10s)
+    tab.click("Yes, accept")
+    expect bo.stage() is :countered and tab.has_text(css("body"), "has changed since")
+  })
+}

@@ -5,18 +5,20 @@ import ../../share/moves { first_day_to_counter }
 import ../../share/pricing { aed, Price, Terms }
 import ../../src/negotiations { Summary }
 import ./layout { Field }
-import ./offer_form { HandoverField }
+import ./offer_form { HandoverField, terms_of }
 import ./wording { compare }
 
 // `best` is the negotiation at the top of the seller's ranking.
-pub view CounterForm(summary: Summary, best: Summary?, on.send: Terms) {
+pub view CounterForm(summary: Summary, best: Summary?, on.enter: Terms?, on.send: Terms) {
   live departure = summary.advert.departure
   live first = first_day_to_counter(summary.offer, @departure, summary.today)
-  var handover: Date? = summary.advert.departure.last_safe_day
-  var price: Price? = none
+  live standing = if summary.stage is :countered { some(summary.latest.terms) } else { none }
+  var handover: Date? = @standing?.handover else @departure.last_safe_day
+  var price: Price? = @standing?.price
+  var is_touched = false
 
-  // The price follows the day, so as to match this offer, until the seller types their own.
-  var matching: Terms? = summary.offer
+  // The price follows the day, so as to match this offer, unless the seller has named their own.
+  var matching: Terms? = if @standing is none { some(summary.offer) } else { none }
 
   task follow_day {
     restart on @handover, @departure, @matching
@@ -26,8 +28,20 @@ pub view CounterForm(summary: Summary, best: Summary?, on.send: Terms) {
     }
   }
 
+  task report_entry {
+    run while @is_touched
+    restart on @price, @handover
+
+    on.enter(terms_of(@price, @handover))
+  }
+
+  fn match_price(offer: Terms) {
+    @matching = offer
+    @is_touched = true
+  }
+
   // allow(unchecked-edit): it adds a proposal, and its caller sends a Seen along with that.
-  <form class="proposal" on.submit={await on.send(form)}>
+  <form class="proposal" on.input={@is_touched = true} on.submit={await on.send(form)}>
     <HandoverField handover={edit @handover} first={@first} last={@departure.last_safe_day}/>
     if @handover is some(day) and @first <= day <= @departure.last_safe_day {
       <div class="equal-prices">
@@ -35,7 +49,7 @@ pub view CounterForm(summary: Summary, best: Summary?, on.send: Terms) {
           rival="{summary.other_name}'s offer"
           day={day}
           price={@departure.equal_price(summary.offer, day)}
-          on.use={@matching = summary.offer}
+          on.use={match_price(summary.offer)}
         />
         if best is some(rival)
             and @departure.value_of(rival.offer) > @departure.value_of(summary.offer) {
@@ -43,7 +57,7 @@ pub view CounterForm(summary: Summary, best: Summary?, on.send: Terms) {
             rival="{rival.other_name}'s better offer"
             day={day}
             price={@departure.equal_price(rival.offer, day)}
-            on.use={@matching = rival.offer}
+            on.use={match_price(rival.offer)}
           />
         }
       </div>

@@ -1,7 +1,7 @@
 // One negotiation, which only its buyer and the seller can open.
-import calls
-import ../../share/pricing { aed }
-import ../../src/negotiations { Summary }
+import calls { Seen }
+import ../../share/pricing { Terms, aed }
+import ../../src/negotiations { Position, Summary }
 import ../../src/ranking
 import ./car_screen { DepartureStrip }
 import ./conversation { Conversation }
@@ -65,9 +65,56 @@ view Standing(summary: Summary) {
   </div>
 }
 
+// What someone has entered and not sent, and where the negotiation stood then. `terms` is none if a
+// field was blank or didn't read.
+data Unsent { position: Position, terms: Terms? }
+
+// By the ids of the car and the buyer. It's kept here since a move may come while there's no form.
+var unsent = Map<(Text, Text), Unsent>()
+
+const not_sent =
+  "That wasn't saved, because this has changed since you opened it. Please check it and try again."
+
 // Each form starts afresh after a move, from the terms that are then on the table.
 view Proposal(summary: Summary, best: Summary?) {
-  live deciding = calls.deciding_on(summary.position)
+  live position = summary.position
+  live id = (@position.car_id, @position.buyer_id)
+  live replaced = if @unsent.get(@id) is some(entry)
+      and entry.position.move_count != @position.move_count {
+    some(copy entry)
+  } else {
+    none
+  }
+
+  // Where they think that it stands. The first press after any other change is stopped, which
+  // calls.deciding_on wouldn't do for one that came with the answer to a save, such as a message.
+  var known = @replaced?.position else @position
+  var was_stopped = false
+
+  task catch_up {
+    restart on @position, @was_stopped
+
+    one_move_on = Position { ..@known, move_count: @known.move_count + 1, terms: @position.terms }
+    is_own_move = @position == one_move_on and summary.latest.by == summary.side
+    if @was_stopped or (is_own_move and @replaced is none) { @known = @position }
+    @was_stopped = false
+  }
+
+  fn enter(terms: Terms?) { @unsent[@id] = Unsent { position: @position, terms } }
+
+  fn send(terms: Terms) {
+    was_entered = @unsent.swap_remove(@id)
+    {
+      // allow(unchecked-edit): no refresh changes `known`.
+      seen = Seen.of(@known)
+      seen.check_unchanged(@position, message: not_sent)
+      await Server.negotiations.propose(seen, terms)
+    } catch refusal {
+      if was_entered is some(entry) { @unsent[@id] = entry }
+      @was_stopped = refusal.code == "changed_elsewhere"
+      fail refusal
+    }
+  }
 
   <div class="card stack">
     if summary.side is :seller {
@@ -84,7 +131,8 @@ view Proposal(summary: Summary, best: Summary?) {
         key={summary.position.move_count}
         summary={summary}
         best={best}
-        on.send={await Server.negotiations.propose(@deciding.seen, value)}
+        on.enter={enter(value)}
+        on.send={await send(value)}
       />
     } else {
       <hgroup>
@@ -97,8 +145,15 @@ view Proposal(summary: Summary, best: Summary?) {
         today={summary.today}
         start={summary.latest.terms}
         is_backup={summary.position.showing.is_backup}
-        on.send={await Server.negotiations.propose(@deciding.seen, value)}
+        on.enter={enter(value)}
+        on.send={await send(value)}
       />
+    }
+    if @replaced is some(entry) {
+      <p class="alert warning" role="alert">
+        "The negotiation has moved on, so this form has started again."
+        if entry.terms is some(terms) { " You had entered {terms.text()}." }
+      </p>
     }
   </div>
 }

@@ -10,13 +10,23 @@ pub view OfferForm(
   today: Date,
   start: Terms,
   is_backup: Bool,
+  on.enter: Terms?,
   on.send: Terms,
 ) {
   var price: Price? = start.price
   var handover: Date? = max(today, min(start.handover, departure.last_safe_day))
+  var is_touched = false
+
+  // If a field's handler did this, the page wouldn't put what was typed back after a reload.
+  task report_entry {
+    run while @is_touched
+    restart on @price, @handover
+
+    on.enter(terms_of(@price, @handover))
+  }
 
   // allow(unchecked-edit): it adds a proposal, and its caller sends a Seen along with that.
-  <form class="proposal" on.submit={await on.send(form)}>
+  <form class="proposal" on.input={@is_touched = true} on.submit={await on.send(form)}>
     <HandoverField handover={edit @handover} first={today} last={departure.last_safe_day}/>
     <Field label="Your price (AED)" name="price" inputmode="numeric" value={edit @price} required/>
     if @price is some(price)
@@ -31,6 +41,10 @@ pub view OfferForm(
     }
     <footer><button class="primary">"Send offer"</button></footer>
   </form>
+}
+
+pub fn terms_of(price: Price?, handover: Date?) -> Terms? {
+  Terms { price: try price, handover: try handover }
 }
 
 // A date field, and a slider over the days that are allowed.
