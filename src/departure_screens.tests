@@ -93,6 +93,27 @@ test "a seller is told of their mistakes, and can move the days and move them ba
   })
 }
 
+test "a last safe day before the deal's day is refused, until the deal is called off"
+    with scenarios, test_tabs {
+  play(() => {
+    deal = promised_prado()
+    tab = deal.ann.open_tab("/cars/{deal.car}")
+    tab.type("Daily rental (AED)", "50")
+    save_days(tab, "2027-03-22", "2027-03-19")
+    expect tab.texts(css(".field-error"))
+      == ["Your deal is for Sat 20 Mar. To choose an earlier day, you have to call it off first."]
+    expect advert_of(deal) == prado() and tab.texts(css(".total dd")) == ["AED 90,800"]
+
+    tab.type("Daily rental (AED)", "150")
+    save_days(tab, "2027-03-22", "2027-03-20")
+    expect tab.is_visible("Saved.") and tab.texts(css(".total dd")) == ["AED 91,700"]
+
+    deal.bilal.seen_by(deal.ann).decide(:call_off)
+    move(deal, leaving(15, 12))
+    expect advert_of(deal).departure == leaving(15, 12)
+  })
+}
+
 test "only its seller has the form, until the deal is final" with scenarios, test_tabs {
   play(() => {
     deal = promised_prado()
