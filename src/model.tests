@@ -146,7 +146,9 @@ fn Model.allows(self, step: Step) -> Bool {
         :propose => false
       }
     }
-    :revise(details) if @has_deal() => @talks.any(talk => talk.kind is :accept | :confirm)
+    :revise(details) if @has_deal() => @talks.any(
+      talk => talk.kind is :accept | :confirm and talk.latest.day <= details.last_safe_day
+    )
       and details.is_same_car(@details)
       and @today <= details.last_safe_day
     :revise(details) => not @is_taken_down and @today <= details.last_safe_day
@@ -317,6 +319,8 @@ fn draw_details(edit rng: Rng, model: Model) -> Details {
   today = model.today
   last_safe_day = if today > model.details.last_safe_day {
     25
+  } else if model.talks.first_where(talk => talk.is_deal()) is some(deal) and rng.chance(0.6) {
+    max(1, deal.latest.day - rng.below(2))
   } else {
     [max(1, today - 1), today, today, 25][rng.below(4)]
   }

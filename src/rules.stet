@@ -111,6 +111,14 @@ fn moves_departure_alone(
     and now.backups == was.backups
 }
 
+// `deal` is the negotiation of the buyer that the car is now promised to. An earlier release may
+// have left it too late, and then it can stay so while the departure does.
+fn keeps_deal_in_time(before: Listing?, after: Listing?, deal: Negotiation?) -> Bool {
+  (some(now), some(agreed)) = (after, deal) else return true
+  is_as_it_was = before?.status == now.status and before?.advert.departure == now.advert.departure
+  is_as_it_was or agreed.latest.terms.handover <= now.advert.departure.last_safe_day
+}
+
 fn may_change_photos(listing: Listing?) -> Bool { listing?.status is some(:for_sale | :paused) }
 
 // This names what may change, so that a field that's added to Advert counts as describing the car.

@@ -237,6 +237,14 @@ pub State is saved_state.Stored {
       tx.keeps_rule("a departure changes alone, and not once the deal is final", deals_untouched)
     proved require kept_untouched
 
+    deals_in_time = listings.all_changes(before.listings, (id, was, now) => {
+      some(:promised(buyer_id)) = now?.status else return true
+      keeps_deal_in_time(was, now, inside(negotiations.get((id, buyer_id))))
+    })
+
+    kept_safe = tx.keeps_rule("a deal isn't put after the last safe day", deals_in_time)
+    proved require kept_safe
+
     offers_lapse = listings.all_changes(before.listings, (_, was, now) => {
       outdates_old_offers(dubai_date(tx.now), was, now)
     })

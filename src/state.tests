@@ -123,6 +123,30 @@ test "a departure changes alone, and not once the deal is final" {
   expect broken_by("ann", deal, db => move_flight(edit db)) == rule
 }
 
+fn set_last_safe_day(edit db: State, day: Int) {
+  edit_car(edit db, car => { car.advert.departure.last_safe_day = march(day) })
+}
+
+// An earlier release let Ann move her last safe day to the 12th, though Bo's deal is for the 20th.
+pub fn promised_too_late() -> State {
+  var db = promised_to_bo()
+  set_last_safe_day(edit db, 12)
+  db
+}
+
+test "a deal isn't put after the last safe day" {
+  rule = "a deal isn't put after the last safe day"
+  deal = each(promised_to_bo(), promised_too_late())
+  expect broken_by("ann", deal, db => set_last_safe_day(edit db, 20)) is none
+  expect broken_by("ann", deal, db => set_last_safe_day(edit db, 19)) == rule
+  expect broken_by("ann", promised_too_late(), db => move_flight(edit db)) == rule
+  expect broken_by("ann", promised_too_late(), db => set_backups(edit db, :on)) is none
+  expect broken_by("ann", db => {
+    force_deal(edit db, "cy", move_of(:seller, :accept, 10))
+    set_last_safe_day(edit db, 9)
+  }) == rule
+}
+
 fn force_photo(edit db: State) {
   db.photos.put(("car", "new"), SavedFile {
     name: "a.png",
