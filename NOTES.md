@@ -3,7 +3,6 @@
 ## Open questions
 Each says what the app does today.
 
-- **May a seller move the last safe day, or the flight, to before their deal's day?** They may, since only the usual checks apply. The deal stays, and can still be confirmed. If it's after the flight, no rental comes off its price.
 - **Should the buyer of a backup that's too late be mailed when the deal is called off, or backups end?** They aren't, since it doesn't stand. After a call-off it's an ordinary offer that's too late, so it can be accepted if the seller then moves the day back.
 
 ## Rules that always hold
@@ -11,7 +10,7 @@ Each says what the app does today.
 - A visitor sees no cars, since a flight date says when a home will be empty. Anyone may join, and every member can both sell and buy.
 - A member sees the cars on the board, their own cars, and the cars that they've made an offer on. That includes each one's flight date and daily rental.
 - A negotiation is seen only by its buyer and the car's seller. Nobody else can tell that it exists, not even staff. So a deal's buyer can't tell whether any backup exists.
-- Once there's a deal, other buyers and staff learn only whether the car is promised and taking backups, and nothing of the deal's buyer, price, day or confirmations. Everyone who can see the car sees its present flight, last safe day and daily rental, though a change to those shows that the deal wasn't yet final.
+- Once there's a deal, other buyers and staff learn only whether the car is promised and taking backups, and nothing of the deal's buyer, price, day or confirmations. Everyone who can see the car sees its present flight, last safe day and daily rental, though a change to those shows that the deal wasn't yet final, and is no later than the last safe day.
 - Only its seller can edit a listing. Staff can take one down for good, and can do nothing else to it. They can take down a promised car only while it's taking backups. Its deal stays, and it never returns to the board, even if that deal is called off.
 - When staff take down a promised car, the deal's buyer is told so in the deal. Other bidders aren't, until that deal is called off.
 - Nobody acts or writes in someone else's name, and nobody bids on their own car.
@@ -25,6 +24,8 @@ Each says what the app does today.
 ### Dates
 - The last safe day is never after the flight.
 - A handover after the last safe day, or on a day that has passed, can't be offered, countered or accepted.
+- No change puts a deal's day after the last safe day. A departure that would is refused whole, and the seller is told the deal's day, and that they have to call it off first.
+- A deal that an earlier release left after the last safe day stays, and can be confirmed or called off, but its next departure has to obey that rule. If it's after the flight, no rental comes off its price.
 
 ### Deals
 - Only the newest offer or counteroffer can be accepted, only by the other person, and only on its own terms.

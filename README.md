@@ -13,7 +13,7 @@ The proofs are about the server. They trust Stet's store, and say nothing of a c
 
 ### Deals
 These hold for every change that the server makes, even one that's added later. They're the rules in src/state.stet and src/rules.stet.
-- No handover is offered, countered or accepted for a day after the last safe day, or before today. But once there's a deal, the seller can move the last safe day or the flight to before its day, and it can still be confirmed.
+- No handover is offered, countered or accepted for a day after the last safe day, or before today. No new departure has a last safe day that's before its deal's day.
 - Only the newest offer or counteroffer is accepted, by the other side and on its own terms.
 - An offer isn't accepted if, since it was made, the car's facts or description have changed, a photo has been removed, a deal has begun, or the car has been paused, taken down or past its last safe day.
 - Nothing is offered, countered, accepted or written to a disabled account. No offer is accepted if either account has been disabled since it was made.
@@ -29,7 +29,7 @@ These hold for every change that the server makes, even one that's added later. 
 Those rules have three limits:
 - They go by what has been saved. That pausing a car, taking it down, stopping backups or disabling an account does get saved is only tested.
 - They suppose that the server's clock doesn't go back.
-- They don't cover what an earlier release saved. NOTES.md says which old offers still stand.
+- They don't cover what an earlier release saved. NOTES.md says which old offers and deals still stand.
 
 These are proved of the calls in src/negotiations.stet and src/listings.stet:
 - An offer or a counteroffer is saved with the price and day that were sent.
@@ -38,7 +38,7 @@ These are proved of the calls in src/negotiations.stet and src/listings.stet:
 - A call-off keeps just the backups that stood. If any did, the car is back on sale.
 - Editing a listing mails nobody, and adds nothing to any negotiation, though it may lapse offers.
 - Accepting the other side's newest offer or counteroffer always works, if it stands, the car is for sale and the screen is up to date.
-- Until a deal is final, its seller's new departure is always saved as it was sent, if its dates are valid and the form is up to date. That lapses no backup, though one may become too late. That bad dates are refused is only tested.
+- Until a deal is final, its seller's new departure is always saved as it was sent, if its dates are valid, its last safe day is the deal's day or later, and the form is up to date. That lapses no backup, though one may become too late. That other bad dates are refused is only tested.
 
 It's only tested that any other valid request goes through, such as an offer, a call-off or a confirmation.
 
@@ -56,7 +56,7 @@ src/privacy.stet proves these of anyone who is neither a negotiation's buyer nor
 - Nobody's action copies any of that to where they can read it. All that they learn is that a car has been promised, has stopped taking backups, or is no longer promised.
 - No reply says why a promised car's backups are off. That bidders can't work it out isn't proved. Tests only check that they get the same words and mail whether the seller stopped backups, the deal became final or staff took the car down. They do see a takedown if the deal is then called off.
 
-A little can still be inferred from a change that went through. Someone who sees a promised car's flight move, or its backups come on, can tell that its deal wasn't yet final. Whether a change goes through can also depend on its sender's daily limit, or on how many offers it would lapse.
+A little can still be inferred from a change that went through. Someone who sees a promised car's flight move, or its backups come on, can tell that its deal wasn't yet final. A deal is also known to be no later than the last safe day, so moving that day earlier narrows it down. Whether a change goes through can also depend on its sender's daily limit, or on how many offers it would lapse.
 
 The proof covers the reads and writes that are listed in its `Query` and `Write`, so a new one has to be added there. Until it is, only src/access.tests checks it. It trusts sign-in to say who is asking, the photo routes to call `file_for` and `attach`, and disabling to change nothing of the app's but by `set_standing`. It doesn't cover the rest of accounts, mail, logs or how long a reply takes.
 

@@ -1,18 +1,22 @@
 // Changing a promised car's flight, last safe day and daily rental. These scenes call the server
 // directly.
-import calls { Edit, ExportCall }
+import calls { Edit, ExportCall, Seen }
 import tasks
+import server/saved_state
 import server/scenarios { wait }
 import ../share/calendar { march }
 import ../share/cars { Advert }
 import ../share/moves { MoveKind }
 import ../share/pricing { DailyRental, Departure, terms }
+import ./access
 import ./account { joined, signed_in }
 import ./activity
 import ./backup_mail { mail_from }
 import ./backups { Promise, backup, promised_prado }
 import ./listings { prado }
 import ./main { play }
+import ./negotiations { anns_prado, bidder }
+import ./state { promised_too_late }
 
 // The days are counted from 1 March, so 36 is 5 April.
 pub fn leaving(flight: Int, last_safe_day: Int, daily_rental: DailyRental = 150) -> Departure {
@@ -156,15 +160,53 @@ test "a change keeps a confirmation, and is refused once the deal is final" with
   })
 }
 
-test "a deal outlasts a flight that's moved to before its day, and then costs no rental"
+test "a deal that an earlier release left after the last safe day stays, until a new departure" {
+  var db = promised_too_late(), tx = saved_state.fake_tx("ann", march(2).start_of_day())
+  was = db.listings.get("car")?.advert else never
+  for departure in [was.departure, leaving(28, 12, 50), leaving(28, 19)] {
+    change = Edit.of(was, Advert { ..was, departure })
+    expect listings.update(edit db, edit tx, "car", change) fails calls.CallError(e)
+      and e.message.contains("Your deal is for Sat 20 Mar.")
+  }
+
+  _ = listings.update(edit db, edit tx, "car", Edit.of(was, prado()))
+}
+
+test "a deal that an earlier release left after the last safe day is confirmed or called off" {
+  var db = promised_too_late()
+  for (user_id, kind) in [
+    ("bo", MoveKind.confirm),
+    ("ann", each(MoveKind.complete, MoveKind.call_off)),
+  ] {
+    var tx = saved_state.fake_tx(user_id, march(20).start_of_day())
+    before = copy db
+    shown = negotiations.summarize(db, access.seat_to_write(db, tx, "car", "bo"), march(20))
+    negotiations.decide(edit db, edit tx, Seen.of(shown.position), kind)
+    saved_state.run_rules(before, db, edit tx)
+    expect tx.broken_rule is none
+  }
+}
+
+test "of an acceptance and an earlier last safe day that are sent at once, exactly one is saved"
     with scenarios {
   play(() => {
-    deal = promised_prado()
-    move(deal, leaving(15, 12))
-    expect deal.bilal.stage() is :agreed and kept(deal) == 92_000
-    wait(24h * 19)
-    deal.bilal.decide(:confirm)
-    deal.bilal.seen_by(deal.ann).decide(:complete)
+    (ann, car) = anns_prado()
+    bo = bidder("bo", car, 92_000, 5)
+    bo.seen_by(ann).propose(89_750, 20)
+    sooner = Edit.of(prado(), Advert { ..prado(), departure: leaving(15, 12) })
+    racing = [
+      bo.client.new_call(bo.deciding(:accept)),
+      ann.new_call(Server.listings.update(car, sooner)),
+    ]
+
+    replies = simulate(only: [], () => tasks.map_index(2, i => racing[i].send()))
+    summary = bo.thread().summary
+    expect (
+      replies[0].status(),
+      replies[1].status(),
+      summary.stage,
+      summary.advert.departure.flight.day,
+    ) is (200, 400, :agreed, 28) | (400, 200, :too_late, 15)
   })
 }
 

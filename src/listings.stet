@@ -2,7 +2,7 @@
 import calls { Edit }
 import time { Date }
 import server/backend { Now, Staff, Tx, User }
-import ../share/calendar { dubai_date }
+import ../share/calendar { day_text, dubai_date }
 import ../share/cars { Advert, Showing }
 import ./access
 import ./account
@@ -120,6 +120,7 @@ export mutation update(
   if advert != Advert { ..listing.advert, departure: advert.departure } { check_unlocked(listing) }
   today = dubai_date(tx.now)
   check_dates(advert, today)
+  check_deal_in_time(db, tx, id, listing, advert.departure.last_safe_day)
 
   var updated = Listing { ..listing, advert }
   if not advert.is_same_car(listing.advert) {
@@ -134,13 +135,15 @@ export mutation update(
   advert
 }
 
-// Whether the user sells this car, its deal isn't final, and `sent` has valid dates and differs in
-// nothing but its departure.
+// Whether the user sells this car, its deal isn't final, and `sent` has valid dates that leave time
+// for that deal, and differs in nothing but its departure.
 spec fn may_move_departure(db: State, user_id: Str, id: Str, sent: Advert, today: Date) -> Bool {
   listing = db.listings.row(id) else return false
   :promised(buyer_id) = listing.status else return false
+  deal = db.negotiation(id, buyer_id)?.latest else return false
   user_id == listing.seller_id
-    and db.negotiation(id, buyer_id)?.latest.kind is some(:accept | :confirm)
+    and deal.kind is :accept | :confirm
+    and deal.terms.handover <= sent.departure.last_safe_day
     and sent == Advert { ..listing.advert, departure: sent.departure }
     and today <= sent.departure.last_safe_day
     and sent.departure.flight.day_number() - today.day_number() < 365
@@ -183,6 +186,17 @@ fn check_departure_unlocked(db: State, tx: Tx, id: Str, listing: Listing) {
     if deal.kind is :complete { fail calls.forbidden(bargaining.handed_over) }
   } else {
     check_unlocked(listing)
+  }
+}
+
+fn check_deal_in_time(db: State, tx: Tx, id: Str, listing: Listing, last_safe_day: Date) {
+  :promised(buyer_id) = listing.status else return
+  handover = access.seat_to_write(db, tx, id, buyer_id).negotiation.latest.terms.handover
+  if last_safe_day < handover {
+    fail calls.invalid(
+      "Your deal is for {day_text(handover)}. To choose an earlier day, you have to call it off first.",
+      field: "departure.last_safe_day",
+    )
   }
 }
 

@@ -181,7 +181,8 @@ spec fn Write.is_hidden(self, db: State, writer_id: Text, user_id: Str) -> Bool 
 
 // Whether the write is someone else's, and can be refused for something that differs in the two
 // States. That's a count of what the writer has sent or been offered, or whether their deal with
-// another buyer is final or can still take backups. Only the writer gets the refusal.
+// another buyer is final, can still take backups or is after the last safe day that they've sent.
+// Only the writer gets the refusal.
 spec fn Write.rests_on_secret(self, a: State, b: State, tx: Tx, user_id: Str) -> Bool {
   if tx.user_id == user_id { return false }
   today = dubai_date(tx.now)
@@ -189,6 +190,7 @@ spec fn Write.rests_on_secret(self, a: State, b: State, tx: Tx, user_id: Str) ->
     :turn_on_backups(car_id) =>
       a.listings.row(car_id)?.status is some(:promised(buyer_id)) and buyer_id != user_id
     :update(car_id, _, _) if is_deal_final(a, car_id) != is_deal_final(b, car_id) => true
+    :update(car_id, change, _) if day_ruled_out(a, car_id, change) != day_ruled_out(b, car_id, change) => true
     :update(car_id, _, _)
       | :remove_photo(car_id, _, _)
       | :turn_off_backups(car_id, _) => if lapses.at_stake(a, tx.user_id, car_id, today) returns x
@@ -206,6 +208,15 @@ spec fn is_deal_final(db: State, car_id: Str) -> Bool? {
   some(:promised(buyer_id)) = db.listings.row(car_id)?.status else return none
   deal = try db.negotiation(car_id, buyer_id)
   deal.latest.kind is :complete
+}
+
+// The day of the car's deal, if it's after the last safe day that `change` would save.
+spec fn day_ruled_out(db: State, car_id: Str, change: Edit<Advert>) -> Date? {
+  listing = try db.listings.row(car_id)
+  :promised(buyer_id) = listing.status else return none
+  day = try db.negotiation(car_id, buyer_id)?.latest.terms.handover
+  sent = change.over(listing.advert) catch _ { return none }
+  if sent.departure.last_safe_day < day { day } else { none }
 }
 
 // Any other write gets the same reply or refusal in both States, which then still look alike. So it
