@@ -70,6 +70,7 @@ type Model {
   photo_count: Int = 2,
   is_disabled: [Bool; 4] = [false; 4],
   today: Int = 1,
+  has_car_changed: [Bool; 3] = [false; 3],  // since each buyer's last offer
 
   // Who has last acted in each talk, if that was today. A day's steps all come within an hour.
   just_acted: [Side?; 3] = [some(Side.buyer); 3],
@@ -199,7 +200,11 @@ fn Model.apply(edit self, step: Step) {
   if step is :take_down | :decide(_, _, :call_off | :complete) { @are_backups_on = false }
   @has_invited = @has_deal() and (@has_invited or @are_backups_on)
 
-  do_all_lapse = not @is_on_board() or not @details.is_same_car(was) or step is :remove_photo
+  is_another_car = not @details.is_same_car(was) or step is :remove_photo
+  if is_another_car { @has_car_changed = [true; 3] }
+  if step is :propose(buyer, :buyer, _) { @has_car_changed[buyer] = false }
+
+  do_all_lapse = not @is_on_board() or is_another_car
   for buyer in 0..3 {
     if do_all_lapse or @is_disabled[buyer] {
       @talks[buyer] = Talk { ..@talks[buyer], is_struck_out: true, is_offer_over: true }
@@ -391,6 +396,12 @@ fn Market.send_for_mail(edit self, model: Model, step: Step) -> List<Text> {
 fn Market.check_against(self, model: Model) {
   shown = @admin.send(Server.board.find(Search {})).cards.first()
   expect shown?.is_promised == if model.is_on_board() { some(model.has_deal()) } else { none }
+  for i, buyer in @buyers {
+    if model.is_disabled[i] { continue }
+    expect buyer.seen_by(@clients[i]).thread().summary.has_listing_changed
+      == model.has_car_changed[i]
+  }
+
   if model.is_disabled[seller] { return }
   expect @clients[seller].send(Server.lapses.count(@car)) == model.open_count()
   expect @clients[seller].send(Server.activity.waiting()).selling
