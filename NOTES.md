@@ -34,6 +34,7 @@ Each says what the app does today.
 - Such a change never alters the deal's buyer, price, day or confirmations, and never calls it off. It turns backups neither on nor off, and mails nobody.
 - Nobody is held to an offer that they made before the car's facts or description were changed, a photo was removed, either account was disabled, or the car was taken off the board or promised to someone else. An offer that lapsed when a deal began never stands again.
 - The one exception is an offer from before the app recorded changed descriptions, removed photos and disablings. An upgrade lapses no offer, so that one stands until its day passes.
+- A buyer is told, before they offer again, if the car's facts or description have changed since their last offer, or a photo has been removed. No other change brings that notice, except that an offer from before this rule gets it after any change that lapses a car's offers.
 - Every deal begins with an acceptance, and is final only once both sides have confirmed the handover, in either order, on or after its day. Until then either side can call it off, even one who has confirmed, and the car goes back on sale, unless staff took it down. A confirmation never carries over to a later deal.
 - A handover that the seller confirmed alone, under an earlier release, stays final.
 - What has been offered or said is never rewritten.
@@ -69,6 +70,7 @@ Each says what the app does today.
 - Either side can replace or withdraw their own proposal. That never brings an older one back.
 - If the buyer ends a negotiation, only they can restart it. Both can still send messages.
 - A car's facts are its make, model, year, kilometers, body, color and specs. Changing those or the description, or removing a photo, lapses every offer and counteroffer, even if it's changed back, and nothing can be sent from a screen that was drawn before. Adding a photo lapses nothing, and nor do the asking price, area or departure. A lapsed offer can be countered or made again.
+- The notice that a car has changed is above the buyer's form, and links to the listing. It stays until they offer again, even if the change is undone, and doesn't block them.
 - Before such a change, a pause or turning backups off, the seller is told how many offers will lapse, and can back out. A negotiation counts once, if its newest offer or counteroffer is open or is only too late. Any of those but a pause is refused if more would lapse than they were told of.
 - Both sides see who has still to confirm a handover, and the first confirmation counts as waiting for the other's answer. Someone whose screen didn't yet show it has to press again, since theirs would now be final.
 - From the day after its handover day, a deal that neither side has confirmed is shown to both as "Overdue", and counts as waiting for both.

@@ -16,6 +16,7 @@ These hold for every change that the server makes, even one that's added later. 
 - No handover is offered, countered or accepted for a day after the last safe day, or before today. No new departure has a last safe day that's before its deal's day.
 - Only the newest offer or counteroffer is accepted, by the other side and on its own terms.
 - An offer isn't accepted if, since it was made, the car's facts or description have changed, a photo has been removed, a deal has begun, or the car has been paused, taken down or past its last safe day.
+- Asking whether a car has changed since an offer never misses new facts, a new description or a removed photo. It's only tested that this is asked of the buyer's last offer, that they're shown the notice, and that no other change brings it.
 - Nothing is offered, countered, accepted or written to a disabled account. No offer is accepted if either account has been disabled since it was made.
 - A car has a deal with at most one buyer. Meanwhile its photos and its advert don't change, apart from its departure: the flight, the last safe day and the daily rental.
 - A new departure leaves the deal's buyer, price, day and confirmations as they were, never calls it off, and turns backups neither on nor off. None is saved once the deal is final.

@@ -11,8 +11,9 @@ pub type Side = buyer | seller
 // `confirm`, and the second a `complete`. An earlier release saved a seller's `complete` alone.
 pub type MoveKind = propose | accept | decline | withdraw | call_off | confirm | complete
 
-// `terms` are those that the move proposes or answers, and `edition` is the listing's at the time.
-// `times_disabled` is how often the seller and the buyer had been by then, which no page is sent.
+// `terms` are those that the move proposes or answers. `edition` and `revision` are the listing's at
+// the time, though earlier releases saved no revision. `times_disabled` is how often the seller and
+// the buyer had been by then, which no page is sent.
 pub data Move {
   kind: MoveKind,
   by: Side,
@@ -20,6 +21,7 @@ pub data Move {
   at: Moment,
   edition: Int,
   times_disabled: (Int, Int) = (0, 0),
+  revision: Int? = none,
 }
 
 pub Move is Bytes

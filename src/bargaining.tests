@@ -5,7 +5,7 @@ import ./listings { prado }
 fn for_sale() -> Listing { Listing { seller_id: "ann", advert: prado() } }
 
 pub fn move_of(by: Side, kind: MoveKind, day: Int = 10) -> Move {
-  Move { kind, by, terms: terms(90_000, day), at: Moment.epoch(), edition: 1 }
+  Move { kind, by, terms: terms(90_000, day), at: Moment.epoch(), edition: 1, revision: 0 }
 }
 
 fn choices(latest: Move, side: Side, today: Int = 1) -> List<MoveKind> {

@@ -43,7 +43,7 @@ pub data Summary {
   latest: Move,
   offer: Terms,
   is_offer_live: Bool,
-  has_listing_changed: Bool,  // between that offer and the proposal that's open
+  has_listing_changed: Bool,  // in its facts or description, or by losing a photo, since that offer
   choices: List<MoveKind>,
   takes_backups: Bool,
   may_turn_on_backups: Bool,
@@ -79,7 +79,7 @@ pub fn summarize(db: State, seat: Seat, today: Date) -> Summary {
     latest,
     offer: offer.terms,
     is_offer_live: bargaining.has_live_offer(listing, parties, negotiation, today),
-    has_listing_changed: stage.is_open() and offer.edition != listing.edition,
+    has_listing_changed: listing.is_revised_since(offer),
     choices: MoveKind.all.filter(
       kind => bargaining.refusal(listing, parties, latest, side, kind, today) is none
     ),
@@ -123,6 +123,7 @@ export mutation open(edit db: State, edit tx: Tx, car_id: Text, seen: Seen<Showi
     at: tx.now,
     edition: listing.edition,
     times_disabled: parties.times_disabled(),
+    revision: listing.revision,
   }
 
   db.put_negotiation(car_id, tx.user_id, Negotiation { earlier: [], latest })
@@ -296,5 +297,6 @@ fn add_move(edit db: State, edit tx: Tx, seat: Seat, kind: MoveKind, terms: Term
 
 fn move_from(seat: Seat, kind: MoveKind, terms: Terms, at: Moment) -> Move {
   times_disabled = seat.parties.times_disabled()
-  Move { kind, by: seat.side, terms, at, edition: seat.listing.edition, times_disabled }
+  Listing { edition, revision, .. } = seat.listing
+  Move { kind, by: seat.side, terms, at, edition, times_disabled, revision }
 }

@@ -176,6 +176,11 @@ fn proposes_on_present_edition(listing: Listing?, after: Negotiation?) -> Bool {
   listing is some(car) and takes_offers(car) and move.edition == car.edition
 }
 
+fn proposes_on_present_revision(listing: Listing?, after: Negotiation?) -> Bool {
+  move = after?.latest else return true
+  move.kind is not :propose or (listing is some(car) and move.revision == car.revision)
+}
+
 fn accepts_only_newest(listing: Listing?, before: Negotiation?, after: Negotiation?) -> Bool {
   move = after?.latest else return true
   if move.kind is not :accept { return true }
@@ -272,6 +277,25 @@ proof fn editions_never_return(history: [Version]) {
   }
 
   if history.size > 1 { editions_never_return(history[..history.size - 1]) }
+}
+
+// ## What the rules about revisions add up to
+
+// `history` runs from the listing that an offer was made on to the present one. The `require` lines
+// after the first are the store's rules, by which removing a photo makes `is_revised` true.
+pub proof fn no_change_goes_untold(history: [Listing], made: Negotiation) {
+  require history.size > 0, made.latest.kind is :propose
+  require proposes_on_present_revision(history[0], made)
+  require every i in 1..history.size { outdates_old_screens(history[i - 1], history[i]) }
+
+  spec present = history[history.size - 1]
+  claim present.revision >= history[0].revision
+  claim present.is_revised_since(made.latest) or every i in 1..history.size {
+    describes_same_car(history[0].advert, history[i].advert)
+      and not is_revised(history[i - 1], history[i])
+  }
+
+  if history.size > 1 { no_change_goes_untold(history[..history.size - 1], made) }
 }
 
 // ## What the rules about accounts add up to

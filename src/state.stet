@@ -61,6 +61,12 @@ pub fn Listing.revised(self) -> Listing {
   Listing { ..self, edition: @edition + 1, revision: @revision + 1 }
 }
 
+// Every revision begins an edition too, so a move that noted none errs towards true.
+pub fn Listing.is_revised_since(self, move: Move) -> Bool {
+  revision = move.revision else return move.edition != @edition
+  revision != @revision
+}
+
 pub fn Listing.is_on_board(self, seller: Standing, today: Date) -> Bool {
   is_open = @status is :for_sale or (@status is :promised(_) and @backups is :on)
   is_open and not seller.is_disabled and today <= @advert.departure.last_safe_day
@@ -326,6 +332,13 @@ pub State is saved_state.Stored {
 
     kept_edition = tx.keeps_rule("a proposal notes the edition that's for sale", on_present_edition)
     proved require kept_edition
+
+    on_present_revision = negotiations.all_changes(before.negotiations, (key, _, now) => {
+      proposes_on_present_revision(before.listings.get(key.0), inside(now))
+    })
+
+    kept_revision = tx.keeps_rule("a proposal notes the car's revision", on_present_revision)
+    proved require kept_revision
 
     only_newest = negotiations.all_changes(before.negotiations, (key, was, now) => {
       accepts_only_newest(before.listings.get(key.0), inside(was), inside(now))

@@ -255,6 +255,18 @@ test "a proposal notes the edition that's for sale" {
   expect broken_by(user_id, listed, db => force_move(edit db, "bo", third)) is none
 }
 
+test "a proposal notes the car's revision" {
+  offer = Move { ..move_of(:buyer, :propose), revision: each(none, some(1)) }
+  expect broken_by("bo", db => force_move(edit db, "bo", offer))
+    == "a proposal notes the car's revision"
+}
+
+test "an earlier release's offer counts as revised once the edition has moved on" {
+  offer = Move { ..move_of(:buyer, :propose), revision: none }
+  listing = Listing { seller_id: "ann", advert: prado(), revision: each(0, 3) }
+  expect not listing.is_revised_since(offer) and listing.revised().is_revised_since(offer)
+}
+
 test "only the newest proposal can be accepted, and only by the other side" {
   rule = "only the newest proposal can be accepted"
   expect broken_by("bo", db => force_deal(edit db, "bo", move_of(:buyer, :accept, 20))) is none

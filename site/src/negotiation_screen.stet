@@ -139,6 +139,12 @@ view Proposal(summary: Summary, best: Summary?) {
         <h2>"Make a new offer"</h2>
         <p>"It replaces the one above."</p>
       </hgroup>
+      if summary.has_listing_changed {
+        <p class="alert warning">
+          "The listing has changed since your last offer. "
+          <a href="/cars/{@position.car_id}">"Read it again"</a>" before you make another."
+        </p>
+      }
       <OfferForm
         key={summary.position.move_count}
         departure={summary.advert.departure}
