@@ -54,6 +54,46 @@ test "the page shrinks a large photo to what the server allows" with scenarios, 
   })
 }
 
+// The width of each of a car's photos, in their order.
+fn widths(seller: TestClient, car_id: Str) -> List<Int> {
+  seller.send(Server.listings.one(car_id)).photos.map(photo => {
+    size = picture_size.of(seller.get("/photos/{car_id}/{photo.id}").bytes()) else never
+    size.0
+  })
+}
+
+// The page saves this as a picture that's `width` pixels wide. It's a bitmap, and all black.
+fn strip(width: u16) -> List<u8> {
+  row_size = (u32(width) * 3).ceil_div(4) * 4
+  var bytes = concat(["BM"])
+  for field in [26 + row_size, 0, 26, 12] { bytes.put_le32(field) }
+  for field in [width, 1, 1, 24] { bytes.put_le16(field) }
+  bytes + List.filled(Int(row_size), u8(0))
+}
+
+test "photos keep the order that they were dropped in, past one that fails, while they fit"
+    with scenarios, test_tabs {
+  play(() => {
+    (ann, car) = anns_prado()
+    tab = ann.open_tab("/cars/{car}")
+    tab.add_file("wide.png", "image/png", wide)
+    tab.add_file("notes.txt", "text/plain", "Not a picture")
+    tab.add_file("dot.png", "image/png", picture())
+    tab.drop_files(css(".drop-zone"), ["wide.png", "notes.txt", "dot.png"])
+    expect becomes_true(15s, () => tab.is_visible("Remove photo 2"))
+    expect widths(ann, car) == [1440, 1]
+    expect tab.has_text(css(".uploads li", showing: "notes.txt"), "That file isn't a picture")
+    cover = ann.open_tab("/").attribute(css(".board img"), "src") else never
+    expect picture_size.of(ann.get(cover).bytes()) == (1440, 960)
+
+    for width in 2..=5 { tab.add_file("{width}.bmp", "image/bmp", strip(u16(width))) }
+    tab.drop_files(css(".drop-zone"), ["2.bmp", "wide.png", "3.bmp", "4.bmp", "5.bmp"])
+    expect becomes_true(15s, () => tab.has_text(css(".uploads"), "A car can have up to 6 photos."))
+    expect widths(ann, car) == [1440, 1, 2, 1440, 3, 4]
+    expect tab.has_text(css(".uploads li", showing: "5.bmp"), "A car can have up to 6 photos.")
+  })
+}
+
 test "only its seller changes a car's photos, and they're hidden whenever the car is"
     with scenarios {
   play(() => {
