@@ -11,9 +11,9 @@ pub type Side = buyer | seller
 // `confirm`, and the second a `complete`. An earlier release saved a seller's `complete` alone.
 pub type MoveKind = propose | accept | decline | withdraw | call_off | confirm | complete
 
-// `terms` are those that the move proposes or answers. `edition` and `revision` are the listing's at
-// the time, though earlier releases saved no revision. `times_disabled` is how often the seller and
-// the buyer had been by then, which no page is sent.
+// `terms` are those that the move proposes or answers. `edition` and `revision` are the listing's
+// at the time, though earlier releases saved no revision. `times_disabled` is how often the seller
+// and the buyer had been by then, which no page is sent.
 pub data Move {
   kind: MoveKind,
   by: Side,

@@ -11,8 +11,8 @@ pub data Departure { flight: Date, last_safe_day: Date, daily_rental: DailyRenta
 
 pub data Terms { price: Price, handover: Date }
 
-// The day of the handover is rented, and the day of the flight isn't. An offer that's too late may be
-// for after the flight, as may a deal from an earlier release, and then nothing is rented.
+// The day of the handover is rented, and the day of the flight isn't. An offer that's too late may
+// be for after the flight, as may a deal from an earlier release, and then nothing is rented.
 pub fn Departure.rental_days(self, handover: Date) -> Int {
   claim result == max(0, @flight.day_number() - handover.day_number())
 

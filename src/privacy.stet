@@ -190,7 +190,8 @@ spec fn Write.rests_on_secret(self, a: State, b: State, tx: Tx, user_id: Str) ->
     :turn_on_backups(car_id) =>
       a.listings.row(car_id)?.status is some(:promised(buyer_id)) and buyer_id != user_id
     :update(car_id, _, _) if is_deal_final(a, car_id) != is_deal_final(b, car_id) => true
-    :update(car_id, change, _) if day_ruled_out(a, car_id, change) != day_ruled_out(b, car_id, change) => true
+    :update(car_id, change, _)
+      if day_ruled_out(a, car_id, change) != day_ruled_out(b, car_id, change) => true
     :update(car_id, _, _)
       | :remove_photo(car_id, _, _)
       | :turn_off_backups(car_id, _) => if lapses.at_stake(a, tx.user_id, car_id, today) returns x
