@@ -1,5 +1,6 @@
 import calls { ExportCall }
 import codec
+import random
 import test_tabs { css }
 import server/scenarios { TestClient, anonymous, becomes_true }
 import ./account { joined }
@@ -91,6 +92,38 @@ test "photos keep the order that they were dropped in, past one that fails, whil
     expect becomes_true(15s, () => tab.has_text(css(".uploads"), "A car can have up to 6 photos."))
     expect widths(ann, car) == [1440, 1, 2, 1440, 3, 4]
     expect tab.has_text(css(".uploads li", showing: "5.bmp"), "A car can have up to 6 photos.")
+  })
+}
+
+test "of any files that are dropped, the first six pictures are saved in order" (seed: u32)
+    with scenarios, test_tabs {
+  set_time_limit(2m)
+  play(() => {
+    (ann, car) = anns_prado()
+    tab = ann.open_tab("/cars/{car}")
+    var rng = random.new(seed), names = List<Text>(), expected = List<Int>()
+    for number in 1..=8 {
+      (bytes, width): (List<u8>, Int?) = match rng.below(5) {
+        0 => (concat(["Not a picture"]), none)
+        1 | 2 => (concat([wide]), 1440)
+        else => (strip(u16(number)), number)
+      }
+
+      names.push("file-{number}")
+      tab.add_file("file-{number}", "image/png", bytes)
+      if width is some(saved) and expected.size < 6 { expected.push(saved) }
+    }
+
+    // The second lot is dropped while the first is on its way.
+    tab.set_network(:late_request(3s))
+    split = 1 + rng.below(5)
+    for lot in [names[..split], names[split..]] {
+      tab.drop_files(css(".drop-zone"), lot.map(name => name[..]))
+    }
+
+    expect becomes_true(30s, () => tab.count(css(".uploads li:not([data-stage=failed])")) == 0)
+    expect widths(ann, car) == expected
+    expect tab.count(css(".uploads li")) == names.size - expected.size
   })
 }
 
