@@ -85,6 +85,7 @@ Each says what the app does today.
 - Each side is mailed a link when the other acts. Someone who acts again within an hour, unanswered, causes no more mail, unless they accept or call off a deal, or are the first to confirm its handover. An offer or a counteroffer is always mailed if the one before it no longer stands, whether that was ended, has lapsed, or its day has passed or is too late.
 - A search has up to 100 characters. The page ignores any more that are in its address.
 - A photo is a JPEG or a PNG of up to 1,440 pixels each way. The page turns any picture that the browser can read into one.
+- Photos are saved in the order that they were chosen or dropped, so if there are too many, the first that fit are kept. One that fails doesn't stop the rest, and if it's tried again it goes last.
 - An account can list 25 cars, with 6 photos each and 60 MB or 120 photos in all. In one negotiation, each side can send 20 offers and 50 messages a day.
 - In any 24 hours an account can send 100 offers and counteroffers, and 300 messages, over all cars together. A refusal names the limit, saves nothing, mails nobody and doesn't count. Only what the account itself has sent counts, from the upgrade on. Accepting, declining, withdrawing, calling off and confirming are never limited.
 - A clock that's set back over midnight can revive an offer, and a photo that's sent straight to the server keeps its metadata. The owner has accepted both.

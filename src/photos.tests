@@ -1,7 +1,7 @@
 import calls { ExportCall }
 import codec
 import random
-import test_tabs { css }
+import test_tabs { css, in_row }
 import server/scenarios { TestClient, anonymous, becomes_true }
 import ./account { joined }
 import ./main { play }
@@ -124,6 +124,25 @@ test "of any files that are dropped, the first six pictures are saved in order" 
     expect becomes_true(30s, () => tab.count(css(".uploads li:not([data-stage=failed])")) == 0)
     expect widths(ann, car) == expected
     expect tab.count(css(".uploads li")) == names.size - expected.size
+  })
+}
+
+test "a photo that's canceled, or can't be sent, doesn't hold up the rest"
+    with scenarios, test_tabs {
+  play(() => {
+    (ann, car) = anns_prado()
+    tab = ann.open_tab("/cars/{car}")
+    for width in 1..=4 { tab.add_file("{width}.bmp", "image/bmp", strip(u16(width))) }
+    tab.set_network(:offline)
+    tab.drop_files(css(".drop-zone"), ["1.bmp", "2.bmp", "3.bmp", "4.bmp"])
+    tab.click(in_row("2.bmp", "Cancel"))
+    expect becomes_true(2m, () => tab.count(css(".uploads [data-stage=failed]")) == 1)
+    tab.set_network(:ok)
+    expect becomes_true(1m, () => tab.is_visible("Remove photo 2"))
+    expect widths(ann, car) == [3, 4]
+    tab.click(css(".uploads button", text: "Try again"))
+    expect becomes_true(15s, () => tab.is_visible("Remove photo 3"))
+    expect widths(ann, car) == [3, 4, 1]
   })
 }
 

@@ -2,6 +2,7 @@
 import browser
 import calls
 import icons { Icon }
+import page
 import uploads
 import extra/zoomable { Zoomable }
 import ../../share/cars { longest_photo_side, most_photos }
@@ -83,13 +84,25 @@ fn remove(car_id: Text, id: Text) {
 action attach(car_id: Text, file: File) {
   overlap if running
 
-  _ = await uploads.send(file, () => {
-    smaller = await shrink(file) catch _ {
-      fail calls.invalid("That file isn't a picture that this browser can read.")
-    }
+  _ = await uploads.send(file, () => await add_in_turn(car_id, file))
+}
 
-    await Server.photos.add(car_id, smaller)
-  })
+// An id for each file that's being shrunk or sent, in the order that they were chosen.
+var line = List<Text>()
+
+// A small picture is ready before a large one, so it waits until those ahead are saved or have
+// failed. Queueing `attach` would instead hold them all up behind a file that offers Try again.
+fn add_in_turn(car_id: Text, file: File) {
+  id = page.uuid()
+  @line.push(id)
+  on_exit(() => @line.retain(other => other != id))
+
+  smaller = await shrink(file) catch _ {
+    fail calls.invalid("That file isn't a picture that this browser can read.")
+  }
+
+  await until @line.first() == id
+  await Server.photos.add(car_id, smaller)
 }
 
 // Drawing a photo afresh makes it small. It also drops its metadata, which may give the address of
