@@ -60,3 +60,38 @@ test "a name in Arabic isn't drawn in the middle of the time that follows it"
     expect tab.bounding_box(css(".conversation time")).x > line.x + 10.0
   })
 }
+
+test "a message takes its direction from its first letter, also while it's typed"
+    with scenarios, test_tabs {
+  play(() => {
+    (ann, car) = anns_prado()
+    bo = bidder("bo", car, 92_000, 5)
+    (arabic, english) = ("أريد Prado وليس Camry", "Is the ملكية ready?")
+    tab = bo.open_tab()
+    for (text, direction) in [(arabic, "rtl"), (english, "ltr"), ("90000 درهم", "rtl")] {
+      tab.type("Message", text)
+      expect tab.count(css("textarea:dir({direction})")) == 1
+      wait(1s)
+      tab.click("Send")
+    }
+
+    for screen in [tab, bo.seen_by(ann).open_tab()] {
+      expect screen.texts(css(".conversation p:dir(rtl)")) == [arabic, "90000 درهم"]
+      expect screen.texts(css(".conversation p:dir(ltr)"))
+        == ["Offered AED 92,000 on Fri 5 Mar", english]
+    }
+  })
+}
+
+test "a description takes its direction from its first letter, also while it's typed"
+    with scenarios, test_tabs {
+  play(() => {
+    (ann, car) = anns_prado()
+    (text, direction) = each(("السيارة Toyota بحالة ممتازة", "rtl"), ("It has its ملكية.", "ltr"))
+    tab = ann.open_tab("/cars/{car}/edit")
+    tab.type("Description", text)
+    expect tab.count(css("textarea:dir({direction})")) == 1
+    tab.click("Save")
+    expect tab.texts(css(".description:dir({direction})")) == [text]
+  })
+}
