@@ -90,6 +90,8 @@ The proof covers the reads and writes that are listed in its `Query` and `Write`
 
 The page uses Stet's look, data table, pagination, zoomable, uploads, dialog, menus, relative time, avatar and icons. It leaves the combobox, since every choice fits in a short select, and the range slider, since a budget has only an upper end. It has no toasts, tabs or tooltips, since each result and hint is shown in place, and each list has its own address.
 
+A message or a description takes its direction from its first letter, and keeps it on every line. So an Arabic one that begins with a Latin word, such as a make, is laid out from the left, and may read out of order.
+
 Anyone can join, with a code that's mailed to them. Staff can take listings down, and invite or disable members at /people. Admins also give roles, and can demote or disable each other.
 
 ## Putting it online

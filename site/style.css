@@ -23,6 +23,9 @@ main.flow > * { margin-block: 0 1.5rem }
 .alert { max-width: none }
 .price { font-size: 1.375rem; font-weight: 700; letter-spacing: -.01em; white-space: nowrap }
 
+/* A browser would give each line of a field its own direction, where the saved text has just one. */
+textarea[dir=auto] { unicode-bidi: isolate }
+
 .hint { display: block; margin-top: .25rem; color: var(--muted-foreground) }
 .fields { display: grid; grid-template-columns: repeat(auto-fit, minmax(max(8.5rem, 30%), 1fr)); gap: 1rem; align-items: start }
 .with-aside { display: grid; grid-template-columns: minmax(0, 1fr) minmax(0, 26rem); gap: 1.5rem; align-items: start }

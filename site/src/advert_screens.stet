@@ -125,6 +125,7 @@ view AdvertFields(edit advert: Draft<Advert>) {
       <label>
         "Description"
         <textarea
+          dir="auto"
           value={edit @advert.description}
           placeholder="Service history, accidents, tires, any loan to clear…"
         ></textarea>

@@ -14,6 +14,7 @@
 
 .details { padding: 0; overflow: hidden }
 .description { padding: 1rem; white-space: pre-line; overflow-wrap: anywhere }
+.description:dir(rtl) { margin-left: auto }
 
 @media (width < 52rem) {
   .departure { grid-template-columns: 1fr 1fr; gap: .75rem; padding: 1rem }

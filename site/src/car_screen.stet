@@ -110,7 +110,7 @@ view CarDetails(listing: ShownListing) {
   <div class="card details">
     <Gallery listing={listing}/>
     if not listing.advert.description.is_blank() {
-      <p class="description">{listing.advert.description}</p>
+      <p class="description" dir="auto">{listing.advert.description}</p>
     }
     <dl class="stub">
       <div><dt>"Driven"</dt><dd>"{@car.kilometers.with_commas()} km"</dd></div>

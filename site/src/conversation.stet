@@ -30,6 +30,7 @@ pub view Conversation(thread: Thread) {
         <div>
           <textarea
             name="text"
+            dir="auto"
             aria-label="Message"
             placeholder="Write a message"
             required
@@ -45,7 +46,7 @@ view Bubble(entry: Entry, summary: Summary) {
   is_mine = entry.by == summary.side
 
   <li class.mine={is_mine}>
-    <p class.move={entry.is_move}>{entry.text}</p>
+    <p dir="auto" class.move={entry.is_move}>{entry.text}</p>
     <small>
       <bdi>
         {if is_mine { "You" } else { summary.other_name }}
