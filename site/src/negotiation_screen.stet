@@ -141,8 +141,10 @@ view Proposal(summary: Summary, best: Summary?) {
       </hgroup>
       if summary.has_listing_changed {
         <p class="alert warning">
-          "The listing has changed since your last offer. "
-          <a href="/cars/{@position.car_id}">"Read it again"</a>" before you make another."
+          <span>
+            "The listing has changed since your last offer. "
+            <a href="/cars/{@position.car_id}">"Read it again"</a>" before you make another."
+          </span>
         </p>
       }
       <OfferForm
