@@ -1,9 +1,7 @@
 # Notes
 
 ## Open questions
-Each says what the app does today.
-
-- **Should the buyer of a backup that's too late be mailed when the deal is called off, or backups end?** They aren't, since it doesn't stand. After a call-off it's an ordinary offer that's too late, so it can be accepted if the seller then moves the day back.
+There are none.
 
 ## Rules that always hold
 ### Who may see and do what
@@ -57,7 +55,7 @@ Each says what the app does today.
 ## Other rules
 - Dates are Dubai's, and money is in whole dirhams. A flight has to be less than a year away.
 - A car leaves the board when its last safe day ends, and comes back if its seller moves that day. Its offers and counteroffers have lapsed by then.
-- An offer that's after a new last safe day can't be accepted. It stands again if that day is moved back before the car has left the board, so it can still be withdrawn.
+- An offer that's after a new last safe day can't be accepted. It stands again if that day is moved back before the car has left the board, so it can still be withdrawn. The same goes for a counteroffer, and the negotiation tells both sides that it can stand again.
 - An offer's value may be negative. Values follow the listing's present flight and rental, and so does a deal's.
 - A promised car's departure is changed on the car's page, with the usual checks, even if staff have taken the car down. If anything else is changed along with it, nothing is saved.
 - A new departure affects backups as it would offers on a car that's for sale. It doesn't outdate a screen from which the deal is confirmed or called off.
@@ -80,7 +78,7 @@ Each says what the app does today.
 - The seller sees the backups below the deal, ranked as usual, each with how much more or less it leaves than the deal. The list of sales gives the deal's value.
 - Before calling off, the seller is shown what the best ranked backup would leave, or that there's none. If that changes while they're deciding, they're asked again.
 - The first time that backups are turned on in a deal, each other bidder whose negotiation's last move is an offer or counteroffer is mailed an invitation. Those stay lapsed until they're made again.
-- Each buyer whose backup offer or counteroffer stands is always mailed when the deal is called off, or when backups end.
+- Each buyer whose backup offer or counteroffer stands is always mailed when the deal is called off, or when backups end. One whose backup is too late isn't. After a call-off, theirs is an ordinary offer that's too late.
 - The other side of a disabled account's deal can still confirm the handover, which is final if that account had confirmed it.
 - Each side is mailed a link when the other acts. Someone who acts again within an hour, unanswered, causes no more mail, unless they accept or call off a deal, or are the first to confirm its handover. An offer or a counteroffer is always mailed if the one before it no longer stands, whether that was ended, has lapsed, or its day has passed or is too late.
 - A search has up to 100 characters. The page ignores any more that are in its address.

@@ -4,11 +4,12 @@ import test_tabs { BrowserTab, css }
 import server/scenarios { becomes_true, wait }
 import ../share/cars { Advert }
 import ./account { joined, signed_in }
+import ./backup_mail { mail_from }
 import ./backups { Promise, backup, promised_prado }
 import ./departures { advert_of, leaving, move }
 import ./listings { prado }
 import ./main { play }
-import ./negotiations { anns_prado, bidder }
+import ./negotiations { anns_prado, bidder, move_last_safe_day }
 
 const save = "Save your departure"
 
@@ -111,6 +112,41 @@ test "a last safe day before the deal's day is refused, until the deal is called
     deal.bilal.seen_by(deal.ann).decide(:call_off)
     move(deal, leaving(15, 12))
     expect advert_of(deal).departure == leaving(15, 12)
+  })
+}
+
+const may_stand_again =
+  "It's too late for now, but can stand again if the last safe day moves back."
+
+test "a backup that's too late isn't mailed about, but says that it can stand again"
+    with scenarios, test_tabs {
+  play(() => {
+    deal = promised_prado()
+    _ = deal.line_up_backups()
+    move(deal, leaving(28, 23))
+    expect deal.chen.open_tab().has_text(css(".standing"), may_stand_again)
+    expect mail_from(deal.car, ["chen"], () => deal.bilal.decide(:call_off)).is_empty()
+
+    tab = deal.chen.open_tab()
+    expect tab.is_visible("Too late") and tab.has_text(css(".standing"), may_stand_again)
+    tab.click("Withdraw")
+    tab.click("Yes, withdraw")
+    move(deal, leaving(28, 25))
+    expect deal.chen.seen_by(deal.ann).decide(:accept) fails e
+      and e.message == "That offer is no longer open."
+  })
+}
+
+test "both sides are told that an offer or a counteroffer which is too late can stand again"
+    with scenarios, test_tabs {
+  play(() => {
+    (ann, car) = anns_prado()
+    bo = bidder("bo", car, 92_000, 24)
+    if each(true, false) { bo.seen_by(ann).propose(92_000, 25) }
+    move_last_safe_day(ann, car, from: 25, to: 23)
+    for party in [bo, bo.seen_by(ann)] {
+      expect party.open_tab().has_text(css(".standing"), may_stand_again)
+    }
   })
 }
 

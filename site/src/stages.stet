@@ -60,7 +60,7 @@ fn explain_stage(summary: Summary) -> Text {
       "{other} has countered. The listing has changed since your offer, so read it again first."
     :countered => "{other} has made you this counteroffer."
     :expired => "That day has passed, so this can't be accepted."
-    :too_late => "The last safe day has moved to before this handover, so it can't be accepted."
+    :too_late => "The last safe day has moved to before this handover, so it can't be accepted. It's too late for now, but can stand again if the last safe day moves back."
     :outdated =>
       "The car's details changed or it left the board after this was sent, so it has lapsed."
     :voided => "Your account or {other}'s was disabled after this was sent, so it has lapsed."
