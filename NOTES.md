@@ -63,7 +63,7 @@ There are none.
 - A counteroffer keeps an offer in the ranking only while the offer could have been accepted without it. Once the offer has lapsed, been declined, or its day has passed or is too late, the negotiation is listed below the ranking, and the counteroffer can still be accepted.
 - A counteroffer may keep the buyer's date and change only the price. It can't ask for an earlier date.
 - The form for an offer or a counteroffer starts again after each move. A buyer's starts from the newest terms. A seller's starts from their counteroffer while that stands, and otherwise from the equally good price on the last safe day.
-- If that replaces terms that were entered and not sent, the form quotes them and stops the first press, whoever made the move. The other side's move stops one press even if nothing was entered. Typing that a reload doesn't bring back is quoted, and stops no press.
+- If that replaces terms that were entered and not sent, the form quotes them and stops the first press, whoever made the move. The other side's move stops one press even if nothing was entered. After a reload, typing that can't be put back is only quoted, and no press is stopped.
 - If another buyer's offer is better, a seller who counters is also shown the price that matches it.
 - Either side can replace or withdraw their own proposal. That never brings an older one back.
 - If the buyer ends a negotiation, only they can restart it. Both can still send messages.

@@ -69,14 +69,16 @@ The proof covers the reads and writes that are listed in its `Query` and `Write`
 
 ## What's only tested
 - Everything on the page, including each figure that it shows and that it sends the proposal that's on the screen.
+- That someone is told, and their first press stopped, when a move replaces the terms that they've entered. src/proposal_forms.tests has the move arrive in eight ways.
+- That photos keep the order in which they were chosen, and that a message or a description is laid out from its first letter.
 - Today's date in Dubai, which every rule about days is given.
 - That the whole server keeps negotiations private, with sign-in and every route. Outsiders' replies are compared with a secret and without it. Who gets each mail, and when, is only tested too.
-- When someone may propose, decline or withdraw. src/model.tests compares that, deals, backups, new departures, the mail for backups and offers, and the ranking with a plain model, on random histories.
+- When someone may propose, decline or withdraw. src/model.tests compares that, deals, backups, new departures, the mail for backups and offers, whether a car has changed since an offer, and the ranking with a plain model, on random histories.
 - That a car which is taking backups is on the board, marked and after those for sale, and that a buyer is told what a backup is before sending one.
 - That bidders can't tell when a deal becomes final after the last safe day, if its backups were still on.
 - That a seller is told how many offers will lapse, and that a new photo, price, area or departure lapses none.
 - That disabling an account, now or under an earlier release, gets into the app's record and takes its cars off the board.
-- That a handover which the seller confirmed alone, under an earlier release, still opens as handed over.
+- That a handover which the seller confirmed alone, under an earlier release, still opens as handed over, and that a deal which one left after the last safe day can still be confirmed or called off.
 - The lists of sales and purchases, what's waiting for an answer, when a deal is overdue, and the negotiations below the ranking.
 - Lost replies, moves that are sent at once, and crashes during an acceptance.
 - Search, accounts and the limits within one negotiation. test/full_board.py sends the costliest searches, a flood of offers, and 80 backups during 20 changes of flight to a board of 2,003 cars, and src/board.tests limits a search's memory. Its time still grows with every car that was ever listed.
