@@ -95,13 +95,13 @@ test "photos keep the order that they were dropped in, past one that fails, whil
   })
 }
 
-test "of any files that are dropped, the first six pictures are saved in order" (seed: u32)
+test "of any files that are dropped, the first six pictures are saved in order"
     with scenarios, test_tabs {
   set_time_limit(2m)
   play(() => {
     (ann, car) = anns_prado()
     tab = ann.open_tab("/cars/{car}")
-    var rng = random.new(seed), names = List<Text>(), expected = List<Int>()
+    var rng = random.new(each(0..32)), names = List<Text>(), expected = List<Int>()
     for number in 1..=8 {
       (bytes, width): (List<u8>, Int?) = match rng.below(5) {
         0 => (concat(["Not a picture"]), none)
